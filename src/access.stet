@@ -1,0 +1,75 @@
+// Who is calling, and which rows they may reach. A statement takes each table from one of these
+// functions.
+
+import json { Json }
+import keys
+import sql { Row }
+import server/auth
+import server/http { SignedIn, Staff }
+import server/row_ids
+import server/tables
+import server/verbs
+
+// ## Callers
+
+// In order of rank, since the library knows a role by its number.
+pub type Role = assistant | researcher | admin
+pub Role is Json
+pub Role is Row
+
+// A researcher or an admin.
+pub type Researcher = verbs.HasRole<Text, 1>
+expect Int(Role.researcher) == 1
+
+// The first migration adds this account.
+const admin_id: Str = "1"
+
+data TokenOwner is Row { id: Int, role: Role }
+
+// The admin's token is a setting. Every other is stored, as its hash.
+pub fn sign_in(request: http.SignInRequest, admin_token: keys.Key) -> auth.SignIn<Text> {
+  proof = auth.verify_key("ADMIN_TOKEN", request.bearer(), admin_token) catch e {
+    return auth.key_unavailable(e)
+  }
+
+  if proof is not none {
+    return auth.by_proof_lookup(proof, _ => :found(copy admin_id, Int(Role.admin)))
+  }
+
+  auth.by_hash(request.bearer(), hash => {
+    owner = Accounts.whole().find_by_token<TokenOwner>("token_hash", hash) else return :unknown
+    :found("{owner.id}", Int(owner.role))
+  })
+}
+
+pub fn account_id(caller: SignedIn<Text>) -> Int {
+  caller.id.to_int() else panic("sign_in names each caller by the number of their account")
+}
+
+// ## Tables
+// The institute shares its studies, so anyone who is signed in may read all of them.
+
+pub type Accounts {}
+
+Accounts is tables.OfMember {
+  name = "account"
+  member_column = "id"
+}
+
+pub fn accounts_for_staff(staff: Staff<Text>) -> sql.Writable<Accounts, sql.Everyone> {
+  Accounts.whole().for_staff(staff)
+}
+
+pub type Studies {}
+
+Studies is tables.Shared {
+  name = "study"
+  fixed = ["lead_id", "depth", "min_count", "length_tolerance", "frequency_tolerance_percent"]
+}
+
+pub Studies is row_ids.Table {
+  Key = Int
+  fn column() -> row_ids.Column { Studies.whole().ids_in("id") }
+}
+
+pub fn studies(_: SignedIn<Text>) -> sql.Writable<Studies, sql.Everyone> { Studies.rows() }

@@ -1,0 +1,41 @@
+// The tables.
+import server/db
+import server/idempotency_sql
+
+pub type Migrations {}
+
+// At startup the server runs any of these that it hasn't run before. To change a table, add a step
+// at the end, and never edit one that has run.
+pub Migrations is db.Schema {
+  steps = [
+    // Another app has another id, so neither starts on the other's database. Only change it if you
+    // copy this project to begin a new app.
+    db.app_id("4b3b42afd451035d"),
+    idempotency_sql.create_table,
+    db.step(
+      "create_account",
+      """
+        create table account (
+          id bigserial primary key,
+          name text not null,
+          role text not null,
+          token_hash bytea unique);
+        insert into account (name, role) values ('admin', 'admin')
+        """,
+    ),
+    db.step(
+      "create_study",
+      """
+        create table study (
+          id bigserial primary key,
+          name text not null,
+          lead_id bigint not null references account,
+          depth bigint not null,
+          min_count bigint not null,
+          length_tolerance bigint not null,
+          frequency_tolerance_percent bigint not null,
+          revision bigint not null default 0)
+        """,
+    ),
+  ]
+}

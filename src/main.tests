@@ -1,0 +1,71 @@
+// These tests run the real server beside an empty database, on a simulated network and clock.
+import json
+import keys { FakeKeys }
+import tasks
+import server/db { Schema }
+import server/scenarios {
+  Reply, TestClient, anonymous, as_user, becomes_true, day, kill, start, wait,
+}
+import server/test_db
+
+with scenarios
+
+const admin_token: Str = "the admin's token for tests"
+
+// The test database accepts any client, so its password is empty.
+with Keys, KeyChecks =
+  FakeKeys.with_keys([("DATABASE_URL", "".bytes), ("ADMIN_TOKEN", admin_token.bytes)])
+
+fn with_server(scene: fn()) { test_db.run(main, database.Migrations.steps, scene) }
+
+fn with_token(name: Str, token: Str) -> TestClient {
+  as_user(name).with_header("authorization", "Bearer {token}")
+}
+
+fn admin() -> TestClient { with_token("admin", admin_token) }
+
+fn add_account(name: Str, role: Role) -> TestClient {
+  body = json.object().text("name", name).text("role", role.name).finish()
+  id = admin().post("/accounts", body).int_at("id")
+  with_token(name, admin().post("/accounts/{id}/token", "").text_at("token"))
+}
+
+const new_study: Str = `{"name":"Leeuw en strepen","criteria":{"depth":2,"min_count":3,"length_tolerance":0,"frequency_tolerance_percent":10}}`
+
+test "only admins hand out tokens, and a new token ends the last one" {
+  with_server(() => {
+    lead = add_account("lotte", :researcher)
+    expect lead.get("/studies").status() == 200 and anonymous().get("/studies").status() == 401
+    expect lead.post("/accounts/2/token", "").status() == 403
+    expect admin().post("/accounts/2/token", "").status() == 201
+    expect lead.get("/studies").status() == 401
+  })
+}
+
+test "a researcher starts a study and leads it, and an assistant can only read it" {
+  with_server(() => {
+    (lead, assistant) = (add_account("lotte", :researcher), add_account("arie", :assistant))
+    expect assistant.post("/studies", new_study).status() == 403
+    expect lead.post("/studies", new_study).status() == 201
+
+    study = assistant.get("/studies/1")
+    expect study.int_at("lead_id") == 2 and study.int_at("criteria.depth") == 2
+    expect assistant.get("/studies").int_at("items.size") == 1
+    expect assistant.get("/studies/2").status() == 404
+  })
+}
+
+test "criteria that are out of range are refused" {
+  with_server(() => {
+    lead = add_account("lotte", :researcher)
+    for (good, bad) in [
+      (":2,", ":0,"),
+      (":2,", ":21,"),
+      (":3,", ":0,"),
+      (":0,", ":-1,"),
+      (":10", ":-1"),
+    ] {
+      expect lead.post("/studies", new_study.replace(good, bad)).status() == 400
+    }
+  })
+}
