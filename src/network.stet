@@ -1,0 +1,151 @@
+// A directed network of numbered nodes, and the shortest paths in it. The graph library's searches
+// have no depth limit, and a few links too many reach every word of a language.
+
+pub type Node = Size
+
+// `links[node]` has the nodes that `node` leads to.
+pub type Network { pub readonly links: List<List<Node>> = [] }
+  claim every row in @links {
+    every node in row { node < @links.size }
+  }
+
+pub fn Network.size(self) -> Size { @links.size }
+
+pub fn Network.add_node(edit self) -> Node {
+  @links.push([])
+  @links.size - 1
+}
+
+pub fn Network.add_link(edit self, from: Node, to: Node) {
+  require from < @size(), to < @size()
+
+  @links[from].push(to)
+}
+
+// ## What a path is
+
+pub spec fn Network.has_link(self, from: Int, to: Int) -> Bool {
+  0 <= from < @links.size and any node in @links[from] { node == to }
+}
+
+// Whether following at most `steps` links leads from one node to the other.
+pub spec fn Network.reaches(self, from: Int, to: Int, steps: Int) -> Bool {
+  if steps <= 0 { return steps == 0 and from == to }
+  @reaches(from, to, steps - 1)
+    or any last in 0..@links.size { @reaches(from, last, steps - 1) and @has_link(last, to) }
+}
+
+pub spec fn Network.is_distance(self, from: Int, to: Int, steps: Int) -> Bool {
+  @reaches(from, to, steps) and not @reaches(from, to, steps - 1)
+}
+
+pub spec fn Network.is_path(self, path: [Node], from: Int, to: Int) -> Bool {
+  path.size > 0
+    and path[0] == from
+    and path[path.size - 1] == to
+    and every i in 1..path.size { @has_link(path[i - 1], path[i]) }
+}
+
+pub proof fn Network.reaches_with_more(self, from: Int, to: Int, steps: Int, more: Int) {
+  require steps <= more
+  claim if @reaches(from, to, steps) { @reaches(from, to, more) }
+  decreases more - steps
+
+  if steps < more { @reaches_with_more(from, to, steps, more - 1) }
+}
+
+// `reaches` overlooks no chain of links, so where it's false there is none that's short enough.
+pub proof fn Network.no_path_is_overlooked(self, path: [Node], from: Int, to: Int, steps: Int) {
+  require @is_path(path, from, to), path.size - 1 <= steps
+  claim @reaches(from, to, steps)
+
+  if path.size > 1 {
+    @no_path_is_overlooked(path[..path.size - 1], from, path[path.size - 2], steps - 1)
+  } else {
+    @reaches_with_more(from, to, 0, steps)
+  }
+}
+
+// ## Searching
+
+// Returns the nodes at each distance from `from`, starting at 0.
+pub fn Network.rings(self, from: Node, depth: Size) -> List<List<Node>> {
+  require from < @size()
+  claim result.size == depth + 1
+  claim every ring in result {
+    every node in ring { node < @size() }
+  }
+
+  claim every steps, ring in result {
+    every node in 0..@size() { ring.has(node) == @is_distance(from, node, steps) }
+  }
+
+  var is_seen = List.filled(@size(), false)
+  is_seen[from] = true
+
+  var rings: List<List<Node>> = [[from]]
+  for done in 0..depth {
+    invariant rings.size == done + 1 and is_seen.size == @size()
+    invariant every ring in rings {
+      every node in ring { node < @size() }
+    }
+
+    invariant every node in 0..@size() { is_seen[node] == @reaches(from, node, done) }
+    invariant every steps, ring in rings {
+      every node in 0..@size() { ring.has(node) == @is_distance(from, node, steps) }
+    }
+
+    next = @next_ring(rings[done], edit is_seen)
+    rings.push(next)
+  }
+
+  rings
+}
+
+fn Network.next_ring(self, ring: [Node], edit is_seen: List<Bool>) -> List<Node> {
+  proved require is_seen.size == @size(), every node in ring { node < @size() }
+  claim is_seen.size == @size(), every node in result { node < @size() }
+  claim every node in 0..@size() {
+    is_seen[node] == ((old is_seen)[node] or any from in ring { @has_link(from, node) })
+  }
+
+  claim every node in 0..@size() {
+    result.has(node) == (is_seen[node] and not (old is_seen)[node])
+  }
+
+  var next = List<Node>()
+  for from in ring {
+    for to in @links[from] {
+      if not is_seen[to] {
+        is_seen[to] = true
+        next.push(to)
+      }
+    }
+  }
+
+  next
+}
+
+// Returns a path with the fewest links, including both ends, unless it needs more than `depth`.
+pub fn Network.shortest_path(self, from: Node, to: Node, depth: Size) -> List<Node>? {
+  require from < @size(), to < @size()
+  claim (result is not none) == @reaches(from, to, depth)
+  claim if result is some(path) {
+    @is_path(path, from, to) and @is_distance(from, to, path.size - 1) and path.size - 1 <= depth
+  }
+
+  rings = @rings(from, depth)
+  distance = try rings.find_where(ring => ring.has(to))
+
+  var path: List<Node> = [to]
+  for steps in reverse 0..distance {
+    invariant path.size == distance - steps + 1 and path[0] < @size()
+    invariant @is_path(path, path[0], to) and @is_distance(from, path[0], steps)
+
+    before = rings[steps].first_where(node => @links[node].has(path[0]))
+      else panic("each node of a ring is linked from the ring before it")
+    path.insert(0, before)
+  }
+
+  path
+}

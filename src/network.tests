@@ -1,0 +1,43 @@
+const node_count = 7
+type SmallNode = Int where 0 <= it < node_count
+type SmallDepth = Int where 0 <= it <= node_count
+
+fn network_of(links: [(SmallNode, SmallNode)]) -> Network {
+  var network = Network {}
+  for _ in 0..node_count { _ = network.add_node() }
+  for (from, to) in links { network.add_link(from, to) }
+  network
+}
+
+test "a path takes the shortcut, follows links one way, and stops at the depth" {
+  network = network_of([(0, 1), (1, 2), (2, 3), (1, 3), (3, 3), (2, 0)])
+  expect network.shortest_path(0, 3, 5) == [0, 1, 3]
+  expect network.shortest_path(0, 3, 2) == [0, 1, 3]
+  expect network.shortest_path(0, 3, 1) is none
+  expect network.shortest_path(3, 0, 5) is none
+  expect network.shortest_path(4, 4, 0) == [4]
+}
+
+test "distances agree with Floyd-Warshall" (
+  links: List<(SmallNode, SmallNode)>,
+  depth: SmallDepth,
+) {
+  var distances = List.filled(node_count, List.filled(node_count, 99))
+  for (from, to) in links { distances[from][to] = 1 }
+  for node in 0..node_count { distances[node][node] = 0 }
+  for via in 0..node_count {
+    for from in 0..node_count {
+      for to in 0..node_count {
+        distances[from][to] = min(distances[from][to], distances[from][via] + distances[via][to])
+      }
+    }
+  }
+
+  network = network_of(links)
+  for from, row in distances {
+    for to, distance in row {
+      found = network.shortest_path(from, to, depth).map(path => path.size - 1)
+      expect found == if distance <= depth { some(distance) } else { none }
+    }
+  }
+}
