@@ -9,6 +9,8 @@ pub type Network { pub readonly links: List<List<Node>> = [] }
     every node in row { node < @links.size }
   }
 
+pub fn Network.new() -> Network { Network {} }
+
 pub fn Network.size(self) -> Size { @links.size }
 
 pub fn Network.add_node(edit self) -> Node {

@@ -1,0 +1,25 @@
+// How a word is spelled and measured, so that two ways of typing it count as one word.
+import unicode
+
+pub const max_word_bytes = 400
+
+// Returns the one spelling that a word is stored in, or none if it's blank, too long or has a
+// control character. NFKC joins accents to their letters, and writes the ligature ĳ as ij.
+pub fn normalize(typed: Str) -> Text? {
+  var plain = ""
+  for char in typed.chars {
+    if char is '‘' | '’' | '´' {
+      plain.add("'")
+    } else if not unicode.is_default_ignorable(char) {
+      plain.push_char(char)
+    }
+  }
+
+  word = unicode.words(unicode.nfc(unicode.lower(unicode.nfkc(plain)))).join(" ")
+  if not (1 <= word.size <= max_word_bytes) { return none }
+  if word.char_list().any(char => char.is_unsafe_to_print()) { return none }
+  word
+}
+
+// The characters that a participant sees.
+pub fn length(word: Str) -> Int { unicode.grapheme_count(word) }

@@ -1,0 +1,16 @@
+expect normalize(" Leeuw\u{a0}") == "leeuw"
+expect normalize("Den   Haag") == "den haag"
+expect normalize("Ĳs") == "ijs"
+expect normalize("ZEEE\u{308}N") == "zeeën"
+expect normalize("auto’s") == "auto's"
+expect normalize("zie\u{ad}ken\u{ad}huis") == "ziekenhuis"
+expect normalize("één") != normalize("een")
+expect normalize(" ") is none
+expect normalize("kat\u{0}") is none
+expect normalize("a".repeat(400)) is not none and normalize("a".repeat(401)) is none
+
+expect length("zeeën") == 5 and length("ijs") == 3
+
+test "a stored word is found again by its own spelling" (typed: Text) {
+  if normalize(typed) is some(word) { expect normalize(word) == word }
+}
