@@ -1,0 +1,180 @@
+// The rules of a list, and the check that finds where a list breaks them.
+import json { Json }
+import ./criteria { Criteria, Distance }
+import ./norms { Norms, is_match }
+import ./spelling
+import ./trials { Trial }
+
+// ## The rules
+
+pub spec fn is_sound(trials: [Trial], norms: Norms, criteria: Criteria) -> Bool {
+  has_no_repeats(trials)
+    and (every trial in trials { is_sound_trial(trial, trials, norms, criteria) })
+    and every i in 1..trials.size {
+      may_be_neighbors(trials[i - 1], trials[i], norms, criteria.depth)
+    }
+}
+
+spec fn has_no_repeats(trials: [Trial]) -> Bool {
+  every i, trial in trials {
+    trial.prime != trial.target and every j in 0..i {
+      not shows(trials[j], trial.prime) and not shows(trials[j], trial.target)
+    }
+  }
+}
+
+spec fn shows(trial: Trial, word: Str) -> Bool { trial.prime == word or trial.target == word }
+
+spec fn is_sound_trial(trial: Trial, trials: [Trial], norms: Norms, criteria: Criteria) -> Bool {
+  norms.frequencies.has(trial.prime)
+    and norms.frequencies.has(trial.target)
+    and match trial.relation {
+      :related(distance) => is_at_distance(trial, distance, norms)
+      :unrelated(prime) => are_unrelated(trial.prime, trial.target, norms, criteria.depth)
+        and is_control_for(trial.prime, prime, trials, norms, criteria)
+    }
+}
+
+spec fn is_at_distance(trial: Trial, distance: Int, norms: Norms) -> Bool {
+  norms.reaches(trial.prime, trial.target, distance)
+    and are_unrelated(trial.prime, trial.target, norms, distance - 1)
+}
+
+spec fn are_unrelated(one: Str, other: Str, norms: Norms, depth: Int) -> Bool {
+  not norms.reaches(one, other, depth) and not norms.reaches(other, one, depth)
+}
+
+spec fn is_control_for(
+  control: Str,
+  prime: Str,
+  trials: [Trial],
+  norms: Norms,
+  criteria: Criteria,
+) -> Bool {
+  (any trial in trials { trial.prime == prime and trial.relation is :related(_) })
+    and (spelling.length(control) - spelling.length(prime)).abs() <= criteria.length_tolerance
+    and norms.frequencies.get(control) is some(actual)
+    and norms.frequencies.get(prime) is some(ideal)
+    and ideal.units * (100 - criteria.frequency_tolerance_percent) <= actual.units * 100
+    and actual.units * 100 <= ideal.units * (100 + criteria.frequency_tolerance_percent)
+}
+
+spec fn may_be_neighbors(first: Trial, second: Trial, norms: Norms, depth: Int) -> Bool {
+  are_unrelated(first.prime, second.prime, norms, depth)
+    and are_unrelated(first.prime, second.target, norms, depth)
+    and are_unrelated(first.target, second.prime, norms, depth)
+    and are_unrelated(first.target, second.target, norms, depth)
+}
+
+// ## The check
+
+pub type ProblemKind =
+  | repeated_word
+  | unusable_word
+  | path_too_short
+  | no_path_at_distance
+  | related_control
+  | unmatched_control
+  | related_neighbors
+
+// If a path is at fault, `words` is that path.
+pub data Problem { kind: ProblemKind, words: List<Text> }
+pub Problem is Json
+
+pub fn problems(trials: [Trial], norms: Norms, criteria: Criteria) -> List<Problem> {
+  claim result.is_empty() == is_sound(trials, norms, criteria)
+
+  var found = repeats(trials)
+  for i, trial in trials {
+    invariant found.is_empty()
+      == (has_no_repeats(trials)
+        and (every j in 0..i { is_sound_trial(trials[j], trials, norms, criteria) })
+        and every j in 1..i {
+          may_be_neighbors(trials[j - 1], trials[j], norms, criteria.depth)
+        })
+
+    found += trial_problems(trial, trials, norms, criteria)
+    if i > 0 {
+      found += neighbor_problems(trials[i - 1], trial, norms, criteria.depth)
+    }
+  }
+
+  found
+}
+
+fn repeats(trials: [Trial]) -> List<Problem> {
+  claim result.is_empty() == has_no_repeats(trials)
+
+  var found = List<Problem>(), seen = Set<Text>()
+  for i, trial in trials {
+    invariant every word: Text {
+      seen.has(word) == any j in 0..i { shows(trials[j], word) }
+    }
+
+    invariant found.is_empty() == has_no_repeats(trials[..i])
+
+    found += unless(seen.add(trial.prime), :repeated_word, [trial.prime])
+    found += unless(seen.add(trial.target), :repeated_word, [trial.target])
+  }
+
+  found
+}
+
+fn trial_problems(
+  trial: Trial,
+  trials: [Trial],
+  norms: Norms,
+  criteria: Criteria,
+) -> List<Problem> {
+  claim result.is_empty() == is_sound_trial(trial, trials, norms, criteria)
+
+  unusable = unless(norms.frequencies.has(trial.prime), :unusable_word, [trial.prime])
+    + unless(norms.frequencies.has(trial.target), :unusable_word, [trial.target])
+
+  match trial.relation {
+    :related(distance) => {
+      is_reached = norms.shortest_path(trial.prime, trial.target, distance) is not none
+      unusable
+        + unless(is_reached, :no_path_at_distance, [trial.prime, trial.target])
+        + paths_between(trial.prime, trial.target, norms, distance - 1, :path_too_short)
+    }
+    :unrelated(prime) => {
+      is_matched = trials.any(other => other.prime == prime and other.relation is :related(_))
+        and norms.measures(trial.prime) is some(actual)
+        and norms.measures(prime) is some(ideal)
+        and is_match(actual, ideal, criteria)
+      unusable
+        + unless(is_matched, :unmatched_control, [trial.prime, prime])
+        + paths_between(trial.prime, trial.target, norms, criteria.depth, :related_control)
+    }
+  }
+}
+
+fn neighbor_problems(first: Trial, second: Trial, norms: Norms, depth: Distance) -> List<Problem> {
+  claim result.is_empty() == may_be_neighbors(first, second, norms, depth)
+
+  paths_between(first.prime, second.prime, norms, depth, :related_neighbors)
+    + paths_between(first.prime, second.target, norms, depth, :related_neighbors)
+    + paths_between(first.target, second.prime, norms, depth, :related_neighbors)
+    + paths_between(first.target, second.target, norms, depth, :related_neighbors)
+}
+
+// Returns a problem for each direction in which a path joins the two words.
+fn paths_between(
+  one: Str,
+  other: Str,
+  norms: Norms,
+  depth: Size,
+  kind: ProblemKind,
+) -> List<Problem> {
+  claim result.is_empty() == are_unrelated(one, other, norms, depth)
+
+  var found = List<Problem>()
+  if norms.shortest_path(one, other, depth) is some(words) { found.push(Problem { kind, words }) }
+  if norms.shortest_path(other, one, depth) is some(words) { found.push(Problem { kind, words }) }
+  found
+}
+
+fn unless(is_fine: Bool, kind: ProblemKind, take words: List<Text>) -> List<Problem> {
+  if is_fine { [] } else { [Problem { kind, words }] }
+}

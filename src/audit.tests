@@ -1,0 +1,64 @@
+import ./samples { norms_of, to_depth }
+
+const chains: Str = "kat>hond leeuw>tijger>strepen tafel wolk"
+
+const sound: List<Trial> = [
+  Trial { prime: "kat", target: "hond", relation: :related(1) },
+  Trial { prime: "tafel", target: "wolk", relation: :unrelated("leeuw") },
+  Trial { prime: "leeuw", target: "strepen", relation: :related(2) },
+]
+
+fn report(trials: [Trial], links: Str) -> Text {
+  problems(trials, norms_of(links), to_depth(2))
+    .map(problem => "{problem.kind} {problem.words.join(" ")}")
+    .join("; ")
+}
+
+fn with_trial(at: Size, trial: Trial) -> List<Trial> {
+  var trials = copy sound
+  trials[at] = trial
+  trials
+}
+
+expect report(sound, chains) == ""
+expect report([], "") == ""
+
+test "a control word is related in either direction, up to the depth and no further" {
+  expect report(sound, "{chains} tafel>wit>wolk") == "related_control tafel wit wolk"
+  expect report(sound, "{chains} wolk>wit>tafel") == "related_control wolk wit tafel"
+  expect report(sound, "{chains} wolk>wit>laken>tafel") == ""
+  expect report(sound, "{chains} wolk>wit tafel>wit") == ""
+}
+
+test "an indirect pair has no shortcut either way, and no detour" {
+  expect report(sound, "{chains} leeuw>strepen") == "path_too_short leeuw strepen"
+  expect report(sound, "{chains} strepen>leeuw") == "path_too_short strepen leeuw"
+  expect report(sound, "{chains} strepen>tijger>leeuw") == ""
+  expect report(sound, chains.replace("tijger", "tijger>zebra"))
+    == "no_path_at_distance leeuw strepen"
+}
+
+test "any word of a trial may be linked to its neighbor" {
+  (one, other) = (each("kat", "hond"), each("tafel", "wolk"))
+  expect report(sound, "{chains} {one}>x>{other}") == "related_neighbors {one} x {other}"
+  expect report(sound, "{chains} {other}>x>{one}") == "related_neighbors {other} x {one}"
+}
+
+test "trials that aren't neighbors may be linked" {
+  expect report(sound, "{chains} kat>leeuw") == ""
+}
+
+test "a word repeats even if its trials are far apart" {
+  again = Trial { prime: "hond", target: "bot", relation: :related(1) }
+  expect report(sound + [again], "{chains} hond>bot") == "repeated_word hond"
+}
+
+test "a control word matches a related prime of its own list" {
+  prime = each("kat", "tafel", "stoel")
+  control = Trial { prime: "tafel", target: "wolk", relation: :unrelated(prime) }
+  expect report(with_trial(1, control), "{chains} stoel") == "unmatched_control tafel {prime}"
+}
+
+test "a word that the study doesn't know isn't taken for an unrelated one" {
+  expect report(sound, chains.replace("wolk", "")) == "unusable_word wolk"
+}

@@ -1,0 +1,10 @@
+// What a list is made of. In each trial a participant sees the prime, and then the target.
+import json { Json }
+import ./criteria { Distance }
+
+// A related pair is direct at a distance of 1, and otherwise indirect. An unrelated pair's prime is
+// a control word, which is matched to the prime of a related pair.
+pub type Relation = related(distance: Distance) | unrelated(matched_to: Text)
+
+pub data Trial { prime: Text, target: Text, relation: Relation }
+pub Trial is Json
