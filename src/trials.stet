@@ -8,3 +8,18 @@ pub type Relation = related(distance: Distance) | unrelated(matched_to: Text)
 
 pub data Trial { prime: Text, target: Text, relation: Relation }
 pub Trial is Json
+
+pub fn Trial.distance(self) -> Distance? {
+  if @relation is :related(distance) { distance } else { none }
+}
+
+pub type Condition = direct | indirect | unrelated
+pub Condition is Json
+
+pub fn Condition.at(distance: Distance?) -> Condition {
+  match distance {
+    none => :unrelated
+    some(1) => :direct
+    some(_) => :indirect
+  }
+}
