@@ -24,6 +24,15 @@ pub fn Network.add_link(edit self, from: Node, to: Node) {
   @links[from].push(to)
 }
 
+pub fn Network.reversed(self) -> Network {
+  var backward = Network { links: List.filled(@size(), List<Node>()) }
+  for from, row in @links {
+    for to in row { backward.add_link(to, from) }
+  }
+
+  backward
+}
+
 // ## What a path is
 
 pub spec fn Network.has_link(self, from: Int, to: Int) -> Bool {

@@ -1,0 +1,219 @@
+// Proposes a list for a plan. Finding the longest list is NP-hard, so this is greedy: it takes the
+// words in a seeded random order, and puts each pair into any gap whose neighbors allow it. It
+// stops when the plan is filled, or when no missing pair fits into any gap.
+import bitset { BitSet }
+import random { Rng }
+import ./criteria { Criteria, Distance }
+import ./network { Network, Node }
+import ./norms { Measures, Norms, is_match }
+import ./plan { Plan }
+import ./trials { Relation, Trial }
+
+// An unlucky early pair can block the rest, so a short list is started afresh while that's cheap.
+// The work is counted and not timed, so that a seed always gives the same list.
+const max_attempts = 50
+const max_searches_before_retry = 5_000
+
+pub fn propose(plan: Plan, norms: Norms, criteria: Criteria) -> List<Trial> {
+  pool = Pool {
+    norms,
+    criteria,
+    backward: norms.network.reversed(),
+    measures: norms.words.map(word => norms.measures(word)),
+  }
+
+  var best = List<Trial>(), searches = 0
+  for attempt in 0..max_attempts {
+    var draft = Draft.new(pool, random.stream(plan.seed, attempt))
+    draft.fill(plan)
+    if draft.slots.size > best.size { best = draft.slots.map(slot => slot.trial) }
+
+    searches += draft.searches
+    if best.size == plan.size() or searches > max_searches_before_retry { break }
+  }
+
+  best
+}
+
+type Pool {
+  norms: read Norms,
+  criteria: Criteria,
+  backward: Network,
+  measures: List<Measures?>,  // By node. It's none for a word that can't be shown.
+}
+
+fn Pool.is_match(self, word: Node, ideal: Node) -> Bool {
+  @measures[word] is some(actual)
+    and @measures[ideal] is some(wanted)
+    and is_match(actual, wanted, @criteria)
+}
+
+// A trial that's in the draft.
+type Slot {
+  trial: Trial,
+  prime: Node,
+  target: Node,
+  related: BitSet,                // The words that its neighbors may not have.
+  controls: Int = 0,              // How many control words are matched to its prime.
+  may_get_control: Bool = false,  // It's related, and this round hasn't run out of its matches.
+}
+
+// Gap n is just before `slots[n]`, and one more gap is at the end.
+type Draft {
+  pool: read Pool,
+  rng: Rng,
+  words: List<Node>,    // Those that can be shown, shuffled.
+  is_free: List<Bool>,  // By node: whether it can be shown, and isn't in a slot yet.
+  slots: List<Slot> = [],
+  searches: Int = 0,
+}
+
+fn Draft.new(pool: Pool, take rng: Rng) -> Draft {
+  is_free = pool.measures.map(measures => measures is not none)
+  var words = List<Node>()
+  for node in 0..is_free.size {
+    if is_free[node] { words.push(node) }
+  }
+
+  rng.shuffle(edit words)
+  Draft { pool, rng, words, is_free }
+}
+
+// Each new trial opens two gaps, which may suit a pair that had no place in the round before.
+fn Draft.fill(edit self, plan: Plan) {
+  loop {
+    size_before = @slots.size
+    for quota in plan.quotas() {
+      found = @slots.count(slot => slot.trial.distance() == quota.distance)
+      goal = @slots.size + quota.count - found
+      match quota.distance {
+        some(distance) => @add_related_pairs(distance, goal)
+        none => @add_unrelated_pairs(goal)
+      }
+    }
+
+    if @slots.size == size_before { return }
+  }
+}
+
+// ## Related pairs
+
+fn Draft.add_related_pairs(edit self, distance: Distance, goal: Int) {
+  for i in 0..@words.size {
+    if @slots.size == goal { return }
+    prime = @words[i]
+    if @is_available(prime) and @related_target(prime, distance) is some(target) {
+      @insert(prime, target, :related(distance))
+    }
+  }
+}
+
+fn Draft.related_target(edit self, prime: Node, distance: Distance) -> Node? {
+  if @pool.norms.network.links[prime].is_empty() { return none }
+
+  @searches += 1
+  var targets = @pool.norms.network.rings(prime, distance)[distance].filter(word => @is_free[word])
+  if targets.is_empty() { return none }
+
+  gaps = @gaps_for(prime)
+  targets.retain(word => @fits_any(word, gaps))
+  if targets.is_empty() { return none }
+
+  closer_backward = BitSet.of(@pool.backward.rings(prime, distance - 1).join([]))
+  targets.retain(word => not closer_backward.has(word))
+  @rng.choice(targets)
+}
+
+// ## Unrelated pairs
+
+// The related pairs take turns, so one gets a second control word only when no other can get a
+// first.
+fn Draft.add_unrelated_pairs(edit self, goal: Int) {
+  for edit slot in @slots { slot.may_get_control = slot.trial.relation is :related(_) }
+
+  var tried = BitSet.new()
+  while @slots.size < goal {
+    at = @slots.find_min_by(slot => (not slot.may_get_control, slot.controls)) else return
+    if not @slots[at].may_get_control { return }
+
+    if @unrelated_pair(@slots[at].prime, @slots[at].target, edit tried) is some((control, target)) {
+      @slots[at].controls += 1
+      @insert(control, target, :unrelated(@slots[at].trial.prime))
+    } else {
+      @slots[at].may_get_control = false
+    }
+  }
+}
+
+// Finds a control word like `prime`. Its target is like `target` too, if there is such a one, since
+// it's the target that participants are timed on.
+fn Draft.unrelated_pair(edit self, prime: Node, target: Node, edit tried: BitSet) -> (Node, Node)? {
+  for i in 0..@words.size {
+    control = @words[i]
+    if not (@pool.is_match(control, prime) and tried.add(control) and @is_available(control)) {
+      continue
+    }
+
+    (gaps, related) = (@gaps_for(control), @related_to(control))
+    var fallback: Node? = none
+    for word in @words {
+      if not @is_free[word] or related.has(word) { continue }
+      if @pool.is_match(word, target) and @fits_any(word, gaps) { return (control, word) }
+      if fallback is none and @fits_any(word, gaps) { fallback = word }
+    }
+
+    if fallback is some(word) { return (control, word) }
+  }
+
+  none
+}
+
+// The words that can be shown and are within the study's depth of this one, including itself.
+fn Draft.related_to(edit self, word: Node) -> BitSet {
+  @searches += 2
+  depth = @pool.criteria.depth
+
+  var related = BitSet.new()
+  for ring in @pool.norms.network.rings(word, depth) + @pool.backward.rings(word, depth) {
+    for node in ring {
+      if @pool.measures[node] is not none { related.add(node) }
+    }
+  }
+
+  related
+}
+
+// ## Gaps
+
+fn Draft.fits(self, word: Node, gap: Size) -> Bool {
+  (gap == 0 or not @slots[gap - 1].related.has(word))
+    and (gap == @slots.size or not @slots[gap].related.has(word))
+}
+
+fn Draft.fits_any(self, word: Node, gaps: [Size]) -> Bool { gaps.any(gap => @fits(word, gap)) }
+
+fn Draft.is_available(self, word: Node) -> Bool {
+  @is_free[word] and any gap in 0..=@slots.size { @fits(word, gap) }
+}
+
+fn Draft.gaps_for(self, word: Node) -> List<Size> {
+  var gaps = List<Size>()
+  for gap in 0..=@slots.size {
+    if @fits(word, gap) { gaps.push(gap) }
+  }
+
+  gaps
+}
+
+fn Draft.insert(edit self, prime: Node, target: Node, take relation: Relation) {
+  gaps = @gaps_for(prime).filter(gap => @fits(target, gap))
+  gap = @rng.choice(gaps) else panic("a pair is only chosen if it fits into a gap")
+
+  var related = @related_to(prime)
+  related.add_all(@related_to(target))
+
+  trial = Trial { prime: @pool.norms.words[prime], target: @pool.norms.words[target], relation }
+  @slots.insert(gap, Slot { trial, prime, target, related })
+  @is_free[prime] = false
+  @is_free[target] = false
+}
