@@ -1,0 +1,167 @@
+// A slow, plain reading of SPEC.md, to compare the search and the audit with on small studies.
+import ./audit
+import ./criteria { Criteria }
+import ./norms { Frequency, Norms }
+import ./plan { Indirect, Plan }
+import ./search
+import ./trials { Trial }
+
+const word_count = 12
+const names: List<Text> = ["a", "b", "c", "d", "e", "f", "gg", "hh", "ii", "jj", "kkk", "lll"]
+const no_path = 99
+
+type Word = Int where 0 <= it < word_count
+type Few = Int where 0 <= it <= 3
+type Depth = Int where 1 <= it <= 3
+
+data Sample {
+  links: List<(Word, Word)>,
+  frequencies: [Few; word_count],
+  depth: Depth,
+  length_tolerance: Few,
+  frequency_tolerance_in_halves: Few,
+}
+
+// A control word has the prime that it's matched to, and a distance of 0.
+data Pair { prime: Word, target: Word, distance: Few, matched_to: Word }
+
+// ## The model
+
+data Model { sample: Sample, distances: List<List<Int>> }
+
+fn Model.new(sample: Sample) -> Model {
+  var distances = List.filled(word_count, List.filled(word_count, no_path))
+  for word in 0..word_count { distances[word][word] = 0 }
+  for _ in 0..word_count {
+    for edit row in distances {
+      for (cue, response) in sample.links { row[response] = min(row[response], row[cue] + 1) }
+    }
+  }
+
+  Model { sample, distances }
+}
+
+fn Model.are_apart(self, one: Word, other: Word) -> Bool {
+  min(@distances[one][other], @distances[other][one]) > @sample.depth
+}
+
+fn Model.allows_pair(self, pair: Pair, list: [Pair]) -> Bool {
+  Pair { prime, target, distance, matched_to } = pair
+  if distance > 0 {
+    return @distances[prime][target] == distance <= @distances[target][prime]
+  }
+
+  frequencies = @sample.frequencies
+  @are_apart(prime, target)
+    and list.any(other => other.distance > 0 and other.prime == matched_to)
+    and (names[prime].size - names[matched_to].size).abs() <= @sample.length_tolerance
+    and 2 * (frequencies[prime] - frequencies[matched_to]).abs()
+      <= frequencies[matched_to] * @sample.frequency_tolerance_in_halves
+}
+
+fn Model.allows(self, list: [Pair]) -> Bool {
+  var words = List<Word>()
+  for pair in list { words.extend([pair.prime, pair.target]) }
+  for i, word in words {
+    for j, earlier in words[..i] {
+      if word == earlier or (i / 2 == j / 2 + 1 and not @are_apart(word, earlier)) { return false }
+    }
+  }
+
+  list.all(pair => @allows_pair(pair, list))
+}
+
+fn Model.has_room(self, list: [Pair], distance: Few) -> Bool {
+  for prime in 0..word_count {
+    for target in 0..word_count {
+      for matched_to in 0..if distance == 0 { word_count } else { 1 } {
+        pair = Pair { prime, target, distance, matched_to }
+        if not @allows_pair(pair, list) { continue }
+        if any gap in 0..=list.size { @allows(list[..gap] + [pair] + list[gap..]) } { return true }
+      }
+    }
+  }
+
+  false
+}
+
+// ## To and from the code's types
+
+fn Sample.norms(self) -> Norms {
+  var norms = Norms.new()
+  for word, name in names {
+    norms.add_usable_word(name, Frequency.units(@frequencies[word]))
+  }
+
+  for (cue, response) in @links { norms.add_link(names[cue], names[response]) }
+  norms
+}
+
+fn Sample.criteria(self) -> Criteria {
+  Criteria {
+    depth: @depth,
+    length_tolerance: @length_tolerance,
+    frequency_tolerance_percent: 50 * @frequency_tolerance_in_halves,
+  }
+}
+
+fn Pair.trial(self) -> Trial {
+  Trial {
+    prime: names[@prime],
+    target: names[@target],
+    relation: if @distance > 0 { :related(@distance) } else { :unrelated(names[@matched_to]) },
+  }
+}
+
+fn word_named(name: Text) -> Word { names.find(name) else panic("the study has no such word") }
+
+fn pair_of(trial: Trial) -> Pair {
+  Pair {
+    prime: word_named(trial.prime),
+    target: word_named(trial.target),
+    distance: trial.distance() else 0,
+    matched_to: if trial.relation is :unrelated(prime) { word_named(prime) } else { 0 },
+  }
+}
+
+// ## Tests
+
+// `wanted` has the number of pairs at each distance.
+test "a list keeps the rules, and is short only if no missing pair fits anywhere" (
+  sample: Sample,
+  wanted: [Few; 4],
+  seed: u32,
+) {
+  plan = Plan {
+    unrelated: wanted[0],
+    direct: wanted[1],
+    indirect: [
+      Indirect { distance: 2, count: wanted[2] },
+      Indirect { distance: 3, count: wanted[3] },
+    ],
+    seed,
+  }
+
+  trials = search.propose(plan, sample.norms(), sample.criteria())
+  (model, list) = (Model(sample), trials.map(pair_of))
+
+  expect model.allows(list)
+  expect trials.size + plan.shortfalls(trials).sum(each => each.wanted - each.found) == wanted.sum()
+  for distance, count in wanted {
+    found = list.count(pair => pair.distance == distance)
+    expect found == count or (found < count and not model.has_room(list, distance))
+  }
+}
+
+test "the audit agrees with the model when a pair is slipped into a list" (
+  sample: Sample,
+  extra: Pair,
+  gap: Few,
+) {
+  (norms, criteria) = (sample.norms(), sample.criteria())
+  var list = search.propose(Plan { direct: 1, unrelated: 1 }, norms, criteria).map(pair_of)
+  list.insert(gap % (list.size + 1), extra)
+
+  trials = list.map(pair => pair.trial())
+  expect audit.problems(trials, norms, criteria).is_empty() == Model(sample).allows(list)
+}
