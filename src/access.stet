@@ -73,3 +73,15 @@ pub Studies is row_ids.Table {
 }
 
 pub fn studies(_: SignedIn<Text>) -> sql.Writable<Studies, sql.Everyone> { Studies.rows() }
+
+pub type Words {}
+
+Words is tables.OfParent {
+  Parent = Studies
+  name = "word"
+  parent_column = "study_id"
+}
+
+pub fn words(caller: SignedIn<Text>) -> sql.Writable<Words, sql.Children> {
+  Words.under(studies(caller).as_parents()).writable()
+}

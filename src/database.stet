@@ -37,5 +37,16 @@ pub Migrations is db.Schema {
           revision bigint not null default 0)
         """,
     ),
+    // Words sort by their bytes, so that a seed gives the same list in any database's locale.
+    db.step(
+      "create_word",
+      """
+        create table word (
+          study_id bigint not null references study,
+          word text collate "C" not null,
+          frequency numeric(17, 4) not null,
+          primary key (study_id, word))
+        """,
+    ),
   ]
 }

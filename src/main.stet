@@ -12,10 +12,12 @@ import ./access { Role }
 import ./accounts
 import ./database
 import ./studies
+import ./uploads
 
 fn add_routes(edit router: http.Router<Text>) {
   accounts.add_routes(edit router)
   studies.add_routes(edit router)
+  uploads.add_routes(edit router)
   router.health("/healthz", () => true)
 }
 

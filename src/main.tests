@@ -69,3 +69,34 @@ test "criteria that are out of range are refused" {
     }
   })
 }
+
+// ## Uploads
+
+// Runs a scene with study 1, its lead and an assistant.
+fn with_study(scene: fn(TestClient, TestClient)) {
+  with_server(() => {
+    lead = add_account("lotte", :researcher)
+    expect lead.post("/studies", new_study).status() == 201
+    scene(lead, add_account("arie", :assistant))
+  })
+}
+
+fn put_words(client: TestClient, rows: Str, study_id: Int = 1) -> Reply {
+  client.put("/studies/{study_id}/words", "word,frequency\n{rows.replace(" ", "\n")}", :text)
+}
+
+test "a word list replaces its study's last one, unless it has a bad row" {
+  with_study((lead, assistant) => {
+    expect put_words(assistant, "zon,1", study_id: 2).status() == 404
+    expect lead.post("/studies", new_study).status() == 201
+    expect put_words(assistant, "zon,1", study_id: 2).status() == 200
+
+    expect put_words(assistant, "kat,1 hond,2").int_at("row_count") == 2
+    expect put_words(assistant, "Leeuw,3").int_at("row_count") == 1
+    expect put_words(assistant, "tafel,1 stoel,veel").status() == 400
+
+    expect test_db.rows("select study_id, word from word order by 1")
+      == [["1", "leeuw"], ["2", "zon"]]
+    expect lead.get("/studies/1").int_at("revision") == 2
+  })
+}

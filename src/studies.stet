@@ -17,6 +17,9 @@ pub fn add_routes(edit router: http.Router<Text>) {
   router.query("GET /studies/:study_id", find)
 }
 
+// The limits of a route that reads or writes all of a study's data.
+pub const long_work = http.Options { time_limit: 5m, cpu: 60s, memory: 2 << 30 }
+
 // Reads a page's `after` and `limit` from the query string.
 pub type Paging = owned.Wanted<100>
 
@@ -50,4 +53,13 @@ fn list_studies(caller: SignedIn<Text>, paging: Paging) -> Page<Study> {
 // Fails with 404 if there's no such study.
 pub fn find(caller: SignedIn<Text>, edit tx: Tx, study_id: Int) -> Study {
   error.found(tx.find<Study>(access.studies(caller), study_id))
+}
+
+// Every change to a study's data begins with this, so they take turns, and a freeze can tell
+// whether the data that it audited is still current. Fails with 404 if there's no such study.
+pub fn start_revision(caller: SignedIn<Text>, edit tx: Tx, study_id: Int) {
+  _ = error.found(tx.execute_one<Int>("""
+    update {access.studies(caller)} set revision = revision + 1 where id = {study_id}
+    returning revision
+    """))
 }

@@ -1,0 +1,63 @@
+// Reads the CSV files that assistants upload. One bad row refuses the whole file, with its line.
+import csv { Csv }
+import error
+import sql { Row }
+import ./norms { Frequency }
+import ./spelling
+
+pub const max_bytes = 100_000_000
+pub const max_words = 1_000_000
+
+pub data WordFrequency is Csv, Row { word: Text, frequency: Frequency }
+
+pub fn read_words(file: [u8]) -> List<WordFrequency> {
+  var seen = Set<Text>()
+  read_rows<WordFrequency>(file, max_words, (row, line) => {
+    word = read_word(row.word, line)
+    if not seen.add(word) {
+      fail error.bad_request("line {line} repeats an earlier word")
+    }
+
+    WordFrequency { word, frequency: row.frequency }
+  })
+}
+
+fn read_word(cell: Str, line: Int) -> Text {
+  spelling.normalize(cell) else fail error.bad_request(
+    "a word must have 1 to {spelling.max_word_bytes} bytes and no control characters, on line {line}"
+  )
+}
+
+// `tidy` is given each row and its line.
+fn read_rows<T: Csv + Owned>(
+  file: [u8],
+  max_rows: Int,
+  tidy: fn(T, Int) -> T fails error.Error,
+) -> List<T> {
+  text = file.utf8() else fail error.bad_request("the file must be UTF-8")
+  separator = csv.guess_separator(text)
+
+  // A Dutch spreadsheet writes semicolons and decimal commas.
+  options = csv.RecordOptions {
+    trim_cells: true,
+    decimal_mark: if separator == ';' { :comma } else { :point },
+  }
+
+  var rows = List<T>()
+  {
+    var reader = csv.named_reader(text, separator, max_cells: 1_000)
+    reader.rename_columns(name => name.trim().lower_ascii())
+    while reader.next() {
+      if rows.size == max_rows { fail error.new(413, "the file has over {max_rows} rows") }
+      rows.push(tidy(reader.decode<T>(options) catch e { fail e.error() }, reader.line))
+    }
+  } catch csv.ParseError(e) {
+    fail e.error()
+  }
+
+  if rows.is_empty() {
+    fail error.bad_request("the file must have a header and at least one row")
+  }
+
+  rows
+}

@@ -1,0 +1,34 @@
+test "a word list may come from a program or from a Dutch spreadsheet" {
+  file = each(
+    "word,frequency\nleeuw,1.500\n",
+    "\u{feff}Frequency;Word;Note\r\n1,5; Leeuw ;dier\r\n",
+    "word\tfrequency\nleeuw\t1.5",
+  )
+  expect read_words(file) == [WordFrequency { word: "leeuw", frequency: 1.5 }]
+}
+
+test "a bad row is refused with its line" {
+  row = each("KAT,2", ",2", "hond,-1", "hond,veel", "hond,", "hond", "hond,1,5", "\"hond,2")
+  _ = read_words("word,frequency\nkat,1\n{row}\n") catch e {
+    expect e.status == 400 and e.reason.contains("line 3")
+    return
+  }
+
+  expect false
+}
+
+expect read_words("") fails error.Error { status: 400, .. }
+expect read_words("word,frequency\n") fails error.Error { status: 400, .. }
+expect read_words("kat,1\nhond,2\n") fails error.Error { status: 400, .. }
+expect read_words("word;frequency\nkat;1.500\n") fails error.Error { status: 400, .. }
+
+expect read_words(concat(["word,frequency\nzee", [0xeb], "n,1"])) fails error.Error {
+  status: 400,
+  ..,
+}
+
+test "a file may have as many rows as the limit, and no more" {
+  file = "word,frequency\nkat,1\nhond,2\n"
+  expect read_rows<WordFrequency>(file, 2, (row, _) => row).size == 2
+  expect read_rows<WordFrequency>(file, 1, (row, _) => row) fails error.Error { status: 413, .. }
+}
