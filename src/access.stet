@@ -85,3 +85,38 @@ Words is tables.OfParent {
 pub fn words(caller: SignedIn<Text>) -> sql.Writable<Words, sql.Children> {
   Words.under(studies(caller).as_parents()).writable()
 }
+
+pub type Uploads {}
+
+Uploads is tables.OfParent {
+  Parent = Studies
+  name = "upload"
+  parent_column = "study_id"
+  author_column = "uploaded_by"
+}
+
+fn all_uploads(caller: SignedIn<Text>) -> tables.Under<Uploads> {
+  Uploads.under(studies(caller).as_parents())
+}
+
+pub fn uploads(caller: SignedIn<Text>) -> sql.Rows<Uploads> { all_uploads(caller).readable() }
+
+pub fn own_uploads(caller: SignedIn<Text>) -> sql.Writable<Uploads, sql.Children> {
+  all_uploads(caller).mine(caller.owner())
+}
+
+pub fn uploads_to_withdraw(caller: SignedIn<Text>) -> tables.ByAnyone<Uploads> {
+  all_uploads(caller).by_anyone()
+}
+
+pub type Associations {}
+
+Associations is tables.OfParent {
+  Parent = Uploads
+  name = "association"
+  parent_column = "upload_id"
+}
+
+pub fn associations(caller: SignedIn<Text>) -> sql.Writable<Associations, sql.Children> {
+  Associations.under(all_uploads(caller).as_parents()).writable()
+}

@@ -48,5 +48,25 @@ pub Migrations is db.Schema {
           primary key (study_id, word))
         """,
     ),
+    db.step(
+      "create_upload",
+      """
+        create table upload (
+          id bigserial primary key,
+          study_id bigint not null references study,
+          digest bytea not null,
+          uploaded_by bigint not null references account,
+          uploaded_at timestamptz not null default now(),
+          row_count bigint not null,
+          byte_count bigint not null,
+          constraint uploaded_once unique (study_id, digest));
+        create table association (
+          upload_id bigint not null references upload on delete cascade,
+          cue text collate "C" not null,
+          response text collate "C" not null,
+          count bigint not null);
+        create index association_by_upload on association (upload_id)
+        """,
+    ),
   ]
 }

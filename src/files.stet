@@ -5,7 +5,10 @@ import sql { Row }
 import ./norms { Frequency }
 import ./spelling
 
+// A study's counts have to fit these limits together.
 pub const max_bytes = 100_000_000
+pub const max_associations = 2_000_000
+
 pub const max_words = 1_000_000
 
 pub data WordFrequency is Csv, Row { word: Text, frequency: Frequency }
@@ -19,6 +22,19 @@ pub fn read_words(file: [u8]) -> List<WordFrequency> {
     }
 
     WordFrequency { word, frequency: row.frequency }
+  })
+}
+
+type People = Int where 0 <= it <= 1_000_000_000
+
+// `count` people thought of `response` when they saw `cue`.
+pub data Association is Csv, Row { cue: Text, response: Text, count: People }
+
+pub fn read_counts(file: [u8]) -> List<Association> {
+  read_rows<Association>(file, max_associations, (row, line) => Association {
+    cue: read_word(row.cue, line),
+    response: read_word(row.response, line),
+    count: row.count,
   })
 }
 

@@ -32,3 +32,11 @@ test "a file may have as many rows as the limit, and no more" {
   expect read_rows<WordFrequency>(file, 2, (row, _) => row).size == 2
   expect read_rows<WordFrequency>(file, 1, (row, _) => row) fails error.Error { status: 413, .. }
 }
+
+expect read_counts("cue,response,count\nKat,Hond,12")
+  == [Association { cue: "kat", response: "hond", count: 12 }]
+
+test "a count is a whole number of people" {
+  count = each("-1", "1.5", "", "1000000001")
+  expect read_counts("cue,response,count\nkat,hond,{count}") fails error.Error { status: 400, .. }
+}

@@ -100,3 +100,49 @@ test "a word list replaces its study's last one, unless it has a bad row" {
     expect lead.get("/studies/1").int_at("revision") == 2
   })
 }
+
+fn upload(client: TestClient, rows: Str, study_id: Int = 1) -> Reply {
+  client.post("/studies/{study_id}/uploads", "cue,response,count\n{rows.replace(" ", "\n")}", :text)
+}
+
+fn stored_counts() -> Int { test_db.rows("select * from association").size }
+
+test "an upload is listed until it's withdrawn, and may then be sent again" {
+  with_study((lead, assistant) => {
+    id = upload(assistant, "kat,hond,5 kat,muis,2").int_at("id")
+    listed = lead.get("/studies/1/uploads")
+    expect listed.int_at("items.0.uploaded_by") == 3 and listed.int_at("items.0.row_count") == 2
+
+    expect lead.get("/studies/2/uploads").status() == 404
+    expect lead.post("/studies", new_study).status() == 201
+    expect lead.get("/studies/2/uploads").int_at("items.size") == 0
+    expect assistant.delete("/studies/2/uploads/{id}").status() == 404
+
+    expect assistant.delete("/studies/1/uploads/{id}").status() == 204 and stored_counts() == 0
+    expect upload(assistant, "kat,hond,5 kat,muis,2").status() == 201
+  })
+}
+
+test "a file with a bad row saves nothing" {
+  with_study((_, assistant) => {
+    reply = upload(assistant, "kat,hond,5 kat,muis,-2")
+    expect reply.status() == 400 and reply.contains("line 3") and stored_counts() == 0
+  })
+}
+
+test "a file that two people send at once counts once" {
+  with_study((lead, assistant) => {
+    senders = [lead, assistant]
+    statuses = tasks.map_index(2, i => upload(senders[i], "kat,hond,5").status())
+    expect statuses.sorted() == [201, 409] and stored_counts() == 1
+  })
+}
+
+test "an upload counts once and in full, whatever fails before it's retried" {
+  set_time_limit(5m)
+  with_study((_, assistant) => {
+    sender = assistant.with_header("idempotency-key", "k")
+    _ = simulate(() => upload(sender, "kat,hond,5 kat,muis,2"))
+    expect upload(sender, "kat,hond,5 kat,muis,2").status() == 201 and stored_counts() == 2
+  })
+}

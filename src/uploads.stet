@@ -1,17 +1,25 @@
 // The routes that change a study's data. Each reads its file first, and then saves it in one
 // transaction.
+import error
 import json { Json }
-import server/db { Tx }
-import server/http { SignedIn }
+import sha256
+import sql { Row }
+import server/db { Page, Tx }
+import server/http { Created, SignedIn }
+import server/row
 import server/verbs { Verbs }
 import ./access
-import ./files { WordFrequency }
-import ./studies
+import ./files { Association, WordFrequency }
+import ./studies { Paging }
 
 pub fn add_routes(edit router: http.Router<Text>) {
   router.with(http.Options { ..studies.long_work, max_body: files.max_bytes }, group => {
     group.change_after("PUT /studies/:study_id/words", read_words, replace_words)
+    group.change_after("POST /studies/:study_id/uploads", read_counts, add_upload)
+    group.change("DELETE /studies/:study_id/uploads/:id", withdraw_upload)
   })
+
+  router.query("GET /studies/:study_id/uploads", list_uploads)
 }
 
 // ## The word list
@@ -35,4 +43,75 @@ fn replace_words(caller: SignedIn<Text>, edit tx: Tx, file: WordFile) -> SavedWo
   SavedWords {
     row_count: tx.insert_all(access.words(caller).under_parent(file.study_id), file.words),
   }
+}
+
+// ## Association counts
+
+data CountFile { study_id: Int, digest: [u8; 32], byte_count: Int, rows: Frozen<List<Association>> }
+data Upload is Json, Row { id: Int, uploaded_by: Int, uploaded_at: Moment, row_count: Int }
+
+fn read_counts(
+  _: SignedIn<Text>,
+  take _key: http.CallKey,
+  request: http.Request,
+  study_id: Int,
+  body: http.Body,
+) -> CountFile {
+  request.compute(() => CountFile {
+    study_id,
+    digest: sha256.sha256(body.bytes),
+    byte_count: body.bytes.size,
+    rows: Frozen.of(files.read_counts(body.bytes)),
+  })
+}
+
+// Uploads add up, so a file that's sent twice would make links out of counts that are too low.
+fn add_upload(caller: SignedIn<Text>, edit tx: Tx, file: CountFile) -> Created<Upload> {
+  studies.start_revision(caller, edit tx, file.study_id)
+  upload = tx.execute_one<Upload>("""
+    insert into {access.own_uploads(caller).under_parent(file.study_id)}
+      (digest, row_count, byte_count)
+    values ({file.digest}, {file.rows.size}, {file.byte_count})
+    on conflict (study_id, digest) do nothing returning *
+    """)
+    else fail error.conflict("the study already has this file", code: "already_uploaded")
+
+  check_quota(caller, edit tx, file.study_id)
+  _ = tx.insert_all(access.associations(caller).under_parent(upload.id), file.rows)
+  Created(upload)
+}
+
+data Usage is Row { row_count: Int, byte_count: Int }
+
+// A study's counts all have to fit in the memory of one request.
+fn check_quota(caller: SignedIn<Text>, edit tx: Tx, study_id: Int) {
+  usage = row.required(tx.one<Usage>("""
+    select coalesce(sum(row_count), 0)::bigint as row_count,
+      coalesce(sum(byte_count), 0)::bigint as byte_count
+    from {access.uploads(caller)} where study_id = {study_id}
+    """))
+
+  if usage.row_count > files.max_associations or usage.byte_count > files.max_bytes {
+    fail error.conflict(
+      "a study holds at most {files.max_associations} rows and {files.max_bytes} bytes of counts",
+      code: "study_full",
+    )
+  }
+}
+
+fn withdraw_upload(caller: SignedIn<Text>, edit tx: Tx, study_id: Int, id: Int) {
+  studies.start_revision(caller, edit tx, study_id)
+  tx.must_change(
+    "delete from {access.uploads_to_withdraw(caller)} where study_id = {study_id} and id = {id}"
+  )
+}
+
+fn list_uploads(
+  caller: SignedIn<Text>,
+  edit tx: Tx,
+  study_id: Int,
+  paging: Paging,
+) -> Page<Upload> {
+  _ = studies.find(caller, edit tx, study_id)
+  tx.page<Upload>(access.uploads(caller).where("study_id = {study_id}"), "id", paging.page())
 }
