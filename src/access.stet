@@ -6,7 +6,7 @@ import keys
 import sql { Row }
 import server/auth
 import server/http { SignedIn, Staff }
-import server/row_ids
+import server/row_ids { Id }
 import server/tables
 import server/verbs
 
@@ -119,4 +119,26 @@ Associations is tables.OfParent {
 
 pub fn associations(caller: SignedIn<Text>) -> sql.Writable<Associations, sql.Children> {
   Associations.under(all_uploads(caller).as_parents()).writable()
+}
+
+pub fn associations_of(caller: SignedIn<Text>, study_id: Id<Studies>) -> sql.Rows<Associations> {
+  study = studies(caller).where("id = {study_id}")
+  Associations.under(Uploads.under(study.as_parents()).as_parents()).readable()
+}
+
+pub type Lists {}
+
+Lists is tables.OfParent {
+  Parent = Studies
+  name = "list"
+  parent_column = "study_id"
+}
+
+pub Lists is row_ids.Table {
+  Key = Int
+  fn column() -> row_ids.Column { Lists.whole(Studies.whole()).ids_in("id") }
+}
+
+pub fn lists(caller: SignedIn<Text>) -> sql.Writable<Lists, sql.Children> {
+  Lists.under(studies(caller).as_parents()).writable()
 }

@@ -68,5 +68,16 @@ pub Migrations is db.Schema {
         create index association_by_upload on association (upload_id)
         """,
     ),
+    db.step(
+      "create_list",
+      """
+        create table list (
+          id bigserial primary key,
+          study_id bigint not null references study,
+          revision bigint not null,
+          contents jsonb not null);
+        create index list_by_study on list (study_id, id)
+        """,
+    ),
   ]
 }

@@ -146,3 +146,85 @@ test "an upload counts once and in full, whatever fails before it's retried" {
     expect upload(sender, "kat,hond,5 kat,muis,2").status() == 201 and stored_counts() == 2
   })
 }
+
+// ## Drafts
+
+const one_of_each: Str = `{"direct":1,"indirect":[{"distance":2,"count":1}],"unrelated":1}`
+
+// This has just one pair of each kind. "tijger" isn't in the word list.
+fn add_sample_data(assistant: TestClient) {
+  expect put_words(assistant, "zon,70 maan,40 leeuw,15 strepen,5 tafel,16 wolk,6").status() == 200
+  counts = "zon,maan,30 leeuw,tijger,20 tijger,strepen,9 tafel,stoel,50 wolk,regen,25"
+  expect upload(assistant, counts).status() == 201
+}
+
+fn draft(client: TestClient, plan: Str = one_of_each) -> Reply {
+  client.post("/studies/1/lists", plan)
+}
+
+test "a list has a pair of each kind, and outlasts a restart" {
+  with_study((lead, assistant) => {
+    add_sample_data(assistant)
+    list = draft(assistant)
+    expect list.status() == 201
+      and list.int_at("trials.size") == 3
+      and list.json_at("shortfalls") == "[]"
+    expect list.contains(`{"prime":"zon","target":"maan","condition":"direct","distance":1}`)
+    expect list.contains(`{"prime":"leeuw","target":"strepen","condition":"indirect","distance":2}`)
+    expect list.contains(
+      `{"prime":"tafel","target":"wolk","condition":"unrelated","matched_to":"leeuw"}`
+    )
+
+    kill()
+    start([])
+    expect lead.get("/lists/1").body == list.body
+    expect lead.get("/studies/1/lists").int_at("items.size") == 1
+    expect lead.get("/lists/2").status() == 404 and lead.get("/studies/2/lists").status() == 404
+  })
+}
+
+test "a list that can't be filled reports its shortfall" {
+  with_study((_, assistant) => {
+    expect draft(assistant).int_at("shortfalls.size") == 3
+
+    add_sample_data(assistant)
+    list = draft(assistant, one_of_each.replace(`"count":1`, `"count":4`))
+    expect list.json_at("shortfalls")
+      == `[{"condition":"indirect","distance":2,"wanted":4,"found":1}]`
+  })
+}
+
+test "counts add up to a link across a study's own uploads and spellings" {
+  with_study((lead, assistant) => {
+    expect lead.post("/studies", new_study).status() == 201
+    expect upload(assistant, "zon,maan,50", study_id: 2).status() == 201
+    expect put_words(assistant, "zon,70 maan,40").status() == 200
+
+    expect upload(assistant, "zon,maan,1 Zon,MAAN,1").status() == 201
+    expect draft(assistant).int_at("trials.size") == 0
+    expect upload(assistant, "zon,maan,1").status() == 201
+    expect draft(assistant).int_at("trials.size") == 1
+  })
+}
+
+test "a list only shows words that are in both its study's word list and its counts" {
+  with_study((lead, assistant) => {
+    add_sample_data(assistant)
+    expect lead.post("/studies", new_study).status() == 201
+    expect put_words(assistant, "tafel,16", study_id: 2).status() == 200
+    expect upload(assistant, "zebra,paard,9", study_id: 2).status() == 201
+
+    expect put_words(assistant, "zon,70 maan,40 leeuw,15 strepen,5 zebra,15 wolk,6").status() == 200
+    expect draft(assistant).json_at("shortfalls")
+      == `[{"condition":"unrelated","wanted":1,"found":0}]`
+  })
+}
+
+test "a plan that the study could never fill is refused" {
+  with_study((_, assistant) => {
+    expect draft(assistant, `{}`).status() == 400
+    expect draft(assistant, `{"unrelated":5}`).status() == 400
+    expect draft(assistant, `{"direct":1001,"unrelated":1000}`).status() == 400
+    expect draft(assistant, `{"indirect":[{"distance":3,"count":1}]}`).status() == 400
+  })
+}

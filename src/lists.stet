@@ -1,0 +1,154 @@
+// The routes that draft a list and show it.
+import error
+import json { Json }
+import sql { Row }
+import server/db { Page, Tx }
+import server/http { Created, SignedIn }
+import server/row
+import server/row_ids { Id }
+import server/verbs { Verbs }
+import ./access { Lists }
+import ./audit
+import ./criteria { Criteria, Distance }
+import ./norms { Norms }
+import ./plan { Plan, Shortfall, max_trials }
+import ./search
+import ./studies { Paging }
+import ./study_data
+import ./trials { Condition, Trial }
+
+pub fn add_routes(edit router: http.Router<Text>) {
+  router.with(studies.long_work, group => {
+    group.change_after("POST /studies/:study_id/lists", draft, save_draft)
+  })
+
+  router.query("GET /studies/:study_id/lists", list_summaries)
+  router.query("GET /lists/:id", show)
+}
+
+// ## Drafting
+
+data NewList { study_id: Int, revision: Int, contents: Contents }
+
+fn draft(
+  caller: SignedIn<Text>,
+  take _key: http.CallKey,
+  request: http.Request,
+  study_id: Int,
+  plan: Plan,
+) -> NewList {
+  loaded = db.snapshot(tx => {
+    study = studies.find(caller, edit tx, study_id)
+    check_plan(plan, study.criteria)
+    study_data.load(caller, edit tx, study)
+  })
+
+  trials = request.compute(() => build(plan, loaded.norms(), loaded.study.criteria))
+  NewList { study_id, revision: loaded.study.revision, contents: Contents { plan, trials } }
+}
+
+fn check_plan(plan: Plan, criteria: Criteria) {
+  if not (1 <= plan.size() <= max_trials) {
+    fail error.bad_request("a list must ask for 1 to {max_trials} pairs")
+  }
+
+  if plan.unrelated == plan.size() {
+    fail error.bad_request("a list needs related pairs, for its control words to be matched to")
+  }
+
+  // Such a pair would count as unrelated too.
+  if plan.indirect.any(each => each.distance > criteria.depth) {
+    fail error.bad_request("a distance can't be over the study's depth, which is {criteria.depth}")
+  }
+}
+
+fn build(plan: Plan, norms: Norms, criteria: Criteria) -> List<Trial> {
+  claim audit.is_sound(result, norms, criteria)
+
+  trials = search.propose(plan, norms, criteria)
+  if not audit.problems(trials, norms, criteria).is_empty() {
+    panic("the search proposed a list that breaks a rule")
+  }
+
+  trials
+}
+
+fn save_draft(caller: SignedIn<Text>, edit tx: Tx, new: NewList) -> Created<ListView> {
+  saved = row.required(tx.execute_one<SavedList>("""
+    insert into {access.lists(caller).under_parent(new.study_id)} (revision, contents)
+    values ({new.revision}, {json.AsText(new.contents)}) returning *
+    """))
+  Created(saved.view())
+}
+
+// ## Showing
+
+pub data Contents { plan: Plan, trials: List<Trial> }
+pub Contents is Json { is_saved = true }
+
+// `revision` is that of the study's data when the list was drafted.
+pub data SavedList { id: Id<Lists>, study_id: Int, revision: Int, contents: json.AsText<Contents> }
+pub SavedList is Row
+
+pub data ListView {
+  id: Id<Lists>,
+  study_id: Int,
+  revision: Int,
+  plan: Plan,
+  shortfalls: List<Shortfall>,
+  trials: List<TrialView>,
+}
+
+pub ListView is Json
+pub ListView is row_ids.Searchable { skip trials }
+
+pub data TrialView {
+  prime: Text,
+  target: Text,
+  condition: Condition,
+  distance: Distance?,
+  matched_to: Text?,
+}
+
+pub fn SavedList.view(self) -> ListView {
+  Contents { plan, trials } = @contents.value
+  ListView {
+    id: @id,
+    study_id: @study_id,
+    revision: @revision,
+    plan,
+    shortfalls: plan.shortfalls(trials),
+    trials: trials.map(trial_view),
+  }
+}
+
+fn trial_view(trial: Trial) -> TrialView {
+  TrialView {
+    prime: trial.prime,
+    target: trial.target,
+    condition: Condition.at(trial.distance()),
+    distance: trial.distance(),
+    matched_to: if trial.relation is :unrelated(prime) { prime } else { none },
+  }
+}
+
+// Fails with 404 if there's no such list.
+pub fn find(caller: SignedIn<Text>, edit tx: Tx, id: Int) -> SavedList {
+  error.found(tx.find<SavedList>(access.lists(caller), id))
+}
+
+fn show(caller: SignedIn<Text>, edit tx: Tx, id: Int) -> ListView {
+  find(caller, edit tx, id).view()
+}
+
+data Summary is Json, Row { id: Int, revision: Int }
+
+fn list_summaries(
+  caller: SignedIn<Text>,
+  edit tx: Tx,
+  study_id: Int,
+  paging: Paging,
+) -> Page<Summary> {
+  _ = studies.find(caller, edit tx, study_id)
+  tx.page<Summary>(access.lists(caller).where("study_id = {study_id}"), "id", paging.page())
+}

@@ -1,0 +1,44 @@
+// Reads all of a study's data, as it is at one revision.
+import sql { Row }
+import server/db { Tx }
+import server/http { SignedIn }
+import ./access
+import ./files { WordFrequency }
+import ./norms { Norms }
+import ./studies { Study }
+
+data Link is Row { cue: Text, response: Text }
+
+pub type StudyData {
+  pub readonly study: Study,
+  usable_words: List<WordFrequency>,
+  links: List<Link>,
+}
+
+// The rows are sorted, so that a seed's list doesn't depend on how the data was split into files.
+pub fn load(caller: SignedIn<Text>, edit tx: Tx, study: Study) -> StudyData {
+  counts = access.associations_of(caller, study.id)
+
+  // A word that's in no upload would seem unrelated to everything, as nobody has measured it.
+  usable_words = tx.all<WordFrequency>("""
+    select word, frequency from {access.words(caller)}
+    where study_id = {study.id}
+      and word in (select unnest(array[association.cue, association.response]) from {counts})
+    order by word
+    """)
+
+  links = tx.all<Link>("""
+    select cue, response from {counts}
+    group by cue, response having sum(count) >= {study.criteria.min_count}
+    order by cue, response
+    """)
+
+  StudyData { study, usable_words, links }
+}
+
+pub fn StudyData.norms(self) -> Norms {
+  var norms = Norms.new()
+  for each in @usable_words { norms.add_usable_word(each.word, each.frequency) }
+  for link in @links { norms.add_link(link.cue, link.response) }
+  norms
+}
