@@ -35,7 +35,7 @@ spec fn is_sound_trial(trial: Trial, trials: [Trial], norms: Norms, criteria: Cr
     }
 }
 
-spec fn is_at_distance(trial: Trial, distance: Int, norms: Norms) -> Bool {
+pub spec fn is_at_distance(trial: Trial, distance: Int, norms: Norms) -> Bool {
   norms.reaches(trial.prime, trial.target, distance)
     and are_unrelated(trial.prime, trial.target, norms, distance - 1)
 }

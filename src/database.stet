@@ -1,5 +1,6 @@
 // The tables.
 import server/db
+import server/db_rules
 import server/idempotency_sql
 
 pub type Migrations {}
@@ -79,5 +80,16 @@ pub Migrations is db.Schema {
         create index list_by_study on list (study_id, id)
         """,
     ),
+    db.step(
+      "freeze_list",
+      """
+        alter table list
+          add column frozen_at timestamptz,
+          add column paths jsonb,
+          add constraint frozen_with_paths check ((frozen_at is null) = (paths is null))
+        """,
+    ),
+    db_rules.on_update("frozen_list_is_final", "list", "old.frozen_at is null"),
+    db_rules.on_delete("frozen_list_is_kept", "list", "old.frozen_at is null"),
   ]
 }

@@ -86,14 +86,28 @@ fn save_draft(caller: SignedIn<Text>, edit tx: Tx, new: NewList) -> Created<List
 pub data Contents { plan: Plan, trials: List<Trial> }
 pub Contents is Json { is_saved = true }
 
-// `revision` is that of the study's data when the list was drafted.
-pub data SavedList { id: Id<Lists>, study_id: Int, revision: Int, contents: json.AsText<Contents> }
+// An unrelated trial has no path.
+pub data Paths { by_trial: List<List<Text>?> }
+pub Paths is Json { is_saved = true }
+
+pub data SavedList {
+  id: Id<Lists>,
+  study_id: Int,
+  revision: Int,  // Of the study's data, when the list was frozen or else drafted.
+  contents: json.AsText<Contents>,
+  frozen_at: Moment?,
+  paths: json.AsText<Paths>?,
+}
+
 pub SavedList is Row
+
+pub fn SavedList.is_frozen(self) -> Bool { @frozen_at is not none }
 
 pub data ListView {
   id: Id<Lists>,
   study_id: Int,
   revision: Int,
+  frozen_at: Moment?,
   plan: Plan,
   shortfalls: List<Shortfall>,
   trials: List<TrialView>,
@@ -108,17 +122,24 @@ pub data TrialView {
   condition: Condition,
   distance: Distance?,
   matched_to: Text?,
+  path: List<Text>? = none,
 }
 
 pub fn SavedList.view(self) -> ListView {
   Contents { plan, trials } = @contents.value
+  var views = trials.map(trial_view)
+  if @paths is some(paths) {
+    for i, path in paths.value.by_trial { views[i].path = path }
+  }
+
   ListView {
     id: @id,
     study_id: @study_id,
     revision: @revision,
+    frozen_at: @frozen_at,
     plan,
     shortfalls: plan.shortfalls(trials),
-    trials: trials.map(trial_view),
+    trials: views,
   }
 }
 
@@ -141,7 +162,7 @@ fn show(caller: SignedIn<Text>, edit tx: Tx, id: Int) -> ListView {
   find(caller, edit tx, id).view()
 }
 
-data Summary is Json, Row { id: Int, revision: Int }
+data Summary is Json, Row { id: Int, revision: Int, frozen_at: Moment? }
 
 fn list_summaries(
   caller: SignedIn<Text>,

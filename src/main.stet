@@ -11,6 +11,7 @@ import server/http
 import ./access { Role }
 import ./accounts
 import ./database
+import ./freezing
 import ./lists
 import ./studies
 import ./uploads
@@ -20,6 +21,7 @@ fn add_routes(edit router: http.Router<Text>) {
   studies.add_routes(edit router)
   uploads.add_routes(edit router)
   lists.add_routes(edit router)
+  freezing.add_routes(edit router)
   router.health("/healthz", () => true)
 }
 

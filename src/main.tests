@@ -228,3 +228,115 @@ test "a plan that the study could never fill is refused" {
     expect draft(assistant, `{"indirect":[{"distance":3,"count":1}]}`).status() == 400
   })
 }
+
+// ## Freezing
+
+// Runs a scene with list 1, a full draft from the sample data.
+fn with_draft(scene: fn(TestClient, TestClient)) {
+  with_study((lead, assistant) => {
+    add_sample_data(assistant)
+    expect draft(assistant).int_at("trials.size") == 3
+    scene(lead, assistant)
+  })
+}
+
+fn freeze(client: TestClient) -> Reply { client.post("/lists/1/freeze", "") }
+
+test "only the lead freezes a list, and receives each related pair's path" {
+  with_draft((lead, assistant) => {
+    for other in [assistant, add_account("ruud", :researcher), admin()] {
+      expect freeze(other).status() == 403
+    }
+
+    expect not lead.get("/lists/1").contains("frozen_at")
+    frozen = freeze(lead)
+    expect frozen.status() == 200 and frozen.contains("frozen_at")
+    expect frozen.contains(`"distance":1,"path":["zon","maan"]}`)
+    expect frozen.contains(`"distance":2,"path":["leeuw","tijger","strepen"]}`)
+    expect frozen.contains(`"matched_to":"leeuw"}`)
+  })
+}
+
+test "a link that's uploaded after a draft stops its freeze, until it's withdrawn" {
+  with_draft((lead, assistant) => {
+    id = upload(assistant, "regen,tafel,3").int_at("id")
+    expect freeze(lead).status() == 409
+    expect lead.get("/lists/1/problems").json_at("problems")
+      == `[{"kind":"related_control","words":["wolk","regen","tafel"]}]`
+
+    expect assistant.delete("/studies/1/uploads/{id}").status() == 204
+    expect lead.get("/lists/1/problems").json_at("problems") == "[]"
+    expect freeze(lead).int_at("revision") == 4
+  })
+}
+
+test "the paths are those of the data at the freeze" {
+  with_draft((lead, assistant) => {
+    expect assistant.delete("/studies/1/uploads/1").status() == 204
+    counts = "zon,maan,3 leeuw,zebra,3 zebra,strepen,3 tafel,wolk,2"
+    expect upload(assistant, counts).status() == 201
+    expect freeze(lead).contains(`["leeuw","zebra","strepen"]`)
+  })
+}
+
+test "a frozen list stays as it is when the data changes" {
+  with_draft((lead, assistant) => {
+    frozen = freeze(lead)
+    expect assistant.delete("/studies/1/uploads/1").status() == 204
+    expect assistant.get("/lists/1").body == frozen.body and freeze(lead).body == frozen.body
+    expect lead.get("/lists/1/problems").contains("no_path_at_distance")
+  })
+}
+
+test "the database itself refuses to change or delete a frozen list" {
+  with_draft((lead, _) => {
+    with db.Pool = db.new_pool(), db.Db = test_db.of_scene() {
+      expect db.execute("update list set revision = 1") == 1
+      expect freeze(lead).status() == 200
+      expect db.execute("update list set revision = 1") fails _
+      expect db.execute("delete from list") fails _
+    }
+  })
+}
+
+// A transaction that the database stalls for seconds is rolled back, with a 503 that asks for a
+// retry.
+fn patiently(send: fn() -> Reply) -> Reply {
+  reply = send()
+  if reply.status() == 503 { send() } else { reply }
+}
+
+test "freezes that race with an upload agree, and never approve the data that it spoils" {
+  set_time_limit(5m)
+  with_draft((lead, assistant) => {
+    replies = simulate(only: [:slow], () => tasks.map_index(3, i => {
+      patiently(() => if i == 0 { upload(assistant, "regen,tafel,3") } else { freeze(lead) })
+    }))
+
+    list = lead.get("/lists/1")
+    expect replies[0].status() == 201 and list.int_at("revision") == 2
+    expect replies[1..].all(reply => reply.status() == 409 or reply.body == list.body)
+    expect list.contains("frozen_at") == replies[1..].any(reply => reply.status() == 200)
+  })
+}
+
+test "a freeze is refused if the data changes between its audit and its commit" {
+  with_draft((lead, _) => {
+    with db.Pool = db.new_pool(), db.Db = test_db.of_scene() {
+      _ = tasks.map_index(2, i => {
+        if i == 0 {
+          // This stands for a large upload that's under way.
+          db.transaction_no_retry(tx => {
+            _ = tx.execute_and_count("update study set revision = revision + 1")
+            wait(1s)
+          })
+        } else {
+          wait(500ms)
+          expect freeze(lead).contains("data_changed")
+        }
+      })
+    }
+
+    expect not lead.get("/lists/1").contains("frozen_at")
+  })
+}

@@ -68,7 +68,7 @@ pub fn Norms.shortest_path(self, start: Str, end: Str, depth: Size) -> List<Text
   claim if result is some(path) {
     @is_path(path, start, end)
       and path.size - 1 <= depth
-      and @reaches(start, end, path.size - 1)
+      and (every steps in path.size - 1..=depth { @reaches(start, end, steps) })
       and not @reaches(start, end, path.size - 2)
   }
 
