@@ -1,0 +1,144 @@
+#!/usr/bin/env python3
+"""Takes a study with the most rows allowed through the built server, and checks its frozen list."""
+import collections
+import json
+import os
+import random
+import subprocess
+import sys
+import time
+import urllib.error
+import urllib.request
+
+ADMIN = "the admin's token for this script"
+DEPTH, MIN_COUNT, PERCENT = 3, 5, 10
+WORDS, CUES, RESPONSES_PER_CUE = 1_000_000, 20_000, 100
+PLAN = {
+    "direct": 400,
+    "indirect": [{"distance": 2, "count": 300}, {"distance": 3, "count": 300}],
+    "unrelated": 1000,
+}
+
+
+def call(method, path, body=None):
+    is_csv = isinstance(body, str)
+    request = urllib.request.Request(
+        f"http://127.0.0.1:{os.environ['PORT']}{path}",
+        method=method,
+        data=None if body is None else (body if is_csv else json.dumps(body)).encode(),
+        headers={
+            "authorization": f"Bearer {ADMIN}",
+            "content-type": "text/csv" if is_csv else "application/json",
+        },
+    )
+    started = time.monotonic()
+    try:
+        reply = urllib.request.urlopen(request, timeout=330)
+    except urllib.error.HTTPError as refusal:
+        reply = refusal
+    text = reply.read()
+    print(f"{method} {path}: {reply.status} in {time.monotonic() - started:.1f} s", flush=True)
+    return reply.status, text
+
+
+def expect(status, method, path, body=None):
+    actual, text = call(method, path, body)
+    assert actual == status, text
+    return json.loads(text) if text else None
+
+
+def wait_until_ready():
+    for _ in range(300):
+        try:
+            return call("GET", "/healthz")
+        except OSError:
+            time.sleep(0.1)
+    sys.exit("the server didn't start")
+
+
+def generate():
+    """As in real norms, a few words are everyone's response, and most responses are given once."""
+    rng = random.Random(1)
+    frequencies = {f"w{i}": 1 + 10_000_000 // (i + 10) for i in range(WORDS)}
+    counts = [
+        (f"w{cue}", f"w{int(5 * CUES * rng.random() ** 4)}", 1 + 40 // rank)
+        for cue in range(CUES)
+        for rank in range(1, RESPONSES_PER_CUE + 1)
+    ]
+    return frequencies, counts
+
+
+def as_csv(header, rows):
+    return "\n".join([header] + [",".join(map(str, row)) for row in rows])
+
+
+def check_list(trials, frequencies, counts):
+    totals, links = collections.Counter(), collections.defaultdict(set)
+    for cue, response, count in counts:
+        totals[cue, response] += count
+        if totals[cue, response] >= MIN_COUNT:
+            links[cue].add(response)
+
+    def distance(start, end):
+        reached = {start}
+        for steps in range(1, DEPTH + 1):
+            reached = reached.union(*(links[word] for word in reached))
+            if end in reached:
+                return steps
+        return DEPTH + 1
+
+    def are_unrelated(one, other):
+        return min(distance(one, other), distance(other, one)) > DEPTH
+
+    pairs = [(trial["prime"], trial["target"]) for trial in trials]
+    assert len({word for pair in pairs for word in pair}) == 2 * len(trials)
+    for first, second in zip(pairs, pairs[1:]):
+        assert all(are_unrelated(one, other) for one in first for other in second)
+
+    related_primes = {trial["prime"] for trial in trials if trial["condition"] != "unrelated"}
+    for trial, (prime, target) in zip(trials, pairs):
+        if trial["condition"] == "unrelated":
+            ideal = trial["matched_to"]
+            assert are_unrelated(prime, target) and ideal in related_primes
+            assert len(prime) == len(ideal)
+            assert 100 * abs(frequencies[prime] - frequencies[ideal]) <= PERCENT * frequencies[ideal]
+        else:
+            path = trial["path"]
+            assert distance(prime, target) == trial["distance"] <= distance(target, prime)
+            assert (path[0], path[-1], len(path)) == (prime, target, trial["distance"] + 1)
+            assert all(response in links[cue] for cue, response in zip(path, path[1:]))
+
+
+def run_study():
+    frequencies, counts = generate()
+    criteria = {
+        "depth": DEPTH,
+        "min_count": MIN_COUNT,
+        "length_tolerance": 0,
+        "frequency_tolerance_percent": PERCENT,
+    }
+    study_id = expect(201, "POST", "/studies", {"name": "Groot", "criteria": criteria})["id"]
+    study = f"/studies/{study_id}"
+    expect(200, "PUT", f"{study}/words", as_csv("word,frequency", frequencies.items()))
+    upload = expect(201, "POST", f"{study}/uploads", as_csv("cue,response,count", counts))
+    expect(409, "POST", f"{study}/uploads", "cue,response,count\nte,veel,1")
+
+    draft = expect(201, "POST", f"{study}/lists", PLAN)
+    assert expect(201, "POST", f"{study}/lists", PLAN)["trials"] == draft["trials"]
+    assert expect(200, "GET", f"/lists/{draft['id']}/problems")["problems"] == []
+    frozen = expect(200, "POST", f"/lists/{draft['id']}/freeze")
+    expect(204, "DELETE", f"{study}/uploads/{upload['id']}")
+
+    found = collections.Counter(trial.get("distance") for trial in frozen["trials"])
+    assert found == {1: 400, 2: 300, 3: 300, None: 1000} and frozen["shortfalls"] == [], found
+    check_list(frozen["trials"], frequencies, counts)
+
+
+if __name__ == "__main__":
+    server = subprocess.Popen([os.environ["PROGRAM"]], env={**os.environ, "ADMIN_TOKEN": ADMIN})
+    try:
+        wait_until_ready()
+        run_study()
+    finally:
+        server.terminate()
+        server.wait()
