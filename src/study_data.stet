@@ -20,10 +20,16 @@ pub fn load(caller: SignedIn<Text>, edit tx: Tx, study: Study) -> StudyData {
   counts = access.associations_of(caller, study.id)
 
   // A word that's in no upload would seem unrelated to everything, as nobody has measured it.
+  // This is a union and not a join, because Postgres takes a new study to have almost no words, and
+  // would scan all of its counts for each one.
   usable_words = tx.all<WordFrequency>("""
-    select word, frequency from {access.words(caller)}
-    where study_id = {study.id}
-      and word in (select unnest(array[association.cue, association.response]) from {counts})
+    select word, max(frequency) as frequency
+    from (
+      select word, frequency from {access.words(caller)} where study_id = {study.id}
+      union all
+      select distinct unnest(array[cue, response]), null::numeric from {counts}
+    ) as listed_or_measured
+    group by word having count(*) = 2
     order by word
     """)
 
