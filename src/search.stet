@@ -81,9 +81,11 @@ fn Draft.new(pool: Pool, take rng: Rng) -> Draft {
 
 // Each new trial opens two gaps, which may suit a pair that had no place in the round before.
 fn Draft.fill(edit self, plan: Plan) {
+  // Longer chains go first, since each of their links could be taken for a shorter pair.
+  quotas = plan.quotas().sorted_by(quota => -(quota.distance else 0))
   loop {
     size_before = @slots.size
-    for quota in plan.quotas() {
+    for quota in quotas {
       found = @slots.count(slot => slot.trial.distance() == quota.distance)
       goal = @slots.size + quota.count - found
       match quota.distance {

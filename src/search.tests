@@ -48,3 +48,9 @@ test "control words are spread over the primes, and get a similar target where t
 }
 
 expect propose(Plan { direct: 1, unrelated: 1 }, norms_of(""), to_depth(2)).is_empty()
+
+test "direct pairs don't use up the chains that indirect pairs need" {
+  chains = List.filled_by(20, i => "a{i}>b{i}>c{i} d{i}>e{i}").join(" ")
+  plan = Plan { direct: 20, indirect: [Indirect { distance: 2, count: 20 }] }
+  expect propose(plan, norms_of(chains), to_depth(2)).size == 40
+}
