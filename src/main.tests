@@ -340,3 +340,24 @@ test "a freeze is refused if the data changes between its audit and its commit" 
     expect not lead.get("/lists/1").contains("frozen_at")
   })
 }
+
+test "a stranger can reach nothing of a study" {
+  with_draft((_, _) => {
+    stranger = with_token("stranger", "a token that was never issued")
+    for path in [
+      "/studies/1", "/studies/1/uploads", "/studies/1/lists", "/lists/1", "/lists/1/problems",
+    ] {
+      expect stranger.get(path).status() == 401
+    }
+
+    writes = [
+      stranger.post("/studies", new_study),
+      put_words(stranger, "kat,1"),
+      upload(stranger, "kat,hond,5"),
+      stranger.delete("/studies/1/uploads/1"),
+      draft(stranger),
+      freeze(stranger),
+    ]
+    expect writes.all(reply => reply.status() == 401)
+  })
+}
