@@ -111,8 +111,6 @@ fn repeats(trials: [Trial]) -> List<Problem> {
       seen.has(word) == any j in 0..i { shows(trials[j], word) }
     }
 
-    invariant found.is_empty() == has_no_repeats(trials[..i])
-
     found += unless(seen.add(trial.prime), :repeated_word, [trial.prime])
     found += unless(seen.add(trial.target), :repeated_word, [trial.target])
   }

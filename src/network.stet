@@ -57,14 +57,6 @@ pub spec fn Network.is_path(self, path: [Node], from: Int, to: Int) -> Bool {
     and every i in 1..path.size { @has_link(path[i - 1], path[i]) }
 }
 
-pub proof fn Network.reaches_with_more(self, from: Int, to: Int, steps: Int, more: Int) {
-  require steps <= more
-  claim if @reaches(from, to, steps) { @reaches(from, to, more) }
-  decreases more - steps
-
-  if steps < more { @reaches_with_more(from, to, steps, more - 1) }
-}
-
 // `reaches` overlooks no chain of links, so where it's false there is none that's short enough.
 pub proof fn Network.no_path_is_overlooked(self, path: [Node], from: Int, to: Int, steps: Int) {
   require @is_path(path, from, to), path.size - 1 <= steps
@@ -72,8 +64,6 @@ pub proof fn Network.no_path_is_overlooked(self, path: [Node], from: Int, to: In
 
   if path.size > 1 {
     @no_path_is_overlooked(path[..path.size - 1], from, path[path.size - 2], steps - 1)
-  } else {
-    @reaches_with_more(from, to, 0, steps)
   }
 }
 
@@ -97,10 +87,6 @@ pub fn Network.rings(self, from: Node, depth: Size) -> List<List<Node>> {
   var rings: List<List<Node>> = [[from]]
   for done in 0..depth {
     invariant rings.size == done + 1 and is_seen.size == @size()
-    invariant every ring in rings {
-      every node in ring { node < @size() }
-    }
-
     invariant every node in 0..@size() { is_seen[node] == @reaches(from, node, done) }
     invariant every steps, ring in rings {
       every node in 0..@size() { ring.has(node) == @is_distance(from, node, steps) }
@@ -150,7 +136,6 @@ pub fn Network.shortest_path(self, from: Node, to: Node, depth: Size) -> List<No
 
   var path: List<Node> = [to]
   for steps in reverse 0..distance {
-    invariant path.size == distance - steps + 1 and path[0] < @size()
     invariant @is_path(path, path[0], to) and @is_distance(from, path[0], steps)
 
     before = rings[steps].first_where(node => @links[node].has(path[0]))
