@@ -16,3 +16,19 @@
 5. Every pair that was asked for is either in the list or reported as missing. The criteria are never loosened to fill a list.
 6. Only a study's lead freezes a list, and only if it keeps rules 1 to 4 on the study's data at that moment. After that it never changes.
 7. An upload counts once and in full, or not at all.
+
+## Other rules
+- A study's criteria and lead never change. Its `revision` goes up with each change to its data, and a list has the revision at which it was frozen, or else drafted.
+- The same data, plan and seed give the same list.
+- A list is short only if no missing pair fits anywhere in it. A short list may still be frozen.
+- A plan needs a related pair, and no distance in it may be over the study's depth.
+- Related primes take turns to get a control word. One that has no match stays in the list, and another may then get two.
+- A control word's target resembles the target of the pair that it's matched to, if such a word fits. That's a preference, and not a rule.
+- Only trials that are next to each other are neighbors.
+- A path may pass through words that aren't in the word list, and through the words of trials further away.
+- Freezing a frozen list returns it as it is. A freeze gets 409 `data_changed` if the data changes during its audit.
+- Case, extra spaces, invisible characters, curly apostrophes and the ligature ĳ don't make a different word, but accents do. "ij" is two letters.
+- A file is UTF-8, with a header, and its other columns are ignored. Commas, tabs, bars or semicolons separate its cells, and with semicolons a fraction has a decimal comma. A frequency has at most four decimals.
+- A word list may have each word once. Counts may repeat a pair, and then add up. A file of counts whose bytes the study already has gets 409 `already_uploaded`.
+- The limits are a depth of 20, 2,000 trials in a list, 400 bytes in a word, 100 MB in a file, a million words in a word list, and two million rows or 100 MB of counts in a study.
+- A request that takes over five minutes fails, and is never reported as a shortfall.

@@ -1,3 +1,77 @@
 # Words Far Enough Apart
 
-An HTTP service on Postgres that builds word lists for priming experiments from word association counts.
+An HTTP service on Postgres that builds word lists for priming experiments. Assistants upload word association counts and word frequencies. The service follows the associations to draft lists of direct, indirect and unrelated pairs, with no related words in neighboring trials. The study's lead freezes a list, and receives the path that connects each related pair.
+
+## Running it
+
+Build it with `stet build`. It needs Postgres 14 or later at `DATABASE_URL`, and listens on `HOST` and `PORT` (127.0.0.1:8080). If `DATABASE_URL` isn't set, `with-database` starts a development database:
+
+    export ADMIN_TOKEN=$(openssl rand -hex 16)
+    kit/bin/with-database tmp/main &
+
+Add a researcher, and take a small study from start to finish:
+
+    api() { route=$1; shift; curl -s "127.0.0.1:8080$route" -H "Authorization: Bearer $TOKEN" "$@"; echo; }
+    TOKEN=$ADMIN_TOKEN
+    api /accounts --json '{"name": "Lotte", "role": "researcher"}'
+    TOKEN=$(api /accounts/2/token -X POST | cut -d '"' -f 4)
+
+    api /studies --json '{"name": "Leeuw en strepen", "criteria":
+      {"depth": 2, "min_count": 3, "length_tolerance": 0, "frequency_tolerance_percent": 10}}'
+    printf '%s\n' word,frequency zon,70 maan,40 leeuw,15 strepen,5 tafel,16 wolk,6 |
+      api /studies/1/words -X PUT -H 'Content-Type: text/csv' --data-binary @-
+    printf '%s\n' cue,response,count zon,maan,30 leeuw,tijger,20 tijger,strepen,9 tafel,stoel,50 wolk,regen,25 |
+      api /studies/1/uploads -H 'Content-Type: text/csv' --data-binary @-
+    api /studies/1/lists --json '{"direct": 2, "indirect": [{"distance": 2, "count": 1}], "unrelated": 1}'
+    api /lists/1/freeze -X POST
+
+The frozen list has its trials in the order to show them, and says that it's one direct pair short:
+
+```json
+"shortfalls": [{"condition": "direct", "distance": 1, "wanted": 2, "found": 1}],
+"trials": [
+  {"prime": "leeuw", "target": "strepen", "condition": "indirect", "distance": 2, "path": ["leeuw", "tijger", "strepen"]},
+  {"prime": "zon", "target": "maan", "condition": "direct", "distance": 1, "path": ["zon", "maan"]},
+  {"prime": "tafel", "target": "wolk", "condition": "unrelated", "matched_to": "leeuw"}
+]
+```
+
+## The API
+
+Each account is an `assistant`, a `researcher` or an `admin`, and sends its bearer token.
+
+| Route | Who | What |
+|-|-|-|
+| `POST /accounts`, `POST /accounts/:id/token` | An admin | Add an account, or replace its token |
+| `POST /studies` | A researcher or an admin | Start a study, and become its lead |
+| `GET /studies`, `GET /studies/:id` | Any account | Read studies |
+| `PUT /studies/:id/words` | Any account | Replace the words that lists may show: CSV with `word` and `frequency` |
+| `POST /studies/:id/uploads` | Any account | Add counts: CSV with `cue`, `response` and `count` |
+| `GET /studies/:id/uploads`, `DELETE /studies/:id/uploads/:id` | Any account | List or withdraw uploads |
+| `POST /studies/:id/lists` | Any account | Draft a list. Give another `seed` for another draw |
+| `GET /studies/:id/lists`, `GET /lists/:id` | Any account | Read lists |
+| `GET /lists/:id/problems` | Any account | Audit a list against the current data, with the path of each accidental link |
+| `POST /lists/:id/freeze` | The study's lead | Freeze a list and get its paths, or get 409 if it has problems |
+| `GET /healthz` | Anyone | See whether the server is ready |
+
+Collections take `limit` and `after`, which is the last page's `next`. Writes to studies and lists take an `Idempotency-Key`.
+
+| Criterion | Meaning |
+|-|-|
+| `depth` | Two words are related if at most this many links lead from either to the other |
+| `min_count` | A cue is linked to a response once this many people gave it, over all uploads. The default is 1 |
+| `length_tolerance` | How many letters longer or shorter a control word may be than the prime it's `matched_to` |
+| `frequency_tolerance_percent` | How far its frequency may be from that prime's. Upload counts or uses per million, and not a log scale |
+
+Association networks are dense. If lists come out very short, nearly every word is probably within `depth` of every other.
+
+## What's proved and what's tested
+
+**Proved:**
+- The audit passes a list exactly when no word repeats, each word is one that may be shown, each related pair has exactly its stated distance with no shorter way back, each control word matches a related prime and has no path to or from its target within the depth, and no such path joins two neighboring trials.
+- The step that approves a freeze accepts just those lists, and gives each related pair a real path of its stated length.
+- The shortfalls name each kind of pair that a list has too few of, with the right numbers.
+
+**Checked at run time:** the search that proposes a list isn't proved, so every draft goes through the audit before it's saved. The database refuses a second copy of an upload, and any change to a frozen list.
+
+**Only tested:** that the search fills a list as far as it can, and never past its plan (against a brute-force model); reading CSV; spelling words and counting their letters; adding counts up into the links that the audit is given; saving and showing lists; who may do what; and races and crashes. test/large_study.py takes two million rows of counts through the built server, and checks the frozen list independently.
