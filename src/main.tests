@@ -143,6 +143,9 @@ test "an upload counts once and in full, whatever fails before it's retried" {
   with_study((_, assistant) => {
     sender = assistant.with_header("idempotency-key", "k")
     _ = simulate(() => upload(sender, "kat,hond,5 kat,muis,2"))
+
+    // A request that lost its database can't free its key, so a retry gets 503 until that lapses.
+    wait(30s)
     expect upload(sender, "kat,hond,5 kat,muis,2").status() == 201 and stored_counts() == 2
   })
 }
