@@ -14,20 +14,51 @@ pub fn Network.new() -> Network { Network {} }
 pub fn Network.size(self) -> Size { @links.size }
 
 pub fn Network.add_node(edit self) -> Node {
+  claim result == (old self).size() and @size() == result + 1
+  claim every one: Int {
+    every other: Int { @has_link(one, other) == (old self).has_link(one, other) }
+  }
+
   @links.push([])
   @links.size - 1
 }
 
 pub fn Network.add_link(edit self, from: Node, to: Node) {
   require from < @size(), to < @size()
+  claim @size() == (old self).size()
+  claim every one: Int {
+    every other: Int {
+      @has_link(one, other) == ((old self).has_link(one, other) or (one == from and other == to))
+    }
+  }
 
   @links[from].push(to)
 }
 
 pub fn Network.reversed(self) -> Network {
+  claim result.size() == @size()
+  claim every one in 0..@size() {
+    every other in 0..@size() { result.has_link(other, one) == @has_link(one, other) }
+  }
+
   var backward = Network { links: List.filled(@size(), List<Node>()) }
   for from, row in @links {
-    for to in row { backward.add_link(to, from) }
+    invariant every one in 0..@size() {
+      every other in 0..@size() {
+        backward.has_link(other, one) == (one < from and @has_link(one, other))
+      }
+    }
+
+    for i, to in row {
+      invariant every one in 0..@size() {
+        every other in 0..@size() {
+          backward.has_link(other, one)
+            == ((one < from and @has_link(one, other)) or (one == from and row[..i].has(other)))
+        }
+      }
+
+      backward.add_link(to, from)
+    }
   }
 
   backward

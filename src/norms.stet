@@ -23,6 +23,7 @@ pub fn Norms.new() -> Norms { Norms {} }
 
 fn Norms.add_word(edit self, word: Str) -> Node {
   claim @nodes.get(word) == result and @words.size >= (old @words).size
+  claim @has_same_links(old self) and identical(@frequencies, old @frequencies)
 
   if @nodes.get(word) is some(node) { return node }
   node = @network.add_node()
@@ -32,11 +33,24 @@ fn Norms.add_word(edit self, word: Str) -> Node {
 }
 
 pub fn Norms.add_usable_word(edit self, word: Str, frequency: Frequency) {
+  claim @has_same_links(old self) and @frequencies.get(word) == frequency
+  claim every other: Text {
+    other == word or @frequencies.get(other) == (old @frequencies).get(other)
+  }
+
   _ = @add_word(word)
   @frequencies[word] = frequency
 }
 
 pub fn Norms.add_link(edit self, cue: Str, response: Str) {
+  claim identical(@frequencies, old @frequencies)
+  claim every one: Text {
+    every other: Text {
+      @has_link(one, other)
+        == ((old self).has_link(one, other) or (one == cue and other == response))
+    }
+  }
+
   from = @add_word(cue)
   to = @add_word(response)
   @network.add_link(from, to)
@@ -46,6 +60,12 @@ pub fn Norms.add_link(edit self, cue: Str, response: Str) {
 
 pub spec fn Norms.has_link(self, cue: Str, response: Str) -> Bool {
   @nodes.get(cue) is some(from) and @nodes.get(response) is some(to) and @network.has_link(from, to)
+}
+
+pub spec fn Norms.has_same_links(self, other: Norms) -> Bool {
+  every cue: Text {
+    every response: Text { @has_link(cue, response) == other.has_link(cue, response) }
+  }
 }
 
 // Whether following at most `steps` links leads from one word to the other.
@@ -60,6 +80,17 @@ pub spec fn Norms.is_path(self, path: [Text], start: Str, end: Str) -> Bool {
     and path[0] == start
     and path[path.size - 1] == end
     and every i in 1..path.size { @has_link(path[i - 1], path[i]) }
+}
+
+// `reaches` overlooks no chain of words, however the network numbers them.
+pub proof fn Norms.no_path_is_overlooked(self, path: [Text], start: Str, end: Str, steps: Int) {
+  require @is_path(path, start, end), 1 <= path.size - 1 <= steps
+  claim @reaches(start, end, steps)
+
+  prove every i in 0..path.size { @nodes.has(path[i]) } by { prove @has_link(path[0], path[1]) }
+
+  nodes = path.map(word => @nodes.get(word) else 0)
+  @network.no_path_is_overlooked(nodes, nodes[0], nodes[nodes.size - 1], steps)
 }
 
 // Returns a path with the fewest links, including both ends, unless it needs more than `depth`.

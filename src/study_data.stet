@@ -42,9 +42,42 @@ pub fn load(caller: SignedIn<Text>, edit tx: Tx, study: Study) -> StudyData {
   StudyData { study, usable_words, links }
 }
 
+spec fn has_link(links: [Link], cue: Str, response: Str) -> Bool {
+  any link in links { link.cue == cue and link.response == response }
+}
+
 pub fn StudyData.norms(self) -> Norms {
+  // The network has every link that was loaded, and no other.
+  claim every cue: Text {
+    every response: Text {
+      result.has_link(cue, response) == has_link(@links, cue, response)
+    }
+  }
+
+  // Just the loaded words may be shown, and each has its own frequency.
+  claim every each in @usable_words { result.frequencies.has(each.word) }
+  claim every word, frequency in result.frequencies {
+    any each in @usable_words { each.word == word and each.frequency == frequency }
+  }
+
   var norms = Norms.new()
-  for each in @usable_words { norms.add_usable_word(each.word, each.frequency) }
-  for link in @links { norms.add_link(link.cue, link.response) }
+  for each in @usable_words {
+    invariant every cue: Text {
+      every response: Text { not norms.has_link(cue, response) }
+    }
+
+    norms.add_usable_word(each.word, each.frequency)
+  }
+
+  for i, link in @links {
+    invariant every cue: Text {
+      every response: Text {
+        norms.has_link(cue, response) == has_link(@links[..i], cue, response)
+      }
+    }
+
+    norms.add_link(link.cue, link.response)
+  }
+
   norms
 }
