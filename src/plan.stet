@@ -43,12 +43,7 @@ pub data Shortfall { condition: Condition, distance: Distance?, wanted: Int, fou
 pub Shortfall is Json
 
 pub fn Plan.shortfalls(self, trials: [Trial]) -> List<Shortfall> {
-  claim is_accounted_for(1, @direct, trials, result)
-  claim every each in @indirect { is_accounted_for(each.distance, each.count, trials, result) }
-  claim is_accounted_for(none, @unrelated, trials, result)
-  claim every each in result {
-    each.found == pair_count(trials, each.distance) < each.wanted
-  }
+  claim @has_shortfalls(trials, result)
 
   @quotas()
     .map(quota => Shortfall {
@@ -58,6 +53,27 @@ pub fn Plan.shortfalls(self, trials: [Trial]) -> List<Shortfall> {
       found: trials.count(trial => trial.distance() == quota.distance),
     })
     .filter(each => each.found < each.wanted)
+}
+
+// Each kind of pair that the list has too few of is reported, and nothing else is.
+pub spec fn Plan.has_shortfalls(self, trials: [Trial], shortfalls: [Shortfall]) -> Bool {
+  is_accounted_for(1, @direct, trials, shortfalls)
+    and (every each in @indirect {
+      is_accounted_for(each.distance, each.count, trials, shortfalls)
+    })
+    and is_accounted_for(none, @unrelated, trials, shortfalls)
+    and every each in shortfalls {
+      @asks_for(each) and each.found == pair_count(trials, each.distance) < each.wanted
+    }
+}
+
+spec fn Plan.asks_for(self, shortfall: Shortfall) -> Bool {
+  Shortfall { condition, distance, wanted, found: _ } = shortfall
+  match condition {
+    :direct => distance == 1 and wanted == @direct
+    :indirect => any each in @indirect { distance == each.distance and wanted == each.count }
+    :unrelated => distance is none and wanted == @unrelated
+  }
 }
 
 spec fn pair_count(trials: [Trial], distance: Distance?) -> Int {

@@ -10,6 +10,11 @@ pub data Trial { prime: Text, target: Text, relation: Relation }
 pub Trial is Json
 
 pub fn Trial.distance(self) -> Distance? {
+  claim match @relation {
+    :related(distance) => result == distance
+    :unrelated(_) => result is none
+  }
+
   if @relation is :related(distance) { distance } else { none }
 }
 
@@ -17,6 +22,8 @@ pub type Condition = direct | indirect | unrelated
 pub Condition is Json
 
 pub fn Condition.at(distance: Distance?) -> Condition {
+  claim (result is :unrelated) == (distance is none), (result is :direct) == (distance == 1)
+
   match distance {
     none => :unrelated
     some(1) => :direct
