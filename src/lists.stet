@@ -125,7 +125,45 @@ pub data TrialView {
   path: List<Text>? = none,
 }
 
+pub TrialView is Json
+
+// It has these trials in this order, with their plan and its shortfalls.
+pub spec fn ListView.shows(self, contents: Contents) -> Bool {
+  @plan == contents.plan
+    and contents.plan.has_shortfalls(contents.trials, @shortfalls)
+    and @trials.size == contents.trials.size
+    and every i, trial in contents.trials { @trials[i].shows(trial) }
+}
+
+spec fn TrialView.shows(self, trial: Trial) -> Bool {
+  @prime == trial.prime and @target == trial.target and match trial.relation {
+    :related(1) => @condition is :direct and @distance == 1 and @matched_to is none
+    :related(distance) => @condition is :indirect and @distance == distance and @matched_to is none
+    :unrelated(prime) => @condition is :unrelated and @distance is none and @matched_to == prime
+  }
+}
+
+pub spec fn ListView.has_paths(self, paths: Paths) -> Bool {
+  @trials.size == paths.by_trial.size
+    and every i, trial in @trials { trial.path == paths.by_trial[i] }
+}
+
+pub spec fn ListView.is_view_of(self, list: SavedList) -> Bool {
+  @id == list.id
+    and @study_id == list.study_id
+    and @revision == list.revision
+    and @frozen_at == list.frozen_at
+    and @shows(list.contents.value)
+    and match list.paths {
+      some(paths) => @has_paths(paths.value)
+      none => every trial in @trials { trial.path is none }
+    }
+}
+
 pub fn SavedList.view(self) -> ListView {
+  require if @paths is some(paths) { paths.value.by_trial.size == @contents.value.trials.size }
+  claim result.is_view_of(self)
+
   Contents { plan, trials } = @contents.value
   var views = trials.map(trial_view)
   if @paths is some(paths) {
@@ -153,12 +191,21 @@ fn trial_view(trial: Trial) -> TrialView {
   }
 }
 
+// Writing a reply's trials as JSON loses nothing of them.
+pub proof fn trials_read_back(views: List<TrialView>) {
+  claim json.try_decode<List<TrialView>>(json.encode(views)) == views
+}
+
 // Fails with 404 if there's no such list.
 pub fn find(caller: SignedIn<Text>, edit tx: Tx, id: Int) -> SavedList {
   error.found(tx.find<SavedList>(access.lists(caller), id))
 }
 
 fn show(caller: SignedIn<Text>, edit tx: Tx, id: Int) -> ListView {
+  claim if succeeds {
+    any find(_, _, asked) returned list { asked == id and result.is_view_of(list) }
+  }
+
   find(caller, edit tx, id).view()
 }
 
