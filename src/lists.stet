@@ -14,7 +14,7 @@ import ./norms { Norms }
 import ./plan { Plan, Shortfall, max_trials }
 import ./search
 import ./studies { Paging }
-import ./study_data
+import ./study_data { StudyData }
 import ./trials { Condition, Trial }
 
 pub fn add_routes(edit router: http.Router<Text>) {
@@ -37,6 +37,19 @@ fn draft(
   study_id: Int,
   plan: Plan,
 ) -> NewList {
+  claim if succeeds { result.study_id == study_id and result.contents.plan == plan }
+
+  // The trials keep the rules on this study's data, at the revision that's saved with them.
+  claim before study_data.load(_, _, study) { studies.find(_, _, study_id) returned study }
+  claim if succeeds {
+    any study_data.load(_, _, study) returned loaded {
+      result.revision == study.revision
+        and any StudyData.norms(source) returned norms {
+          source == loaded and audit.is_sound(result.contents.trials, norms, study.criteria)
+        }
+    }
+  }
+
   loaded = db.snapshot(tx => {
     study = studies.find(caller, edit tx, study_id)
     check_plan(plan, study.criteria)
@@ -74,10 +87,13 @@ fn build(plan: Plan, norms: Norms, criteria: Criteria) -> List<Trial> {
 }
 
 fn save_draft(caller: SignedIn<Text>, edit tx: Tx, new: NewList) -> Created<ListView> {
+  claim if succeeds { result.value.shows(new.contents) }
+
   saved = row.required(tx.execute_one<SavedList>("""
     insert into {access.lists(caller).under_parent(new.study_id)} (revision, contents)
     values ({new.revision}, {json.AsText(new.contents)}) returning *
     """))
+  if saved.contents.value != new.contents { panic("a draft wasn't stored as it was audited") }
   Created(saved.view())
 }
 

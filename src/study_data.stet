@@ -17,6 +17,8 @@ pub type StudyData {
 
 // The rows are sorted, so that a seed's list doesn't depend on how the data was split into files.
 pub fn load(caller: SignedIn<Text>, edit tx: Tx, study: Study) -> StudyData {
+  claim if succeeds { result.study == study }
+
   counts = access.associations_of(caller, study.id)
 
   // A word that's in no upload would seem unrelated to everything, as nobody has measured it.
