@@ -7,10 +7,10 @@ import server/verbs { Verbs }
 import ./access
 import ./audit { Problem }
 import ./criteria { Criteria }
-import ./lists { ListView, Paths }
+import ./lists { Contents, ListView, Paths }
 import ./norms { Norms }
 import ./studies
-import ./study_data
+import ./study_data { StudyData }
 import ./trials { Trial }
 
 pub fn add_routes(edit router: http.Router<Text>) {
@@ -34,7 +34,11 @@ fn show_problems(caller: SignedIn<Text>, request: http.Request, id: Int) -> Repo
   Report { revision: loaded.study.revision, problems }
 }
 
-type Review = already_frozen(id: Int) | approved(id: Int, revision: Int, paths: Paths)
+// What the audit passed, and the revision of the study's data that it read.
+data Approval { revision: Int, contents: Contents, paths: Paths }
+
+// A list that's already frozen needs no approval.
+data Review { id: Int, approval: Approval? }
 
 // The audit may take seconds, so it runs before the transaction that saves its result.
 fn review(
@@ -43,6 +47,33 @@ fn review(
   request: http.Request,
   id: Int,
 ) -> Review {
+  // It reads this list, its study and that study's data, and only answers the study's lead.
+  claim before lists.find(_, _, list_id) { list_id == id }
+  claim before studies.find(_, _, study_id) {
+    last lists.find returned list and study_id == list.study_id
+  }
+
+  claim before study_data.load(_, _, study) { last studies.find returned study }
+  claim if succeeds {
+    result.id == id and last studies.find returned study and caller.id.to_int() == study.lead_id
+  }
+
+  // What it approves is this list, which keeps the rules on that data.
+  claim if succeeds and result.approval is some(approval) {
+    last lists.find returned list and approval.contents == list.contents.value
+  }
+
+  claim if succeeds and result.approval is some(approval) {
+    any study_data.load(_, _, study) returned loaded {
+      approval.revision == study.revision
+        and any StudyData.norms(source) returned norms {
+          source == loaded
+            and audit.is_sound(approval.contents.trials, norms, study.criteria)
+            and are_paths_of(approval.contents.trials, approval.paths, norms)
+        }
+    }
+  }
+
   (list, data_if_draft) = db.snapshot(tx => {
     found = lists.find(caller, edit tx, id)
     study = studies.find(caller, edit tx, found.study_id)
@@ -53,26 +84,28 @@ fn review(
     (found, if found.is_frozen() { none } else { some(study_data.load(caller, edit tx, study)) })
   })
 
-  loaded = data_if_draft else return :already_frozen(id)
-  trials = list.contents.value.trials
-  paths = request.compute(() => approve(trials, loaded.norms(), loaded.study.criteria))
+  loaded = data_if_draft else return Review { id, approval: none }
+  contents = list.contents.value
+  paths = request.compute(() => approve(contents.trials, loaded.norms(), loaded.study.criteria))
     else fail error.conflict(
       "the list breaks a rule on the study's current data: see /lists/{id}/problems",
       code: "list_has_problems",
     )
-  :approved(id, loaded.study.revision, paths)
+  Review { id, approval: Approval { revision: loaded.study.revision, contents, paths } }
 }
 
 // Returns the path of each related pair, or none if the list breaks a rule.
 fn approve(trials: [Trial], norms: Norms, criteria: Criteria) -> Paths? {
   claim (result is not none) == audit.is_sound(trials, norms, criteria)
-  claim if result is some(paths) {
-    paths.by_trial.size == trials.size
-      and every i, trial in trials { is_path_of(trial, paths.by_trial[i], norms) }
-  }
+  claim if result is some(paths) { are_paths_of(trials, paths, norms) }
 
   if not audit.problems(trials, norms, criteria).is_empty() { return none }
   Paths { by_trial: trials.map(trial => connecting_path(trial, norms)) }
+}
+
+spec fn are_paths_of(trials: [Trial], paths: Paths, norms: Norms) -> Bool {
+  paths.by_trial.size == trials.size
+    and every i, trial in trials { is_path_of(trial, paths.by_trial[i], norms) }
 }
 
 spec fn is_path_of(trial: Trial, path: List<Text>?, norms: Norms) -> Bool {
@@ -90,18 +123,42 @@ fn connecting_path(trial: Trial, norms: Norms) -> List<Text>? {
 }
 
 fn freeze(caller: SignedIn<Text>, edit tx: Tx, outcome: Review) -> ListView {
-  match outcome {
-    :already_frozen(id) => lists.find(caller, edit tx, id).view()
-    :approved(id, revision, paths) => {
-      list = lists.find(caller, edit tx, id)
-      if list.is_frozen() { return list.view() }
-
-      studies.hold_revision(caller, edit tx, list.study_id, revision)
-      tx.must_change("""
-        update {access.lists(caller)}
-        set frozen_at = now(), revision = {revision}, paths = {json.AsText(paths)} where id = {id}
-        """)
-      lists.find(caller, edit tx, id).view()
-    }
+  claim before lists.find(_, _, id) { id == outcome.id }
+  claim if succeeds {
+    last lists.find returned list and list.is_frozen() and result.is_view_of(list)
   }
+
+  // Only a draft is changed, and only while its study's data is held at the audited revision.
+  claim before Tx.must_change {
+    outcome.approval is some(approval)
+      and last lists.find returned list
+      and not list.is_frozen()
+      and studies.hold_revision(_, _, list.study_id, approval.revision) returned _
+  }
+
+  // The lead then gets the trials that were audited, each with its own path.
+  claim if succeeds and Tx.must_change called {
+    outcome.approval is some(approval)
+      and result.shows(approval.contents)
+      and result.has_paths(approval.paths)
+  }
+
+  id = outcome.id
+  list = lists.find(caller, edit tx, id)
+  if list.is_frozen() { return list.view() }
+  Approval { revision, contents, paths } = outcome.approval else panic("a frozen list stays frozen")
+
+  studies.hold_revision(caller, edit tx, list.study_id, revision)
+  tx.must_change("""
+    update {access.lists(caller)}
+    set frozen_at = now(), revision = {revision}, paths = {json.AsText(paths)} where id = {id}
+    """)
+
+  // A proof can't see what a statement does, so the row is checked before the commit.
+  frozen = lists.find(caller, edit tx, id)
+  if not frozen.is_frozen() or frozen.contents.value != contents or frozen.paths?.value != paths {
+    panic("a list wasn't frozen as it was audited")
+  }
+
+  frozen.view()
 }

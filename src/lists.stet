@@ -93,6 +93,8 @@ fn save_draft(caller: SignedIn<Text>, edit tx: Tx, new: NewList) -> Created<List
     insert into {access.lists(caller).under_parent(new.study_id)} (revision, contents)
     values ({new.revision}, {json.AsText(new.contents)}) returning *
     """))
+
+  // A proof can't see what a statement does, so the row is checked before the commit.
   if saved.contents.value != new.contents { panic("a draft wasn't stored as it was audited") }
   Created(saved.view())
 }
