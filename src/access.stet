@@ -47,7 +47,8 @@ pub fn account_id(caller: SignedIn<Text>) -> Int {
 }
 
 // ## Tables
-// The institute shares its studies, so anyone who is signed in may read all of them.
+// The institute shares its studies, so anyone who is signed in may read all of them. A function
+// that lets a study's words or counts be changed needs a claim in src/main.stet.
 
 pub type Accounts {}
 
@@ -82,7 +83,11 @@ Words is tables.OfParent {
   parent_column = "study_id"
 }
 
-pub fn words(caller: SignedIn<Text>) -> sql.Writable<Words, sql.Children> {
+pub fn words(caller: SignedIn<Text>) -> sql.Rows<Words> {
+  Words.under(studies(caller).as_parents()).readable()
+}
+
+pub fn words_to_replace(caller: SignedIn<Text>) -> sql.Writable<Words, sql.Children> {
   Words.under(studies(caller).as_parents()).writable()
 }
 

@@ -16,6 +16,28 @@ import ./lists
 import ./studies
 import ./uploads
 
+// Only these functions write to the database.
+claim never uses Db.write except [
+  accounts.add_account,
+  accounts.replace_token,
+  studies.add_study,
+  uploads.replace_words,
+  uploads.add_upload,
+  uploads.withdraw_upload,
+  lists.save_draft,
+  freezing.freeze,
+]
+
+// A study's data never changes without a new revision, which is how a freeze notices.
+claim before access.words_to_replace inside db.change { studies.start_revision returned _ }
+claim before access.own_uploads inside db.change { studies.start_revision returned _ }
+claim before access.uploads_to_withdraw inside db.change { studies.start_revision returned _ }
+claim before access.associations inside db.change { studies.start_revision returned _ }
+
+// No route saves or freezes a list that didn't come from its audit.
+claim before lists.save_draft(_, _, new) { lists.draft returned new }
+claim before freezing.freeze(_, _, outcome) { freezing.review returned outcome }
+
 fn add_routes(edit router: http.Router<Text>) {
   accounts.add_routes(edit router)
   studies.add_routes(edit router)

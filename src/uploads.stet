@@ -39,9 +39,12 @@ fn read_words(
 
 fn replace_words(caller: SignedIn<Text>, edit tx: Tx, file: WordFile) -> SavedWords {
   studies.start_revision(caller, edit tx, file.study_id)
-  tx.execute("delete from {access.words(caller)} where study_id = {file.study_id}")
+  tx.execute("delete from {access.words_to_replace(caller)} where study_id = {file.study_id}")
   SavedWords {
-    row_count: tx.insert_all(access.words(caller).under_parent(file.study_id), file.words),
+    row_count: tx.insert_all(
+      access.words_to_replace(caller).under_parent(file.study_id),
+      file.words,
+    ),
   }
 }
 
