@@ -154,11 +154,15 @@ test "an upload counts once and in full, whatever fails before it's retried" {
 
 const one_of_each: Str = `{"direct":1,"indirect":[{"distance":2,"count":1}],"unrelated":1}`
 
+const sample_words: Str = "zon,70 maan,40 leeuw,15 strepen,5 tafel,16 wolk,6"
+
+const sample_counts: Str =
+  "zon,maan,30 leeuw,tijger,20 tijger,strepen,9 tafel,stoel,50 wolk,regen,25"
+
 // This has just one pair of each kind. "tijger" isn't in the word list.
 fn add_sample_data(assistant: TestClient) {
-  expect put_words(assistant, "zon,70 maan,40 leeuw,15 strepen,5 tafel,16 wolk,6").status() == 200
-  counts = "zon,maan,30 leeuw,tijger,20 tijger,strepen,9 tafel,stoel,50 wolk,regen,25"
-  expect upload(assistant, counts).status() == 201
+  expect put_words(assistant, sample_words).status() == 200
+  expect upload(assistant, sample_counts).status() == 201
 }
 
 fn draft(client: TestClient, plan: Str = one_of_each) -> Reply {
@@ -273,6 +277,61 @@ test "a link that's uploaded after a draft stops its freeze, until it's withdraw
   })
 }
 
+test "a new word list that spoils a draft stops its freeze, until it's put right" {
+  (before, after, kind, words) = each(
+    ("tafel,16", "tafel,16.5001", "unmatched_control", `["tafel","leeuw"]`),
+    ("tafel,16", "tafel,13.4999", "unmatched_control", `["tafel","leeuw"]`),
+    ("leeuw,15", "leeuw,14.5", "unmatched_control", `["tafel","leeuw"]`),
+    ("zon,70", "ster,70", "unusable_word", `["zon"]`),
+    ("strepen,5", "tijger,5", "unusable_word", `["strepen"]`),
+    ("wolk,6", "wólk,6", "unusable_word", `["wolk"]`),
+  )
+
+  with_draft((lead, assistant) => {
+    drafted = lead.get("/lists/1")
+    expect put_words(assistant, sample_words.replace(before, after)).status() == 200
+
+    refusal = freeze(lead)
+    expect refusal.status() == 409 and refusal.contains("list_has_problems")
+    expect lead.get("/lists/1").body == drafted.body
+
+    report = lead.get("/lists/1/problems")
+    expect report.int_at("problems.size") == 1 and report.int_at("revision") == 3
+    expect report.text_at("problems.0.kind") == kind and report.json_at("problems.0.words") == words
+
+    expect put_words(assistant, sample_words).status() == 200
+    expect freeze(lead).int_at("revision") == 4
+  })
+}
+
+test "a control word that leaves the word list or the counts stops a freeze" {
+  leaves_word_list = each(true, false)
+  with_draft((lead, assistant) => {
+    if leaves_word_list {
+      expect put_words(assistant, sample_words.replace("tafel", "stoel")).status() == 200
+    } else {
+      expect assistant.delete("/studies/1/uploads/1").status() == 204
+      expect upload(assistant, sample_counts.replace("tafel", "kruk")).status() == 201
+    }
+
+    expect freeze(lead).status() == 409
+    expect lead.get("/lists/1/problems").json_at("problems")
+      == `[{"kind":"unusable_word","words":["tafel"]},{"kind":"unmatched_control","words":["tafel","leeuw"]}]`
+  })
+}
+
+test "a new word list in which the control still matches allows a freeze" {
+  control = each("tafel,16.5", "tafel,13.5", "TAFEL,16 tijger,9")
+  with_draft((lead, assistant) => {
+    expect put_words(assistant, sample_words.replace("tafel,16", control)).status() == 200
+    frozen = freeze(lead)
+    expect frozen.contains("frozen_at") and frozen.int_at("revision") == 3
+
+    expect put_words(assistant, "kat,1").status() == 200
+    expect lead.get("/lists/1").body == frozen.body and freeze(lead).body == frozen.body
+  })
+}
+
 test "the paths are those of the data at the freeze" {
   with_draft((lead, assistant) => {
     expect assistant.delete("/studies/1/uploads/1").status() == 204
@@ -309,18 +368,33 @@ fn patiently(send: fn() -> Reply) -> Reply {
   if reply.status() == 503 { send() } else { reply }
 }
 
-test "freezes that race with an upload agree, and never approve the data that it spoils" {
-  set_time_limit(5m)
+// `spoil` changes the data so that list 1 breaks a rule, and has to get `status`.
+fn race_freezes_with(spoil: concurrent fn(TestClient) -> Reply, status: Int) {
   with_draft((lead, assistant) => {
     replies = simulate(only: [:slow], () => tasks.map_index(3, i => {
-      patiently(() => if i == 0 { upload(assistant, "regen,tafel,3") } else { freeze(lead) })
+      patiently(() => if i == 0 { spoil(assistant) } else { freeze(lead) })
     }))
 
     list = lead.get("/lists/1")
-    expect replies[0].status() == 201 and list.int_at("revision") == 2
+    expect replies[0].status() == status and list.int_at("revision") == 2
     expect replies[1..].all(reply => reply.status() == 409 or reply.body == list.body)
     expect list.contains("frozen_at") == replies[1..].any(reply => reply.status() == 200)
   })
+}
+
+test "freezes that race with an upload agree, and never approve the data that it spoils" {
+  set_time_limit(5m)
+  race_freezes_with(assistant => upload(assistant, "regen,tafel,3"), 201)
+}
+
+test "freezes that race with a new word list never approve a word that it leaves out" {
+  set_time_limit(5m)
+  race_freezes_with(assistant => put_words(assistant, "zon,70 maan,40"), 200)
+}
+
+test "freezes that race with a withdrawal never approve a path that it takes away" {
+  set_time_limit(5m)
+  race_freezes_with(assistant => assistant.delete("/studies/1/uploads/1"), 204)
 }
 
 test "a freeze is refused if the data changes between its audit and its commit" {
