@@ -1,6 +1,7 @@
 // These tests run the real server beside an empty database, on a simulated network and clock.
 import json
 import keys { FakeKeys }
+import random { Rng }
 import tasks
 import server/db { Schema }
 import server/scenarios {
@@ -233,6 +234,93 @@ test "a plan that the study could never fill is refused" {
     expect draft(assistant, `{"unrelated":5}`).status() == 400
     expect draft(assistant, `{"direct":1001,"unrelated":1000}`).status() == 400
     expect draft(assistant, `{"indirect":[{"distance":3,"count":1}]}`).status() == 400
+  })
+}
+
+// ## The same list from the same data
+
+data Total { cue: Int, response: Int, count: Int }
+
+const numbered_words = List.filled_by(40, word => "w{word},{10 + word % 3}")
+
+// Each cue has three responses, and their counts are on both sides of the study's `min_count`.
+fn random_totals(edit rng: Rng) -> List<Total> {
+  List.filled_by(120, i => Total { cue: i / 3, response: rng.below(45), count: rng.between(1, 3) })
+}
+
+fn Total.row(self) -> Text { "w{@cue},w{@response},{@count}" }
+
+fn larger_plan(seed: u32) -> Text {
+  `{"direct":3,"indirect":[{"distance":2,"count":2}],"unrelated":3,"seed":SEED}`.replace(
+    "SEED",
+    "{seed}",
+  )
+}
+
+fn add_in_order(client: TestClient, totals: [Total]) {
+  expect put_words(client, numbered_words.join(" ")).status() == 200
+  expect upload(client, totals.map(total => total.row()).join(" ")).status() == 201
+}
+
+// Splits each count over two rows, shuffles them into three files, and sends the word list last.
+fn add_scattered(client: TestClient, totals: [Total], study_id: Int, edit rng: Rng) {
+  var rows = List<Text>(), words = copy numbered_words
+  for total in totals {
+    share = rng.between(0, total.count)
+    rows.push(Total { ..total, count: share }.row())
+    rows.push(Total { ..total, count: total.count - share }.row().upper_ascii())
+  }
+
+  rng.shuffle(edit rows)
+  rng.shuffle(edit words)
+  mistake = upload(client, "w0,w1,9 w2,a,9 a,w3,9", study_id).int_at("id")
+  for file in rows.chunks(rng.between(80, 110)) {
+    expect upload(client, file.join(" "), study_id).status() == 201
+  }
+
+  expect client.delete("/studies/{study_id}/uploads/{mistake}").status() == 204
+  expect put_words(client, words.join(" "), study_id).status() == 200
+}
+
+test "a seed gives the same list and paths, however the counts are ordered or split" (seed: u32) {
+  set_time_limit(5m)
+  with_study((lead, assistant) => {
+    var rng = random.new(seed)
+    totals = random_totals(edit rng)
+    add_in_order(assistant, totals)
+    expect draft(assistant, larger_plan(seed)).int_at("trials.size") > 0
+    first = freeze(lead)
+
+    kill()
+    start([])
+    expect lead.post("/studies", new_study).status() == 201
+    add_scattered(assistant, totals, 2, edit rng)
+    expect lead.post("/studies/2/lists", larger_plan(seed)).status() == 201
+    second = lead.post("/lists/2/freeze", "")
+
+    expect second.json_at("trials") == first.json_at("trials")
+    expect second.json_at("shortfalls") == first.json_at("shortfalls")
+  })
+}
+
+fn pairs_in(list: Reply) -> Text {
+  List
+    .filled_by(
+      list.int_at("trials.size"),
+      i => "{list.text_at("trials.{i}.prime")}>{list.text_at("trials.{i}.target")}",
+    )
+    .join(" ")
+}
+
+// A researcher may cite a seed, so a change to the search or to the order of the rows mustn't alter
+// its list unnoticed.
+test "a seed gives the list that it always has, and another seed gives another" {
+  with_study((_, assistant) => {
+    var rng = random.new(1)
+    add_in_order(assistant, random_totals(edit rng))
+    pairs = pairs_in(draft(assistant, larger_plan(7)))
+    expect pairs == "w26>w0 w22>w24 w13>w17 w16>w33 w35>w1 w30>w3 w29>w18 w20>w31"
+    expect pairs_in(draft(assistant, larger_plan(8))) != pairs
   })
 }
 
