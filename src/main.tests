@@ -8,6 +8,8 @@ import server/scenarios {
   Reply, TestClient, anonymous, as_user, becomes_true, day, kill, start, wait,
 }
 import server/test_db
+import ./model { Model, Pair, word_named }
+import ./study_model { StudyModel, answer_rows, random_answers, random_words, word_rows }
 
 with scenarios
 
@@ -524,5 +526,125 @@ test "a stranger can reach nothing of a study" {
       freeze(stranger),
     ]
     expect writes.all(reply => reply.status() == 401)
+  })
+}
+
+// ## The server beside a plain model
+
+type Action = add_counts | withdraw | replace_words | draft | freeze
+type Actions = List<Action> where it.size <= 10
+
+// A trial as a client reads it.
+data ShownTrial is json.Json {
+  prime: Text,
+  target: Text,
+  condition: Text,
+  distance: Int = 0,
+  matched_to: Text?,
+  path: List<Text> = [],
+}
+
+fn shown_trials(list: Reply) -> List<ShownTrial> {
+  json.decode<List<ShownTrial>>(list.json_at("trials"))
+}
+
+fn shown_pairs(list: Reply) -> List<Pair> {
+  shown_trials(list).map(trial => Pair {
+    prime: word_named(trial.prime),
+    target: word_named(trial.target),
+    distance: trial.distance,
+    matched_to: trial.matched_to.map(word_named) else 0,
+  })
+}
+
+const conditions: List<Text> = ["unrelated", "direct", "indirect"]  // By distance.
+
+fn check_draft(list: Reply, rules: Model) {
+  pairs = shown_pairs(list)
+  expect rules.allows(pairs) and pairs.size + list.int_at("shortfalls.size") == 3
+  expect shown_trials(list).all(trial => trial.condition == conditions[trial.distance])
+  for distance, condition in conditions {
+    is_missing = not pairs.any(pair => pair.distance == distance)
+    expect list.json_at("shortfalls").contains(json.quote(condition)) == is_missing
+    expect not (is_missing and rules.has_room(pairs, distance))
+  }
+}
+
+fn check_paths(list: Reply, rules: Model) {
+  for trial in shown_trials(list) {
+    if trial.distance == 0 {
+      expect trial.path.is_empty()
+      continue
+    }
+
+    path = trial.path.map(word_named)
+    expect path.size == trial.distance + 1
+    expect trial.path.first() == trial.prime and trial.path.last() == trial.target
+    expect every i in 1..path.size { rules.sample.links.has((path[i - 1], path[i])) }
+  }
+}
+
+// Tries to freeze a list, and returns it as it should be shown from then on.
+fn check_freeze(lead: TestClient, list: Reply, study: StudyModel) -> Reply {
+  reply = lead.post("/lists/{list.int_at("id")}/freeze", "")
+  if list.contains("frozen_at") {
+    expect reply.body == list.body
+    return list
+  }
+
+  if not study.rules().allows(shown_pairs(list)) {
+    expect reply.status() == 409 and reply.contains("list_has_problems")
+    return list
+  }
+
+  expect reply.contains("frozen_at") and reply.int_at("revision") == study.revision
+  expect shown_pairs(reply) == shown_pairs(list)
+  check_paths(reply, study.rules())
+  reply
+}
+
+test "drafts, audits and freezes agree with a plain model as the data changes" (
+  actions: Actions,
+  seed: u32,
+) {
+  set_time_limit(5m)
+  opening: List<Action> = [:replace_words, :add_counts, :add_counts, :draft]
+  with_study((lead, assistant) => {
+    var rng = random.new(seed), study = StudyModel {}, drafted = List<Reply>()
+    for action in opening + actions + [Action.freeze] {
+      match action {
+        :add_counts => {
+          answers = random_answers(edit rng)
+          study.uploads[upload(assistant, answer_rows(answers)).int_at("id")] = answers
+          study.revision += 1
+        }
+        :withdraw => {
+          id = rng.between(1, 4)
+          exists = study.uploads.swap_remove(id) is not none
+          expect assistant.delete("/studies/1/uploads/{id}").status()
+            == if exists { 204 } else { 404 }
+          if exists { study.revision += 1 }
+        }
+        :replace_words => {
+          study.words = random_words(edit rng)
+          expect put_words(assistant, word_rows(study.words)).status() == 200
+          study.revision += 1
+        }
+        :draft => {
+          list = draft(assistant)
+          expect list.int_at("revision") == study.revision
+          check_draft(list, study.rules())
+          drafted.push(list)
+        }
+        :freeze => for edit list in drafted { list = check_freeze(lead, list, study) }
+      }
+
+      for list in drafted {
+        address = "/lists/{list.int_at("id")}"
+        report = lead.get("{address}/problems")
+        expect lead.get(address).body == list.body and report.int_at("revision") == study.revision
+        expect (report.int_at("problems.size") == 0) == study.rules().allows(shown_pairs(list))
+      }
+    }
   })
 }

@@ -6,15 +6,15 @@ import ./plan { Indirect, Plan }
 import ./search
 import ./trials { Trial }
 
-const word_count = 12
-const names: List<Text> = ["a", "b", "c", "d", "e", "f", "gg", "hh", "ii", "jj", "kkk", "lll"]
+pub const word_count = 12
+pub const names: List<Text> = ["a", "b", "c", "d", "e", "f", "gg", "hh", "ii", "jj", "kkk", "lll"]
 const no_path = 99
 
-type Word = Int where 0 <= it < word_count
-type Few = Int where 0 <= it <= 3
-type Depth = Int where 1 <= it <= 3
+pub type Word = Int where 0 <= it < word_count
+pub type Few = Int where 0 <= it <= 3
+pub type Depth = Int where 1 <= it <= 3
 
-data Sample {
+pub data Sample {
   links: List<(Word, Word)>,
   frequencies: [Few; word_count],
   depth: Depth,
@@ -23,13 +23,14 @@ data Sample {
 }
 
 // A control word has the prime that it's matched to, and a distance of 0.
-data Pair { prime: Word, target: Word, distance: Few, matched_to: Word }
+pub data Pair { prime: Word, target: Word, distance: Few, matched_to: Word }
 
 // ## The model
 
-data Model { sample: Sample, distances: List<List<Int>> }
+// A path may pass through an unusable word, but a list may not show it.
+pub data Model { sample: Sample, unusable: List<Word>, distances: List<List<Int>> }
 
-fn Model.new(sample: Sample) -> Model {
+pub fn Model.new(sample: Sample, unusable: [Word] = []) -> Model {
   var distances = List.filled(word_count, List.filled(word_count, no_path))
   for word in 0..word_count { distances[word][word] = 0 }
   for _ in 0..word_count {
@@ -38,7 +39,7 @@ fn Model.new(sample: Sample) -> Model {
     }
   }
 
-  Model { sample, distances }
+  Model { sample, unusable, distances }
 }
 
 fn Model.are_apart(self, one: Word, other: Word) -> Bool {
@@ -47,6 +48,7 @@ fn Model.are_apart(self, one: Word, other: Word) -> Bool {
 
 fn Model.allows_pair(self, pair: Pair, list: [Pair]) -> Bool {
   Pair { prime, target, distance, matched_to } = pair
+  if @unusable.has(prime) or @unusable.has(target) { return false }
   if distance > 0 {
     return @distances[prime][target] == distance <= @distances[target][prime]
   }
@@ -59,7 +61,7 @@ fn Model.allows_pair(self, pair: Pair, list: [Pair]) -> Bool {
       <= frequencies[matched_to] * @sample.frequency_tolerance_in_halves
 }
 
-fn Model.allows(self, list: [Pair]) -> Bool {
+pub fn Model.allows(self, list: [Pair]) -> Bool {
   var words = List<Word>()
   for pair in list { words.extend([pair.prime, pair.target]) }
   for i, word in words {
@@ -71,7 +73,7 @@ fn Model.allows(self, list: [Pair]) -> Bool {
   list.all(pair => @allows_pair(pair, list))
 }
 
-fn Model.has_room(self, list: [Pair], distance: Few) -> Bool {
+pub fn Model.has_room(self, list: [Pair], distance: Few) -> Bool {
   for prime in 0..word_count {
     for target in 0..word_count {
       for matched_to in 0..if distance == 0 { word_count } else { 1 } {
@@ -113,7 +115,7 @@ fn Pair.trial(self) -> Trial {
   }
 }
 
-fn word_named(name: Text) -> Word { names.find(name) else panic("the study has no such word") }
+pub fn word_named(name: Text) -> Word { names.find(name) else panic("the study has no such word") }
 
 fn pair_of(trial: Trial) -> Pair {
   Pair {

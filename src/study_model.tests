@@ -1,0 +1,70 @@
+// A study's files, kept in plain lists, to compare the server's SQL with.
+import arrays
+import random { Rng }
+import ./model { Few, Model, Sample, Word, names, word_count }
+
+pub data Answer { cue: Word, response: Word, count: Few }
+
+// A word that isn't listed has no frequency.
+pub type WordList = [Few?; word_count]
+
+pub data StudyModel {
+  words: WordList = [none; word_count],
+  uploads: Map<Int, List<Answer>> = Map(),
+  revision: Int = 0,
+}
+
+// The criteria are those of `new_study` in main.tests. Frequencies this small are only within 10%
+// of each other if they're equal.
+pub fn StudyModel.rules(self) -> Model {
+  answers = @uploads.values().join([])
+
+  var links = List<(Word, Word)>(), unusable = List<Word>()
+  for word in 0..word_count {
+    is_measured = answers.any(answer => answer.cue == word or answer.response == word)
+    if @words[word] is none or not is_measured { unusable.push(word) }
+
+    for response in 0..word_count {
+      given = answers.filter(answer => answer.cue == word and answer.response == response)
+      if given.sum(answer => answer.count) >= 3 { links.push((word, response)) }
+    }
+  }
+
+  frequencies: [Few; word_count] = arrays.map(@words, frequency => frequency else 0)
+  Model(
+    Sample { links, frequencies, depth: 2, length_tolerance: 0, frequency_tolerance_in_halves: 0 },
+    unusable,
+  )
+}
+
+// Few pairs are possible, so that their counts often have to be added up.
+pub fn random_answers(edit rng: Rng) -> List<Answer> {
+  List.filled_by(10, _ => {
+    cue = rng.below(word_count)
+    Answer { cue, response: (cue + [1, 1, 3, 11][rng.below(4)]) % word_count, count: rng.below(4) }
+  })
+}
+
+pub fn random_words(edit rng: Rng) -> WordList {
+  var words: WordList = [none; word_count]
+  for edit frequency in words {
+    if rng.chance(0.9) {
+      frequency = if rng.chance(0.8) { 1 } else { 2 }
+    }
+  }
+
+  words
+}
+
+pub fn answer_rows(answers: [Answer]) -> Text {
+  answers.map(answer => "{names[answer.cue]},{names[answer.response]},{answer.count}").join(" ")
+}
+
+pub fn word_rows(words: WordList) -> Text {
+  var rows = List<Text>()
+  for word, listed in words {
+    if listed is some(frequency) { rows.push("{names[word]},{frequency}") }
+  }
+
+  rows.join(" ")
+}
