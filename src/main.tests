@@ -2,6 +2,7 @@
 import json
 import keys { FakeKeys }
 import random { Rng }
+import sim
 import tasks
 import server/db { Schema }
 import server/scenarios {
@@ -39,6 +40,7 @@ test "only admins hand out tokens, and a new token ends the last one" {
   with_server(() => {
     lead = add_account("lotte", :researcher)
     expect lead.get("/studies").status() == 200 and anonymous().get("/studies").status() == 401
+    expect lead.post("/accounts", `{"name":"lotte","role":"admin"}`).status() == 403
     expect lead.post("/accounts/2/token", "").status() == 403
     expect admin().post("/accounts/2/token", "").status() == 201
     expect lead.get("/studies").status() == 401
@@ -150,6 +152,41 @@ test "an upload counts once and in full, whatever fails before it's retried" {
     // A request that lost its database can't free its key, so a retry gets 503 until that lapses.
     wait(30s)
     expect upload(sender, "kat,hond,5 kat,muis,2").status() == 201 and stored_counts() == 2
+  })
+}
+
+test "a word list is replaced in full, with a new revision, or not at all" {
+  set_time_limit(5m)
+  with_study((_, assistant) => {
+    expect put_words(assistant, "kat,1 hond,2").status() == 200
+    reply = simulate(() => put_words(assistant, "maan,3 zon,4"))
+
+    stored = test_db.rows("select word, revision from word, study order by word")
+    is_replaced = stored == [["maan", "2"], ["zon", "2"]]
+    is_untouched = stored == [["hond", "1"], ["kat", "1"]]
+    expect is_replaced or (is_untouched and reply.end is not :status(200))
+  })
+}
+
+test "a study's counts may reach its own limits, and only one upload gets the last room" {
+  is_by_rows = each(true, false)
+  with_study((lead, assistant) => {
+    expect upload(assistant, "kat,hond,5").status() == 201
+
+    // This stands for a large file, which leaves room for one more with one row and 29 bytes.
+    (rows, bytes) = if is_by_rows { (1_999_999, 29) } else { (1, 99_999_971) }
+    with db.Pool = db.new_pool(), db.Db = test_db.of_scene() {
+      expect db.execute("update upload set row_count = {rows}, byte_count = {bytes}") == 1
+    }
+
+    replies = tasks.map_index(2, i => upload(assistant, "zon,maan,{i}"))
+    expect replies.map(reply => reply.status()).sorted() == [201, 409]
+    expect replies.any(reply => reply.contains("study_full"))
+    expect stored_counts() == 2 and lead.get("/studies/1").int_at("revision") == 2
+    expect lead.get("/studies/1/uploads").int_at("items.size") == 2
+
+    expect lead.post("/studies", new_study).status() == 201
+    expect upload(assistant, "kat,hond,5", study_id: 2).status() == 201
   })
 }
 
@@ -431,6 +468,29 @@ test "the paths are those of the data at the freeze" {
   })
 }
 
+test "an odd word comes back from the database as it went in" {
+  word = each(
+    "null",
+    "nan",
+    "zeeën",
+    "'s ochtends",
+    "a\\b",
+    "\{a,b}",
+    "zeg \"ja\"",
+    "a;b;c;d;e;f;g",
+    "🦁",
+  )
+  cell = "\"{word.replace("\"", "\"\"")}\""
+  with_study((lead, assistant) => {
+    words = "word,frequency\n{cell},1000000000000\nmaan,0"
+    expect assistant.put("/studies/1/words", words, :text).status() == 200
+    counts = "cue,response,count\n{cell},maan,1000000000"
+    expect assistant.post("/studies/1/uploads", counts, :text).status() == 201
+    expect draft(assistant).text_at("trials.0.prime") == word
+    expect freeze(lead).text_at("trials.0.path.0") == word
+  })
+}
+
 test "a frozen list stays as it is when the data changes" {
   with_draft((lead, assistant) => {
     frozen = freeze(lead)
@@ -500,6 +560,30 @@ test "a freeze is refused if the data changes between its audit and its commit" 
         } else {
           wait(500ms)
           expect freeze(lead).contains("data_changed")
+        }
+      })
+    }
+
+    expect not lead.get("/lists/1").contains("frozen_at")
+  })
+}
+
+// No route alters a draft, so the server takes this for a bug.
+test "a draft that's altered between its audit and its commit isn't frozen" {
+  sim.allow_panics(1)
+  with_draft((lead, _) => {
+    with db.Pool = db.new_pool(), db.Db = test_db.of_scene() {
+      _ = tasks.map_index(2, i => {
+        if i == 0 {
+          db.transaction_no_retry(tx => {
+            _ = tx.execute_and_count(
+              "update list set contents = replace(contents::text, 'wolk', 'stoel')::jsonb"
+            )
+            wait(1s)
+          })
+        } else {
+          wait(500ms)
+          expect freeze(lead).status() == 500
         }
       })
     }
