@@ -39,6 +39,11 @@ pub fn read_counts(file: [u8]) -> List<Association> {
 }
 
 fn read_word(cell: Str, line: Int) -> Text {
+  // Two stray quotes, such as ditto marks, make one cell of all the rows between them.
+  if cell.has('\n') {
+    fail error.bad_request("a word runs past the end of line {line}, so look for a stray quote")
+  }
+
   spelling.normalize(cell) else fail error.bad_request(
     "a word must have 1 to {spelling.max_word_bytes} bytes and no control characters, on line {line}"
   )

@@ -40,3 +40,17 @@ test "a count is a whole number of people" {
   count = each("-1", "1.5", "", "1000000001")
   expect read_counts("cue,response,count\nkat,hond,{count}") fails error.Error { status: 400, .. }
 }
+
+test "two stray quotes don't swallow the rows between them" {
+  rows = each("kat,\"hond,1\nmuis,kaas\",2", "\",muis,2\n\",kaas,3")
+  file = "cue,response,count\nzon,maan,3\n{rows}".replace(",", each(",", "\t"))
+  _ = read_counts(file) catch e {
+    expect e.status == 400 and e.reason.contains("line 3")
+    return
+  }
+
+  expect false
+}
+
+expect read_words("word,frequency\n\"kat,1\nhond\",2") fails error.Error { status: 400, .. }
+expect read_words("word,frequency,note\nkat,1,\"two\nlines\"\nhond,2,").size == 2
