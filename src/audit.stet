@@ -81,8 +81,19 @@ pub type ProblemKind =
 pub data Problem { kind: ProblemKind, words: List<Text> }
 pub Problem is Json
 
+spec fn has_real_paths(found: [Problem], norms: Norms) -> Bool {
+  every problem in found {
+    if problem.kind is :path_too_short | :related_control | :related_neighbors {
+      problem.words.size > 0 and every i in 1..problem.words.size {
+        norms.has_link(problem.words[i - 1], problem.words[i])
+      }
+    }
+  }
+}
+
 pub fn problems(trials: [Trial], norms: Norms, criteria: Criteria) -> List<Problem> {
   claim result.is_empty() == is_sound(trials, norms, criteria)
+  claim has_real_paths(result, norms)
 
   var found = repeats(trials)
   for i, trial in trials {
@@ -104,6 +115,7 @@ pub fn problems(trials: [Trial], norms: Norms, criteria: Criteria) -> List<Probl
 
 fn repeats(trials: [Trial]) -> List<Problem> {
   claim result.is_empty() == has_no_repeats(trials)
+  claim every problem in result { problem.kind is :repeated_word }
 
   var found = List<Problem>(), seen = Set<Text>()
   for i, trial in trials {
@@ -125,6 +137,7 @@ fn trial_problems(
   criteria: Criteria,
 ) -> List<Problem> {
   claim result.is_empty() == is_sound_trial(trial, trials, norms, criteria)
+  claim has_real_paths(result, norms)
 
   unusable = unless(norms.frequencies.has(trial.prime), :unusable_word, [trial.prime])
     + unless(norms.frequencies.has(trial.target), :unusable_word, [trial.target])
@@ -150,6 +163,7 @@ fn trial_problems(
 
 fn neighbor_problems(first: Trial, second: Trial, norms: Norms, depth: Distance) -> List<Problem> {
   claim result.is_empty() == may_be_neighbors(first, second, norms, depth)
+  claim has_real_paths(result, norms)
 
   paths_between(first.prime, second.prime, norms, depth, :related_neighbors)
     + paths_between(first.prime, second.target, norms, depth, :related_neighbors)
@@ -166,6 +180,7 @@ fn paths_between(
   kind: ProblemKind,
 ) -> List<Problem> {
   claim result.is_empty() == are_unrelated(one, other, norms, depth)
+  claim has_real_paths(result, norms)
 
   var found = List<Problem>()
   if norms.shortest_path(one, other, depth) is some(words) { found.push(Problem { kind, words }) }

@@ -6,7 +6,7 @@ import sim
 import tasks
 import server/db { Schema }
 import server/scenarios {
-  Reply, TestClient, anonymous, as_user, becomes_true, day, kill, start, wait,
+  Reply, TestClient, anonymous, as_user, becomes_true, checkpoint, day, kill, start, wait,
 }
 import server/test_db
 import ./model { Model, Pair, word_named }
@@ -44,6 +44,16 @@ test "only admins hand out tokens, and a new token ends the last one" {
     expect lead.post("/accounts/2/token", "").status() == 403
     expect admin().post("/accounts/2/token", "").status() == 201
     expect lead.get("/studies").status() == 401
+  })
+}
+
+test "the server won't start with an admin token that could be guessed"
+    with Keys, KeyChecks =
+      FakeKeys.with_keys([("DATABASE_URL", "".bytes), ("ADMIN_TOKEN", "fifteen letters".bytes)]) {
+  test_db.run(main, database.Migrations.steps, autostart: false, () => {
+    since = checkpoint()
+    start([])
+    expect since.exit_codes() == [2] and since.was_logged("ADMIN_TOKEN")
   })
 }
 
