@@ -340,8 +340,9 @@ test "a seed gives the same list and paths, however the counts are ordered or sp
     expect draft(assistant, larger_plan(seed)).int_at("trials.size") > 0
     first = freeze(lead)
 
+    // Postgres groups a small table by sorting it, which would hide a missing `order by`.
     kill()
-    start([])
+    start(["DATABASE_URL={test_db.url}&options=-c%20enable_sort%3Doff"])
     expect lead.post("/studies", new_study).status() == 201
     add_scattered(assistant, totals, 2, edit rng)
     expect lead.post("/studies/2/lists", larger_plan(seed)).status() == 201
