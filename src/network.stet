@@ -43,12 +43,6 @@ pub fn Network.reversed(self) -> Network {
 
   var backward = Network { links: List.filled(@size(), List<Node>()) }
   for from, row in @links {
-    invariant every one in 0..@size() {
-      every other in 0..@size() {
-        backward.has_link(other, one) == (one < from and @has_link(one, other))
-      }
-    }
-
     for i, to in row {
       invariant every one in 0..@size() {
         every other in 0..@size() {
@@ -117,7 +111,6 @@ pub fn Network.rings(self, from: Node, depth: Size) -> List<List<Node>> {
 
   var rings: List<List<Node>> = [[from]]
   for done in 0..depth {
-    invariant rings.size == done + 1 and is_seen.size == @size()
     invariant every node in 0..@size() { is_seen[node] == @reaches(from, node, done) }
     invariant every steps, ring in rings {
       every node in 0..@size() { ring.has(node) == @is_distance(from, node, steps) }

@@ -87,8 +87,6 @@ pub proof fn Norms.no_path_is_overlooked(self, path: [Text], start: Str, end: St
   require @is_path(path, start, end), 1 <= path.size - 1 <= steps
   claim @reaches(start, end, steps)
 
-  prove every i in 0..path.size { @nodes.has(path[i]) } by { prove @has_link(path[0], path[1]) }
-
   nodes = path.map(word => @nodes.get(word) else 0)
   @network.no_path_is_overlooked(nodes, nodes[0], nodes[nodes.size - 1], steps)
 }

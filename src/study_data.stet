@@ -72,6 +72,7 @@ pub fn StudyData.norms(self) -> Norms {
   }
 
   for i, link in @links {
+    // It has just the links that came before this one.
     invariant every cue: Text {
       every response: Text {
         norms.has_link(cue, response) == has_link(@links[..i], cue, response)
