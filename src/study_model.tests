@@ -1,5 +1,4 @@
 // A study's files, kept in plain lists, to compare the server's SQL with.
-import arrays
 import random { Rng }
 import ./model { Few, Model, Sample, Word, names, word_count }
 
@@ -20,7 +19,9 @@ pub fn StudyModel.rules(self) -> Model {
   answers = @uploads.values().join([])
 
   var links = List<(Word, Word)>(), unusable = List<Word>()
+  var frequencies: [Few; word_count] = [0; word_count]
   for word in 0..word_count {
+    frequencies[word] = @words[word] else 0
     is_measured = answers.any(answer => answer.cue == word or answer.response == word)
     if @words[word] is none or not is_measured { unusable.push(word) }
 
@@ -30,7 +31,6 @@ pub fn StudyModel.rules(self) -> Model {
     }
   }
 
-  frequencies: [Few; word_count] = arrays.map(@words, frequency => frequency else 0)
   Model(
     Sample { links, frequencies, depth: 2, length_tolerance: 0, frequency_tolerance_in_halves: 0 },
     unusable,
