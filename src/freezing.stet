@@ -125,14 +125,14 @@ fn connecting_path(trial: Trial, norms: Norms) -> List<Text>? {
 fn freeze(caller: SignedIn<Text>, edit tx: Tx, outcome: Review) -> ListView {
   claim before lists.find(_, _, id) { id == outcome.id }
   claim if succeeds {
-    last lists.find returned list and list.is_frozen() and result.is_view_of(list)
+    last lists.find returned list and list.frozen_at is not none and result.is_view_of(list)
   }
 
   // Only a draft is changed, and only while its study's data is held at the audited revision.
   claim before Tx.must_change {
     outcome.approval is some(approval)
       and last lists.find returned list
-      and not list.is_frozen()
+      and list.frozen_at is none
       and studies.hold_revision(_, _, list.study_id, approval.revision) returned _
   }
 
