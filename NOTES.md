@@ -3,6 +3,7 @@
 ## Open questions
 - **What is a control word matched to?** No word may repeat, so a control can't share a related pair's target. Here it's the prime of an unrelated pair that has a target of its own, and it matches the prime of one of the list's related pairs.
 - **May a word that's in no upload be a control?** It has no path to anything, but only because nobody measured it. Here it's never used.
+- **May a word that was never a cue be a control?** Nobody measured what it leads to, so a path from it could be missed. Here it may, if it's a response in some upload, even with a count of 0.
 - **Does a shorter path back spoil an indirect pair?** Here it does: the distance is counted from prime to target, and the way back may not be shorter.
 - **Are two words related if they only share a cue or a response?** Here they aren't: a path follows every link from cue to response.
 - **Does a shortfall have to mean that no full list exists?** Here it doesn't. Deciding that is NP-hard, so another seed may find more.
@@ -19,7 +20,7 @@
 
 ## Other rules
 - A study's criteria and lead never change. Its `revision` goes up with each change to its data, and a list has the revision at which it was frozen, or else drafted.
-- The same data, plan and seed give the same list.
+- The same data, plan and seed give the same list, however the counts are ordered or split into files.
 - A list is short only if no missing pair fits anywhere in it. A short list may still be frozen.
 - A plan needs a related pair, and no distance in it may be over the study's depth.
 - Related primes take turns to get a control word. One that has no match stays in the list, and another may then get two.

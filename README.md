@@ -67,11 +67,28 @@ Association networks are dense. If lists come out very short, nearly every word 
 
 ## What's proved and what's tested
 
+The proofs begin at the rows that are loaded from the database, and end at the reply that a handler returns. They're about the requests that succeed.
+
 **Proved:**
-- The audit passes a list exactly when no word repeats, each word is one that may be shown, each related pair has exactly its stated distance with no shorter way back, each control word matches a related prime and has no path to or from its target within the depth, and no such path joins two neighboring trials.
+- The network has every link that was loaded, and no other. Just the loaded words may be shown, each with its loaded frequency. No chain of links within the depth is overlooked.
+- The audit passes a list exactly when no word repeats, each word is one that may be shown, each related pair has exactly its stated distance with no shorter way back, each control word matches a related prime and has no path to or from its target within the depth, and no such path joins two neighboring trials. A path that it reports follows real links.
 - The step that approves a freeze accepts just those lists, and gives each related pair a real path of its stated length.
-- The shortfalls name each kind of pair that a list has too few of, with the right numbers.
+- A freeze only succeeds for the study's lead, and a draft is only frozen after that approval, and after its study's revision has been checked.
+- A list is shown with its saved trials, in their order, each with its own condition, distance, matched prime and path. Their JSON reads back as the same trials.
+- Its shortfalls name each kind of pair that it has too few of, with the right condition and numbers, and no other kind.
+- No route changes words or counts without starting a revision in the same transaction. Only the functions that src/main.stet lists write to the database.
 
-**Checked at run time:** the search that proposes a list isn't proved, so every draft goes through the audit before it's saved. The database refuses a second copy of an upload, and any change to a frozen list.
+A proof can't see what a SQL statement does. So it isn't proved that the right rows are loaded or changed, or that a revision is raised and held for the right study.
 
-**Only tested:** that the search fills a list as far as it can, and never past its plan (against a brute-force model); reading CSV; spelling words and counting their letters; adding counts up into the links that the audit is given; saving and showing lists; who may do what; and races and crashes. test/large_study.py takes two million rows of counts through the built server, and checks the frozen list independently.
+**Checked at run time:**
+- The search that proposes a list isn't proved, so every draft is audited on its study's data before it's saved.
+- Before a draft or a freeze commits, its row is read back and compared with the audited trials and paths. Given those checks, its reply is proved to show just what was audited.
+- The database refuses a second copy of an upload, and any change to a frozen list.
+
+**Only tested:**
+- The search fills a list as far as it can, and never past its plan, against a brute-force model.
+- Adding counts up into links and finding the words that may be shown. The server's drafts, audits and freezes are compared with a plain model while counts and word lists change, which also shows that a valid freeze is accepted.
+- The same data, plan and seed give the same list and paths, however the counts are ordered or split into files. One seed's list is pinned, so that a change to it is noticed.
+- A freeze is refused once a new word list unmatches a control word or leaves out one of the list's words.
+- Reading CSV, spelling words and counting their letters, a study's limits, signing in and roles, and races and crashes.
+- test/large_study.py takes two million rows of counts through the built server, and checks the frozen list independently.
