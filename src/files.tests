@@ -54,3 +54,14 @@ test "two stray quotes don't swallow the rows between them" {
 
 expect read_words("word,frequency\n\"kat,1\nhond\",2") fails error.Error { status: 400, .. }
 expect read_words("word,frequency,note\nkat,1,\"two\nlines\"\nhond,2,").size == 2
+
+test "ditto marks in a column of notes don't swallow a row" {
+  _ = read_counts(
+    "cue,response,count,note\nzon,maan,3,klas 2\nkat,hond,5,\"\nmuis,kaas,4,\""
+  ) catch e {
+    expect e.status == 400 and e.reason.contains("line 3")
+    return
+  }
+
+  expect false
+}
