@@ -65,3 +65,31 @@ test "ditto marks in a column of notes don't swallow a row" {
 
   expect false
 }
+
+// Puts a quote at the start of one cell, and at the end of the same or a later one. Cells are
+// numbered across the rows, from the header's first.
+fn with_stray_quotes(take rows: List<List<Text>>, first: Size, last: Size) -> List<List<Text>> {
+  width = rows[0].size
+  rows[first / width][first % width].insert(0, "\"")
+  rows[last / width][last % width].add("\"")
+  rows
+}
+
+test "wherever two stray quotes fall, a file is read in full or refused" {
+  lines = ["id cue response count note", "1 zon maan 3 a", "2 kat hond 5 b", "3 muis kaas 4 c"]
+  rows = lines.map(line => line.words().map(cell => copy cell))
+  (separator, middle_break) = (each(",", ";", "\t", "|"), each("\n", "\r\n", "\r"))
+  whole = read_counts(rows.map(row => row.join(separator)).join("\n"))
+
+  for first in 0..20 {
+    for last in first..20 {
+      typed = with_stray_quotes(rows, first, last).map(row => row.join(separator))
+      file = "{typed[0]}\n{typed[1]}{middle_break}{typed[2]}\n{typed[3]}"
+      if first == last and middle_break != "\r" {
+        expect read_counts(file) == whole
+      } else {
+        expect read_counts(file) fails error.Error { status: 400, .. }
+      }
+    }
+  }
+}
