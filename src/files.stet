@@ -39,14 +39,25 @@ pub fn read_counts(file: [u8]) -> List<Association> {
 }
 
 fn read_word(cell: Str, line: Int) -> Text {
-  // Two stray quotes, such as ditto marks, make one cell of all the rows between them.
-  if cell.has('\n') {
+  if has_line_break(cell) {
     fail error.bad_request("a word runs past the end of line {line}, so look for a stray quote")
   }
 
   spelling.normalize(cell) else fail error.bad_request(
     "a word must have 1 to {spelling.max_word_bytes} bytes and no control characters, on line {line}"
   )
+}
+
+fn has_line_break(cell: Str) -> Bool { cell.has('\n') or cell.has('\r') }
+
+// Two stray quotes, such as ditto marks, make one cell of all the rows between them. It has their
+// separators, which tells it from most notes of several lines.
+fn check_quotes(cells: [Text], separator: csv.Separator, line: Int) {
+  if cells.any(cell => has_line_break(cell) and cell.has(separator)) {
+    fail error.bad_request(
+      "a cell on line {line} seems to hold several rows, so look for a stray quote"
+    )
+  }
 }
 
 // `tidy` is given each row and its line.
@@ -67,9 +78,11 @@ fn read_rows<T: Csv + Owned>(
   var rows = List<T>()
   {
     var reader = csv.named_reader(text, separator, max_cells: 1_000)
+    check_quotes(reader.names, separator, reader.line)
     reader.rename_columns(name => name.trim().lower_ascii())
     while reader.next() {
       if rows.size == max_rows { fail error.new(413, "the file has over {max_rows} rows") }
+      check_quotes(reader.row, separator, reader.line)
       rows.push(tidy(reader.decode<T>(options) catch e { fail e.error() }, reader.line))
     }
   } catch csv.ParseError(e) {
