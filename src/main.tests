@@ -47,6 +47,13 @@ test "only admins hand out tokens, and a new token ends the last one" {
   })
 }
 
+test "the token in ADMIN_TOKEN isn't reported as replaced, since it goes on working" {
+  with_server(() => {
+    expect admin().post("/accounts/1/token", "").status() == 409
+    expect admin().get("/studies").status() == 200
+  })
+}
+
 test "the server won't start with an admin token that could be guessed"
     with Keys, KeyChecks =
       FakeKeys.with_keys([("DATABASE_URL", "".bytes), ("ADMIN_TOKEN", "fifteen letters".bytes)]) {
