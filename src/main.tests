@@ -54,6 +54,21 @@ test "the token in ADMIN_TOKEN isn't reported as replaced, since it goes on work
   })
 }
 
+test "no account ever has two tokens that work" {
+  id = each(1..=4)
+  with_server(() => {
+    clients = [admin()] + Role.all.map(role => add_account("an {role.name}", role))
+    var holders: List<TestClient> = [clients[id - 1]]
+    for _ in 0..2 {
+      reply = admin().post("/accounts/{id}/token", "")
+      if reply.status() == 201 { holders.push(with_token("holder", reply.text_at("token"))) }
+      for i, holder in holders {
+        expect holder.get("/studies").status() == if i == holders.size - 1 { 200 } else { 401 }
+      }
+    }
+  })
+}
+
 test "the server won't start with an admin token that could be guessed"
     with Keys, KeyChecks =
       FakeKeys.with_keys([("DATABASE_URL", "".bytes), ("ADMIN_TOKEN", "fifteen letters".bytes)]) {
