@@ -19,6 +19,7 @@
 7. An upload counts once and in full, or not at all.
 
 ## Other rules
+- Account 1 signs in with `ADMIN_TOKEN` alone, and a request to replace its token gets 409.
 - A study's criteria and lead never change. Its `revision` goes up with each change to its data, and a list has the revision at which it was frozen, or else drafted.
 - The same data, plan and seed give the same list, however the counts are ordered or split into files.
 - A list is short only if no missing pair fits anywhere in it. A short list may still be frozen.

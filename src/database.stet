@@ -91,5 +91,12 @@ pub Migrations is db.Schema {
     ),
     db_rules.on_update("frozen_list_is_final", "list", "old.frozen_at is null"),
     db_rules.on_delete("frozen_list_is_kept", "list", "old.frozen_at is null"),
+    db.step(
+      "first_admin_has_no_stored_token",
+      """
+        update account set token_hash = null where id = 1;
+        alter table account add constraint token_is_a_setting check (id <> 1 or token_hash is null)
+        """,
+    ),
   ]
 }

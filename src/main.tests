@@ -3,6 +3,7 @@ import json
 import keys { FakeKeys }
 import random { Rng }
 import sim
+import sql
 import tasks
 import server/db { Schema }
 import server/scenarios {
@@ -21,6 +22,12 @@ with Keys, KeyChecks =
   FakeKeys.with_keys([("DATABASE_URL", "".bytes), ("ADMIN_TOKEN", admin_token.bytes)])
 
 fn with_server(scene: fn()) { test_db.run(main, database.Migrations.steps, scene) }
+
+// Starts the server on a database that the first version made, with its ten migrations, and that
+// has these rows.
+fn with_upgrade(inserts: [Sql], scene: fn()) {
+  test_db.run(main, database.Migrations.steps[..10], inserts: inserts, scene)
+}
 
 fn with_token(name: Str, token: Str) -> TestClient {
   as_user(name).with_header("authorization", "Bearer {token}")
@@ -52,6 +59,18 @@ test "the token in ADMIN_TOKEN isn't reported as replaced, since it goes on work
     expect admin().post("/accounts/1/token", "").status() == 409
     expect admin().get("/studies").status() == 200
   })
+}
+
+test "an upgrade ends any token that was stored for the first admin" {
+  with_upgrade(
+    [
+      "update account set token_hash = 'a'",
+      "insert into account (name, role, token_hash) values ('ada', 'admin', 'b')",
+    ],
+    () => {
+      expect test_db.rows("select name from account where token_hash is not null") == [["ada"]]
+    },
+  )
 }
 
 test "no account ever has two tokens that work" {
