@@ -305,6 +305,15 @@ test "counts add up to a link across a study's own uploads and spellings" {
   })
 }
 
+test "a path isn't broken by a word that's typed with another hyphen" {
+  with_study((_, assistant) => {
+    add_sample_data(assistant)
+    expect upload(assistant, "tafel,e-mail,9 e\u{2011}mail,wolk,9").status() == 201
+    expect draft(assistant).json_at("shortfalls")
+      == `[{"condition":"unrelated","wanted":1,"found":0}]`
+  })
+}
+
 test "a list only shows words that are in both its study's word list and its counts" {
   with_study((lead, assistant) => {
     add_sample_data(assistant)
