@@ -4,7 +4,7 @@ An HTTP service on Postgres that builds word lists for priming experiments. Assi
 
 ## Running it
 
-Build it with `stet build`. It needs Postgres 14 or later at `DATABASE_URL`, and listens on `HOST` and `PORT` (127.0.0.1:8080). If `DATABASE_URL` isn't set, `with-database` starts a development database:
+Build it with `stet build`. It needs Postgres 14 or later, with a UTF-8 database at `DATABASE_URL`, and listens on `HOST` and `PORT` (127.0.0.1:8080). If `DATABASE_URL` isn't set, `with-database` starts a development database:
 
     export ADMIN_TOKEN=$(openssl rand -hex 16)
     kit/bin/with-database tmp/main &

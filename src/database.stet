@@ -98,5 +98,27 @@ pub Migrations is db.Schema {
         alter table account add constraint token_is_a_setting check (id <> 1 or token_hash is null)
         """,
     ),
+    // The marks are U+201B, U+02BC and U+2010. If a word list has a word's plain spelling too, that
+    // one's frequency is kept.
+    db.step(
+      "spell_marks_plainly",
+      """
+        create function respelled(text) returns text language sql immutable
+          return replace(replace(replace($1, '‛', chr(39)), 'ʼ', chr(39)), '‐', '-');
+        update study set revision = revision + 1 where id in (
+          select study_id from word where word <> respelled(word)
+          union
+          select study_id from upload join association on upload_id = upload.id
+          where cue <> respelled(cue) or response <> respelled(response));
+        update association set cue = respelled(cue), response = respelled(response)
+          where cue <> respelled(cue) or response <> respelled(response);
+        insert into word
+          select study_id, respelled(word), frequency from word
+          where word <> respelled(word) order by word
+          on conflict do nothing;
+        delete from word where word <> respelled(word);
+        drop function respelled
+        """,
+    ),
   ]
 }

@@ -314,6 +314,25 @@ test "a path isn't broken by a word that's typed with another hyphen" {
   })
 }
 
+test "an upgrade respells the hyphens and apostrophes that are stored, in a new revision" {
+  stored: [Sql; 4] = [
+    "insert into study values (1, 'odd', 1, 2, 1, 0, 0, 7), (2, 'plain', 1, 2, 1, 0, 0, 7)",
+    """
+      insert into word values (1, 'e\u{2010}mail', 1), (1, 'e-mail', 2), (1, 'zo\u{2bc}n', 3),
+        (1, 'zo\u{201b}n', 4), (2, 'zeeën', 5)
+      """,
+    "insert into upload values (1, 1, '', 1, now(), 1, 1)",
+    "insert into association values (1, 'e\u{2010}mail', 'zo\u{2bc}n', 1)",
+  ]
+
+  with_upgrade(stored, () => {
+    expect test_db.rows("select word, frequency::int from word order by 2")
+      == [["e-mail", "2"], ["zo'n", "3"], ["zeeën", "5"]]
+    expect test_db.rows("select revision from study order by id") == [["8"], ["7"]]
+    expect pairs_in(draft(admin())) == "e-mail>zo'n"
+  })
+}
+
 test "a list only shows words that are in both its study's word list and its counts" {
   with_study((lead, assistant) => {
     add_sample_data(assistant)
