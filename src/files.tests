@@ -1,3 +1,5 @@
+import tasks
+
 test "a word list may come from a program or from a Dutch spreadsheet" {
   file = each(
     "word,frequency\nleeuw,1.500\n",
@@ -92,4 +94,11 @@ test "wherever two stray quotes fall, a file is read in full or refused" {
       }
     }
   }
+}
+
+// NFKC makes this character eleven times as long.
+test "an enormous word is refused without using much more memory than its file" {
+  file = "word,frequency\n{"\u{fdfa}".repeat(300_000)},1"
+  limits = tasks.Limits { memory: 8 * file.size }
+  expect tasks.isolated(limits, () => read_words(file)) fails error.Error { status: 400, .. }
 }
