@@ -96,8 +96,16 @@ test "wherever two stray quotes fall, a file is read in full or refused" {
   }
 }
 
-// NFKC makes this character eleven times as long.
-test "an enormous word is refused without using much more memory than its file" {
+// NFKC makes U+FDFA eleven times as long, and has to sort a run of accents.
+test "an enormous cell is refused without using much more memory than its file" {
+  var cells: List<Text> = ["kat", "hond", "1"]
+  cells[each(0..3)] = each("\u{fdfa}", "\u{301}\u{316}", "a ", "İ", "9").repeat(300_000)
+  file = "cue,response,count\n{cells.join(",")}"
+  limits = tasks.Limits { memory: 8 * file.size }
+  expect tasks.isolated(limits, () => read_counts(file)) fails error.Error { status: 400, .. }
+}
+
+test "so is an enormous word in a word list" {
   file = "word,frequency\n{"\u{fdfa}".repeat(300_000)},1"
   limits = tasks.Limits { memory: 8 * file.size }
   expect tasks.isolated(limits, () => read_words(file)) fails error.Error { status: 400, .. }
