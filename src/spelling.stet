@@ -3,9 +3,14 @@ import unicode
 
 pub const max_word_bytes = 400
 
+// Normalizing can take many times a text's memory. This leaves room for all that it shortens.
+const max_typed_bytes = 10 * max_word_bytes
+
 // Returns the one spelling that a word is stored in, or none if it's blank, too long or has a
 // control character. NFKC joins accents to their letters, and writes the ligature ĳ as ij.
 pub fn normalize(typed: Str) -> Text? {
+  if typed.size > max_typed_bytes { return none }
+
   // NFKC takes ´ apart, and makes new apostrophes and hyphens, so marks are tidied on both sides.
   plain = with_plain_marks(unicode.nfkc(with_plain_marks(typed)))
   word = unicode.words(unicode.nfc(unicode.lower(plain))).join(" ")

@@ -8,6 +8,7 @@ expect normalize("één") != normalize("een")
 expect normalize(" ") is none
 expect normalize("kat\u{0}") is none
 expect normalize("a".repeat(400)) is not none and normalize("a".repeat(401)) is none
+expect normalize("\u{1d41a}\u{ad}".repeat(400)) == "a".repeat(400)
 
 expect length("zeeën") == 5 and length("ijs") == 3
 
