@@ -1,16 +1,10 @@
 #!/usr/bin/env python3
 """Takes a study with the most rows allowed through the built server, and checks its frozen list."""
 import collections
-import json
-import os
 import random
-import subprocess
-import sys
-import time
-import urllib.error
-import urllib.request
 
-ADMIN = "the admin's token for this script"
+from server import as_csv, expect, with_server
+
 DEPTH, MIN_COUNT, PERCENT = 3, 5, 10
 WORDS, CUES, RESPONSES_PER_CUE = 1_000_000, 20_000, 100
 PLAN = {
@@ -18,42 +12,6 @@ PLAN = {
     "indirect": [{"distance": 2, "count": 300}, {"distance": 3, "count": 300}],
     "unrelated": 1000,
 }
-
-
-def call(method, path, body=None):
-    is_csv = isinstance(body, str)
-    request = urllib.request.Request(
-        f"http://127.0.0.1:{os.environ['PORT']}{path}",
-        method=method,
-        data=None if body is None else (body if is_csv else json.dumps(body)).encode(),
-        headers={
-            "authorization": f"Bearer {ADMIN}",
-            "content-type": "text/csv" if is_csv else "application/json",
-        },
-    )
-    started = time.monotonic()
-    try:
-        reply = urllib.request.urlopen(request, timeout=330)
-    except urllib.error.HTTPError as refusal:
-        reply = refusal
-    text = reply.read()
-    print(f"{method} {path}: {reply.status} in {time.monotonic() - started:.1f} s", flush=True)
-    return reply.status, text
-
-
-def expect(status, method, path, body=None):
-    actual, text = call(method, path, body)
-    assert actual == status, text
-    return json.loads(text) if text else None
-
-
-def wait_until_ready():
-    for _ in range(300):
-        try:
-            return call("GET", "/healthz")
-        except OSError:
-            time.sleep(0.1)
-    sys.exit("the server didn't start")
 
 
 def generate():
@@ -66,10 +24,6 @@ def generate():
         for rank in range(1, RESPONSES_PER_CUE + 1)
     ]
     return frequencies, counts
-
-
-def as_csv(header, rows):
-    return "\n".join([header] + [",".join(map(str, row)) for row in rows])
 
 
 def check_list(trials, frequencies, counts):
@@ -135,10 +89,4 @@ def run_study():
 
 
 if __name__ == "__main__":
-    server = subprocess.Popen([os.environ["PROGRAM"]], env={**os.environ, "ADMIN_TOKEN": ADMIN})
-    try:
-        wait_until_ready()
-        run_study()
-    finally:
-        server.terminate()
-        server.wait()
+    with_server(run_study)
