@@ -4,6 +4,7 @@
 In a scene a statement takes no time, so only the built server has long transactions.
 """
 import os
+import time
 from concurrent.futures import ThreadPoolExecutor
 
 from server import as_csv, expect, with_server
@@ -27,22 +28,30 @@ def add_counts(study, size=2):
     return expect(201, "POST", f"{study}/uploads", as_csv("cue,response,count", rows))["id"]
 
 
-def beside_colleagues(work, chores):
-    """Each chore is repeated on a study of its own, until the work ends. All have to succeed."""
-    studies = [add_study() for _ in chores]
-    with ThreadPoolExecutor(1 + len(chores)) as pool:
-        large = pool.submit(work, add_study())
+def take_to_the_end(study):
+    """Makes every kind of write to a study."""
+    put_words(study)
+    upload_id = add_counts(study)
+    list_id = expect(201, "POST", f"{study}/lists", {"direct": 1})["id"]
+    expect(200, "POST", f"/lists/{list_id}/freeze")
+    expect(204, "DELETE", f"{study}/uploads/{upload_id}")
 
-        def repeat(chore, study):
-            while not large.done():
-                chore(study)
 
-        list(pool.map(repeat, chores, studies))
+def beside_colleague(work, chore):
+    """The chore is repeated on another study until the work ends. All of it has to succeed."""
+    other_study = add_study()
+    with ThreadPoolExecutor() as pool:
+        large = pool.submit(work, add_study(), ROWS)
+        while not large.done():
+            chore(other_study)
+            time.sleep(0.05)
         large.result()
 
 
 def run():
-    beside_colleagues(lambda study: add_counts(study, ROWS), [put_words])
+    for work in [add_counts, put_words]:
+        for chore in [put_words, take_to_the_end]:
+            beside_colleague(work, chore)
 
 
 if __name__ == "__main__":
