@@ -123,7 +123,7 @@ fn connecting_path(trial: Trial, norms: Norms) -> List<Text>? {
 }
 
 fn freeze(caller: SignedIn<Text>, edit tx: Tx, outcome: Review) -> ListView {
-  claim before lists.find(_, _, id) { id == outcome.id }
+  claim before lists.find(_, _, id) { id == outcome.id and lists.lock(_, _, id) returned _ }
   claim if succeeds {
     last lists.find returned list and list.frozen_at is not none and result.is_view_of(list)
   }
@@ -144,6 +144,7 @@ fn freeze(caller: SignedIn<Text>, edit tx: Tx, outcome: Review) -> ListView {
   }
 
   id = outcome.id
+  lists.lock(caller, edit tx, id)
   list = lists.find(caller, edit tx, id)
   if list.is_frozen() { return list.view() }
   Approval { revision, contents, paths } = outcome.approval else panic("a frozen list stays frozen")

@@ -219,6 +219,11 @@ pub fn find(caller: SignedIn<Text>, edit tx: Tx, id: Int) -> SavedList {
   error.found(tx.find<SavedList>(access.lists(caller), id))
 }
 
+// Keeps others from changing the list until the commit. Fails with 404 if there's no such list.
+pub fn lock(caller: SignedIn<Text>, edit tx: Tx, id: Int) {
+  _ = error.found(tx.find_for_update<Summary>(access.lists(caller), id))
+}
+
 fn show(caller: SignedIn<Text>, edit tx: Tx, id: Int) -> ListView {
   claim if succeeds {
     any find(_, _, asked) returned list { asked == id and result.is_view_of(list) }

@@ -157,6 +157,18 @@ test "a word list replaces its study's last one, unless it has a bad row" {
   })
 }
 
+test "word lists that are sent at once are never mixed" {
+  set_time_limit(5m)
+  with_study((_, assistant) => {
+    statuses = simulate(only: [:slow], () => tasks.map_index(2, i => {
+      patiently(() => put_words(assistant, "kat{i},{i} hond{i},{i}")).status()
+    }))
+
+    expect statuses == [200, 200]
+    expect test_db.rows("select count(*) from word group by frequency") == [["2"]]
+  })
+}
+
 fn upload(client: TestClient, rows: Str, study_id: Int = 1) -> Reply {
   client.post("/studies/{study_id}/uploads", "cue,response,count\n{rows.replace(" ", "\n")}", :text)
 }
@@ -645,6 +657,29 @@ test "a freeze is refused if the data changes between its audit and its commit" 
     }
 
     expect not lead.get("/lists/1").contains("frozen_at")
+  })
+}
+
+test "an audit reads all of its study's data at one revision" {
+  with_draft((lead, _) => {
+    with db.Pool = db.new_pool(), db.Db = test_db.of_scene() {
+      _ = tasks.map_index(2, i => {
+        if i == 0 {
+          // This commits after the audit has read the study, and before it can read the counts.
+          db.transaction_no_retry(tx => {
+            _ = tx.execute_and_count("update study set revision = revision + 1")
+            _ = tx.execute_and_count("lock table association")
+            _ = tx.execute_and_count("insert into association values (1, 'regen', 'tafel', 3)")
+            wait(1s)
+          })
+        } else {
+          wait(500ms)
+          expect lead.get("/lists/1/problems").body == `{"revision":2,"problems":[]}`
+        }
+      })
+    }
+
+    expect lead.get("/lists/1/problems").contains("related_control")
   })
 }
 
