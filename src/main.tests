@@ -707,6 +707,36 @@ test "a draft that's altered between its audit and its commit isn't frozen" {
   })
 }
 
+// Has one account send twenty requests that are slow to load the counts, while `bystander` runs.
+fn during_a_flood(send: concurrent fn() -> Reply, status: Int, bystander: concurrent fn()) {
+  with db.Pool = db.new_pool(), db.Db = test_db.of_scene() {
+    _ = tasks.all(
+      () => db.transaction_no_retry(tx => {
+        _ = tx.execute_and_count("lock table association")
+        wait(2s)
+      }),
+      () => {
+        wait(100ms)
+        expect tasks.map_index(20, _ => send().status()) == List.filled(20, status)
+      },
+      () => {
+        wait(500ms)
+        began = Clock.monotonic()
+        bystander()
+        expect Clock.monotonic() - began < 500ms
+      },
+    )
+  }
+}
+
+test "many slow audits don't keep others from the database" {
+  with_draft((lead, assistant) => {
+    during_a_flood(() => lead.get("/lists/1/problems"), 200, () => {
+      expect assistant.get("/lists/1").status() == 200
+    })
+  })
+}
+
 test "a stranger can reach nothing of a study" {
   with_draft((_, _) => {
     stranger = with_token("stranger", "a token that was never issued")
