@@ -8,12 +8,14 @@ import system
 import server/config
 import server/db { Db, Tx }
 import server/http
+import server/slots
 import ./access { Role }
 import ./accounts
 import ./database
 import ./freezing
 import ./lists
 import ./studies
+import ./study_data
 import ./uploads
 
 // Only these functions write to the database.
@@ -33,6 +35,9 @@ claim before access.words_to_replace inside db.change { studies.start_revision r
 claim before access.own_uploads inside db.change { studies.start_revision returned _ }
 claim before access.uploads_to_withdraw inside db.change { studies.start_revision returned _ }
 claim before access.associations inside db.change { studies.start_revision returned _ }
+
+// A study's data takes a connection for seconds, and much memory, so it's only loaded in a slot.
+claim before study_data.load inside slots.run_when_free { true }
 
 // No route saves or freezes a list that didn't come from its audit.
 claim before lists.save_draft(_, _, new) { lists.draft returned new }

@@ -729,9 +729,20 @@ fn during_a_flood(send: concurrent fn() -> Reply, status: Int, bystander: concur
   }
 }
 
-test "many slow audits don't keep others from the database" {
+type LongWork = audit | draft | freeze
+
+fn LongWork.send(self, client: TestClient) -> Reply {
+  match self {
+    :audit => client.get("/lists/1/problems")
+    :draft => draft(client)
+    :freeze => freeze(client)
+  }
+}
+
+test "many slow audits, drafts or freezes don't keep others from the database" {
+  work = each(LongWork.all)
   with_draft((lead, assistant) => {
-    during_a_flood(() => lead.get("/lists/1/problems"), 200, () => {
+    during_a_flood(() => work.send(lead), if work is :draft { 201 } else { 200 }, () => {
       expect assistant.get("/lists/1").status() == 200
     })
   })
