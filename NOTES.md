@@ -33,4 +33,5 @@
 - A file is UTF-8, with a header, and its other columns are ignored. Commas, tabs, bars or semicolons separate its cells, and with semicolons a fraction has a decimal comma. A frequency has at most four decimals. A word with a line break in it refuses the file, since stray quotes may have joined several rows. So does any other cell that has both a line break and the file's separator.
 - A word list may have each word once. Counts may repeat a pair, and then add up. A file of counts whose bytes the study already has gets 409 `already_uploaded`.
 - The limits are a depth of 20, 2,000 trials in a list, 400 bytes in a word (4,000 as it's typed), 100 MB in a file, a million words in a word list, and two million rows or 100 MB of counts in a study.
+- A server works on four drafts, audits or freezes at once, and at most three for one account. The rest wait, and get 503 after four minutes.
 - A request that takes over five minutes fails, and is never reported as a shortfall.

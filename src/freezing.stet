@@ -23,15 +23,17 @@ pub fn add_routes(edit router: http.Router<Text>) {
 data Report is Json { revision: Int, problems: List<Problem> }
 
 fn show_problems(caller: SignedIn<Text>, request: http.Request, id: Int) -> Report {
-  (list, loaded) = db.snapshot(tx => {
-    found = lists.find(caller, edit tx, id)
-    study = studies.find(caller, edit tx, found.study_id)
-    (found, study_data.load(caller, edit tx, study))
-  })
+  study_data.in_turn(() => {
+    (list, loaded) = db.snapshot(tx => {
+      found = lists.find(caller, edit tx, id)
+      study = studies.find(caller, edit tx, found.study_id)
+      (found, study_data.load(caller, edit tx, study))
+    })
 
-  trials = list.contents.value.trials
-  problems = request.compute(() => audit.problems(trials, loaded.norms(), loaded.study.criteria))
-  Report { revision: loaded.study.revision, problems }
+    trials = list.contents.value.trials
+    problems = request.compute(() => audit.problems(trials, loaded.norms(), loaded.study.criteria))
+    Report { revision: loaded.study.revision, problems }
+  })
 }
 
 // What the audit passed, and the revision of the study's data that it read.
@@ -74,24 +76,26 @@ fn review(
     }
   }
 
-  (list, data_if_draft) = db.snapshot(tx => {
-    found = lists.find(caller, edit tx, id)
-    study = studies.find(caller, edit tx, found.study_id)
-    if study.lead_id != access.account_id(caller) {
-      fail error.forbidden("only the study's lead may freeze a list")
-    }
+  study_data.in_turn(() => {
+    (list, data_if_draft) = db.snapshot(tx => {
+      found = lists.find(caller, edit tx, id)
+      study = studies.find(caller, edit tx, found.study_id)
+      if study.lead_id != access.account_id(caller) {
+        fail error.forbidden("only the study's lead may freeze a list")
+      }
 
-    (found, if found.is_frozen() { none } else { some(study_data.load(caller, edit tx, study)) })
+      (found, if found.is_frozen() { none } else { some(study_data.load(caller, edit tx, study)) })
+    })
+
+    loaded = data_if_draft else return Review { id, approval: none }
+    contents = list.contents.value
+    paths = request.compute(() => approve(contents.trials, loaded.norms(), loaded.study.criteria))
+      else fail error.conflict(
+        "the list breaks a rule on the study's current data: see /lists/{id}/problems",
+        code: "list_has_problems",
+      )
+    Review { id, approval: Approval { revision: loaded.study.revision, contents, paths } }
   })
-
-  loaded = data_if_draft else return Review { id, approval: none }
-  contents = list.contents.value
-  paths = request.compute(() => approve(contents.trials, loaded.norms(), loaded.study.criteria))
-    else fail error.conflict(
-      "the list breaks a rule on the study's current data: see /lists/{id}/problems",
-      code: "list_has_problems",
-    )
-  Review { id, approval: Approval { revision: loaded.study.revision, contents, paths } }
 }
 
 // Returns the path of each related pair, or none if the list breaks a rule.

@@ -50,14 +50,16 @@ fn draft(
     }
   }
 
-  loaded = db.snapshot(tx => {
-    study = studies.find(caller, edit tx, study_id)
-    check_plan(plan, study.criteria)
-    study_data.load(caller, edit tx, study)
-  })
+  study_data.in_turn(() => {
+    loaded = db.snapshot(tx => {
+      study = studies.find(caller, edit tx, study_id)
+      check_plan(plan, study.criteria)
+      study_data.load(caller, edit tx, study)
+    })
 
-  trials = request.compute(() => build(plan, loaded.norms(), loaded.study.criteria))
-  NewList { study_id, revision: loaded.study.revision, contents: Contents { plan, trials } }
+    trials = request.compute(() => build(plan, loaded.norms(), loaded.study.criteria))
+    NewList { study_id, revision: loaded.study.revision, contents: Contents { plan, trials } }
+  })
 }
 
 fn check_plan(plan: Plan, criteria: Criteria) {

@@ -744,6 +744,9 @@ test "many slow audits, drafts or freezes don't keep others from the database" {
   with_draft((lead, assistant) => {
     during_a_flood(() => work.send(lead), if work is :draft { 201 } else { 200 }, () => {
       expect assistant.get("/lists/1").status() == 200
+
+      // This needs a turn too, but not the counts.
+      expect assistant.get("/lists/99/problems").status() == 404
     })
   })
 }

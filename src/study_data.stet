@@ -1,7 +1,9 @@
 // Reads all of a study's data, as it is at one revision.
+import error
 import sql { Row }
 import server/db { Tx }
 import server/http { SignedIn }
+import server/slots
 import ./access
 import ./files { WordFrequency }
 import ./norms { Norms }
@@ -13,6 +15,15 @@ pub type StudyData {
   pub readonly study: Study,
   usable_words: List<WordFrequency>,
   links: List<Link>,
+}
+
+// A large study takes a database connection for seconds, and most of a gigabyte while it's used. So
+// only a few are in use at once, and one account can't take every turn.
+const max_in_use = 4
+
+pub inline fn in_turn<R>(work: fn() -> R fails error.Error) -> R {
+  slots.run_when_free("study data", () => max_in_use, 4m, max_per_tenant: max_in_use - 1, work)
+    else fail error.new(503, "too many studies are in use")
 }
 
 // The rows are sorted, so that a seed's list doesn't depend on how the data was split into files.
