@@ -1,7 +1,7 @@
 // The routes that audit a list against its study's current data, and freeze it.
 import error
 import json { Json }
-import server/db { Tx }
+import server/db { Db, Tx }
 import server/http { SignedIn }
 import server/verbs { Verbs }
 import ./access
@@ -23,6 +23,32 @@ pub fn add_routes(edit router: http.Router<Text>) {
 data Report is Json { revision: Int, problems: List<Problem> }
 
 fn show_problems(caller: SignedIn<Text>, request: http.Request, id: Int) -> Report {
+  // It reads this list, its study and that study's data.
+  claim before lists.find(_, _, list_id) { list_id == id }
+  claim before studies.find(_, _, study_id) {
+    last lists.find returned list and study_id == list.study_id
+  }
+
+  claim before study_data.load(_, _, study) { last studies.find returned study }
+
+  // It reports what the audit finds in the whole list, on that data.
+  claim before audit.problems(audited, _, _) {
+    last lists.find returned list and audited == list.contents.value.trials
+  }
+
+  claim before audit.problems(_, norms, criteria) {
+    any study_data.load(_, _, study) returned loaded {
+      criteria == study.criteria
+        and any StudyData.norms(source) returned built {
+          source == loaded and identical(built, norms)
+        }
+    }
+  }
+
+  claim if succeeds {
+    any audit.problems returned found { result.problems == found }
+  }
+
   study_data.in_turn(() => {
     (list, loaded) = db.snapshot(tx => {
       found = lists.find(caller, edit tx, id)
@@ -133,6 +159,7 @@ fn freeze(caller: SignedIn<Text>, edit tx: Tx, outcome: Review) -> ListView {
   }
 
   // Only a draft is changed, and only while its study's data is held at the audited revision.
+  claim never uses Db.write except [Tx.must_change]
   claim before Tx.must_change {
     outcome.approval is some(approval)
       and last lists.find returned list
