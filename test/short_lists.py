@@ -1,10 +1,11 @@
 #!/usr/bin/env python3
 """Checks that a large study reports a shortfall about as soon as it would fill a small plan."""
+import random
 import time
 
 from server import as_csv, expect, with_server
 
-WORDS = 400_000
+WORDS, CUES = 400_000, 3_000
 EVERY_DISTANCE = {"direct": 1, "indirect": [{"distance": d, "count": 1} for d in range(2, 21)]}
 
 
@@ -36,6 +37,12 @@ def missing_distances(study, plan):
 def run():
     pairs = add_study(WORDS, ((i, i + 1) for i in range(0, WORDS, 2)))
     assert missing_distances(pairs, EVERY_DISTANCE) == list(range(2, 21))
+    assert missing_distances(pairs, {"direct": 1999, "unrelated": 1}) == [None]
+
+    # As in real norms, every word is a few links from every other, so only one trial fits.
+    rng = random.Random(1)
+    dense = add_study(CUES, ((cue, rng.randrange(CUES)) for cue in range(CUES) for _ in range(100)))
+    assert len(missing_distances(dense, EVERY_DISTANCE)) == 19
 
 
 if __name__ == "__main__":
