@@ -94,8 +94,15 @@ pub proof fn Network.no_path_is_overlooked(self, path: [Node], from: Int, to: In
 
 // ## Searching
 
+// Where a search marks the nodes that it has seen. If many searches share one, each only takes time
+// for the nodes that it reaches.
+pub type Scratch { is_seen: List<Bool> = [] }
+  claim every is_seen in @is_seen { not is_seen }
+
+pub fn Scratch.new() -> Scratch { Scratch {} }
+
 // Returns the nodes at each distance from `from`, starting at 0.
-pub fn Network.rings(self, from: Node, depth: Size) -> List<List<Node>> {
+pub fn Network.rings(self, from: Node, depth: Size, edit scratch: Scratch) -> List<List<Node>> {
   require from < @size()
   claim result.size == depth + 1
   claim every ring in result {
@@ -106,7 +113,8 @@ pub fn Network.rings(self, from: Node, depth: Size) -> List<List<Node>> {
     every node in 0..@size() { ring.has(node) == @is_distance(from, node, steps) }
   }
 
-  var is_seen = List.filled(@size(), false)
+  var is_seen = replace(edit scratch.is_seen, [])
+  if is_seen.size != @size() { is_seen = List.filled(@size(), false) }
   is_seen[from] = true
 
   var rings: List<List<Node>> = [[from]]
@@ -116,11 +124,30 @@ pub fn Network.rings(self, from: Node, depth: Size) -> List<List<Node>> {
       every node in 0..@size() { ring.has(node) == @is_distance(from, node, steps) }
     }
 
+    invariant every node in 0..@size() {
+      if is_seen[node] {
+        any ring in rings { ring.has(node) }
+      }
+    }
+
     next = @next_ring(rings[done], edit is_seen)
     rings.push(next)
   }
 
+  unmark(rings, edit is_seen)
+  scratch.is_seen = is_seen
   rings
+}
+
+fn unmark(rings: [List<Node>], edit is_seen: List<Bool>) {
+  claim is_seen.size == (old is_seen).size
+  claim every node in 0..is_seen.size {
+    is_seen[node] == ((old is_seen)[node] and not any ring in rings { ring.has(node) })
+  }
+
+  for ring in rings {
+    for node in ring { is_seen[node] = false }
+  }
 }
 
 fn Network.next_ring(self, ring: [Node], edit is_seen: List<Bool>) -> List<Node> {
@@ -155,7 +182,8 @@ pub fn Network.shortest_path(self, from: Node, to: Node, depth: Size) -> List<No
     @is_path(path, from, to) and @is_distance(from, to, path.size - 1) and path.size - 1 <= depth
   }
 
-  rings = @rings(from, depth)
+  var scratch = Scratch.new()
+  rings = @rings(from, depth, edit scratch)
   distance = try rings.find_where(ring => ring.has(to))
 
   var path: List<Node> = [to]

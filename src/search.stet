@@ -4,7 +4,7 @@
 import bitset { BitSet }
 import random { Rng }
 import ./criteria { Criteria, Distance }
-import ./network { Network, Node }
+import ./network { Network, Node, Scratch }
 import ./norms { Measures, Norms, is_match }
 import ./plan { Plan }
 import ./trials { Relation, Trial }
@@ -15,13 +15,7 @@ const max_attempts = 50
 const max_searches_before_retry = 5_000
 
 pub fn propose(plan: Plan, norms: Norms, criteria: Criteria) -> List<Trial> {
-  pool = Pool {
-    norms,
-    criteria,
-    backward: norms.network.reversed(),
-    measures: norms.words.map(word => norms.measures(word)),
-  }
-
+  pool = Pool.new(norms, criteria)
   var best = List<Trial>(), searches = 0
   for attempt in 0..max_attempts {
     var draft = Draft.new(pool, random.stream(plan.seed, attempt))
@@ -39,14 +33,42 @@ type Pool {
   norms: read Norms,
   criteria: Criteria,
   backward: Network,
-  measures: List<Measures?>,  // By node. It's none for a word that can't be shown.
+  measures: List<Measures?>,    // By node. It's none for a word that can't be shown.
+  candidates: List<Candidate>,  // In the order of their nodes.
+  by_frequency: List<Candidate>,
 }
 
-fn Pool.is_match(self, word: Node, ideal: Node) -> Bool {
-  @measures[word] is some(actual)
-    and @measures[ideal] is some(wanted)
-    and is_match(actual, wanted, @criteria)
+fn Pool.new(norms: Norms, criteria: Criteria) -> Pool {
+  measures = norms.words.map(word => norms.measures(word))
+  var candidates = List<Candidate>()
+  for word, measured in measures {
+    if measured is some(known) { candidates.push(Candidate { word, measures: known }) }
+  }
+
+  by_frequency = candidates.sorted_by(each => each.measures.frequency)
+  Pool { norms, criteria, backward: norms.network.reversed(), measures, candidates, by_frequency }
 }
+
+// The words that would match if they had the right length.
+fn Pool.near_in_frequency(self, ideal: Measures) -> [Candidate] {
+  start = @by_frequency.partition_point(each => @frequency_side(each, ideal) < 0)
+  end = @by_frequency.partition_point(each => @frequency_side(each, ideal) <= 0)
+  @by_frequency[start..end]
+}
+
+// Returns -1 if the word is too rare to match, 1 if it's too common, and otherwise 0.
+fn Pool.frequency_side(self, candidate: Candidate, ideal: Measures) -> Int {
+  frequency = candidate.measures.frequency
+  if is_match(Measures { ..ideal, frequency }, ideal, @criteria) { return 0 }
+  if frequency < ideal.frequency { -1 } else { 1 }
+}
+
+fn Pool.measures_of(self, word: Node) -> Measures {
+  @measures[word] else panic("a trial only has words that can be shown")
+}
+
+// A word that can be shown. Its measures are beside it, so that a scan for a match is quick.
+data Candidate { word: Node, measures: Measures }
 
 // A trial that's in the draft.
 type Slot {
@@ -62,21 +84,20 @@ type Slot {
 type Draft {
   pool: read Pool,
   rng: Rng,
-  words: List<Node>,    // Those that can be shown, shuffled.
-  is_free: List<Bool>,  // By node: whether it can be shown, and isn't in a slot yet.
+  candidates: List<Candidate>,  // Shuffled.
+  is_free: List<Bool>,          // By node: whether it can be shown, and isn't in a slot yet.
+  // By node: as far as searches have shown, no word is more links away from it than this.
+  reach: List<Int>,
+  scratch: Scratch = Scratch.new(),
   slots: List<Slot> = [],
   searches: Int = 0,
 }
 
 fn Draft.new(pool: Pool, take rng: Rng) -> Draft {
   is_free = pool.measures.map(measures => measures is not none)
-  var words = List<Node>()
-  for node in 0..is_free.size {
-    if is_free[node] { words.push(node) }
-  }
-
-  rng.shuffle(edit words)
-  Draft { pool, rng, words, is_free }
+  var candidates = copy pool.candidates
+  rng.shuffle(edit candidates)
+  Draft { pool, rng, candidates, is_free, reach: List.filled(is_free.size, Int.max_value()) }
 }
 
 // Each new trial opens two gaps, which may suit a pair that had no place in the round before.
@@ -101,9 +122,9 @@ fn Draft.fill(edit self, plan: Plan) {
 // ## Related pairs
 
 fn Draft.add_related_pairs(edit self, distance: Distance, goal: Int) {
-  for i in 0..@words.size {
+  for i in 0..@candidates.size {
     if @slots.size == goal { return }
-    prime = @words[i]
+    prime = @candidates[i].word
     if @is_available(prime) and @related_target(prime, distance) is some(target) {
       @insert(prime, target, :related(distance))
     }
@@ -114,14 +135,19 @@ fn Draft.related_target(edit self, prime: Node, distance: Distance) -> Node? {
   if @pool.norms.network.links[prime].is_empty() { return none }
 
   @searches += 1
-  var targets = @pool.norms.network.rings(prime, distance)[distance].filter(word => @is_free[word])
+  if distance > @reach[prime] { return none }
+
+  rings = @pool.norms.network.rings(prime, distance, edit @scratch)
+  if rings.find_where(ring => ring.is_empty()) is some(beyond) { @reach[prime] = beyond - 1 }
+
+  var targets = rings[distance].filter(word => @is_free[word])
   if targets.is_empty() { return none }
 
   gaps = @gaps_for(prime)
   targets.retain(word => @fits_any(word, gaps))
   if targets.is_empty() { return none }
 
-  closer_backward = BitSet.of(@pool.backward.rings(prime, distance - 1).join([]))
+  closer_backward = BitSet.of(@pool.backward.rings(prime, distance - 1, edit @scratch).join([]))
   targets.retain(word => not closer_backward.has(word))
   @rng.choice(targets)
 }
@@ -150,17 +176,28 @@ fn Draft.add_unrelated_pairs(edit self, goal: Int) {
 // Finds a control word like `prime`. Its target is like `target` too, if there is such a one, since
 // it's the target that participants are timed on.
 fn Draft.unrelated_pair(edit self, prime: Node, target: Node, edit tried: BitSet) -> (Node, Node)? {
-  for i in 0..@words.size {
-    control = @words[i]
-    if not (@pool.is_match(control, prime) and tried.add(control) and @is_available(control)) {
-      continue
-    }
+  (ideal_control, ideal_target) = (@pool.measures_of(prime), @pool.measures_of(target))
+
+  // The scan below would have to read every word to learn that none matches.
+  has_free_match = @pool.near_in_frequency(ideal_control).any(each => {
+    is_match(each.measures, ideal_control, @pool.criteria) and @is_free[each.word]
+  })
+
+  if not has_free_match { return none }
+
+  for i in 0..@candidates.size {
+    if not is_match(@candidates[i].measures, ideal_control, @pool.criteria) { continue }
+    control = @candidates[i].word
+    if not (tried.add(control) and @is_available(control)) { continue }
 
     (gaps, related) = (@gaps_for(control), @related_to(control))
     var fallback: Node? = none
-    for word in @words {
+    for Candidate { word, measures } in @candidates {
       if not @is_free[word] or related.has(word) { continue }
-      if @pool.is_match(word, target) and @fits_any(word, gaps) { return (control, word) }
+      if is_match(measures, ideal_target, @pool.criteria) and @fits_any(word, gaps) {
+        return (control, word)
+      }
+
       if fallback is none and @fits_any(word, gaps) { fallback = word }
     }
 
@@ -174,9 +211,11 @@ fn Draft.unrelated_pair(edit self, prime: Node, target: Node, edit tried: BitSet
 fn Draft.related_to(edit self, word: Node) -> BitSet {
   @searches += 2
   depth = @pool.criteria.depth
+  ahead = @pool.norms.network.rings(word, depth, edit @scratch)
+  behind = @pool.backward.rings(word, depth, edit @scratch)
 
   var related = BitSet.new()
-  for ring in @pool.norms.network.rings(word, depth) + @pool.backward.rings(word, depth) {
+  for ring in ahead + behind {
     for node in ring {
       if @pool.measures[node] is not none { related.add(node) }
     }
