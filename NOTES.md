@@ -3,10 +3,13 @@
 ## Open questions
 - **What is a control word matched to?** No word may repeat, so a control can't share a related pair's target. Here it's the prime of an unrelated pair that has a target of its own, and it matches the prime of one of the list's related pairs.
 - **May a word that's in no upload be a control?** It has no path to anything, but only because nobody measured it. Here it's never used.
-- **May a word that was never a cue be a control?** Nobody measured what it leads to, so a path from it could be missed. Here it may, if it's a response in some upload, even with a count of 0.
+- **May a word that was never a cue be a control?** Nobody measured what it leads to, so a path from it could be missed. Here it may, if it's a response in some upload, even with a count of 0. Such words look unrelated to most others, so the search favors them: in generated studies of 12,500 cues, from half to all of the unrelated pairs had one, and in the densest nearly every pair had two. The alternative is to take an unrelated pair's words only from cues, which gives shorter lists.
 - **Does a shorter path back spoil an indirect pair?** Here it does: the distance is counted from prime to target, and the way back may not be shorter.
 - **Are two words related if they only share a cue or a response?** Here they aren't: a path follows every link from cue to response.
 - **Does a shortfall have to mean that no full list exists?** Here it doesn't. Deciding that is NP-hard, so another seed may find more.
+- **Which kind of pair should a short list lose?** Here the longest distances are placed first, so a dense study that asks for 40 direct and 40 indirect pairs may get 0 and 29. The alternative is to share the shortfall, which would change the lists that seeds give.
+- **Is a file that was saved again the same upload?** Here only the same bytes are. If a spreadsheet changes a file's line endings or order, and it's sent again, its counts are doubled. The alternative is to compare the rows that were read.
+- **Is `NA` a word?** R writes it for a missing response, and here it's read as the Dutch word "na", which can make false links. The alternative is to refuse or skip such rows.
 - **Are studies private?** Here everyone at the institute may read any study, change its data and draft its lists.
 
 ## Rules that must always hold
@@ -34,4 +37,4 @@
 - A word list may have each word once. Counts may repeat a pair, and then add up. A file of counts whose bytes the study already has gets 409 `already_uploaded`.
 - The limits are a depth of 20, 2,000 trials in a list, 400 bytes in a word (4,000 as it's typed), 100 MB in a file, a million words in a word list, and two million rows or 100 MB of counts in a study.
 - A server works on four drafts, audits or freezes at once, and at most three for one account. The rest wait, and get 503 after four minutes.
-- A request that takes over five minutes fails, and is never reported as a shortfall.
+- A request that takes over five minutes fails, and is never reported as a shortfall. To show that no pair is at some distance takes a search from every cue, which can be minutes in a large, dense study.

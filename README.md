@@ -52,7 +52,7 @@ Each account is an `assistant`, a `researcher` or an `admin`, and sends its bear
 | `GET /studies/:id/lists`, `GET /lists/:id` | Any account | Read lists |
 | `GET /lists/:id/problems` | Any account | Audit a list against the current data, with the path of each accidental link |
 | `POST /lists/:id/freeze` | The study's lead | Freeze a list and get its paths, or get 409 if it has problems |
-| `GET /healthz` | Anyone | See whether the server is ready |
+| `GET /healthz` | Anyone | See whether the server is ready. It doesn't ask the database |
 
 Collections take `limit` and `after`, which is the last page's `next`. Writes to studies and lists take an `Idempotency-Key`.
 
@@ -71,19 +71,20 @@ The proofs begin at the rows that are loaded from the database, and end at the r
 
 **Proved:**
 - The network has every link that was loaded, and no other. Just the loaded words may be shown, each with its loaded frequency. No chain of links within the depth is overlooked.
-- The audit passes a list exactly when no word repeats, each word is one that may be shown, each related pair has exactly its stated distance with no shorter way back, each control word matches a related prime and has no path to or from its target within the depth, and no such path joins two neighboring trials. A path that it reports follows real links.
+- The audit passes a list exactly when no word repeats, each word is one that may be shown, each related pair has exactly its stated distance with no shorter way back, each control word matches a related prime and has no path to or from its target within the depth, and no such path joins two neighboring trials. A path that it reports follows real links. A list's `problems` are what the audit finds in the whole list, on its study's data.
 - The step that approves a freeze accepts just those lists, and gives each related pair a real path of its stated length.
-- A freeze only succeeds for the study's lead, and a draft is only frozen after that approval, and after its study's revision has been checked.
+- A freeze only succeeds for the study's lead. It only writes after that approval, and after the calls that lock the list and check its study's revision.
 - A list is shown with its saved trials, in their order, each with its own condition, distance, matched prime and path. Their JSON reads back as the same trials.
 - Its shortfalls name each kind of pair that it has too few of, with the right condition and numbers, and no other kind.
 - No route changes words or counts without starting a revision in the same transaction. Only the functions that src/main.stet lists write to the database.
+- No route loads a study's words and counts without waiting for a turn.
 
-A proof can't see what a SQL statement does. So it isn't proved that the right rows are loaded or changed, or that a revision is raised and held for the right study.
+A proof can't see what a SQL statement does. So it isn't proved that the right rows are loaded or changed, that they're locked, or that a revision is raised and held for the right study.
 
 **Checked at run time:**
 - The search that proposes a list isn't proved, so every draft is audited on its study's data before it's saved.
 - Before a draft or a freeze commits, its row is read back and compared with the audited trials and paths. Given those checks, its reply is proved to show just what was audited.
-- The database refuses a second copy of an upload, and any change to a frozen list.
+- The database refuses a second upload of the same bytes, and any change to a frozen list.
 
 **Only tested:**
 - The search fills a list as far as it can, and never past its plan, against a brute-force model.
@@ -92,3 +93,6 @@ A proof can't see what a SQL statement does. So it isn't proved that the right r
 - A freeze is refused once a new word list unmatches a control word or leaves out one of the list's words.
 - Reading CSV, spelling words and counting their letters, a study's limits, signing in and roles, and races and crashes.
 - test/large_study.py takes two million rows of counts through the built server, and checks the frozen list independently.
+- Many slow drafts, audits or freezes from one account don't hold up others.
+- A large upload succeeds while other studies change (test/busy_institute.py).
+- A large study reports its shortfall promptly (test/short_lists.py).
