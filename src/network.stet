@@ -113,6 +113,10 @@ pub fn Network.rings(self, from: Node, depth: Size, edit scratch: Scratch) -> Li
     every node in 0..@size() { ring.has(node) == @is_distance(from, node, steps) }
   }
 
+  claim every node in 0..@size() {
+    @reaches(from, node, depth) == any ring in result { ring.has(node) }
+  }
+
   var is_seen = replace(edit scratch.is_seen, [])
   if is_seen.size != @size() { is_seen = List.filled(@size(), false) }
   is_seen[from] = true
@@ -125,9 +129,7 @@ pub fn Network.rings(self, from: Node, depth: Size, edit scratch: Scratch) -> Li
     }
 
     invariant every node in 0..@size() {
-      if is_seen[node] {
-        any ring in rings { ring.has(node) }
-      }
+      is_seen[node] == any ring in rings { ring.has(node) }
     }
 
     next = @next_ring(rings[done], edit is_seen)
