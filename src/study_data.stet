@@ -75,6 +75,7 @@ pub fn StudyData.norms(self) -> Norms {
 
   var norms = Norms.new()
   for each in @usable_words {
+    // Adding a word adds no link.
     invariant every cue: Text {
       every response: Text { not norms.has_link(cue, response) }
     }
