@@ -604,10 +604,14 @@ test "the database itself refuses to change or delete a frozen list" {
 }
 
 // A transaction that the database stalls for seconds is rolled back, with a 503 that asks for a
-// retry.
+// retry. A simulation may stall the retry too.
 fn patiently(send: fn() -> Reply) -> Reply {
-  reply = send()
-  if reply.status() == 503 { send() } else { reply }
+  for _ in 0..4 {
+    reply = send()
+    if reply.status() != 503 { return reply }
+  }
+
+  send()
 }
 
 // `spoil` changes the data so that list 1 breaks a rule, and has to get `status`.
