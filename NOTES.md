@@ -1,16 +1,10 @@
 # Notes
 
 ## Open questions
-- **What is a control word matched to?** No word may repeat, so a control can't share a related pair's target. Here it's the prime of an unrelated pair that has a target of its own, and it matches the prime of one of the list's related pairs.
-- **May a word that's in no upload be a control?** It has no path to anything, but only because nobody measured it. Here it's never used.
 - **May a word that was never a cue be a control?** Nobody measured what it leads to, so a path from it could be missed. Here it may, if it's a response in some upload, even with a count of 0. Such words look unrelated to most others, so the search favors them: in generated studies of 12,500 cues, from half to all of the unrelated pairs had one, and in the densest nearly every pair had two. The alternative is to take an unrelated pair's words only from cues, which gives shorter lists.
-- **Does a shorter path back spoil an indirect pair?** Here it does: the distance is counted from prime to target, and the way back may not be shorter.
-- **Are two words related if they only share a cue or a response?** Here they aren't: a path follows every link from cue to response.
-- **Does a shortfall have to mean that no full list exists?** Here it doesn't. Deciding that is NP-hard, so another seed may find more.
 - **Which kind of pair should a short list lose?** Here the longest distances are placed first, so a dense study that asks for 40 direct and 40 indirect pairs may get 0 and 29. The alternative is to share the shortfall, which would change the lists that seeds give.
 - **Is a file that was saved again the same upload?** Here only the same bytes are. If a spreadsheet changes a file's line endings or order, and it's sent again, its counts are doubled. The alternative is to compare the rows that were read.
 - **Is `NA` a word?** R writes it for a missing response, and here it's read as the Dutch word "na", which can make false links. The alternative is to refuse or skip such rows.
-- **Are studies private?** Here everyone at the institute may read any study, change its data and draft its lists.
 
 ## Rules that must always hold
 1. A control word has no path to its target within the study's depth, in either direction, and it matches a related prime of its list in length and frequency.
@@ -22,14 +16,19 @@
 7. An upload counts once and in full, or not at all.
 
 ## Other rules
+- Everyone at the institute may read any study, change its data and draft its lists.
 - Account 1 signs in with `ADMIN_TOKEN` alone, and a request to replace its token gets 409.
 - A study's criteria and lead never change. Its `revision` goes up with each change to its data, and a list has the revision at which it was frozen, or else drafted.
 - The same data, plan and seed give the same list, however the counts are ordered or split into files.
-- A list is short only if no missing pair fits anywhere in it. A short list may still be frozen.
+- A list is short only if no missing pair fits anywhere in it. A full list may exist all the same, so another seed may find more. A short list may still be frozen.
 - A plan needs a related pair, and no distance in it may be over the study's depth.
+- A list never shows a word that's in no upload.
+- A control word is the prime of an unrelated pair that has a target of its own. It's matched to the prime of one of the list's related pairs.
 - Related primes take turns to get a control word. One that has no match stays in the list, and another may then get two.
 - A control word's target resembles the target of the pair that it's matched to, if such a word fits. That's a preference, and not a rule.
 - Only trials that are next to each other are neighbors.
+- A path follows every link from cue to response, so two words aren't related just by sharing a cue or a response.
+- An indirect pair's distance is counted from prime to target, and the way back may not be shorter.
 - A path may pass through words that aren't in the word list, and through the words of trials further away.
 - Freezing a frozen list returns it as it is. A freeze gets 409 `data_changed` if the data changes during its audit.
 - Case, extra spaces, invisible characters, curly apostrophes, typographic hyphens and the ligature ĳ don't make a different word, but accents and dashes do. "ij" is two letters.
