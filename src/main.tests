@@ -551,6 +551,36 @@ test "a new word list in which the control still matches allows a freeze" {
   })
 }
 
+const four_words: Str = "zon,10 maan,10 kat,10 hond,10"
+const with_control: Str = `{"direct":1,"unrelated":1}`
+
+test "an unrelated pair is only drafted or frozen while both its words are cues" {
+  with_study((lead, assistant) => {
+    no_control = `[{"condition":"unrelated","wanted":1,"found":0}]`
+    expect put_words(assistant, four_words).status() == 200
+    expect upload(assistant, "zon,maan,9 muis,kat,9 bot,hond,9").status() == 201
+    short = draft(assistant, with_control)
+    expect pairs_in(short) == "zon>maan" and short.json_at("shortfalls") == no_control
+
+    expect upload(assistant, "kat,melk,1 hond,riem,0").status() == 201
+    expect draft(assistant, with_control).json_at("shortfalls") == no_control
+
+    id = upload(assistant, "hond,riem,1").int_at("id")
+    full = draft(assistant, with_control)
+    expect full.json_at("shortfalls") == "[]" and pairs_in(full).contains("zon>maan")
+    expect full.contains(`"kat","target":"hond","condition":"unrelated","matched_to":"zon"`)
+
+    expect assistant.delete("/studies/1/uploads/{id}").status() == 204
+    expect lead.get("/lists/3/problems").json_at("problems")
+      == `[{"kind":"never_a_cue","words":["hond"]}]`
+    refusal = lead.post("/lists/3/freeze", "")
+    expect refusal.status() == 409 and refusal.text_at("code") == "list_has_problems"
+
+    expect upload(assistant, "hond,riem,1").status() == 201
+    expect lead.post("/lists/3/freeze", "").contains("frozen_at")
+  })
+}
+
 test "the paths are those of the data at the freeze" {
   with_draft((lead, assistant) => {
     expect assistant.delete("/studies/1/uploads/1").status() == 204
