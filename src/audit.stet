@@ -30,7 +30,9 @@ spec fn is_sound_trial(trial: Trial, trials: [Trial], norms: Norms, criteria: Cr
     and norms.frequencies.has(trial.target)
     and match trial.relation {
       :related(distance) => is_at_distance(trial, distance, norms)
-      :unrelated(prime) => are_unrelated(trial.prime, trial.target, norms, criteria.depth)
+      :unrelated(prime) => norms.cues.has(trial.prime)
+        and norms.cues.has(trial.target)
+        and are_unrelated(trial.prime, trial.target, norms, criteria.depth)
         and is_control_for(trial.prime, prime, trials, norms, criteria)
     }
 }

@@ -16,10 +16,15 @@ pub type Depth = Int where 1 <= it <= 3
 
 pub data Sample {
   links: List<(Word, Word)>,
+  has_rare_responses: [Bool; word_count],  // These make it a cue, but are too few for a link.
   frequencies: [Few; word_count],
   depth: Depth,
   length_tolerance: Few,
   frequency_tolerance_in_halves: Few,
+}
+
+fn Sample.is_cue(self, word: Word) -> Bool {
+  @has_rare_responses[word] or @links.any(((cue, _)) => cue == word)
 }
 
 // A control word has the prime that it's matched to, and a distance of 0.
@@ -54,7 +59,9 @@ fn Model.allows_pair(self, pair: Pair, list: [Pair]) -> Bool {
   }
 
   frequencies = @sample.frequencies
-  @are_apart(prime, target)
+  @sample.is_cue(prime)
+    and @sample.is_cue(target)
+    and @are_apart(prime, target)
     and list.any(other => other.distance > 0 and other.prime == matched_to)
     and (names[prime].size - names[matched_to].size).abs() <= @sample.length_tolerance
     and 2 * (frequencies[prime] - frequencies[matched_to]).abs()
@@ -90,7 +97,7 @@ pub fn Model.has_room(self, list: [Pair], distance: Few) -> Bool {
 // ## To and from the code's types
 
 fn Sample.norms(self) -> Norms {
-  var norms = Norms.new()
+  var norms = Norms.new(Set.of(names.filter(name => @is_cue(word_named(name)))))
   for word, name in names {
     norms.add_usable_word(name, Frequency.units(@frequencies[word]))
   }

@@ -13,17 +13,20 @@ pub type Norms {
   pub readonly network: Network = Network.new(),
   // Only these words may be shown. A path may pass through the others too.
   pub readonly frequencies: Map<Text, Frequency> = Map(),
+  // The words that someone was asked about. Nobody knows what the others lead to.
+  pub readonly cues: Set<Text> = Set(),
 }
   claim @words.size == @network.size()
   claim every word, node in @nodes { node < @words.size and @words[node] == word }
   claim every node, word in @words { @nodes.get(word) == node }
   claim every word, _ in @frequencies { @nodes.has(word) }
 
-pub fn Norms.new() -> Norms { Norms {} }
+pub fn Norms.new(take cues: Set<Text>) -> Norms { Norms { cues } }
 
 fn Norms.add_word(edit self, word: Str) -> Node {
   claim @nodes.get(word) == result and @words.size >= (old @words).size
   claim @has_same_links(old self) and identical(@frequencies, old @frequencies)
+  claim identical(@cues, old @cues)
 
   if @nodes.get(word) is some(node) { return node }
   node = @network.add_node()
@@ -34,6 +37,7 @@ fn Norms.add_word(edit self, word: Str) -> Node {
 
 pub fn Norms.add_usable_word(edit self, word: Str, frequency: Frequency) {
   claim @has_same_links(old self) and @frequencies.get(word) == frequency
+  claim identical(@cues, old @cues)
   claim every other: Text {
     other == word or @frequencies.get(other) == (old @frequencies).get(other)
   }
@@ -43,7 +47,7 @@ pub fn Norms.add_usable_word(edit self, word: Str, frequency: Frequency) {
 }
 
 pub fn Norms.add_link(edit self, cue: Str, response: Str) {
-  claim identical(@frequencies, old @frequencies)
+  claim identical(@frequencies, old @frequencies) and identical(@cues, old @cues)
   claim every one: Text {
     every other: Text {
       @has_link(one, other)

@@ -28,7 +28,7 @@ test "two linked pairs share a list only with another trial between them" {
 }
 
 test "a control word that's just outside a tolerance is left out" {
-  var norms = norms_of("kat>hond wolk tafel")
+  var norms = norms_of("kat>hond wolk tafel zon")
   norms.add_usable_word("zon", 11.0001)
   expect pairs(propose(Plan { direct: 1, unrelated: 1 }, norms, to_depth(2))) == ["kat hond"]
 }

@@ -15,6 +15,7 @@ pub type StudyData {
   pub readonly study: Study,
   usable_words: List<WordFrequency>,
   links: List<Link>,
+  cues: List<Text>,
 }
 
 // A large study takes a database connection for seconds, and most of a gigabyte while it's used. So
@@ -52,7 +53,9 @@ pub fn load(caller: SignedIn<Text>, edit tx: Tx, study: Study) -> StudyData {
     order by cue, response
     """)
 
-  StudyData { study, usable_words, links }
+  cues = tx.all<Text>("select distinct cue from {counts} where count >= 1")
+
+  StudyData { study, usable_words, links, cues }
 }
 
 spec fn has_link(links: [Link], cue: Str, response: Str) -> Bool {
@@ -73,7 +76,9 @@ pub fn StudyData.norms(self) -> Norms {
     any each in @usable_words { each.word == word and each.frequency == frequency }
   }
 
-  var norms = Norms.new()
+  claim every word: Text { result.cues.has(word) == @cues.has(word) }
+
+  var norms = Norms.new(Set.of(@cues))
   for each in @usable_words {
     // Adding a word adds no link.
     invariant every cue: Text {

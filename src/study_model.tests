@@ -19,7 +19,7 @@ pub fn StudyModel.rules(self) -> Model {
   answers = @uploads.values().join([])
 
   var links = List<(Word, Word)>(), unusable = List<Word>()
-  var frequencies: [Few; word_count] = [0; word_count]
+  var frequencies: [Few; word_count] = [0; word_count], has_rare_responses = [false; word_count]
   for word in 0..word_count {
     frequencies[word] = @words[word] else 0
     is_measured = answers.any(answer => answer.cue == word or answer.response == word)
@@ -28,11 +28,19 @@ pub fn StudyModel.rules(self) -> Model {
     for response in 0..word_count {
       given = answers.filter(answer => answer.cue == word and answer.response == response)
       if given.sum(answer => answer.count) >= 3 { links.push((word, response)) }
+      if given.sum(answer => answer.count) is 1 | 2 { has_rare_responses[word] = true }
     }
   }
 
   Model(
-    Sample { links, frequencies, depth: 2, length_tolerance: 0, frequency_tolerance_in_halves: 0 },
+    Sample {
+      links,
+      has_rare_responses,
+      frequencies,
+      depth: 2,
+      length_tolerance: 0,
+      frequency_tolerance_in_halves: 0,
+    },
     unusable,
   )
 }
