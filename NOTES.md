@@ -1,7 +1,6 @@
 # Notes
 
 ## Open questions
-- **May a word that was never a cue be a control?** Nobody measured what it leads to, so a path from it could be missed. Here it may, if it's a response in some upload, even with a count of 0. Such words look unrelated to most others, so the search favors them: in generated studies of 12,500 cues, from half to all of the unrelated pairs had one, and in the densest nearly every pair had two. The alternative is to take an unrelated pair's words only from cues, which gives shorter lists.
 - **Which kind of pair should a short list lose?** Here the longest distances are placed first, so a dense study that asks for 40 direct and 40 indirect pairs may get 0 and 29. The alternative is to share the shortfall, which would change the lists that seeds give.
 - **Is a file that was saved again the same upload?** Here only the same bytes are. If a spreadsheet changes a file's line endings or order, and it's sent again, its counts are doubled. The alternative is to compare the rows that were read.
 - **Is `NA` a word?** R writes it for a missing response, and here it's read as the Dutch word "na", which can make false links. The alternative is to refuse or skip such rows.
@@ -14,6 +13,7 @@
 5. Every pair that was asked for is either in the list or reported as missing. The criteria are never loosened to fill a list.
 6. Only a study's lead freezes a list, and only if it keeps rules 1 to 4 on the study's data at that moment. After that it never changes.
 7. An upload counts once and in full, or not at all.
+8. No list is drafted or frozen with an unrelated pair unless both its words are cues in the study's data at that moment.
 
 ## Other rules
 - Everyone at the institute may read any study, change its data and draft its lists.

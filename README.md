@@ -63,6 +63,8 @@ Collections take `limit` and `after`, which is the last page's `next`. Writes to
 | `length_tolerance` | How many letters longer or shorter a control word may be than the prime it's `matched_to` |
 | `frequency_tolerance_percent` | How far its frequency may be from that prime's. Upload counts or uses per million, and not a log scale |
 
+Both words of an unrelated pair must be cues. A word is a cue if one of the study's rows has it as its cue with a count of 1 or more, whatever `min_count` is. Too few such words is a shortfall. The audit reports any other word of an unrelated pair as `never_a_cue`, and a draft that has one can't be frozen. A related pair's target needn't be a cue, so its links to neighboring trials may be unmeasured.
+
 Association networks are dense. If lists come out very short, nearly every word is probably within `depth` of every other.
 
 ## What's proved and what's tested
@@ -70,8 +72,8 @@ Association networks are dense. If lists come out very short, nearly every word 
 The proofs begin at the rows that are loaded from the database, and end at the reply that a handler returns. They're about the requests that succeed.
 
 **Proved:**
-- The network has every link that was loaded, and no other. Just the loaded words may be shown, each with its loaded frequency. No chain of links within the depth is overlooked.
-- The audit passes a list exactly when no word repeats, each word is one that may be shown, each related pair has exactly its stated distance with no shorter way back, each control word matches a related prime and has no path to or from its target within the depth, and no such path joins two neighboring trials. A path that it reports follows real links. A list's `problems` are what the audit finds in the whole list, on its study's data.
+- The network has every link that was loaded, and no other. Just the loaded words may be shown, each with its loaded frequency, and just the loaded cues count as cues. No chain of links within the depth is overlooked.
+- The audit passes a list exactly when no word repeats, each word is one that may be shown, each related pair has exactly its stated distance with no shorter way back, both words of each unrelated pair are cues, each control word matches a related prime and has no path to or from its target within the depth, and no such path joins two neighboring trials. A path that it reports follows real links. A list's `problems` are what the audit finds in the whole list, on its study's data.
 - The step that approves a freeze accepts just those lists, and gives each related pair a real path of its stated length.
 - A freeze only succeeds for the study's lead. It only writes after that approval, and after the calls that lock the list and check its study's revision.
 - A list is shown with its saved trials, in their order, each with its own condition, distance, matched prime and path. Their JSON reads back as the same trials.
@@ -88,7 +90,7 @@ A proof can't see what a SQL statement does. So it isn't proved that the right r
 
 **Only tested:**
 - The search fills a list as far as it can, and never past its plan, against a brute-force model.
-- Adding counts up into links and finding the words that may be shown. The server's drafts, audits and freezes are compared with a plain model while counts and word lists change, which also shows that a valid freeze is accepted.
+- Adding counts up into links, and finding the cues and the words that may be shown. The server's drafts, audits and freezes are compared with a plain model while counts and word lists change, which also shows that a valid freeze is accepted.
 - The same data, plan and seed give the same list and paths, however the counts are ordered or split into files. One seed's list is pinned, so that a change to it is noticed.
 - A freeze is refused once a new word list unmatches a control word or leaves out one of the list's words.
 - Reading CSV, spelling words and counting their letters, a study's limits, signing in and roles, and races and crashes.

@@ -75,6 +75,7 @@ pub type ProblemKind =
   | unusable_word
   | path_too_short
   | no_path_at_distance
+  | never_a_cue
   | related_control
   | unmatched_control
   | related_neighbors
@@ -157,6 +158,8 @@ fn trial_problems(
         and norms.measures(prime) is some(ideal)
         and is_match(actual, ideal, criteria)
       unusable
+        + unless(norms.cues.has(trial.prime), :never_a_cue, [trial.prime])
+        + unless(norms.cues.has(trial.target), :never_a_cue, [trial.target])
         + unless(is_matched, :unmatched_control, [trial.prime, prime])
         + paths_between(trial.prime, trial.target, norms, criteria.depth, :related_control)
     }

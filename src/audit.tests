@@ -8,8 +8,8 @@ const sound: List<Trial> = [
   Trial { prime: "leeuw", target: "strepen", relation: :related(2) },
 ]
 
-fn report(trials: [Trial], links: Str) -> Text {
-  problems(trials, norms_of(links), to_depth(2))
+fn report(trials: [Trial], links: Str, never_asked: Str = "") -> Text {
+  problems(trials, norms_of(links, never_asked), to_depth(2))
     .map(problem => "{problem.kind} {problem.words.join(" ")}")
     .join("; ")
 }
@@ -60,5 +60,12 @@ test "a control word matches a related prime of its own list" {
 }
 
 test "a word that the study doesn't know isn't taken for an unrelated one" {
-  expect report(sound, chains.replace("wolk", "")) == "unusable_word wolk"
+  expect report(sound, chains.replace("wolk", "")) == "unusable_word wolk; never_a_cue wolk"
+}
+
+test "each word of an unrelated pair has to be a cue, but a related pair's target needn't be" {
+  expect report(sound, chains, never_asked: "hond strepen") == ""
+  expect report(sound, chains, never_asked: "tafel wolk") == "never_a_cue tafel; never_a_cue wolk"
+  expect report(sound, "{chains} tafel>wolk", never_asked: "wolk")
+    == "never_a_cue wolk; related_control tafel wolk"
 }

@@ -533,9 +533,13 @@ test "a control word that leaves the word list or the counts stops a freeze" {
       expect upload(assistant, sample_counts.replace("tafel", "kruk")).status() == 201
     }
 
+    // A cue that only leaves the word list is still a cue.
+    never_a_cue = if leaves_word_list { "" } else { `{"kind":"never_a_cue","words":["tafel"]},` }
     expect freeze(lead).status() == 409
     expect lead.get("/lists/1/problems").json_at("problems")
-      == `[{"kind":"unusable_word","words":["tafel"]},{"kind":"unmatched_control","words":["tafel","leeuw"]}]`
+      == `[{"kind":"unusable_word","words":["tafel"]},`
+        + never_a_cue
+        + `{"kind":"unmatched_control","words":["tafel","leeuw"]}]`
   })
 }
 
@@ -581,10 +585,34 @@ test "an unrelated pair is only drafted or frozen while both its words are cues"
   })
 }
 
+test "a list that was frozen with words that aren't cues stays, and such a draft isn't frozen" {
+  stored: [Sql; 6] = [
+    "insert into study values (1, 'old', 1, 2, 3, 0, 0, 2)",
+    "insert into word select 1, unnest(array['zon', 'maan', 'kat', 'hond']), 10",
+    "insert into upload values (1, 1, '', 1, now(), 3, 1)",
+    "insert into association values (1, 'zon', 'maan', 9), (1, 'muis', 'kat', 9), (1, 'bot', 'hond', 9)",
+    """
+      insert into list select id, 1, 2, '\{"plan": \{"direct": 1, "unrelated": 1}, "trials": [
+        \{"prime": "zon", "target": "maan", "relation": \{"related": 1}},
+        \{"prime": "kat", "target": "hond", "relation": \{"unrelated": "zon"}}]}'
+      from generate_series(1, 2) as id
+      """,
+    `update list set frozen_at = now(), paths = '{"by_trial": [["zon", "maan"], null]}' where id = 1`,
+  ]
+
+  with_upgrade(stored, () => {
+    frozen = freeze(admin())
+    expect frozen.status() == 200 and pairs_in(frozen) == "zon>maan kat>hond"
+    expect admin().post("/lists/2/freeze", "").text_at("code") == "list_has_problems"
+    expect admin().get("/lists/2/problems").json_at("problems")
+      == `[{"kind":"never_a_cue","words":["kat"]},{"kind":"never_a_cue","words":["hond"]}]`
+  })
+}
+
 test "the paths are those of the data at the freeze" {
   with_draft((lead, assistant) => {
     expect assistant.delete("/studies/1/uploads/1").status() == 204
-    counts = "zon,maan,3 leeuw,zebra,3 zebra,strepen,3 tafel,wolk,2"
+    counts = "zon,maan,3 leeuw,zebra,3 zebra,strepen,3 tafel,wolk,2 wolk,regen,1"
     expect upload(assistant, counts).status() == 201
     expect freeze(lead).contains(`["leeuw","zebra","strepen"]`)
   })

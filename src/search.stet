@@ -35,7 +35,7 @@ type Pool {
   backward: Network,
   measures: List<Measures?>,    // By node. It's none for a word that can't be shown.
   candidates: List<Candidate>,  // In the order of their nodes.
-  by_frequency: List<Candidate>,
+  cues_by_frequency: List<Candidate>,
 }
 
 fn Pool.new(norms: Norms, criteria: Criteria) -> Pool {
@@ -45,15 +45,20 @@ fn Pool.new(norms: Norms, criteria: Criteria) -> Pool {
     if measured is some(known) { candidates.push(Candidate { word, measures: known }) }
   }
 
-  by_frequency = candidates.sorted_by(each => each.measures.frequency)
-  Pool { norms, criteria, backward: norms.network.reversed(), measures, candidates, by_frequency }
+  cues_by_frequency = cues_among(candidates, norms).sorted_by(each => each.measures.frequency)
+  backward = norms.network.reversed()
+  Pool { norms, criteria, backward, measures, candidates, cues_by_frequency }
 }
 
-// The words that would match if they had the right length.
+fn cues_among(candidates: [Candidate], norms: Norms) -> List<Candidate> {
+  candidates.filter(each => norms.cues.has(norms.words[each.word]))
+}
+
+// The cues that would match if they had the right length.
 fn Pool.near_in_frequency(self, ideal: Measures) -> [Candidate] {
-  start = @by_frequency.partition_point(each => @frequency_side(each, ideal) < 0)
-  end = @by_frequency.partition_point(each => @frequency_side(each, ideal) <= 0)
-  @by_frequency[start..end]
+  start = @cues_by_frequency.partition_point(each => @frequency_side(each, ideal) < 0)
+  end = @cues_by_frequency.partition_point(each => @frequency_side(each, ideal) <= 0)
+  @cues_by_frequency[start..end]
 }
 
 // Returns -1 if the word is too rare to match, 1 if it's too common, and otherwise 0.
@@ -85,6 +90,7 @@ type Draft {
   pool: read Pool,
   rng: Rng,
   candidates: List<Candidate>,  // Shuffled.
+  cues: List<Candidate>,        // Those of them that an unrelated pair may have.
   is_free: List<Bool>,          // By node: whether it can be shown, and isn't in a slot yet.
   // By node: as far as searches have shown, no word is more links away from it than this.
   reach: List<Int>,
@@ -97,7 +103,8 @@ fn Draft.new(pool: Pool, take rng: Rng) -> Draft {
   is_free = pool.measures.map(measures => measures is not none)
   var candidates = copy pool.candidates
   rng.shuffle(edit candidates)
-  Draft { pool, rng, candidates, is_free, reach: List.filled(is_free.size, Int.max_value()) }
+  cues = cues_among(candidates, pool.norms)
+  Draft { pool, rng, candidates, cues, is_free, reach: List.filled(is_free.size, Int.max_value()) }
 }
 
 // Each new trial opens two gaps, which may suit a pair that had no place in the round before.
@@ -185,14 +192,14 @@ fn Draft.unrelated_pair(edit self, prime: Node, target: Node, edit tried: BitSet
 
   if not has_free_match { return none }
 
-  for i in 0..@candidates.size {
-    if not is_match(@candidates[i].measures, ideal_control, @pool.criteria) { continue }
-    control = @candidates[i].word
+  for i in 0..@cues.size {
+    if not is_match(@cues[i].measures, ideal_control, @pool.criteria) { continue }
+    control = @cues[i].word
     if not (tried.add(control) and @is_available(control)) { continue }
 
     (gaps, related) = (@gaps_for(control), @related_to(control))
     var fallback: Node? = none
-    for Candidate { word, measures } in @candidates {
+    for Candidate { word, measures } in @cues {
       if not @is_free[word] or related.has(word) { continue }
       if is_match(measures, ideal_target, @pool.criteria) and @fits_any(word, gaps) {
         return (control, word)

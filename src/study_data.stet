@@ -33,7 +33,7 @@ pub fn load(caller: SignedIn<Text>, edit tx: Tx, study: Study) -> StudyData {
 
   counts = access.associations_of(caller, study.id)
 
-  // A word that's in no upload would seem unrelated to everything, as nobody has measured it.
+  // A word may be shown if it's both in the word list and in an upload.
   // This is a union and not a join, because Postgres takes a new study to have almost no words, and
   // would scan all of its counts for each one.
   usable_words = tx.all<WordFrequency>("""

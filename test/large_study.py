@@ -49,11 +49,13 @@ def check_list(trials, frequencies, counts):
     for first, second in zip(pairs, pairs[1:]):
         assert all(are_unrelated(one, other) for one in first for other in second)
 
+    cues = {cue for cue, _, count in counts if count >= 1}
     related_primes = {trial["prime"] for trial in trials if trial["condition"] != "unrelated"}
     for trial, (prime, target) in zip(trials, pairs):
         if trial["condition"] == "unrelated":
             ideal = trial["matched_to"]
             assert are_unrelated(prime, target) and ideal in related_primes
+            assert prime in cues and target in cues
             assert len(prime) == len(ideal)
             assert 100 * abs(frequencies[prime] - frequencies[ideal]) <= PERCENT * frequencies[ideal]
         else:
