@@ -206,6 +206,27 @@ test "a file that two people send at once counts once" {
   })
 }
 
+test "a file that's saved again is refused, but one that only overlaps adds up" {
+  saved_again = "Count;Cue;Response;note\r\n1;Kat;hond;x\r\n2;zon;maan;y\r\n"
+  with_study((lead, assistant) => {
+    expect put_words(assistant, four_words).status() == 200
+    id = upload(assistant, "zon,maan,2 kat,hond,1").int_at("id")
+    expect_repeat_of(id, assistant.post("/studies/1/uploads", saved_again, :text))
+    expect lead.get("/studies/1").int_at("revision") == 2
+    expect pairs_in(draft(assistant, `{"direct":1}`)) == ""
+
+    expect upload(assistant, "zon,maan,2 kat,hond,2").status() == 201
+    expect upload(assistant, "zon,maan,2 kat,hond,1 kat,hond,1").status() == 201
+    expect lead.post("/studies", new_study).status() == 201
+    expect assistant.post("/studies/2/uploads", saved_again, :text).status() == 201
+  })
+}
+
+fn expect_repeat_of(upload_id: Int, reply: Reply) {
+  expect reply.status() == 409 and reply.text_at("code") == "already_uploaded"
+  expect reply.text_at("error").ends_with("upload {upload_id}")
+}
+
 test "an upload counts once and in full, whatever fails before it's retried" {
   set_time_limit(5m)
   with_study((_, assistant) => {
