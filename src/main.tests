@@ -11,7 +11,10 @@ import server/scenarios {
 }
 import server/test_db
 import ./model { Model, Pair, word_named }
-import ./study_model { StudyModel, answer_rows, random_answers, random_words, word_rows }
+import ./study_model {
+  Answer, StudyModel, answer_rows, have_same_rows, saved_somehow, random_answers, random_words,
+  word_rows,
+}
 
 with scenarios
 
@@ -225,6 +228,77 @@ test "a file that's saved again is refused, but one that only overlaps adds up" 
 fn expect_repeat_of(upload_id: Int, reply: Reply) {
   expect reply.status() == 409 and reply.text_at("code") == "already_uploaded"
   expect reply.text_at("error").ends_with("upload {upload_id}")
+}
+
+// There are so few possible rows that files often overlap, or have the same totals.
+test "a file is refused just when an upload has its rows, however it's written" (seed: u32) {
+  set_time_limit(5m)
+  with_study((lead, assistant) => {
+    var rng = random.new(seed), study = StudyModel {}
+    for _ in 0..20 {
+      answers = List.filled_by(rng.between(1, 2), _ => {
+        cue = rng.below(2)
+        Answer { cue, response: 1 - cue, count: rng.below(3) }
+      })
+
+      reply = assistant.post("/studies/1/uploads", saved_somehow(answers, edit rng), :text)
+      if study.uploads.keys().first_where(id => have_same_rows(study.uploads[id], answers))
+          is some(id) {
+        expect_repeat_of(id, reply)
+        if rng.chance(0.5) { continue }
+        expect assistant.delete("/studies/1/uploads/{id}").status() == 204
+        _ = study.uploads.swap_remove(id)
+      } else {
+        study.uploads[reply.int_at("id")] = answers
+      }
+
+      study.revision += 1
+    }
+
+    expect lead.get("/studies/1").int_at("revision") == study.revision
+    expect stored_counts() == study.uploads.values().sum(answers => answers.size)
+  })
+}
+
+test "the same rows count once when they're sent at the same time in different files" {
+  set_time_limit(5m)
+  files = ["kat,hond,5 zon,maan,1", "Zon,maan,1 kat,hond,5"]
+  with_study((lead, assistant) => {
+    senders = [lead, assistant]
+    replies = simulate(only: [:slow], () => tasks.map_index(2, i => {
+      patiently(() => upload(senders[i], files[i]))
+    })).sorted_by(reply => reply.status())
+
+    expect_repeat_of(replies[0].int_at("id"), replies[1])
+    expect stored_counts() == 2 and lead.get("/studies/1").int_at("revision") == 1
+  })
+}
+
+test "uploads from before an upgrade are known by their rows, and their duplicates stay" {
+  stored: [Sql; 3] = [
+    "insert into study values (1, 'old', 1, 2, 3, 0, 0, 30)",
+    """
+      insert into upload (study_id, digest, uploaded_by, row_count, byte_count)
+      select 1, int4send(n), 1, 3, 1 from generate_series(1, 30) as n
+      """,
+    // Uploads 29 and 30 have the same rows.
+    """
+      insert into association
+      select id, 'zeeën', 'e\u{2010}mail', 0 from upload, generate_series(1, 2)
+      union all select id, 'a\\b', 'zon', least(id, 29) from upload
+      """,
+  ]
+
+  with_upgrade(stored, () => {
+    expect stored_counts() == 90 and admin().get("/studies/1/uploads").int_at("items.size") == 30
+    for id in [1, 29, 30] {
+      rows = "Zeeën,e-mail,0 a\\b,zon,{min(id, 29)} zeeën,e-mail,0"
+      expect_repeat_of(id, upload(admin(), rows))
+      expect admin().delete("/studies/1/uploads/{id}").status() == 204
+    }
+
+    expect upload(admin(), "zeeën,e-mail,0 zeeën,e-mail,0 a\\b,zon,29").status() == 201
+  })
 }
 
 test "an upload counts once and in full, whatever fails before it's retried" {

@@ -68,6 +68,35 @@ pub fn answer_rows(answers: [Answer]) -> Text {
   answers.map(answer => "{names[answer.cue]},{names[answer.response]},{answer.count}").join(" ")
 }
 
+// Writes the rows in some order, as one of many spreadsheets might.
+pub fn saved_somehow(take answers: List<Answer>, edit rng: Rng) -> Text {
+  var rows: List<List<Text>> = [["cue", "response", "count", "note"]], columns = [0, 1, 2, 3]
+  rng.shuffle(edit answers)
+  rng.shuffle(edit columns)
+  for Answer { cue, response, count } in answers {
+    rows.push([names[cue], names[response], count.zero_pad(rng.between(1, 2)), "{rng.below(9)}"])
+  }
+
+  separator = [",", ";", "\t", "|"][rng.below(4)]
+  lines = rows.map(row => columns.map(at => typed_somehow(row[at], edit rng)).join(separator))
+  lines.join(if rng.chance(0.5) { "\n" } else { "\r\n" })
+}
+
+fn typed_somehow(cell: Str, edit rng: Rng) -> Text {
+  match rng.below(4) {
+    0 => "\"{cell}\""
+    1 => " {cell} "
+    2 => cell.upper_ascii()
+    else => cell
+  }
+}
+
+pub fn have_same_rows(one: [Answer], other: [Answer]) -> Bool {
+  (one + other).all(answer => {
+    one.count(each => each == answer) == other.count(each => each == answer)
+  })
+}
+
 pub fn word_rows(words: WordList) -> Text {
   var rows = List<Text>()
   for word, listed in words {
