@@ -2,7 +2,6 @@
 
 ## Open questions
 - **Which kind of pair should a short list lose?** Here the longest distances are placed first, so a dense study that asks for 40 direct and 40 indirect pairs may get 0 and 29. The alternative is to share the shortfall, which would change the lists that seeds give.
-- **Is a file that was saved again the same upload?** Here only the same bytes are. If a spreadsheet changes a file's line endings or order, and it's sent again, its counts are doubled. The alternative is to compare the rows that were read.
 - **Is `NA` a word?** R writes it for a missing response, and here it's read as the Dutch word "na", which can make false links. The alternative is to refuse or skip such rows.
 
 ## Rules that must always hold
@@ -12,7 +11,7 @@
 4. No word of a trial is related to a word of the next trial.
 5. Every pair that was asked for is either in the list or reported as missing. The criteria are never loosened to fill a list.
 6. Only a study's lead freezes a list, and only if it keeps rules 1 to 4 on the study's data at that moment. After that it never changes.
-7. An upload counts once and in full, or not at all.
+7. An upload counts once and in full, or not at all. The same rows are never accepted twice into a study, even when they're sent at the same time, and a refused file changes nothing.
 8. No list is drafted or frozen with an unrelated pair unless both its words are cues in the study's data at that moment.
 
 ## Other rules
@@ -33,7 +32,8 @@
 - Freezing a frozen list returns it as it is. A freeze gets 409 `data_changed` if the data changes during its audit.
 - Case, extra spaces, invisible characters, curly apostrophes, typographic hyphens and the ligature ĳ don't make a different word, but accents and dashes do. "ij" is two letters.
 - A file is UTF-8, with a header, and its other columns are ignored. Commas, tabs, bars or semicolons separate its cells, and with semicolons a fraction has a decimal comma. A frequency has at most four decimals. A word with a line break in it refuses the file, since stray quotes may have joined several rows. So does any other cell that has both a line break and the file's separator.
-- A word list may have each word once. Counts may repeat a pair, and then add up. A file of counts whose bytes the study already has gets 409 `already_uploaded`.
+- A word list may have each word once. Counts may repeat a pair, and then add up.
+- Uploads with the same rows that an earlier version accepted all count, until someone withdraws them. A refusal names the first of them.
 - The limits are a depth of 20, 2,000 trials in a list, 400 bytes in a word (4,000 as it's typed), 100 MB in a file, a million words in a word list, and two million rows or 100 MB of counts in a study.
 - A server works on four drafts, audits or freezes at once, and at most three for one account. The rest wait, and get 503 after four minutes.
 - A request that takes over five minutes fails, and is never reported as a shortfall. To show that no pair is at some distance takes a search from every cue, which can be minutes in a large, dense study.

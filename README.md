@@ -63,6 +63,8 @@ Collections take `limit` and `after`, which is the last page's `next`. Writes to
 | `length_tolerance` | How many letters longer or shorter a control word may be than the prime it's `matched_to` |
 | `frequency_tolerance_percent` | How far its frequency may be from that prime's. Upload counts or uses per million, and not a log scale |
 
+A file of counts gets 409 `already_uploaded`, with an upload's id, if that upload of the study has the same rows: the same cues, responses and counts, as the service spells and reads them, each as often, in any order. Line ends, separators, quotes and other columns make no difference. A withdrawn upload may be sent again. Files that only overlap still add up, so withdraw a file before you send a corrected or longer version.
+
 Both words of an unrelated pair must be cues. A word is a cue if one of the study's rows has it as its cue with a count of 1 or more, whatever `min_count` is. Too few such words is a shortfall. The audit reports any other word of an unrelated pair as `never_a_cue`, and a draft that has one can't be frozen. A related pair's target needn't be a cue, so its links to neighboring trials may be unmeasured.
 
 Association networks are dense. If lists come out very short, nearly every word is probably within `depth` of every other.
@@ -79,6 +81,7 @@ The proofs begin at the rows that are loaded from the database, and end at the r
 - A list is shown with its saved trials, in their order, each with its own condition, distance, matched prime and path. Their JSON reads back as the same trials.
 - Its shortfalls name each kind of pair that it has too few of, with the right condition and numbers, and no other kind.
 - No route changes words or counts without starting a revision in the same transaction. Only the functions that src/main.stet lists write to the database.
+- An upload is only added after the call that locks its study, and then a search for its digest that finds nothing.
 - No route loads a study's words and counts without waiting for a turn.
 
 A proof can't see what a SQL statement does. So it isn't proved that the right rows are loaded or changed, that they're locked, or that a revision is raised and held for the right study.
@@ -86,13 +89,14 @@ A proof can't see what a SQL statement does. So it isn't proved that the right r
 **Checked at run time:**
 - The search that proposes a list isn't proved, so every draft is audited on its study's data before it's saved.
 - Before a draft or a freeze commits, its row is read back and compared with the audited trials and paths. Given those checks, its reply is proved to show just what was audited.
-- The database refuses a second upload of the same bytes, and any change to a frozen list.
+- The database refuses a second upload with the same digest of its rows, and any change to a frozen list.
 
 **Only tested:**
 - The search fills a list as far as it can, and never past its plan, against a brute-force model.
 - Adding counts up into links, and finding the cues and the words that may be shown. The server's drafts, audits and freezes are compared with a plain model while counts and word lists change, which also shows that a valid freeze is accepted.
 - The same data, plan and seed give the same list and paths, however the counts are ordered or split into files. One seed's list is pinned, so that a change to it is noticed.
 - A freeze is refused once a new word list unmatches a control word or leaves out one of the list's words.
+- Two files have the same digest just when they have the same rows, also for uploads that an earlier version stored.
 - Reading CSV, spelling words and counting their letters, a study's limits, signing in and roles, and races and crashes.
 - test/large_study.py takes two million rows of counts through the built server, and checks the frozen list independently.
 - Many slow drafts, audits or freezes from one account don't hold up others.

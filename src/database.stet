@@ -120,5 +120,35 @@ pub Migrations is db.Schema {
         drop function respelled
         """,
     ),
+    // An older build can't add an upload after this, so the next step misses none.
+    db.step(
+      "know_uploads_by_rows",
+      """
+        alter table upload drop column digest, add column rows_digest bytea;
+        create index upload_by_rows on upload (study_id, rows_digest)
+        """,
+    ),
+    // This gives what `rows_digest` in src/uploads.stet does.
+    db.step(
+      "fill_rows_digest",
+      """
+        update upload set rows_digest = (
+          select sha256(string_agg(row_digest, '' order by row_digest))
+          from association,
+            sha256(convert_to(concat_ws(chr(9), cue, response, count), 'UTF8')) as row_digest
+          where upload_id = upload.id)
+        """,
+    ),
+    db.step("require_rows_digest", "alter table upload alter column rows_digest set not null"),
+    // This isn't a unique constraint, because duplicates that were stored before it may stay.
+    db_rules.on_insert(
+      "uploaded_once",
+      "upload",
+      """
+        not exists (select from upload other
+          where other.study_id = new.study_id and other.rows_digest = new.rows_digest
+            and other.id <> new.id)
+        """,
+    ),
   ]
 }

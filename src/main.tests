@@ -301,6 +301,18 @@ test "uploads from before an upgrade are known by their rows, and their duplicat
   })
 }
 
+test "the database itself refuses a second upload of the same rows" {
+  with_study((_, assistant) => {
+    expect upload(assistant, "kat,hond,5").status() == 201
+    with db.Pool = db.new_pool(), db.Db = test_db.of_scene() {
+      expect db.execute("""
+        insert into upload (study_id, rows_digest, uploaded_by, row_count, byte_count)
+        select study_id, rows_digest, uploaded_by, row_count, byte_count from upload
+        """) fails _
+    }
+  })
+}
+
 test "an upload counts once and in full, whatever fails before it's retried" {
   set_time_limit(5m)
   with_study((_, assistant) => {

@@ -50,7 +50,9 @@ fn replace_words(caller: SignedIn<Text>, edit tx: Tx, file: WordFile) -> SavedWo
 
 // ## Association counts
 
-data CountFile { study_id: Int, digest: [u8; 32], byte_count: Int, rows: Frozen<List<Association>> }
+type Digest = [u8; 32]
+
+data CountFile { study_id: Int, digest: Digest, byte_count: Int, rows: Frozen<List<Association>> }
 data Upload is Json, Row { id: Int, uploaded_by: Int, uploaded_at: Moment, row_count: Int }
 
 fn read_counts(
@@ -60,28 +62,55 @@ fn read_counts(
   study_id: Int,
   body: http.Body,
 ) -> CountFile {
-  request.compute(() => CountFile {
-    study_id,
-    digest: sha256.sha256(body.bytes),
-    byte_count: body.bytes.size,
-    rows: Frozen.of(files.read_counts(body.bytes)),
+  request.compute(() => {
+    rows = Frozen.of(files.read_counts(body.bytes))
+    CountFile { study_id, digest: rows_digest(rows), byte_count: body.bytes.size, rows }
   })
 }
 
-// Uploads add up, so a file that's sent twice would make links out of counts that are too low.
+// Two files have the same digest if they have the same rows, each as often, in any order. No word
+// has a tab. Digests are stored, so a change to this, or to how words are spelled, needs a
+// migration.
+fn rows_digest(rows: [Association]) -> Digest {
+  var digests = rows.map(each => sha256.sha256("{each.cue}\t{each.response}\t{each.count}"))
+  digests.sort()
+
+  var whole = sha256.Sha256.new()
+  for digest in digests { whole.add(digest) }
+  whole.digest()
+}
+
+// Uploads add up, so rows that are sent twice would make links out of counts that are too low.
 fn add_upload(caller: SignedIn<Text>, edit tx: Tx, file: CountFile) -> Created<Upload> {
+  // The study is locked before the search, so no upload can be added between that and the insert.
+  claim before find_by_rows { studies.start_revision(_, _, file.study_id) returned _ }
+  claim before access.own_uploads { find_by_rows(_, _, file.study_id, file.digest) returned none }
+
   studies.start_revision(caller, edit tx, file.study_id)
-  upload = tx.execute_one<Upload>("""
+  if find_by_rows(caller, edit tx, file.study_id, file.digest) is some(id) {
+    fail error.conflict(
+      "the study already has these rows, in upload {id}",
+      code: "already_uploaded",
+    )
+  }
+
+  upload = row.required(tx.execute_one<Upload>("""
     insert into {access.own_uploads(caller).under_parent(file.study_id)}
-      (digest, row_count, byte_count)
-    values ({file.digest}, {file.rows.size}, {file.byte_count})
-    on conflict (study_id, digest) do nothing returning *
-    """)
-    else fail error.conflict("the study already has this file", code: "already_uploaded")
+      (rows_digest, row_count, byte_count)
+    values ({file.digest}, {file.rows.size}, {file.byte_count}) returning *
+    """))
 
   check_quota(caller, edit tx, file.study_id)
   _ = tx.insert_all(access.associations(caller).under_parent(upload.id), file.rows)
   Created(upload)
+}
+
+// Returns the id of the study's first upload that has these rows.
+fn find_by_rows(caller: SignedIn<Text>, edit tx: Tx, study_id: Int, digest: Digest) -> Int? {
+  tx.one<Int>("""
+    select id from {access.uploads(caller)}
+    where study_id = {study_id} and rows_digest = {digest} order by id limit 1
+    """)
 }
 
 data Usage is Row { row_count: Int, byte_count: Int }

@@ -78,6 +78,8 @@ def run_study():
     expect(200, "PUT", f"{study}/words", as_csv("word,frequency", frequencies.items()))
     upload = expect(201, "POST", f"{study}/uploads", as_csv("cue,response,count", counts))
     expect(409, "POST", f"{study}/uploads", "cue,response,count\nte,veel,1")
+    repeat = expect(409, "POST", f"{study}/uploads", as_csv("cue,response,count", reversed(counts)))
+    assert repeat["code"] == "already_uploaded", repeat
 
     draft = expect(201, "POST", f"{study}/lists", PLAN)
     assert expect(201, "POST", f"{study}/lists", PLAN)["trials"] == draft["trials"]
