@@ -201,6 +201,19 @@ test "a file with a bad row saves nothing" {
   })
 }
 
+test "a missing response doesn't join a chain as the word na" {
+  plan = `{"indirect":[{"distance":2,"count":1}]}`
+  with_study((_, assistant) => {
+    expect put_words(assistant, "zon,10 later,10").status() == 200
+    refusal = upload(assistant, "zon,NA,9 na,later,9")
+    expect refusal.status() == 400 and refusal.contains("line 2") and stored_counts() == 0
+    expect put_words(assistant, "NA,10").status() == 400
+
+    expect upload(assistant, "zon,Na,9 na,later,9").status() == 201
+    expect pairs_in(draft(assistant, plan)) == "zon>later"
+  })
+}
+
 test "a file that two people send at once counts once" {
   with_study((lead, assistant) => {
     senders = [lead, assistant]
