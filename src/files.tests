@@ -110,3 +110,34 @@ test "so is an enormous word in a word list" {
   limits = tasks.Limits { memory: 8 * file.size }
   expect tasks.isolated(limits, () => read_words(file)) fails error.Error { status: 400, .. }
 }
+
+// Puts `cell` in one column of line 3, in a file that's both a word list and a file of counts, and
+// returns the words that the reader of that column finds.
+fn words_with(cell: Str, column: Str, separator: Str) -> List<Text> {
+  header = ["word", "frequency", "cue", "response", "count", "note"]
+  first = ["kat", "1", "kat", "hond", "1", "NA"]
+  second = header.map(name => if name == column { copy cell } else { "2" })
+  file = [header.join(separator), first.join(separator), second.join(separator)].join("\r\n")
+  match column {
+    "word" => read_words(file).map(row => row.word)
+    "cue" => read_counts(file).map(row => row.cue)
+    else => read_counts(file).map(row => row.response)
+  }
+}
+
+test "a missing value is refused wherever a word is read, however it's padded or quoted" {
+  cell = each("NA", " NA  ", "\u{a0}NA", `"NA"`, `" NA "`)
+  _ = words_with(cell, each("word", "cue", "response"), each(",", ";", "\t", "|")) catch e {
+    expect e.status == 400 and e.reason.contains("line 3")
+    expect e.reason.contains(`remove missing values, or write the word as "na"`)
+    return
+  }
+
+  expect false
+}
+
+test "a word that only resembles a missing value is read, and other columns may have one" {
+  word = each("na", "Na", "nA", "DNA", "NAAM", "NA NA")
+  cell = each("{word}", "\" {word} \"")
+  expect words_with(cell, each("word", "cue", "response"), ",")[1] == word.lower_ascii()
+}
