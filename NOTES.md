@@ -2,7 +2,6 @@
 
 ## Open questions
 - **Which kind of pair should a short list lose?** Here the longest distances are placed first, so a dense study that asks for 40 direct and 40 indirect pairs may get 0 and 29. The alternative is to share the shortfall, which would change the lists that seeds give.
-- **Is `NA` a word?** R writes it for a missing response, and here it's read as the Dutch word "na", which can make false links. The alternative is to refuse or skip such rows.
 
 ## Rules that must always hold
 1. A control word has no path to its target within the study's depth, in either direction, and it matches a related prime of its list in length and frequency.
@@ -32,6 +31,7 @@
 - Freezing a frozen list returns it as it is. A freeze gets 409 `data_changed` if the data changes during its audit.
 - Case, extra spaces, invisible characters, curly apostrophes, typographic hyphens and the ligature ĳ don't make a different word, but accents and dashes do. "ij" is two letters.
 - A file is UTF-8, with a header, and its other columns are ignored. Commas, tabs, bars or semicolons separate its cells, and with semicolons a fraction has a decimal comma. A frequency has at most four decimals. A word with a line break in it refuses the file, since stray quotes may have joined several rows. So does any other cell that has both a line break and the file's separator.
+- A row with several faults is refused for one of them. So a space outside a cell's quotes, or a count that isn't a number, is reported before an `NA` word.
 - A word list may have each word once. Counts may repeat a pair, and then add up.
 - Uploads with the same rows that an earlier version accepted all count, until someone withdraws them. A refusal names the first of them.
 - The limits are a depth of 20, 2,000 trials in a list, 400 bytes in a word (4,000 as it's typed), 100 MB in a file, a million words in a word list, and two million rows or 100 MB of counts in a study.

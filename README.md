@@ -63,6 +63,8 @@ Collections take `limit` and `after`, which is the last page's `next`. Writes to
 | `length_tolerance` | How many letters longer or shorter a control word may be than the prime it's `matched_to` |
 | `frequency_tolerance_percent` | How far its frequency may be from that prime's. Upload counts or uses per million, and not a log scale |
 
+A cue, response or word that's exactly `NA`, in capitals, with or without quotes or surrounding spaces, refuses its file with 400, because statistics software writes that for a missing value. Remove those rows, or write the Dutch word as `na` or `Na`. Other columns may hold `NA`. An `NA` that an earlier version accepted is still stored as "na".
+
 A file of counts gets 409 `already_uploaded`, with an upload's id, if that upload of the study has the same rows: the same cues, responses and counts, as the service spells and reads them, each as often, in any order. Line ends, separators, quotes and other columns make no difference. A withdrawn upload may be sent again. Files that only overlap still add up, so withdraw a file before you send a corrected or longer version.
 
 Both words of an unrelated pair must be cues. A word is a cue if one of the study's rows has it as its cue with a count of 1 or more, whatever `min_count` is. Too few such words is a shortfall. The audit reports any other word of an unrelated pair as `never_a_cue`, and a draft that has one can't be frozen. A related pair's target needn't be a cue, so its links to neighboring trials may be unmeasured.

@@ -2,6 +2,7 @@
 import csv { Csv }
 import error
 import sql { Row }
+import unicode
 import ./norms { Frequency }
 import ./spelling
 
@@ -41,6 +42,13 @@ pub fn read_counts(file: [u8]) -> List<Association> {
 fn read_word(cell: Str, line: Int) -> Text {
   if has_line_break(cell) {
     fail error.bad_request("a word runs past the end of line {line}, so look for a stray quote")
+  }
+
+  // Statistics software writes this for a missing value, and it would be spelled as a Dutch word.
+  if unicode.trim(cell) == "NA" {
+    fail error.bad_request(
+      "line {line} has NA, so remove missing values, or write the word as \"na\""
+    )
   }
 
   spelling.normalize(cell) else fail error.bad_request(
