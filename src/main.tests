@@ -1,7 +1,9 @@
 // These tests run the real server beside an empty database, on a simulated network and clock.
+import codec
 import json
 import keys { FakeKeys }
 import random { Rng }
+import sha256
 import sim
 import sql
 import tasks
@@ -11,6 +13,7 @@ import server/scenarios {
 }
 import server/test_db
 import ./model { Model, Pair, word_named }
+import ./plan { Count, Indirect, Plan, Shortfall }
 import ./study_model {
   Answer, StudyModel, answer_rows, have_same_rows, saved_somehow, random_answers, random_words,
   word_rows,
@@ -484,6 +487,61 @@ test "a plan that the study could never fill is refused" {
     expect draft(assistant, `{"unrelated":5}`).status() == 400
     expect draft(assistant, `{"direct":1001,"unrelated":1000}`).status() == 400
     expect draft(assistant, `{"indirect":[{"distance":3,"count":1}]}`).status() == 400
+  })
+}
+
+// Each chain gives a direct pair or an indirect one, but not both. A spare pair is direct.
+fn add_chains(client: TestClient, chains: Size, spare_pairs: Size) {
+  var words = List<Text>(), rows = List<Text>()
+  for i in 1..=chains {
+    words.push("a{i},10 b{i},10 c{i},10")
+    rows.push("a{i},b{i},9 b{i},c{i},9")
+  }
+
+  for i in 1..=spare_pairs {
+    words.push("x{i},10 y{i},10")
+    rows.push("x{i},y{i},9")
+  }
+
+  expect put_words(client, words.join(" ")).status() == 200
+  expect upload(client, rows.join(" ")).status() == 201
+}
+
+fn plan_of(direct: Count, indirect: Count, unrelated: Count = 0, seed: u32 = 0) -> Text {
+  json.encode(Plan {
+    direct,
+    indirect: [Indirect { distance: 2, count: indirect }],
+    unrelated,
+    seed,
+  })
+}
+
+// Gives the number found of each kind of pair that the list is short of, as in "direct 2 of 4".
+fn shortfalls_in(list: Reply) -> Text {
+  json.decode<List<Shortfall>>(list.json_at("shortfalls"))
+    .map(each => "{each.condition} {each.found} of {each.wanted}")
+    .join(", ")
+}
+
+test "the distances share a shortfall in proportion to their counts" {
+  with_study((_, assistant) => {
+    add_chains(assistant, 4, spare_pairs: 0)
+    for seed in u32(0)..5 {
+      expect shortfalls_in(draft(assistant, plan_of(4, 4, seed: seed)))
+        == "direct 2 of 4, indirect 2 of 4"
+      expect shortfalls_in(draft(assistant, plan_of(6, 2, seed: seed)))
+        == "direct 3 of 6, indirect 1 of 2"
+    }
+  })
+}
+
+test "a plan that's filled by placing the longest distance first keeps that list" {
+  with_study((_, assistant) => {
+    add_chains(assistant, 40, spare_pairs: 40)
+    full = draft(assistant, plan_of(40, 40))
+    expect shortfalls_in(full) == ""
+    expect codec.hex(sha256.sha256(pairs_in(full))[..8]) == "d1d641f9bdc71664"
+    expect shortfalls_in(draft(assistant, plan_of(40, 40, unrelated: 100))) == "unrelated 20 of 100"
   })
 }
 
