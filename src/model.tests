@@ -94,6 +94,42 @@ pub fn Model.has_room(self, list: [Pair], distance: Few) -> Bool {
   false
 }
 
+fn found_at(list: [Pair], distance: Int) -> Int { list.count(pair => pair.distance == distance) }
+
+// Of the distances that have room for a missing pair, returns the one with the smallest share of
+// its count, and the longest on a tie. If there's none, returns 0, for an unrelated pair.
+fn Model.next_turn(self, list: [Pair], wanted: [Few; 4]) -> Few {
+  var turn: Few = 0
+  for distance in 1..=3 {
+    found = found_at(list, distance)
+    if found == wanted[distance] or not @has_room(list, distance) { continue }
+    if turn == 0 or found * wanted[turn] <= found_at(list, turn) * wanted[distance] {
+      turn = distance
+    }
+  }
+
+  turn
+}
+
+// Whether the rest of the list's pairs could have been added in some order that gives each distance
+// its turn. Unrelated pairs are added several at a time.
+fn Model.could_take_turns(
+  self,
+  list: [Pair],
+  wanted: [Few; 4],
+  placed: [Pair] = [],
+  is_after_unrelated: Bool = false,
+) -> Bool {
+  turn = @next_turn(placed, wanted)
+  placed.size == list.size or list.any(pair => {
+    grown = list.filter(each => each == pair or placed.has(each))
+    not placed.has(pair)
+      and (pair.distance == turn or (pair.distance == 0 and is_after_unrelated))
+      and @allows(grown)
+      and @could_take_turns(list, wanted, grown, pair.distance == 0)
+  })
+}
+
 // ## To and from the code's types
 
 fn Sample.norms(self) -> Norms {
@@ -133,15 +169,9 @@ fn pair_of(trial: Trial) -> Pair {
   }
 }
 
-// ## Tests
-
 // `wanted` has the number of pairs at each distance.
-test "a list keeps the rules, and is short only if no missing pair fits anywhere" (
-  sample: Sample,
-  wanted: [Few; 4],
-  seed: u32,
-) {
-  plan = Plan {
+fn plan_for(wanted: [Few; 4], seed: u32) -> Plan {
+  Plan {
     unrelated: wanted[0],
     direct: wanted[1],
     indirect: [
@@ -150,16 +180,35 @@ test "a list keeps the rules, and is short only if no missing pair fits anywhere
     ],
     seed,
   }
+}
 
+// ## Tests
+
+test "a list keeps the rules, and is short only if no missing pair fits anywhere" (
+  sample: Sample,
+  wanted: [Few; 4],
+  seed: u32,
+) {
+  plan = plan_for(wanted, seed)
   trials = search.propose(plan, sample.norms(), sample.criteria())
   (model, list) = (Model(sample), trials.map(pair_of))
 
   expect model.allows(list)
   expect trials.size + plan.shortfalls(trials).sum(each => each.wanted - each.found) == wanted.sum()
   for distance, count in wanted {
-    found = list.count(pair => pair.distance == distance)
+    found = found_at(list, distance)
     expect found == count or (found < count and not model.has_room(list, distance))
   }
+}
+
+test "a list has all of its related pairs, or else its distances took turns" (
+  sample: Sample,
+  wanted: [Few; 4],
+  seed: u32,
+) {
+  list = search.propose(plan_for(wanted, seed), sample.norms(), sample.criteria()).map(pair_of)
+  is_full = every distance in 1..=3 { found_at(list, distance) == wanted[distance] }
+  expect is_full or Model(sample).could_take_turns(list, wanted)
 }
 
 test "the audit agrees with the model when a pair is slipped into a list" (
