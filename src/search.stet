@@ -16,10 +16,11 @@ const max_searches_before_retry = 5_000
 
 pub fn propose(plan: Plan, norms: Norms, criteria: Criteria) -> List<Trial> {
   pool = Pool.new(norms, criteria)
-  var best = List<Trial>(), searches = 0
+  var best = List<Trial>(), searches = 0, dead_ends = DeadEnds {}
   for attempt in 0..max_attempts {
-    var draft = Draft.new(pool, random.stream(plan.seed, attempt))
+    var draft = Draft.new(pool, random.stream(plan.seed, attempt), dead_ends)
     draft.fill(plan)
+    dead_ends = draft.dead_ends
     if draft.slots.size > best.size { best = draft.slots.map(slot => slot.trial) }
 
     searches += draft.searches
@@ -68,12 +69,26 @@ fn Pool.frequency_side(self, candidate: Candidate, ideal: Measures) -> Int {
   if frequency < ideal.frequency { -1 } else { 1 }
 }
 
+fn Pool.can_show(self, word: Node) -> Bool { @measures[word] is not none }
+
 fn Pool.measures_of(self, word: Node) -> Measures {
   @measures[word] else panic("a trial only has words that can be shown")
 }
 
 // A word that can be shown. Its measures are beside it, so that a scan for a match is quick.
 data Candidate { word: Node, measures: Measures }
+
+// The primes that searches have shown to have no target at some distance, whatever is in the list.
+// To learn that can take minutes, so each attempt passes it on to the next.
+type DeadEnds { by_distance: Map<Int, BitSet> = Map() }
+
+fn DeadEnds.has(self, prime: Node, distance: Int) -> Bool {
+  @by_distance.get(distance) is some(primes) and primes.has(prime)
+}
+
+fn DeadEnds.add(edit self, prime: Node, distance: Int) {
+  @by_distance.get_or_insert(distance, BitSet.new()).add(prime)
+}
 
 // A trial that's in the draft.
 type Slot {
@@ -92,19 +107,18 @@ type Draft {
   candidates: List<Candidate>,  // Shuffled.
   cues: List<Candidate>,        // Those of them that an unrelated pair may have.
   is_free: List<Bool>,          // By node: whether it can be shown, and isn't in a slot yet.
-  // By node: as far as searches have shown, no word is more links away from it than this.
-  reach: List<Int>,
+  dead_ends: DeadEnds,
   scratch: Scratch = Scratch.new(),
   slots: List<Slot> = [],
   searches: Int = 0,
 }
 
-fn Draft.new(pool: Pool, take rng: Rng) -> Draft {
+fn Draft.new(pool: Pool, take rng: Rng, take dead_ends: DeadEnds) -> Draft {
   is_free = pool.measures.map(measures => measures is not none)
   var candidates = copy pool.candidates
   rng.shuffle(edit candidates)
   cues = cues_among(candidates, pool.norms)
-  Draft { pool, rng, candidates, cues, is_free, reach: List.filled(is_free.size, Int.max_value()) }
+  Draft { pool, rng, candidates, cues, is_free, dead_ends }
 }
 
 // Each new trial opens two gaps, which may suit a pair that had no place in the round before.
@@ -132,31 +146,40 @@ fn Draft.add_related_pairs(edit self, distance: Distance, goal: Int) {
   for i in 0..@candidates.size {
     if @slots.size == goal { return }
     prime = @candidates[i].word
-    if @is_available(prime) and @related_target(prime, distance) is some(target) {
-      @insert(prime, target, :related(distance))
+    if @is_available(prime) {
+      _ = @add_related_pair(prime, @free_targets(prime, distance), distance)
     }
   }
 }
 
-fn Draft.related_target(edit self, prime: Node, distance: Distance) -> Node? {
-  if @pool.norms.network.links[prime].is_empty() { return none }
+// The free words that are at this distance from the prime, with no shorter way back.
+fn Draft.free_targets(edit self, prime: Node, distance: Distance) -> List<Node> {
+  if @pool.norms.network.links[prime].is_empty() { return [] }
 
   @searches += 1
-  if distance > @reach[prime] { return none }
+  if @dead_ends.has(prime, distance) { return [] }
 
   rings = @pool.norms.network.rings(prime, distance, edit @scratch)
-  if rings.find_where(ring => ring.is_empty()) is some(beyond) { @reach[prime] = beyond - 1 }
+  for steps, ring in rings {
+    if not ring.any(word => @pool.can_show(word)) { @dead_ends.add(prime, steps) }
+  }
 
-  var targets = rings[distance].filter(word => @is_free[word])
-  if targets.is_empty() { return none }
-
-  gaps = @gaps_for(prime)
-  targets.retain(word => @fits_any(word, gaps))
-  if targets.is_empty() { return none }
+  if not rings[distance].any(word => @is_free[word]) { return [] }
 
   closer_backward = BitSet.of(@pool.backward.rings(prime, distance - 1, edit @scratch).join([]))
-  targets.retain(word => not closer_backward.has(word))
-  @rng.choice(targets)
+  targets = rings[distance].filter(word => @pool.can_show(word) and not closer_backward.has(word))
+  if targets.is_empty() { @dead_ends.add(prime, distance) }
+  targets.filter(word => @is_free[word])
+}
+
+// Returns false if none of the targets fits into a gap with the prime.
+fn Draft.add_related_pair(edit self, prime: Node, targets: [Node], distance: Distance) -> Bool {
+  if targets.is_empty() { return false }
+
+  gaps = @gaps_for(prime)
+  target = @rng.choice(targets.filter(word => @fits_any(word, gaps))) else return false
+  @insert(prime, target, :related(distance))
+  true
 }
 
 // ## Unrelated pairs
@@ -224,7 +247,7 @@ fn Draft.related_to(edit self, word: Node) -> BitSet {
   var related = BitSet.new()
   for ring in ahead + behind {
     for node in ring {
-      if @pool.measures[node] is not none { related.add(node) }
+      if @pool.can_show(node) { related.add(node) }
     }
   }
 
