@@ -1,15 +1,15 @@
 # Notes
 
 ## Open questions
-- **Which kind of pair should a short list lose?** Here the longest distances are placed first, so a dense study that asks for 40 direct and 40 indirect pairs may get 0 and 29. The alternative is to share the shortfall, which would change the lists that seeds give.
+None.
 
 ## Rules that must always hold
 1. A control word has no path to its target within the study's depth, in either direction, and it matches a related prime of its list in length and frequency.
 2. A related pair has exactly the stated shortest distance, and the path that the lead receives is a real one of that length.
 3. No word repeats within a list.
 4. No word of a trial is related to a word of the next trial.
-5. Every pair that was asked for is either in the list or reported as missing. The criteria are never loosened to fill a list.
-6. Only a study's lead freezes a list, and only if it keeps rules 1 to 4 on the study's data at that moment. After that it never changes.
+5. Every pair that was asked for is either in the list or reported as missing. A list is short only if no missing pair fits anywhere in it, and the criteria are never loosened to fill a list or to share a shortfall.
+6. Only a study's lead freezes a list, and only if it keeps rules 1 to 4 and 8 on the study's data at that moment. After that it never changes.
 7. An upload counts once and in full, or not at all. The same rows are never accepted twice into a study, even when they're sent at the same time, and a refused file changes nothing.
 8. No list is drafted or frozen with an unrelated pair unless both its words are cues in the study's data at that moment.
 
@@ -18,7 +18,9 @@
 - Account 1 signs in with `ADMIN_TOKEN` alone, and a request to replace its token gets 409.
 - A study's criteria and lead never change. Its `revision` goes up with each change to its data, and a list has the revision at which it was frozen, or else drafted.
 - The same data, plan and seed give the same list, however the counts are ordered or split into files.
-- A list is short only if no missing pair fits anywhere in it. A full list may exist all the same, so another seed may find more. A short list may still be frozen.
+- A shortfall doesn't mean that no full list exists, so another seed may find more. A short list may still be frozen.
+- A distance that was passed over gets its turn again as soon as one of its pairs fits.
+- The search makes several attempts while they're cheap. It keeps one that has all of its related pairs if it can, and then the longest.
 - A plan needs a related pair, and no distance in it may be over the study's depth.
 - A list never shows a word that's in no upload.
 - A control word is the prime of an unrelated pair that has a target of its own. It's matched to the prime of one of the list's related pairs.

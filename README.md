@@ -69,6 +69,8 @@ A file of counts gets 409 `already_uploaded`, with an upload's id, if that uploa
 
 Both words of an unrelated pair must be cues. A word is a cue if one of the study's rows has it as its cue with a count of 1 or more, whatever `min_count` is. Too few such words is a shortfall. The audit reports any other word of an unrelated pair as `never_a_cue`, and a draft that has one can't be frozen. A related pair's target needn't be a cue, so its links to neighboring trials may be unmeasured.
 
+The longest distances are placed first, if that gives every distance its full count. Otherwise the distances take turns: the next pair goes to the one that has the smallest share of its count so far, and the longest on a tie, passing over any for which no pair fits. Unrelated pairs are added after them. A more even list may exist.
+
 Association networks are dense. If lists come out very short, nearly every word is probably within `depth` of every other.
 
 ## What's proved and what's tested
@@ -94,7 +96,7 @@ A proof can't see what a SQL statement does. So it isn't proved that the right r
 - The database refuses a second upload with the same digest of its rows, and any change to a frozen list.
 
 **Only tested:**
-- The search fills a list as far as it can, and never past its plan, against a brute-force model.
+- The search fills a list as far as it can, and never past its plan, and the distances of a short list take turns, against a brute-force model.
 - Adding counts up into links, and finding the cues and the words that may be shown. The server's drafts, audits and freezes are compared with a plain model while counts and word lists change, which also shows that a valid freeze is accepted.
 - The same data, plan and seed give the same list and paths, however the counts are ordered or split into files. One seed's list is pinned, so that a change to it is noticed.
 - A freeze is refused once a new word list unmatches a control word or leaves out one of the list's words.

@@ -6,7 +6,7 @@ import random { Rng }
 import ./criteria { Criteria, Distance }
 import ./network { Network, Node, Scratch }
 import ./norms { Measures, Norms, is_match }
-import ./plan { Plan }
+import ./plan { Count, Plan, Quota }
 import ./trials { Relation, Trial }
 
 // An unlucky early pair can block the rest, so a short list is started afresh while that's cheap.
@@ -14,20 +14,44 @@ import ./trials { Relation, Trial }
 const max_attempts = 50
 const max_searches_before_retry = 5_000
 
+// Longer chains go first, since each of their links could be taken for a shorter pair. But if
+// there aren't enough to go round, that may leave nothing for a shorter distance.
+type Order = longest_first | in_turns
+
 pub fn propose(plan: Plan, norms: Norms, criteria: Criteria) -> List<Trial> {
   pool = Pool.new(norms, criteria)
-  var best = List<Trial>(), searches = 0, dead_ends = DeadEnds {}
+  longest = plan.indirect.map(each => each.distance).max() else 1
+  var dead_ends = List.filled(longest + 1, BitSet.new())
+  trials = best_attempt(plan, pool, :longest_first, edit dead_ends)
+  if has_all_related(plan, trials) { return trials }
+  best_attempt(plan, pool, :in_turns, edit dead_ends)
+}
+
+fn best_attempt(plan: Plan, pool: Pool, order: Order, edit dead_ends: DeadEnds) -> List<Trial> {
+  var best = List<Trial>(), searches = 0
   for attempt in 0..max_attempts {
     var draft = Draft.new(pool, random.stream(plan.seed, attempt), dead_ends)
-    draft.fill(plan)
-    dead_ends = draft.dead_ends
-    if draft.slots.size > best.size { best = draft.slots.map(slot => slot.trial) }
+    match order {
+      :longest_first => draft.fill_longest_first(plan)
+      :in_turns => draft.fill_in_turns(plan)
+    }
 
+    trials = draft.slots.map(slot => slot.trial)
+    if rank(plan, trials) > rank(plan, best) { best = trials }
+
+    dead_ends = draft.dead_ends
     searches += draft.searches
     if best.size == plan.size() or searches > max_searches_before_retry { break }
   }
 
   best
+}
+
+// A list that has all of its related pairs is better than a longer one that doesn't.
+fn rank(plan: Plan, trials: [Trial]) -> (Bool, Int) { (has_all_related(plan, trials), trials.size) }
+
+fn has_all_related(plan: Plan, trials: [Trial]) -> Bool {
+  plan.shortfalls(trials).all(each => each.condition is :unrelated)
 }
 
 type Pool {
@@ -36,23 +60,24 @@ type Pool {
   backward: Network,
   measures: List<Measures?>,    // By node. It's none for a word that can't be shown.
   candidates: List<Candidate>,  // In the order of their nodes.
+  linked: BitSet,               // Those of them that lead to some word.
+  cues: BitSet,                 // Those of them that an unrelated pair may have.
   cues_by_frequency: List<Candidate>,
 }
 
 fn Pool.new(norms: Norms, criteria: Criteria) -> Pool {
   measures = norms.words.map(word => norms.measures(word))
-  var candidates = List<Candidate>()
+  var candidates = List<Candidate>(), linked = BitSet.new(), cues = BitSet.new()
   for word, measured in measures {
-    if measured is some(known) { candidates.push(Candidate { word, measures: known }) }
+    candidates.push(Candidate { word, measures: measured else continue })
+    if not norms.network.links[word].is_empty() { linked.add(word) }
+    if norms.cues.has(norms.words[word]) { cues.add(word) }
   }
 
-  cues_by_frequency = cues_among(candidates, norms).sorted_by(each => each.measures.frequency)
+  cues_by_frequency =
+    candidates.filter(each => cues.has(each.word)).sorted_by(each => each.measures.frequency)
   backward = norms.network.reversed()
-  Pool { norms, criteria, backward, measures, candidates, cues_by_frequency }
-}
-
-fn cues_among(candidates: [Candidate], norms: Norms) -> List<Candidate> {
-  candidates.filter(each => norms.cues.has(norms.words[each.word]))
+  Pool { norms, criteria, backward, measures, candidates, linked, cues, cues_by_frequency }
 }
 
 // The cues that would match if they had the right length.
@@ -80,21 +105,14 @@ data Candidate { word: Node, measures: Measures }
 
 // The primes that searches have shown to have no target at some distance, whatever is in the list.
 // To learn that can take minutes, so each attempt passes it on to the next.
-type DeadEnds { by_distance: Map<Int, BitSet> = Map() }
-
-fn DeadEnds.has(self, prime: Node, distance: Int) -> Bool {
-  @by_distance.get(distance) is some(primes) and primes.has(prime)
-}
-
-fn DeadEnds.add(edit self, prime: Node, distance: Int) {
-  @by_distance.get_or_insert(distance, BitSet.new()).add(prime)
-}
+type DeadEnds = List<BitSet>  // By distance.
 
 // A trial that's in the draft.
 type Slot {
   trial: Trial,
   prime: Node,
   target: Node,
+  number: Int,                    // How many trials were added before it.
   related: BitSet,                // The words that its neighbors may not have.
   controls: Int = 0,              // How many control words are matched to its prime.
   may_get_control: Bool = false,  // It's related, and this round hasn't run out of its matches.
@@ -105,7 +123,7 @@ type Draft {
   pool: read Pool,
   rng: Rng,
   candidates: List<Candidate>,  // Shuffled.
-  cues: List<Candidate>,        // Those of them that an unrelated pair may have.
+  cues: List<Candidate>,        // In the same order.
   is_free: List<Bool>,          // By node: whether it can be shown, and isn't in a slot yet.
   dead_ends: DeadEnds,
   scratch: Scratch = Scratch.new(),
@@ -117,19 +135,17 @@ fn Draft.new(pool: Pool, take rng: Rng, take dead_ends: DeadEnds) -> Draft {
   is_free = pool.measures.map(measures => measures is not none)
   var candidates = copy pool.candidates
   rng.shuffle(edit candidates)
-  cues = cues_among(candidates, pool.norms)
+  cues = candidates.filter(each => pool.cues.has(each.word))
   Draft { pool, rng, candidates, cues, is_free, dead_ends }
 }
 
 // Each new trial opens two gaps, which may suit a pair that had no place in the round before.
-fn Draft.fill(edit self, plan: Plan) {
-  // Longer chains go first, since each of their links could be taken for a shorter pair.
+fn Draft.fill_longest_first(edit self, plan: Plan) {
   quotas = plan.quotas().sorted_by(quota => -(quota.distance else 0))
   loop {
     size_before = @slots.size
     for quota in quotas {
-      found = @slots.count(slot => slot.trial.distance() == quota.distance)
-      goal = @slots.size + quota.count - found
+      goal = @size_when_full(quota)
       match quota.distance {
         some(distance) => @add_related_pairs(distance, goal)
         none => @add_unrelated_pairs(goal)
@@ -138,6 +154,28 @@ fn Draft.fill(edit self, plan: Plan) {
 
     if @slots.size == size_before { return }
   }
+}
+
+fn Draft.fill_in_turns(edit self, plan: Plan) {
+  words = @candidates.map(each => each.word).filter(word => @pool.linked.has(word))
+  var queues = plan.quotas().filter_map(quota => {
+    distance = try quota.distance
+    primes = words.filter(word => not @dead_ends[distance].has(word))
+    Queue { distance, count: quota.count, primes: Deque.of(primes) }
+  })
+
+  loop {
+    while @take_turn(edit queues) {}
+
+    size_before = @slots.size
+    @add_unrelated_pairs(@size_when_full(Quota { distance: none, count: plan.unrelated }))
+    if @slots.size == size_before { return }
+  }
+}
+
+// The draft's size once it has the pairs that this quota is missing.
+fn Draft.size_when_full(self, quota: Quota) -> Int {
+  @slots.size + quota.count - @slots.count(slot => slot.trial.distance() == quota.distance)
 }
 
 // ## Related pairs
@@ -154,21 +192,21 @@ fn Draft.add_related_pairs(edit self, distance: Distance, goal: Int) {
 
 // The free words that are at this distance from the prime, with no shorter way back.
 fn Draft.free_targets(edit self, prime: Node, distance: Distance) -> List<Node> {
-  if @pool.norms.network.links[prime].is_empty() { return [] }
+  if not @pool.linked.has(prime) { return [] }
 
   @searches += 1
-  if @dead_ends.has(prime, distance) { return [] }
+  if @dead_ends[distance].has(prime) { return [] }
 
   rings = @pool.norms.network.rings(prime, distance, edit @scratch)
   for steps, ring in rings {
-    if not ring.any(word => @pool.can_show(word)) { @dead_ends.add(prime, steps) }
+    if not ring.any(word => @pool.can_show(word)) { @dead_ends[steps].add(prime) }
   }
 
   if not rings[distance].any(word => @is_free[word]) { return [] }
 
   closer_backward = BitSet.of(@pool.backward.rings(prime, distance - 1, edit @scratch).join([]))
   targets = rings[distance].filter(word => @pool.can_show(word) and not closer_backward.has(word))
-  if targets.is_empty() { @dead_ends.add(prime, distance) }
+  if targets.is_empty() { @dead_ends[distance].add(prime) }
   targets.filter(word => @is_free[word])
 }
 
@@ -180,6 +218,62 @@ fn Draft.add_related_pair(edit self, prime: Node, targets: [Node], distance: Dis
   target = @rng.choice(targets.filter(word => @fits_any(word, gaps))) else return false
   @insert(prime, target, :related(distance))
   true
+}
+
+// ## Taking turns
+
+// The search for one distance's pairs, which carries on from one of its turns to the next.
+type Queue {
+  distance: Distance,
+  count: Count,
+  found: Int = 0,
+  primes: Deque<Node>,  // Those that may still have a pair, unless they're blocked.
+  stuck_at: Int = 0,    // The draft's size when no pair last fitted anywhere.
+  // A prime is blocked if it fitted but none of its targets did. To search it again at every turn
+  // would be slow, so it waits until one of these targets fits.
+  blocked_primes: List<Node> = [],
+  blocked_targets: BitSet = BitSet.new(),
+}
+
+// Adds a pair at the distance that has the smallest share of its count, and the longest on a tie,
+// passing over any for which no pair fits. Returns false if that's all of them.
+fn Draft.take_turn(edit self, edit queues: List<Queue>) -> Bool {
+  queues.retain(queue => queue.found < queue.count)
+  queues.sort_by(queue => (F64(queue.found) / F64(queue.count), -queue.distance))
+  for edit queue in queues {
+    if @add_next_pair(edit queue) { return true }
+  }
+
+  false
+}
+
+fn Draft.add_next_pair(edit self, edit queue: Queue) -> Bool {
+  gaps = @gaps_opened_since(queue.stuck_at)
+  if queue.blocked_targets.iter().any(word => @is_free[word] and @fits_any(word, gaps)) {
+    for prime in replace(edit queue.blocked_primes, []) { queue.primes.push_back(prime) }
+    queue.blocked_targets.clear()
+  }
+
+  for _ in 0..queue.primes.size {
+    prime = queue.primes.pop_front() else break
+    if not @is_free[prime] { continue }
+    if not @fits_any(prime, gaps) {
+      queue.primes.push_back(prime)
+      continue
+    }
+
+    targets = @free_targets(prime, queue.distance)
+    if @add_related_pair(prime, targets, queue.distance) {
+      queue.found += 1
+      return true
+    }
+
+    if not targets.is_empty() { queue.blocked_primes.push(prime) }
+    for target in targets { queue.blocked_targets.add(target) }
+  }
+
+  queue.stuck_at = @slots.size
+  false
 }
 
 // ## Unrelated pairs
@@ -276,6 +370,17 @@ fn Draft.gaps_for(self, word: Node) -> List<Size> {
   gaps
 }
 
+// The gaps that a draft of this size didn't have yet. An empty draft's one gap is always new.
+fn Draft.gaps_opened_since(self, size: Int) -> List<Size> {
+  var gaps: List<Size> = if @slots.is_empty() { [0] } else { [] }
+  for at, slot in @slots {
+    if slot.number >= size { gaps.extend([at, at + 1]) }
+  }
+
+  gaps.dedup()
+  gaps
+}
+
 fn Draft.insert(edit self, prime: Node, target: Node, take relation: Relation) {
   gaps = @gaps_for(prime).filter(gap => @fits(target, gap))
   gap = @rng.choice(gaps) else panic("a pair is only chosen if it fits into a gap")
@@ -284,7 +389,7 @@ fn Draft.insert(edit self, prime: Node, target: Node, take relation: Relation) {
   related.add_all(@related_to(target))
 
   trial = Trial { prime: @pool.norms.words[prime], target: @pool.norms.words[target], relation }
-  @slots.insert(gap, Slot { trial, prime, target, related })
+  @slots.insert(gap, Slot { trial, prime, target, number: @slots.size, related })
   @is_free[prime] = false
   @is_free[target] = false
 }

@@ -5,7 +5,7 @@ import time
 
 from server import as_csv, expect, with_server
 
-WORDS, CUES = 400_000, 3_000
+WORDS, CUES, CHAINS = 400_000, 3_000, 500
 EVERY_DISTANCE = {"direct": 1, "indirect": [{"distance": d, "count": 1} for d in range(2, 21)]}
 
 
@@ -15,9 +15,9 @@ def timed_draft(study, plan):
     return [each.get("distance") for each in shortfalls], time.monotonic() - started
 
 
-def add_study(word_count, links):
+def add_study(word_count, links, depth=20):
     """No two words have the same frequency, so none is a match for another."""
-    criteria = {"depth": 20, "length_tolerance": 9, "frequency_tolerance_percent": 0}
+    criteria = {"depth": depth, "length_tolerance": 9, "frequency_tolerance_percent": 0}
     study_id = expect(201, "POST", "/studies", {"name": "Kort", "criteria": criteria})["id"]
     study = f"/studies/{study_id}"
     words = ((f"w{i}", i) for i in range(word_count))
@@ -38,6 +38,14 @@ def run():
     pairs = add_study(WORDS, ((i, i + 1) for i in range(0, WORDS, 2)))
     assert missing_distances(pairs, EVERY_DISTANCE) == list(range(2, 21))
     assert missing_distances(pairs, {"direct": 1999, "unrelated": 1}) == [None]
+
+    # Every direct pair ends in one word, which is related to every indirect pair. So no direct pair
+    # fits, however often it's their turn. The middle words of the chains aren't in the word list.
+    starts = range(1, 2 * CHAINS, 2)
+    chains = [link for i in starts for link in [(i, -i), (-i, i + 1), (i + 1, 0)]]
+    hub = add_study(WORDS, chains + [(i, 0) for i in range(2 * CHAINS + 1, WORDS // 10)], depth=2)
+    plan = {"direct": 500, "indirect": [{"distance": 2, "count": CHAINS}]}
+    assert missing_distances(hub, plan) == [1]
 
     # As in real norms, every word is a few links from every other, so only one trial fits.
     rng = random.Random(1)
