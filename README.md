@@ -9,6 +9,8 @@ Build it with `stet build`. It needs Postgres 14 or later, with a UTF-8 database
     export ADMIN_TOKEN=$(openssl rand -hex 16)
     kit/bin/with-database tmp/main &
 
+The first start after an upgrade from a version that knew uploads by their bytes reads all stored counts, at about 8 s for two million rows. From then on, the older version can't add uploads.
+
 Add a researcher, and take a small study from start to finish:
 
     api() { route=$1; shift; curl -s "127.0.0.1:8080$route" -H "Authorization: Bearer $TOKEN" "$@"; echo; }
@@ -85,7 +87,7 @@ The proofs begin at the rows that are loaded from the database, and end at the r
 - A list is shown with its saved trials, in their order, each with its own condition, distance, matched prime and path. Their JSON reads back as the same trials.
 - Its shortfalls name each kind of pair that it has too few of, with the right condition and numbers, and no other kind.
 - No route changes words or counts without starting a revision in the same transaction. Only the functions that src/main.stet lists write to the database.
-- An upload is only added after the call that locks its study, and then a search for its digest that finds nothing.
+- The route for uploads only adds one after the call that locks its study, and then a search for its digest that finds nothing.
 - No route loads a study's words and counts without waiting for a turn.
 
 A proof can't see what a SQL statement does. So it isn't proved that the right rows are loaded or changed, that they're locked, or that a revision is raised and held for the right study.
@@ -99,6 +101,7 @@ A proof can't see what a SQL statement does. So it isn't proved that the right r
 - The search fills a list as far as it can, and never past its plan, and the distances of a short list take turns, against a brute-force model.
 - Adding counts up into links, and finding the cues and the words that may be shown. The server's drafts, audits and freezes are compared with a plain model while counts and word lists change, which also shows that a valid freeze is accepted.
 - The same data, plan and seed give the same list and paths, however the counts are ordered or split into files. One seed's list is pinned, so that a change to it is noticed.
+- A word that isn't a cue is reported by name, as `never_a_cue`, also in drafts from an earlier version.
 - A freeze is refused once a new word list unmatches a control word or leaves out one of the list's words.
 - Two files have the same digest just when they have the same rows, also for uploads that an earlier version stored.
 - Reading CSV, spelling words and counting their letters, a study's limits, signing in and roles, and races and crashes.
