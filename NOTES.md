@@ -12,30 +12,38 @@ None.
 6. Only a study's lead freezes a list, and only if it keeps rules 1 to 4 and 8 on the study's data at that moment. After that it never changes.
 7. An upload counts once and in full, or not at all. The same rows are never accepted twice into a study, even when they're sent at the same time, and a refused file changes nothing.
 8. No list is drafted or frozen with an unrelated pair unless both its words are cues in the study's data at that moment.
+9. Every target of a set appears exactly once in each of its lists, and exactly once in each condition across them, also when the set is short. No word appears twice among its items.
+10. No set is drafted or frozen unless each of its lists keeps rules 1 to 4 and 8 on the study's data at that moment, with at most `max_run` trials of one condition in a row. Only matching differs: a control word matches every related prime of its own item.
+11. A set is short only if no further item could join the end of its items, with its trial fitting somewhere in each list. It reports that, and no criterion is loosened to fill it.
+12. Only a study's lead freezes a set, with all of its lists at one revision or none. After that it never changes.
 
 ## Other rules
 - Everyone at the institute may read any study, change its data and draft its lists.
 - Account 1 signs in with `ADMIN_TOKEN` alone, and a request to replace its token gets 409.
-- A study's criteria and lead never change. Its `revision` goes up with each change to its data, and a list has the revision at which it was frozen, or else drafted.
-- The same data, plan and seed give the same list, however the counts are ordered or split into files.
-- A shortfall doesn't mean that no full list exists, so another seed may find more. A short list may still be frozen.
+- A study's criteria and lead never change. Its `revision` goes up with each change to its data, and a list or a set has the revision at which it was frozen, or else drafted.
+- The same data, plan and seed give the same list or set, however the counts are ordered or split into files.
+- A shortfall doesn't mean that no full list or set exists, so another seed may find more. A short one may still be frozen, even if it's empty.
 - A distance that was passed over gets its turn again as soon as one of its pairs fits.
-- The search makes several attempts while they're cheap. It keeps one that has all of its related pairs if it can, and then the longest.
+- The search makes several attempts while they're cheap. It keeps one that has all of its related pairs if it can, and then the longest. For a set, it keeps the one with the most items.
 - A plan needs a related pair, and no distance in it may be over the study's depth.
 - A list never shows a word that's in no upload.
-- A control word is the prime of an unrelated pair that has a target of its own. It's matched to the prime of one of the list's related pairs.
+- In a single list, a control word is the prime of an unrelated pair that has a target of its own. It's matched to the prime of one of the list's related pairs.
 - Related primes take turns to get a control word. One that has no match stays in the list, and another may then get two.
 - A control word's target resembles the target of the pair that it's matched to, if such a word fits. That's a preference, and not a rule.
+- A set's `plan` has its distances in the order that they were sent. Each distance is a condition of its own for `max_run`, though trials at distances 2 and 3 are both shown as `indirect`.
+- An item's trial fits into a list if it can go before, between or after the list's trials, in the order that they have.
+- Sets are numbered apart from single lists, so set 1 has nothing to do with list 1.
+- A set's problems come list by list, in the order of the trials. A target that may no longer be shown is reported in every list.
 - Only trials that are next to each other are neighbors.
 - A path follows every link from cue to response, so two words aren't related just by sharing a cue or a response.
 - An indirect pair's distance is counted from prime to target, and the way back may not be shorter.
 - A path may pass through words that aren't in the word list, and through the words of trials further away.
-- Freezing a frozen list returns it as it is. A freeze gets 409 `data_changed` if the data changes during its audit.
+- Freezing a frozen list or set returns it as it is. A freeze gets 409 `data_changed` if the data changes during its audit.
 - Case, extra spaces, invisible characters, curly apostrophes, typographic hyphens and the ligature ĳ don't make a different word, but accents and dashes do. "ij" is two letters.
 - A file is UTF-8, with a header, and its other columns are ignored. Commas, tabs, bars or semicolons separate its cells, and with semicolons a fraction has a decimal comma. A frequency has at most four decimals. A word with a line break in it refuses the file, since stray quotes may have joined several rows. So does any other cell that has both a line break and the file's separator.
 - A row with several faults is refused for one of them. So a space outside a cell's quotes, or a count that isn't a number, is reported before an `NA` word.
 - A word list may have each word once. Counts may repeat a pair, and then add up.
 - Uploads with the same rows that an earlier version accepted all count, until someone withdraws them. A refusal names the first of them.
-- The limits are a depth of 20, 2,000 trials in a list, 400 bytes in a word (4,000 as it's typed), 100 MB in a file, a million words in a word list, and two million rows or 100 MB of counts in a study.
-- A server works on four drafts, audits or freezes at once, and at most three for one account. The rest wait, and get 503 after four minutes.
+- The limits are a depth of 20, 2,000 trials in a list or in a set's lists together, 400 bytes in a word (4,000 as it's typed), 100 MB in a file, a million words in a word list, and two million rows or 100 MB of counts in a study.
+- A server works on four drafts, audits or freezes at once, of lists and sets together, and at most three for one account. The rest wait, and get 503 after four minutes.
 - A request that takes over five minutes fails, and is never reported as a shortfall. To show that no pair is at some distance takes a search from every cue, which can be minutes in a large, dense study.
