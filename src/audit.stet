@@ -26,15 +26,31 @@ spec fn has_no_repeats(trials: [Trial]) -> Bool {
 spec fn shows(trial: Trial, word: Str) -> Bool { trial.prime == word or trial.target == word }
 
 spec fn is_sound_trial(trial: Trial, trials: [Trial], norms: Norms, criteria: Criteria) -> Bool {
+  is_sound_pair(trial, norms, criteria.depth)
+    and if trial.relation is :unrelated(prime) {
+      (any other in trials { other.prime == prime and other.relation is :related(_) })
+        and is_control_for(trial.prime, prime, norms, criteria)
+    }
+}
+
+// All of a pair's rules but matching, which differs in a set.
+pub spec fn is_sound_pair(trial: Trial, norms: Norms, depth: Int) -> Bool {
+  has_sound_words(trial, norms) and has_sound_paths(trial, norms, depth)
+}
+
+spec fn has_sound_words(trial: Trial, norms: Norms) -> Bool {
   norms.frequencies.has(trial.prime)
     and norms.frequencies.has(trial.target)
-    and match trial.relation {
-      :related(distance) => is_at_distance(trial, distance, norms)
-      :unrelated(prime) => norms.cues.has(trial.prime)
-        and norms.cues.has(trial.target)
-        and are_unrelated(trial.prime, trial.target, norms, criteria.depth)
-        and is_control_for(trial.prime, prime, trials, norms, criteria)
+    and if trial.relation is :unrelated(_) {
+      norms.cues.has(trial.prime) and norms.cues.has(trial.target)
     }
+}
+
+spec fn has_sound_paths(trial: Trial, norms: Norms, depth: Int) -> Bool {
+  match trial.relation {
+    :related(distance) => is_at_distance(trial, distance, norms)
+    :unrelated(_) => are_unrelated(trial.prime, trial.target, norms, depth)
+  }
 }
 
 pub spec fn is_at_distance(trial: Trial, distance: Int, norms: Norms) -> Bool {
@@ -46,22 +62,15 @@ spec fn are_unrelated(one: Str, other: Str, norms: Norms, depth: Int) -> Bool {
   not norms.reaches(one, other, depth) and not norms.reaches(other, one, depth)
 }
 
-spec fn is_control_for(
-  control: Str,
-  prime: Str,
-  trials: [Trial],
-  norms: Norms,
-  criteria: Criteria,
-) -> Bool {
-  (any trial in trials { trial.prime == prime and trial.relation is :related(_) })
-    and (spelling.length(control) - spelling.length(prime)).abs() <= criteria.length_tolerance
+pub spec fn is_control_for(control: Str, prime: Str, norms: Norms, criteria: Criteria) -> Bool {
+  (spelling.length(control) - spelling.length(prime)).abs() <= criteria.length_tolerance
     and norms.frequencies.get(control) is some(actual)
     and norms.frequencies.get(prime) is some(ideal)
     and ideal.units * (100 - criteria.frequency_tolerance_percent) <= actual.units * 100
     and actual.units * 100 <= ideal.units * (100 + criteria.frequency_tolerance_percent)
 }
 
-spec fn may_be_neighbors(first: Trial, second: Trial, norms: Norms, depth: Int) -> Bool {
+pub spec fn may_be_neighbors(first: Trial, second: Trial, norms: Norms, depth: Int) -> Bool {
   are_unrelated(first.prime, second.prime, norms, depth)
     and are_unrelated(first.prime, second.target, norms, depth)
     and are_unrelated(first.target, second.prime, norms, depth)
@@ -142,31 +151,55 @@ fn trial_problems(
   claim result.is_empty() == is_sound_trial(trial, trials, norms, criteria)
   claim has_real_paths(result, norms)
 
-  unusable = unless(norms.frequencies.has(trial.prime), :unusable_word, [trial.prime])
+  var found = word_problems(trial, norms)
+  if trial.relation is :unrelated(prime) {
+    is_matched = trials.any(other => other.prime == prime and other.relation is :related(_))
+      and matches(trial.prime, prime, norms, criteria)
+    found += unless(is_matched, :unmatched_control, [trial.prime, prime])
+  }
+
+  found + path_problems(trial, norms, criteria.depth)
+}
+
+pub fn word_problems(trial: Trial, norms: Norms) -> List<Problem> {
+  claim result.is_empty() == has_sound_words(trial, norms)
+  claim has_real_paths(result, norms)
+
+  is_related = trial.relation is :related(_)
+  unless(norms.frequencies.has(trial.prime), :unusable_word, [trial.prime])
     + unless(norms.frequencies.has(trial.target), :unusable_word, [trial.target])
+    + unless(is_related or norms.cues.has(trial.prime), :never_a_cue, [trial.prime])
+    + unless(is_related or norms.cues.has(trial.target), :never_a_cue, [trial.target])
+}
+
+pub fn matches(control: Str, prime: Str, norms: Norms, criteria: Criteria) -> Bool {
+  claim result == is_control_for(control, prime, norms, criteria)
+
+  norms.measures(control) is some(actual)
+    and norms.measures(prime) is some(ideal)
+    and is_match(actual, ideal, criteria)
+}
+
+pub fn path_problems(trial: Trial, norms: Norms, depth: Distance) -> List<Problem> {
+  claim result.is_empty() == has_sound_paths(trial, norms, depth)
+  claim has_real_paths(result, norms)
 
   match trial.relation {
     :related(distance) => {
       is_reached = norms.shortest_path(trial.prime, trial.target, distance) is not none
-      unusable
-        + unless(is_reached, :no_path_at_distance, [trial.prime, trial.target])
+      unless(is_reached, :no_path_at_distance, [trial.prime, trial.target])
         + paths_between(trial.prime, trial.target, norms, distance - 1, :path_too_short)
     }
-    :unrelated(prime) => {
-      is_matched = trials.any(other => other.prime == prime and other.relation is :related(_))
-        and norms.measures(trial.prime) is some(actual)
-        and norms.measures(prime) is some(ideal)
-        and is_match(actual, ideal, criteria)
-      unusable
-        + unless(norms.cues.has(trial.prime), :never_a_cue, [trial.prime])
-        + unless(norms.cues.has(trial.target), :never_a_cue, [trial.target])
-        + unless(is_matched, :unmatched_control, [trial.prime, prime])
-        + paths_between(trial.prime, trial.target, norms, criteria.depth, :related_control)
-    }
+    :unrelated(_) => paths_between(trial.prime, trial.target, norms, depth, :related_control)
   }
 }
 
-fn neighbor_problems(first: Trial, second: Trial, norms: Norms, depth: Distance) -> List<Problem> {
+pub fn neighbor_problems(
+  first: Trial,
+  second: Trial,
+  norms: Norms,
+  depth: Distance,
+) -> List<Problem> {
   claim result.is_empty() == may_be_neighbors(first, second, norms, depth)
   claim has_real_paths(result, norms)
 
