@@ -7,6 +7,7 @@ import ./criteria { Criteria, Distance }
 import ./network { Network, Node, Scratch }
 import ./norms { Measures, Norms, is_match }
 import ./plan { Count, Plan, Quota }
+import ./pool { Candidate, Pool }
 import ./trials { Relation, Trial }
 
 // An unlucky early pair can block the rest, so a short list is started afresh while that's cheap.
@@ -53,55 +54,6 @@ fn rank(plan: Plan, trials: [Trial]) -> (Bool, Int) { (has_all_related(plan, tri
 fn has_all_related(plan: Plan, trials: [Trial]) -> Bool {
   plan.shortfalls(trials).all(each => each.condition is :unrelated)
 }
-
-type Pool {
-  norms: read Norms,
-  criteria: Criteria,
-  backward: Network,
-  measures: List<Measures?>,    // By node. It's none for a word that can't be shown.
-  candidates: List<Candidate>,  // In the order of their nodes.
-  linked: BitSet,               // Those of them that lead to some word.
-  cues: BitSet,                 // Those of them that an unrelated pair may have.
-  cues_by_frequency: List<Candidate>,
-}
-
-fn Pool.new(norms: Norms, criteria: Criteria) -> Pool {
-  measures = norms.words.map(word => norms.measures(word))
-  var candidates = List<Candidate>(), linked = BitSet.new(), cues = BitSet.new()
-  for word, measured in measures {
-    candidates.push(Candidate { word, measures: measured else continue })
-    if not norms.network.links[word].is_empty() { linked.add(word) }
-    if norms.cues.has(norms.words[word]) { cues.add(word) }
-  }
-
-  cues_by_frequency =
-    candidates.filter(each => cues.has(each.word)).sorted_by(each => each.measures.frequency)
-  backward = norms.network.reversed()
-  Pool { norms, criteria, backward, measures, candidates, linked, cues, cues_by_frequency }
-}
-
-// The cues that would match if they had the right length.
-fn Pool.near_in_frequency(self, ideal: Measures) -> [Candidate] {
-  start = @cues_by_frequency.partition_point(each => @frequency_side(each, ideal) < 0)
-  end = @cues_by_frequency.partition_point(each => @frequency_side(each, ideal) <= 0)
-  @cues_by_frequency[start..end]
-}
-
-// Returns -1 if the word is too rare to match, 1 if it's too common, and otherwise 0.
-fn Pool.frequency_side(self, candidate: Candidate, ideal: Measures) -> Int {
-  frequency = candidate.measures.frequency
-  if is_match(Measures { ..ideal, frequency }, ideal, @criteria) { return 0 }
-  if frequency < ideal.frequency { -1 } else { 1 }
-}
-
-fn Pool.can_show(self, word: Node) -> Bool { @measures[word] is not none }
-
-fn Pool.measures_of(self, word: Node) -> Measures {
-  @measures[word] else panic("a trial only has words that can be shown")
-}
-
-// A word that can be shown. Its measures are beside it, so that a scan for a match is quick.
-data Candidate { word: Node, measures: Measures }
 
 // The primes that searches have shown to have no target at some distance, whatever is in the list.
 // To learn that can take minutes, so each attempt passes it on to the next.
@@ -331,21 +283,9 @@ fn Draft.unrelated_pair(edit self, prime: Node, target: Node, edit tried: BitSet
   none
 }
 
-// The words that can be shown and are within the study's depth of this one, including itself.
 fn Draft.related_to(edit self, word: Node) -> BitSet {
   @searches += 2
-  depth = @pool.criteria.depth
-  ahead = @pool.norms.network.rings(word, depth, edit @scratch)
-  behind = @pool.backward.rings(word, depth, edit @scratch)
-
-  var related = BitSet.new()
-  for ring in ahead + behind {
-    for node in ring {
-      if @pool.can_show(node) { related.add(node) }
-    }
-  }
-
-  related
+  @pool.related_to(word, edit @scratch)
 }
 
 // ## Gaps
