@@ -132,7 +132,7 @@ fn Model.could_take_turns(
 
 // ## To and from the code's types
 
-fn Sample.norms(self) -> Norms {
+pub fn Sample.norms(self) -> Norms {
   var norms = Norms.new(Set.of(names.filter(name => @is_cue(word_named(name)))))
   for word, name in names {
     norms.add_usable_word(name, Frequency.units(@frequencies[word]))
@@ -142,7 +142,7 @@ fn Sample.norms(self) -> Norms {
   norms
 }
 
-fn Sample.criteria(self) -> Criteria {
+pub fn Sample.criteria(self) -> Criteria {
   Criteria {
     depth: @depth,
     length_tolerance: @length_tolerance,
