@@ -12,8 +12,8 @@ import ./trials { Relation, Trial }
 
 // An unlucky early pair can block the rest, so a short list is started afresh while that's cheap.
 // The work is counted and not timed, so that a seed always gives the same list.
-const max_attempts = 50
-const max_searches_before_retry = 5_000
+pub const max_attempts = 50
+pub const max_searches_before_retry = 5_000
 
 // Longer chains go first, since each of their links could be taken for a shorter pair. But if
 // there aren't enough to go round, that may leave nothing for a shorter distance.
