@@ -147,3 +147,20 @@ pub Lists is row_ids.Table {
 pub fn lists(caller: SignedIn<Text>) -> sql.Writable<Lists, sql.Children> {
   Lists.under(studies(caller).as_parents()).writable()
 }
+
+pub type Sets {}
+
+Sets is tables.OfParent {
+  Parent = Studies
+  name = "list_set"
+  parent_column = "study_id"
+}
+
+pub Sets is row_ids.Table {
+  Key = Int
+  fn column() -> row_ids.Column { Sets.whole(Studies.whole()).ids_in("id") }
+}
+
+pub fn sets(caller: SignedIn<Text>) -> sql.Writable<Sets, sql.Children> {
+  Sets.under(studies(caller).as_parents()).writable()
+}

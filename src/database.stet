@@ -150,5 +150,20 @@ pub Migrations is db.Schema {
             and other.id <> new.id)
         """,
     ),
+    // A set's lists are all in one row, so they can only be frozen together.
+    db.step(
+      "create_list_set",
+      """
+        create table list_set (
+          id bigserial primary key,
+          study_id bigint not null references study,
+          revision bigint not null,
+          design jsonb not null,
+          frozen_at timestamptz,
+          paths jsonb,
+          constraint frozen_set_has_paths check ((frozen_at is null) = (paths is null)));
+        create index list_set_by_study on list_set (study_id, id)
+        """,
+    ),
   ]
 }

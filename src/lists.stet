@@ -155,7 +155,7 @@ pub spec fn ListView.shows(self, contents: Contents) -> Bool {
     and every i, trial in contents.trials { @trials[i].shows(trial) }
 }
 
-spec fn TrialView.shows(self, trial: Trial) -> Bool {
+pub spec fn TrialView.shows(self, trial: Trial) -> Bool {
   @prime == trial.prime and @target == trial.target and match trial.relation {
     :related(1) => @condition is :direct and @distance == 1 and @matched_to is none
     :related(distance) => @condition is :indirect and @distance == distance and @matched_to is none
@@ -201,7 +201,7 @@ pub fn SavedList.view(self) -> ListView {
   }
 }
 
-fn trial_view(trial: Trial) -> TrialView {
+pub fn trial_view(trial: Trial) -> TrialView {
   TrialView {
     prime: trial.prime,
     target: trial.target,
@@ -234,7 +234,7 @@ fn show(caller: SignedIn<Text>, edit tx: Tx, id: Int) -> ListView {
   find(caller, edit tx, id).view()
 }
 
-data Summary is Json, Row { id: Int, revision: Int, frozen_at: Moment? }
+pub data Summary is Json, Row { id: Int, revision: Int, frozen_at: Moment? }
 
 fn list_summaries(
   caller: SignedIn<Text>,

@@ -14,6 +14,7 @@ import ./accounts
 import ./database
 import ./freezing
 import ./lists
+import ./sets
 import ./studies
 import ./study_data
 import ./uploads
@@ -28,6 +29,7 @@ claim never uses Db.write except [
   uploads.withdraw_upload,
   lists.save_draft,
   freezing.freeze,
+  sets.save_draft,
 ]
 
 // A study's data never changes without a new revision, which is how a freeze notices.
@@ -39,9 +41,10 @@ claim before access.associations inside db.change { studies.start_revision retur
 // A study's data takes a connection for seconds, and much memory, so it's only loaded in a slot.
 claim before study_data.load inside slots.run_when_free { true }
 
-// No route saves or freezes a list that didn't come from its audit.
+// No route saves or freezes a list or a set that didn't come from its audit.
 claim before lists.save_draft(_, _, new) { lists.draft returned new }
 claim before freezing.freeze(_, _, outcome) { freezing.review returned outcome }
+claim before sets.save_draft(_, _, new) { sets.draft returned new }
 
 fn add_routes(edit router: http.Router<Text>) {
   accounts.add_routes(edit router)
@@ -49,6 +52,7 @@ fn add_routes(edit router: http.Router<Text>) {
   uploads.add_routes(edit router)
   lists.add_routes(edit router)
   freezing.add_routes(edit router)
+  sets.add_routes(edit router)
   router.health("/healthz", () => true)
 }
 

@@ -1,0 +1,195 @@
+// The routes that draft a counterbalanced set of lists and show it.
+import error
+import json { Json }
+import sql { Row }
+import server/db { Page, Tx }
+import server/http { Created, SignedIn }
+import server/row
+import server/row_ids { Id }
+import server/verbs { Verbs }
+import ./access { Sets }
+import ./criteria { Criteria }
+import ./design { Design, Item }
+import ./lists { Summary, TrialView, trial_view }
+import ./norms { Norms }
+import ./plan { max_trials }
+import ./set_audit
+import ./set_plan { SetPlan, SetShortfall }
+import ./set_search
+import ./studies { Paging }
+import ./study_data { StudyData }
+
+pub fn add_routes(edit router: http.Router<Text>) {
+  router.with(studies.long_work, group => {
+    group.change_after("POST /studies/:study_id/sets", draft, save_draft)
+  })
+
+  router.query("GET /studies/:study_id/sets", list_summaries)
+  router.query("GET /sets/:id", show)
+}
+
+// ## Drafting
+
+data NewSet { study_id: Int, revision: Int, design: Design }
+
+fn draft(
+  caller: SignedIn<Text>,
+  take _key: http.CallKey,
+  request: http.Request,
+  study_id: Int,
+  plan: SetPlan,
+) -> NewSet {
+  claim if succeeds { result.study_id == study_id and result.design.plan == plan }
+
+  // The set keeps the rules on this study's data, at the revision that's saved with it.
+  claim before study_data.load(_, _, study) { studies.find(_, _, study_id) returned study }
+  claim if succeeds {
+    any study_data.load(_, _, study) returned loaded {
+      result.revision == study.revision
+        and any StudyData.norms(source) returned norms {
+          source == loaded and set_audit.is_sound(result.design, norms, study.criteria)
+        }
+    }
+  }
+
+  study_data.in_turn(() => {
+    loaded = db.snapshot(tx => {
+      study = studies.find(caller, edit tx, study_id)
+      check_plan(plan, study.criteria)
+      study_data.load(caller, edit tx, study)
+    })
+
+    design = request.compute(() => build(plan, loaded.norms(), loaded.study.criteria))
+    NewSet { study_id, revision: loaded.study.revision, design }
+  })
+}
+
+fn check_plan(plan: SetPlan, criteria: Criteria) {
+  if plan.targets * plan.condition_count() > max_trials {
+    fail error.bad_request("a set's lists may have at most {max_trials} trials together")
+  }
+
+  if plan.distances.any(distance => distance > criteria.depth) {
+    fail error.bad_request("a distance can't be over the study's depth, which is {criteria.depth}")
+  }
+}
+
+fn build(plan: SetPlan, norms: Norms, criteria: Criteria) -> Design {
+  claim result.plan == plan and set_audit.is_sound(result, norms, criteria)
+
+  design = set_search.propose(plan, norms, criteria)
+  if not set_audit.problems(design, norms, criteria).is_empty() {
+    panic("the search proposed a set that breaks a rule")
+  }
+
+  design
+}
+
+fn save_draft(caller: SignedIn<Text>, edit tx: Tx, new: NewSet) -> Created<SetView> {
+  claim if succeeds { result.value.shows(new.design) }
+
+  saved = row.required(tx.execute_one<SavedSet>("""
+    insert into {access.sets(caller).under_parent(new.study_id)} (revision, design)
+    values ({new.revision}, {json.AsText(new.design)}) returning *
+    """))
+
+  // A proof can't see what a statement does, so the row is checked before the commit.
+  if saved.design.value != new.design { panic("a set wasn't stored as it was audited") }
+  Created(saved.view())
+}
+
+// ## Showing
+
+pub data SavedSet {
+  id: Id<Sets>,
+  study_id: Int,
+  revision: Int,  // Of the study's data, when the set was frozen or else drafted.
+  design: json.AsText<Design>,
+}
+
+pub SavedSet is Row
+
+pub data SetView {
+  id: Id<Sets>,
+  study_id: Int,
+  revision: Int,
+  plan: SetPlan,
+  shortfalls: List<SetShortfall>,
+  items: List<Item>,
+  lists: List<NumberedList>,
+}
+
+pub SetView is Json
+
+pub SetView is row_ids.Searchable {
+  skip items
+  skip lists
+}
+
+pub data NumberedList { number: Int, trials: List<TrialView> }
+pub NumberedList is Json
+
+// It has this design's items and lists, with their plan, and says if it has too few.
+pub spec fn SetView.shows(self, design: Design) -> Bool {
+  (wanted, found) = (design.plan.targets, design.items.size)
+  @plan == design.plan
+    and @items == design.items
+    and @shortfalls.size == (if found == wanted { 0 } else { 1 })
+    and (every each in @shortfalls { each.wanted == wanted and each.found == found })
+    and @lists.size == design.orders.size
+    and every list, shown in @lists {
+      shown.number == list + 1
+        and shown.trials.size == found
+        and every at, item in design.orders[list] {
+          shown.trials[at].shows(design.trial(item, list))
+        }
+    }
+}
+
+pub spec fn SetView.is_view_of(self, set: SavedSet) -> Bool {
+  @id == set.id
+    and @study_id == set.study_id
+    and @revision == set.revision
+    and @shows(set.design.value)
+}
+
+pub fn SavedSet.view(self) -> SetView {
+  claim result.is_view_of(self)
+
+  design = @design.value
+  SetView {
+    id: @id,
+    study_id: @study_id,
+    revision: @revision,
+    plan: design.plan,
+    shortfalls: design.plan.shortfalls(design.items.size),
+    items: design.items,
+    lists: List.filled_by(design.orders.size, list => NumberedList {
+      number: list + 1,
+      trials: design.trials(list).map(trial_view),
+    }),
+  }
+}
+
+// Fails with 404 if there's no such set.
+pub fn find(caller: SignedIn<Text>, edit tx: Tx, id: Int) -> SavedSet {
+  error.found(tx.find<SavedSet>(access.sets(caller), id))
+}
+
+fn show(caller: SignedIn<Text>, edit tx: Tx, id: Int) -> SetView {
+  claim if succeeds {
+    any find(_, _, asked) returned set { asked == id and result.is_view_of(set) }
+  }
+
+  find(caller, edit tx, id).view()
+}
+
+fn list_summaries(
+  caller: SignedIn<Text>,
+  edit tx: Tx,
+  study_id: Int,
+  paging: Paging,
+) -> Page<Summary> {
+  _ = studies.find(caller, edit tx, study_id)
+  tx.page<Summary>(access.sets(caller).where("study_id = {study_id}"), "id", paging.page())
+}
