@@ -14,6 +14,7 @@ import ./accounts
 import ./database
 import ./freezing
 import ./lists
+import ./set_freezing
 import ./sets
 import ./studies
 import ./study_data
@@ -53,6 +54,7 @@ fn add_routes(edit router: http.Router<Text>) {
   lists.add_routes(edit router)
   freezing.add_routes(edit router)
   sets.add_routes(edit router)
+  set_freezing.add_routes(edit router)
   router.health("/healthz", () => true)
 }
 

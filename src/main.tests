@@ -1300,3 +1300,37 @@ test "a study pages through its own sets, and a retried draft is one of them" {
       == `[{"id":3,"revision":0}]`
   })
 }
+
+// ## Auditing and freezing sets
+
+// Runs a scene with set 1, whose lists show d1, n1 and u1 before t1.
+fn with_set(scene: fn(TestClient, TestClient)) {
+  with_exact_study((lead, assistant) => {
+    add_data(assistant, family_words(1), family_rows(1))
+    lists = lists_in(draft_set(assistant, one_item))
+    expect lists.join([]).map(trial => "{trial.prime}>{trial.target}")
+      == ["d1>t1", "n1>t1", "u1>t1"]
+    scene(lead, assistant)
+  })
+}
+
+test "a set's problems are those of the current data, each with the list that shows it" {
+  with_set((_, assistant) => {
+    expect assistant.get("/sets/1/problems").body == `{"revision":2,"problems":[]}`
+    expect assistant.get("/sets/2/problems").status() == 404
+
+    expect put_words(assistant, family_words(1).replace("n1,10", "n1,11")).status() == 200
+    expect assistant.get("/sets/1/problems").body
+      == `{"revision":3,"problems":[{"kind":"unmatched_control","words":["u1","n1"],"list":3}]}`
+
+    expect put_words(assistant, "d1,10 n1,10 u1,10").status() == 200
+    expect assistant.get("/sets/1/problems").json_at("problems")
+      == `[{"kind":"unusable_word","words":["t1"],"list":1},`
+        + `{"kind":"unusable_word","words":["t1"],"list":2},`
+        + `{"kind":"unusable_word","words":["t1"],"list":3}]`
+
+    add_data(assistant, family_words(1), "t1,u1,9")
+    expect assistant.get("/sets/1/problems").json_at("problems")
+      == `[{"kind":"related_control","words":["t1","u1"],"list":3}]`
+  })
+}
