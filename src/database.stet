@@ -165,5 +165,7 @@ pub Migrations is db.Schema {
         create index list_set_by_study on list_set (study_id, id)
         """,
     ),
+    db_rules.on_update("frozen_set_is_final", "list_set", "old.frozen_at is null"),
+    db_rules.on_delete("frozen_set_is_kept", "list_set", "old.frozen_at is null"),
   ]
 }

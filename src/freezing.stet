@@ -138,14 +138,14 @@ spec fn are_paths_of(trials: [Trial], paths: Paths, norms: Norms) -> Bool {
     and every i, trial in trials { is_path_of(trial, paths.by_trial[i], norms) }
 }
 
-spec fn is_path_of(trial: Trial, path: List<Text>?, norms: Norms) -> Bool {
+pub spec fn is_path_of(trial: Trial, path: List<Text>?, norms: Norms) -> Bool {
   :related(distance) = trial.relation else return path is none
   path is some(words)
     and words.size == distance + 1
     and norms.is_path(words, trial.prime, trial.target)
 }
 
-fn connecting_path(trial: Trial, norms: Norms) -> List<Text>? {
+pub fn connecting_path(trial: Trial, norms: Norms) -> List<Text>? {
   claim is_path_of(trial, result, norms)
     or (trial.relation is :related(distance) and not audit.is_at_distance(trial, distance, norms))
 

@@ -31,6 +31,7 @@ claim never uses Db.write except [
   lists.save_draft,
   freezing.freeze,
   sets.save_draft,
+  set_freezing.freeze,
 ]
 
 // A study's data never changes without a new revision, which is how a freeze notices.
@@ -46,6 +47,7 @@ claim before study_data.load inside slots.run_when_free { true }
 claim before lists.save_draft(_, _, new) { lists.draft returned new }
 claim before freezing.freeze(_, _, outcome) { freezing.review returned outcome }
 claim before sets.save_draft(_, _, new) { sets.draft returned new }
+claim before set_freezing.freeze(_, _, outcome) { set_freezing.review returned outcome }
 
 fn add_routes(edit router: http.Router<Text>) {
   accounts.add_routes(edit router)

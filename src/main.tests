@@ -1334,3 +1334,66 @@ test "a set's problems are those of the current data, each with the list that sh
       == `[{"kind":"related_control","words":["t1","u1"],"list":3}]`
   })
 }
+
+fn freeze_set(client: TestClient, id: Int = 1) -> Reply { client.post("/sets/{id}/freeze", "") }
+
+test "only the lead freezes a set, full or short, and receives each related trial's path" {
+  fields = each(`"targets":6,"distances":[2,1]`, `"targets":9,"distances":[1],"max_run":1`)
+  with_exact_study((lead, assistant) => {
+    add_data(assistant, family_words(6), family_rows(6))
+    var expected = lists_in(draft_set(assistant, fields))
+    for other in [assistant, add_account("ruud", :researcher), admin()] {
+      expect freeze_set(other).status() == 403
+    }
+
+    for edit list in expected {
+      for edit trial in list {
+        path = ["", "d# t#", "n# m# t#"][trial.distance].replace("#", trial.target[1..])
+        trial.path = path.words().map(word => copy word)
+      }
+    }
+
+    expect not lead.get("/sets/1").contains("frozen_at") and freeze_set(lead, 2).status() == 404
+    frozen = freeze_set(lead)
+    expect frozen.status() == 200 and lists_in(frozen) == expected
+    expect lead.get("/studies/1/sets").text_at("items.0.frozen_at") == frozen.text_at("frozen_at")
+    expect lead.get("/studies/1/lists").int_at("items.size") == 0
+  })
+}
+
+test "one list's problem stops a set's freeze, and a frozen set stays as it is" {
+  with_set((lead, assistant) => {
+    drafted = lead.get("/sets/1")
+    id = upload(assistant, "t1,u1,9").int_at("id")
+    refusal = freeze_set(lead)
+    expect refusal.status() == 409 and refusal.text_at("code") == "set_has_problems"
+    expect lead.get("/sets/1").body == drafted.body and not drafted.body.contains("path")
+
+    expect assistant.delete("/studies/1/uploads/{id}").status() == 204
+    frozen = freeze_set(lead)
+    expect frozen.contains("frozen_at") and frozen.int_at("revision") == 4
+
+    expect upload(assistant, "t1,u1,9").status() == 201
+    expect lead.get("/sets/1").body == frozen.body and freeze_set(lead).body == frozen.body
+    expect lead.get("/sets/1/problems").contains("related_control")
+    expect freeze_set(assistant).status() == 403
+  })
+}
+
+test "an empty set may be frozen" {
+  with_exact_study((lead, _) => {
+    expect draft_set(lead, one_item).status() == 201
+    expect freeze_set(lead).contains("frozen_at")
+  })
+}
+
+test "the database itself refuses to change or delete a frozen set" {
+  with_set((lead, _) => {
+    with db.Pool = db.new_pool(), db.Db = test_db.of_scene() {
+      expect db.execute("update list_set set revision = 1") == 1
+      expect freeze_set(lead).status() == 200
+      expect db.execute("update list_set set revision = 1") fails _
+      expect db.execute("delete from list_set") fails _
+    }
+  })
+}

@@ -1,15 +1,25 @@
-// The route that audits a set against its study's current data.
+// The routes that audit a set against its study's current data, and freeze it.
+import error
 import json { Json }
-import server/db
+import server/db { Db, Tx }
 import server/http { SignedIn }
 import server/verbs { Verbs }
+import ./access
+import ./criteria { Criteria }
+import ./design { Design }
+import ./freezing { connecting_path, is_path_of }
+import ./lists { Paths }
+import ./norms { Norms }
 import ./set_audit { SetProblem }
-import ./sets
+import ./sets { SetPaths, SetView }
 import ./studies
 import ./study_data { StudyData }
 
 pub fn add_routes(edit router: http.Router<Text>) {
-  router.with(studies.long_work, group => { group.read("GET /sets/:id/problems", show_problems) })
+  router.with(studies.long_work, group => {
+    group.read("GET /sets/:id/problems", show_problems)
+    group.change_after("POST /sets/:id/freeze", review, freeze)
+  })
 }
 
 data Report is Json { revision: Int, problems: List<SetProblem> }
@@ -52,4 +62,130 @@ fn show_problems(caller: SignedIn<Text>, request: http.Request, id: Int) -> Repo
     problems = request.compute(() => set_audit.problems(design, loaded.norms(), criteria))
     Report { revision: loaded.study.revision, problems }
   })
+}
+
+// What the audit passed, and the revision of the study's data that it read.
+data Approval { revision: Int, design: Design, paths: SetPaths }
+
+// A set that's already frozen needs no approval.
+data Review { id: Int, approval: Approval? }
+
+// The audit may take seconds, so it runs before the transaction that saves its result.
+fn review(
+  caller: SignedIn<Text>,
+  take _key: http.CallKey,
+  request: http.Request,
+  id: Int,
+) -> Review {
+  // It reads this set, its study and that study's data, and only answers the study's lead.
+  claim before sets.find(_, _, set_id) { set_id == id }
+  claim before studies.find(_, _, study_id) {
+    last sets.find returned set and study_id == set.study_id
+  }
+
+  claim before study_data.load(_, _, study) { last studies.find returned study }
+  claim if succeeds {
+    result.id == id and last studies.find returned study and caller.id.to_int() == study.lead_id
+  }
+
+  // What it approves is this set, which keeps the rules on that data.
+  claim if succeeds and result.approval is some(approval) {
+    last sets.find returned set and approval.design == set.design.value
+  }
+
+  claim if succeeds and result.approval is some(approval) {
+    any study_data.load(_, _, study) returned loaded {
+      approval.revision == study.revision
+        and any StudyData.norms(source) returned norms {
+          source == loaded
+            and set_audit.is_sound(approval.design, norms, study.criteria)
+            and are_paths_of(approval.design, approval.paths, norms)
+        }
+    }
+  }
+
+  study_data.in_turn(() => {
+    (set, data_if_draft) = db.snapshot(tx => {
+      found = sets.find(caller, edit tx, id)
+      study = studies.find(caller, edit tx, found.study_id)
+      if study.lead_id != access.account_id(caller) {
+        fail error.forbidden("only the study's lead may freeze a set")
+      }
+
+      (found, if found.is_frozen() { none } else { some(study_data.load(caller, edit tx, study)) })
+    })
+
+    loaded = data_if_draft else return Review { id, approval: none }
+    design = set.design.value
+    paths = request.compute(() => approve(design, loaded.norms(), loaded.study.criteria))
+      else fail error.conflict(
+        "the set breaks a rule on the study's current data: see /sets/{id}/problems",
+        code: "set_has_problems",
+      )
+    Review { id, approval: Approval { revision: loaded.study.revision, design, paths } }
+  })
+}
+
+// Returns the path of each related pair, or none if the set breaks a rule.
+fn approve(design: Design, norms: Norms, criteria: Criteria) -> SetPaths? {
+  claim (result is not none) == set_audit.is_sound(design, norms, criteria)
+  claim if result is some(paths) { are_paths_of(design, paths, norms) }
+
+  if not set_audit.problems(design, norms, criteria).is_empty() { return none }
+  SetPaths {
+    by_list: List.filled_by(design.orders.size, list => Paths {
+      by_trial: design.trials(list).map(trial => connecting_path(trial, norms)),
+    }),
+  }
+}
+
+spec fn are_paths_of(design: Design, paths: SetPaths, norms: Norms) -> Bool {
+  paths.by_list.size == design.orders.size and every list, order in design.orders {
+    by_trial = paths.by_list[list].by_trial
+    by_trial.size == order.size
+      and every at, item in order { is_path_of(design.trial(item, list), by_trial[at], norms) }
+  }
+}
+
+fn freeze(caller: SignedIn<Text>, edit tx: Tx, outcome: Review) -> SetView {
+  claim before sets.find(_, _, id) { id == outcome.id and sets.lock(_, _, id) returned _ }
+  claim if succeeds {
+    last sets.find returned set and set.frozen_at is not none and result.is_view_of(set)
+  }
+
+  // Only a draft is changed, and only while its study's data is held at the audited revision.
+  claim never uses Db.write except [Tx.must_change]
+  claim before Tx.must_change {
+    outcome.approval is some(approval)
+      and last sets.find returned set
+      and set.frozen_at is none
+      and studies.hold_revision(_, _, set.study_id, approval.revision) returned _
+  }
+
+  // The lead then gets the trials that were audited, each with its own path.
+  claim if succeeds and Tx.must_change called {
+    outcome.approval is some(approval)
+      and result.shows(approval.design)
+      and result.has_paths(approval.paths)
+  }
+
+  id = outcome.id
+  sets.lock(caller, edit tx, id)
+  set = sets.find(caller, edit tx, id)
+  if set.is_frozen() { return set.view() }
+  Approval { revision, design, paths } = outcome.approval else panic("a frozen set stays frozen")
+
+  studies.hold_revision(caller, edit tx, set.study_id, revision)
+  tx.must_change("""
+    update {access.sets(caller)}
+    set frozen_at = now(), revision = {revision}, paths = {json.AsText(paths)} where id = {id}
+    """)
+
+  // A proof can't see what a statement does, so the row is checked before the commit.
+  frozen = sets.find(caller, edit tx, id)
+  if not frozen.is_frozen() or frozen.design.value != design or frozen.paths?.value != paths {
+    panic("a set wasn't frozen as it was audited")
+  }
+
+  frozen.view()
 }

@@ -10,7 +10,7 @@ import server/verbs { Verbs }
 import ./access { Sets }
 import ./criteria { Criteria }
 import ./design { Design, Item }
-import ./lists { Summary, TrialView, trial_view }
+import ./lists { Paths, Summary, TrialView, trial_view }
 import ./norms { Norms }
 import ./plan { max_trials }
 import ./set_audit
@@ -100,19 +100,27 @@ fn save_draft(caller: SignedIn<Text>, edit tx: Tx, new: NewSet) -> Created<SetVi
 
 // ## Showing
 
+pub data SetPaths { by_list: List<Paths> }
+pub SetPaths is Json { is_saved = true }
+
 pub data SavedSet {
   id: Id<Sets>,
   study_id: Int,
   revision: Int,  // Of the study's data, when the set was frozen or else drafted.
   design: json.AsText<Design>,
+  frozen_at: Moment?,
+  paths: json.AsText<SetPaths>?,
 }
 
 pub SavedSet is Row
+
+pub fn SavedSet.is_frozen(self) -> Bool { @frozen_at is not none }
 
 pub data SetView {
   id: Id<Sets>,
   study_id: Int,
   revision: Int,
+  frozen_at: Moment?,
   plan: SetPlan,
   shortfalls: List<SetShortfall>,
   items: List<Item>,
@@ -137,23 +145,43 @@ pub spec fn SetView.shows(self, design: Design) -> Bool {
     and @shortfalls.size == (if found == wanted { 0 } else { 1 })
     and (every each in @shortfalls { each.wanted == wanted and each.found == found })
     and @lists.size == design.orders.size
-    and every list, shown in @lists {
-      shown.number == list + 1
-        and shown.trials.size == found
-        and every at, item in design.orders[list] {
-          shown.trials[at].shows(design.trial(item, list))
-        }
-    }
+    and every list, shown in @lists { shown.shows(design, list) }
+}
+
+spec fn NumberedList.shows(self, design: Design, list: Size) -> Bool {
+  require list < design.orders.size
+
+  @number == list + 1
+    and @trials.size == design.items.size
+    and every at, item in design.orders[list] { @trials[at].shows(design.trial(item, list)) }
+}
+
+pub spec fn SetView.has_paths(self, paths: SetPaths) -> Bool {
+  @lists.size == paths.by_list.size
+    and every list, shown in @lists { shown.has_paths(paths.by_list[list]) }
+}
+
+spec fn NumberedList.has_paths(self, paths: Paths) -> Bool {
+  @trials.size == paths.by_trial.size
+    and every at, trial in @trials { trial.path == paths.by_trial[at] }
 }
 
 pub spec fn SetView.is_view_of(self, set: SavedSet) -> Bool {
   @id == set.id
     and @study_id == set.study_id
     and @revision == set.revision
+    and @frozen_at == set.frozen_at
     and @shows(set.design.value)
+    and match set.paths {
+      some(paths) => @has_paths(paths.value)
+      none => every shown in @lists {
+        every trial in shown.trials { trial.path is none }
+      }
+    }
 }
 
 pub fn SavedSet.view(self) -> SetView {
+  require if @paths is some(paths) { paths.value.by_list.size == @design.value.orders.size }
   claim result.is_view_of(self)
 
   design = @design.value
@@ -161,19 +189,41 @@ pub fn SavedSet.view(self) -> SetView {
     id: @id,
     study_id: @study_id,
     revision: @revision,
+    frozen_at: @frozen_at,
     plan: design.plan,
     shortfalls: design.plan.shortfalls(design.items.size),
     items: design.items,
-    lists: List.filled_by(design.orders.size, list => NumberedList {
-      number: list + 1,
-      trials: design.trials(list).map(trial_view),
+    lists: List.filled_by(design.orders.size, list => {
+      numbered_list(design, list, @paths.map(paths => paths.value.by_list[list]))
     }),
   }
+}
+
+fn numbered_list(design: Design, list: Size, frozen_paths: Paths?) -> NumberedList {
+  require list < design.orders.size
+  require if frozen_paths is some(paths) { paths.by_trial.size == design.items.size }
+  claim result.shows(design, list)
+  claim match frozen_paths {
+    some(paths) => result.has_paths(paths)
+    none => every trial in result.trials { trial.path is none }
+  }
+
+  var trials = design.trials(list).map(trial_view)
+  if frozen_paths is some(paths) {
+    for at, path in paths.by_trial { trials[at].path = path }
+  }
+
+  NumberedList { number: list + 1, trials }
 }
 
 // Fails with 404 if there's no such set.
 pub fn find(caller: SignedIn<Text>, edit tx: Tx, id: Int) -> SavedSet {
   error.found(tx.find<SavedSet>(access.sets(caller), id))
+}
+
+// Keeps others from changing the set until the commit. Fails with 404 if there's no such set.
+pub fn lock(caller: SignedIn<Text>, edit tx: Tx, id: Int) {
+  _ = error.found(tx.find_for_update<Summary>(access.sets(caller), id))
 }
 
 fn show(caller: SignedIn<Text>, edit tx: Tx, id: Int) -> SetView {
