@@ -2,26 +2,31 @@
 // is too many to try each combination of them, or each of them with each cue.
 import bitset { BitSet }
 import ./network { Node }
-import ./pool { Candidate, Pool }
+import ./pool { Pool }
 
-// The cues are sorted by length and then by frequency, so a prime's matches are in a few ranges.
-pub type Controls { pool: read Pool, cues: List<Candidate>, groups: List<Group> }
-
-// The cues of one length are `cues[start..end]`.
-data Group { length: Int, start: Size, end: Size }
-
-pub fn Controls.new(pool: Pool) -> Controls {
-  cues = pool.cues_by_frequency.sorted_by(each => each.measures.length)
-  var groups = List<Group>()
-  for group in cues.chunks_by(each => each.measures.length) {
-    start = groups.last()?.end else 0
-    groups.push(Group { length: group[0].measures.length, start, end: start + group.size })
-  }
-
-  Controls { pool, cues, groups }
+// A cue is known by its position in the pool's `cues_by_frequency`.
+pub type Controls {
+  pool: read Pool,
+  near_in_frequency: List<(Size, Size)?>,  // By a prime's node: where its matches start and end.
+  near_in_length: Map<Int, BitSet>,        // By a prime's length.
 }
 
-pub fn Controls.word_at(self, position: Size) -> Node { @cues[position].word }
+pub fn Controls.new(pool: Pool) -> Controls {
+  var near_in_length = Map<Int, BitSet>()
+  for length in Set.of(pool.candidates.map(each => each.measures.length)) {
+    edit positions = near_in_length.get_or_insert(length, BitSet.new())
+    for position, cue in pool.cues_by_frequency {
+      if (cue.measures.length - length).abs() <= pool.criteria.length_tolerance {
+        positions.add(position)
+      }
+    }
+  }
+
+  near_in_frequency = pool.measures.map(measures => some(pool.frequency_range(try measures)))
+  Controls { pool, near_in_frequency, near_in_length }
+}
+
+pub fn Controls.word_at(self, position: Size) -> Node { @pool.cues_by_frequency[position].word }
 
 // Returns the positions of the cues that match at least one prime of each condition.
 pub fn Controls.matching_each(self, primes: [List<Node>]) -> BitSet {
@@ -37,15 +42,16 @@ pub fn Controls.matching_each(self, primes: [List<Node>]) -> BitSet {
 }
 
 fn Controls.matching_any(self, primes: [Node]) -> BitSet {
-  var positions = BitSet.new()
+  var by_length = Map<Int, BitSet>()
   for prime in primes {
-    ideal = @pool.measures_of(prime)
-    for Group { length, start, end } in @groups {
-      if (length - ideal.length).abs() > @pool.criteria.length_tolerance { continue }
-      from = @cues[start..end].partition_point(each => @pool.frequency_side(each, ideal) < 0)
-      to = @cues[start..end].partition_point(each => @pool.frequency_side(each, ideal) <= 0)
-      if from < to { _ = positions.add_range(start + from, start + to) }
-    }
+    (start, end) = @near_in_frequency[prime] else panic("a prime is a word that can be shown")
+    _ = by_length.get_or_insert(@pool.measures_of(prime).length, BitSet.new()).add_range(start, end)
+  }
+
+  var positions = BitSet.new()
+  for length, edit near in by_length {
+    near.retain_all(@near_in_length[length])
+    positions.add_all(near)
   }
 
   positions

@@ -32,13 +32,19 @@ pub fn Pool.new(norms: Norms, criteria: Criteria) -> Pool {
 
 // The cues that would match if they had the right length.
 pub fn Pool.near_in_frequency(self, ideal: Measures) -> [Candidate] {
-  start = @cues_by_frequency.partition_point(each => @frequency_side(each, ideal) < 0)
-  end = @cues_by_frequency.partition_point(each => @frequency_side(each, ideal) <= 0)
+  (start, end) = @frequency_range(ideal)
   @cues_by_frequency[start..end]
 }
 
+// Where those cues start and end in `cues_by_frequency`.
+pub fn Pool.frequency_range(self, ideal: Measures) -> (Size, Size) {
+  start = @cues_by_frequency.partition_point(each => @frequency_side(each, ideal) < 0)
+  end = @cues_by_frequency.partition_point(each => @frequency_side(each, ideal) <= 0)
+  (start, end)
+}
+
 // Returns -1 if the word is too rare to match, 1 if it's too common, and otherwise 0.
-pub fn Pool.frequency_side(self, candidate: Candidate, ideal: Measures) -> Int {
+fn Pool.frequency_side(self, candidate: Candidate, ideal: Measures) -> Int {
   frequency = candidate.measures.frequency
   if is_match(Measures { ..ideal, frequency }, ideal, @criteria) { return 0 }
   if frequency < ideal.frequency { -1 } else { 1 }
