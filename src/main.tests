@@ -997,6 +997,7 @@ test "a stranger can reach nothing of a study" {
     stranger = with_token("stranger", "a token that was never issued")
     for path in [
       "/studies/1", "/studies/1/uploads", "/studies/1/lists", "/lists/1", "/lists/1/problems",
+      "/studies/1/sets", "/sets/1", "/sets/1/problems",
     ] {
       expect stranger.get(path).status() == 401
     }
@@ -1008,6 +1009,8 @@ test "a stranger can reach nothing of a study" {
       stranger.delete("/studies/1/uploads/1"),
       draft(stranger),
       freeze(stranger),
+      draft_set(stranger, one_item),
+      freeze_set(stranger),
     ]
     expect writes.all(reply => reply.status() == 401)
   })
@@ -1301,6 +1304,28 @@ test "a study pages through its own sets, and a retried draft is one of them" {
   })
 }
 
+// As for a list, a change to the search mustn't alter a seed's set unnoticed.
+test "a seed gives the set that it always has, however the counts are ordered or split" {
+  fields = `"targets":4,"distances":[1,2]`
+  with_study((lead, assistant) => {
+    var rng = random.new(1)
+    totals = random_totals(edit rng)
+    add_in_order(assistant, totals)
+    expect lead.post("/studies", new_study).status() == 201
+    add_scattered(assistant, totals, 2, edit rng)
+
+    (first, second) = (draft_set(lead, fields, 7), draft_set(lead, fields, 7, study_id: 2))
+    expect items_in(second) == items_in(first) and lists_in(second) == lists_in(first)
+    expect lists_in(first).map(list => list.map(each => "{each.prime}>{each.target}").join(" "))
+      == [
+        "w13>w17 w36>w26 w18>w4 w7>w31",
+        "w0>w31 w12>w17 w16>w26 w23>w4",
+        "w5>w31 w37>w17 w35>w26 w25>w4",
+      ]
+    expect items_in(draft_set(lead, fields, 8)) != items_in(first)
+  })
+}
+
 // ## Auditing and freezing sets
 
 // Runs a scene with set 1, whose lists show d1, n1 and u1 before t1.
@@ -1395,5 +1420,71 @@ test "the database itself refuses to change or delete a frozen set" {
       expect db.execute("update list_set set revision = 1") fails _
       expect db.execute("delete from list_set") fails _
     }
+  })
+}
+
+test "a set's freezes that race with an upload agree, and never approve the data that it spoils" {
+  set_time_limit(5m)
+  with_set((lead, assistant) => {
+    replies = simulate(only: [:slow], () => tasks.map_index(3, i => {
+      patiently(() => if i == 0 { upload(assistant, "t1,u1,9") } else { freeze_set(lead) })
+    }))
+
+    set = lead.get("/sets/1")
+    expect replies[0].status() == 201 and set.int_at("revision") == 2
+    expect replies[1..].all(reply => reply.status() == 409 or reply.body == set.body)
+    expect set.contains("frozen_at") == replies[1..].any(reply => reply.status() == 200)
+  })
+}
+
+test "a set isn't frozen if the data changes between its audit and its commit" {
+  with_set((lead, _) => {
+    drafted = lead.get("/sets/1")
+    with db.Pool = db.new_pool(), db.Db = test_db.of_scene() {
+      _ = tasks.all(
+        () => db.transaction_no_retry(tx => {
+          _ = tx.execute_and_count("update study set revision = revision + 1")
+          wait(1s)
+        }),
+        () => {
+          wait(500ms)
+          refusal = freeze_set(lead)
+          expect refusal.status() == 409 and refusal.text_at("code") == "data_changed"
+        },
+      )
+    }
+
+    expect lead.get("/sets/1").body == drafted.body
+  })
+}
+
+fn LongWork.send_for_set(self, client: TestClient) -> Reply {
+  match self {
+    :audit => client.get("/sets/1/problems")
+    :draft => draft_set(client, one_item)
+    :freeze => freeze_set(client)
+  }
+}
+
+fn statements_waiting() -> Int {
+  with db.Pool = db.new_pool() {
+    test_db.rows("""
+      select pid from pg_stat_activity
+      where datname = current_database() and wait_event_type = 'Lock'
+      """).size
+  }
+}
+
+test "an account's slow work on sets and on lists shares its three turns" {
+  work = each(LongWork.all)
+  with_set((lead, assistant) => {
+    expect draft(lead).status() == 201
+    during_a_flood(
+      () => tasks.all(() => work.send_for_set(lead), () => work.send(lead)).0,
+      if work is :draft { 201 } else { 200 },
+      () => {
+        expect statements_waiting() == 3 and assistant.get("/sets/99/problems").status() == 404
+      },
+    )
   })
 }
