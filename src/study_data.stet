@@ -53,7 +53,8 @@ pub fn load(caller: SignedIn<Text>, edit tx: Tx, study: Study) -> StudyData {
     order by cue, response
     """)
 
-  cues = tx.all<Text>("select distinct cue from {counts} where count >= 1")
+  // Postgres's parallel `distinct` can take minutes if there are far more cues than it expects.
+  cues = tx.all<Text>("select cue from {counts} where count >= 1 group by cue")
 
   StudyData { study, usable_words, links, cues }
 }
