@@ -46,4 +46,5 @@ None.
 - Uploads with the same rows that an earlier version accepted all count, until someone withdraws them. A refusal names the first of them.
 - The limits are a depth of 20, 2,000 trials in a list or in a set's lists together, 400 bytes in a word (4,000 as it's typed), 100 MB in a file, a million words in a word list, and two million rows or 100 MB of counts in a study.
 - A server works on four drafts, audits or freezes at once, of lists and sets together, and at most three for one account. The rest wait, and get 503 after four minutes.
-- A request that takes over five minutes fails, and is never reported as a shortfall. To show that no pair is at some distance takes a search from every cue, which can be minutes in a large, dense study.
+- A request that's repeated with its `Idempotency-Key` gets 409 if its first reply was over 1 MiB. It isn't carried out again.
+- A request that takes over five minutes fails, and is never reported as a shortfall. To show that no pair is at some distance, or that no target of a set has a control word, takes a search from every cue, which can be minutes in a large, dense study.

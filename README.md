@@ -1,6 +1,6 @@
 # Words Far Enough Apart
 
-An HTTP service on Postgres that builds word lists for priming experiments. Assistants upload word association counts and word frequencies. The service follows the associations to draft lists of direct, indirect and unrelated pairs, with no related words in neighboring trials. The study's lead freezes a list, and receives the path that connects each related pair.
+An HTTP service on Postgres that builds word lists for priming experiments. Assistants upload word association counts and word frequencies. The service follows the associations to draft lists of direct, indirect and unrelated pairs, with no related words in neighboring trials. The study's lead freezes a list, and receives the path that connects each related pair. It also drafts counterbalanced sets of lists, which show the same targets to each group of participants.
 
 ## Running it
 
@@ -38,6 +38,48 @@ The frozen list has its trials in the order to show them, and says that it's one
 ]
 ```
 
+## Counterbalanced sets
+
+A set has a list for each of its conditions, which are its distances, shortest first, and then unrelated. Each of its items is a target with a prime for every condition. Counting from 0, list j shows item i in condition (i + j) modulo the number of conditions. To go on with the study above:
+
+    printf '%s\n' word,frequency strepen,5 zebra,15 leeuw,15 tafel,16 maan,40 zon,70 dag,72 weg,71 |
+      api /studies/1/words -X PUT -H 'Content-Type: text/csv' --data-binary @-
+    printf '%s\n' cue,response,count zebra,strepen,40 strepen,lijn,8 dag,nacht,60 nacht,maan,12 maan,ster,20 weg,auto,30 |
+      api /studies/1/uploads -H 'Content-Type: text/csv' --data-binary @-
+    api /studies/1/sets --json '{"targets": 3, "distances": [1, 2]}'
+    api /sets/1/problems
+    api /sets/1/freeze -X POST
+
+The frozen set is one item short:
+
+```json
+"shortfalls": [{"wanted": 3, "found": 2}],
+"items": [
+  {"target": "strepen", "primes": ["zebra", "leeuw", "tafel"]},
+  {"target": "maan", "primes": ["zon", "dag", "weg"]}
+],
+"lists": [
+  {"number": 1, "trials": [
+    {"prime": "dag", "target": "maan", "condition": "indirect", "distance": 2, "path": ["dag", "nacht", "maan"]},
+    {"prime": "zebra", "target": "strepen", "condition": "direct", "distance": 1, "path": ["zebra", "strepen"]}]},
+  {"number": 2, "trials": [
+    {"prime": "leeuw", "target": "strepen", "condition": "indirect", "distance": 2, "path": ["leeuw", "tijger", "strepen"]},
+    {"prime": "weg", "target": "maan", "condition": "unrelated", "matched_to": "zon"}]},
+  {"number": 3, "trials": [
+    {"prime": "tafel", "target": "strepen", "condition": "unrelated", "matched_to": "zebra"},
+    {"prime": "zon", "target": "maan", "condition": "direct", "distance": 1, "path": ["zon", "maan"]}]}
+]
+```
+
+| A set's plan | Meaning |
+|-|-|
+| `targets` | How many items to find. The lists may have 2,000 trials together |
+| `distances` | One or more different distances, from 1 to the study's depth |
+| `max_run` | The most trials of one condition that a list may have in a row. The default is 3 |
+| `seed` | Another seed gives another draw. The default is 0 |
+
+Pairs and neighbors keep the rules of a single list, so every target and control word is a cue. But a control word matches every related prime of its own item, and its `matched_to` names the one at the shortest distance. No word appears twice among the items. A set is short only if no further item could join the end of `items`, with its trial fitting somewhere in each list. A larger set may exist.
+
 ## The API
 
 Each account is an `assistant`, a `researcher` or an `admin`, and sends its bearer token.
@@ -54,9 +96,13 @@ Each account is an `assistant`, a `researcher` or an `admin`, and sends its bear
 | `GET /studies/:id/lists`, `GET /lists/:id` | Any account | Read lists |
 | `GET /lists/:id/problems` | Any account | Audit a list against the current data, with the path of each accidental link |
 | `POST /lists/:id/freeze` | The study's lead | Freeze a list and get its paths, or get 409 if it has problems |
+| `POST /studies/:id/sets` | Any account | Draft a set |
+| `GET /studies/:id/sets`, `GET /sets/:id` | Any account | Read sets. Their lists have no ids, and aren't among the single lists |
+| `GET /sets/:id/problems` | Any account | Audit a set. Each problem has the number of the `list` that shows it |
+| `POST /sets/:id/freeze` | The study's lead | Freeze all of a set's lists and get their paths, or get 409 `set_has_problems` |
 | `GET /healthz` | Anyone | See whether the server is ready. It doesn't ask the database |
 
-Collections take `limit` and `after`, which is the last page's `next`. Writes to studies and lists take an `Idempotency-Key`.
+Collections take `limit` and `after`, which is the last page's `next`. Writes to studies, lists and sets take an `Idempotency-Key`.
 
 | Criterion | Meaning |
 |-|-|
@@ -86,6 +132,10 @@ The proofs begin at the rows that are loaded from the database, and end at the r
 - A freeze only succeeds for the study's lead. It only writes after that approval, and after the calls that lock the list and check its study's revision.
 - A list is shown with its saved trials, in their order, each with its own condition, distance, matched prime and path. Their JSON reads back as the same trials.
 - Its shortfalls name each kind of pair that it has too few of, with the right condition and numbers, and no other kind.
+- A set's audit passes it exactly when each list's pairs and neighbors keep those rules, except that a control word has to match every related prime of its own item. A set's `problems` are what that audit finds on its study's data.
+- What's said above of a list's freeze holds for a set's too, with the set's audit.
+- A set is shown with its saved items, and each list in its saved order, with its saved paths. It has a shortfall, with the right numbers, just when it has too few items.
+- The rotation puts each item into each numbered condition in just one list. Which distance, prime and `matched_to` a condition's trial gets is only tested.
 - No route changes words or counts without starting a revision in the same transaction. Only the functions that src/main.stet lists write to the database.
 - The route for uploads only adds one after the call that locks its study, and then a search for its digest that finds nothing.
 - No route loads a study's words and counts without waiting for a turn.
@@ -93,19 +143,22 @@ The proofs begin at the rows that are loaded from the database, and end at the r
 A proof can't see what a SQL statement does. So it isn't proved that the right rows are loaded or changed, that they're locked, or that a revision is raised and held for the right study.
 
 **Checked at run time:**
-- The search that proposes a list isn't proved, so every draft is audited on its study's data before it's saved.
+- The searches that propose a list or a set aren't proved, so every draft is audited on its study's data before it's saved.
+- Whenever a set is built or read from the database, it's checked that no word repeats among its items, that each list has each item once, and that no run is over `max_run`. Given those checks, each list is proved to show each target exactly once.
 - Before a draft or a freeze commits, its row is read back and compared with the audited trials and paths. Given those checks, its reply is proved to show just what was audited.
-- The database refuses a second upload with the same digest of its rows, and any change to a frozen list.
+- The database refuses a second upload with the same digest of its rows, and any change to a frozen list or set.
 
 **Only tested:**
 - The search fills a list as far as it can, and never past its plan, and the distances of a short list take turns, against a brute-force model.
+- A set is short only if no further item fits, against a brute-force model. Its problems name the right words and list, and its plan is refused if it's out of range.
 - Adding counts up into links, and finding the cues and the words that may be shown. The server's drafts, audits and freezes are compared with a plain model while counts and word lists change, which also shows that a valid freeze is accepted.
-- The same data, plan and seed give the same list and paths, however the counts are ordered or split into files. One seed's list is pinned, so that a change to it is noticed.
+- The same data, plan and seed give the same list and paths, however the counts are ordered or split into files. The same goes for a set's items and lists. One seed's list and set are pinned, so that a change to them is noticed.
 - A word that isn't a cue is reported by name, as `never_a_cue`, also in drafts from an earlier version.
 - A freeze is refused once a new word list unmatches a control word or leaves out one of the list's words.
 - Two files have the same digest just when they have the same rows, also for uploads that an earlier version stored.
 - Reading CSV, spelling words and counting their letters, a study's limits, signing in and roles, and races and crashes.
 - test/large_study.py takes two million rows of counts through the built server, and checks the frozen list independently.
+- test/large_set.py drafts and freezes sets in a study the size of published norms, checks them independently, and sees that they take about as long as a list.
 - Many slow drafts, audits or freezes from one account don't hold up others.
 - A large upload succeeds while other studies change (test/busy_institute.py).
 - A large study reports its shortfall promptly (test/short_lists.py).
