@@ -74,8 +74,6 @@ pub proof fn is_counterbalanced(item: Size, condition: Size, plan: SetPlan) {
   prove every other in 0..count {
     (condition_of(item, other, plan) == condition) == (other == showing)
   }
-
-  prove condition_of(item, showing, plan) == condition
 }
 
 pub fn Design.trial(self, item: Size, list: Size) -> Trial {

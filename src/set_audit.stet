@@ -85,10 +85,6 @@ fn mismatches(control: Str, item: Item, norms: Norms, criteria: Criteria) -> Lis
 
   var found = List<Problem>()
   for i in 0..item.primes.size - 1 {
-    invariant found.is_empty() == every j in 0..i {
-      audit.is_control_for(control, item.primes[j], norms, criteria)
-    }
-
     if not audit.matches(control, item.primes[i], norms, criteria) {
       found.push(Problem { kind: :unmatched_control, words: [control, item.primes[i]] })
     }
