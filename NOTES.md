@@ -1,14 +1,14 @@
 # Notes
 
 ## Open questions
-None.
+- Should a strike that would break rule 1 or 4 repair the list? It could move trials, or match a control word to another prime. The ticket asks for neither, and its first case keeps the other trials as they were, so such a strike is refused (rule 14). In a dense study that may happen often.
 
 ## Rules that must always hold
 1. A control word has no path to its target within the study's depth, in either direction, and it matches a related prime of its list in length and frequency.
 2. A related pair has exactly the stated shortest distance, and the path that the lead receives is a real one of that length.
 3. No word repeats within a list.
 4. No word of a trial is related to a word of the next trial.
-5. Every pair that was asked for is either in the list or reported as missing. A list is short only if no missing pair fits anywhere in it, and the criteria are never loosened to fill a list or to share a shortfall.
+5. Every pair that was asked for is either in the list or reported as missing. A list is drafted short only if no missing pair fits anywhere in it, and the criteria are never loosened to fill a list or to share a shortfall. A pair that's struck is reported as missing, even if another would fit.
 6. Only a study's lead freezes a list, and only if it keeps rules 1 to 4 and 8 on the study's data at that moment. After that it never changes.
 7. An upload counts once and in full, or not at all. The same rows are never accepted twice into a study, even when they're sent at the same time, and a refused file changes nothing.
 8. No list is drafted or frozen with an unrelated pair unless both its words are cues in the study's data at that moment.
@@ -16,6 +16,8 @@ None.
 10. No set is drafted or frozen unless each of its lists keeps rules 1 to 4 and 8 on the study's data at that moment, with at most `max_run` trials of one condition in a row. Only matching differs: a control word matches every related prime of its own item.
 11. A set is short only if no further item could join the end of its items, with its trial fitting somewhere in each list. It reports that, and no criterion is loosened to fill it.
 12. Only a study's lead freezes a set, with all of its lists at one revision or none. After that it never changes.
+13. A strike takes the named pair out of a draft and no other, and adds none, also when several are sent at once. The other trials stay as they were, in their order. A refused strike changes nothing.
+14. A strike never gives a list a problem that it didn't have on the study's data at that moment. So it's refused if it would leave a control word without the prime that it matches (rule 1), or make neighbors of related trials (rule 4).
 
 ## Other rules
 - Everyone at the institute may read any study, change its data and draft its lists.
@@ -38,13 +40,17 @@ None.
 - A path follows every link from cue to response, so two words aren't related just by sharing a cue or a response.
 - An indirect pair's distance is counted from prime to target, and the way back may not be shorter.
 - A path may pass through words that aren't in the word list, and through the words of trials further away.
-- Freezing a frozen list or set returns it as it is. A freeze gets 409 `data_changed` if the data changes during its audit.
+- Freezing a frozen list or set returns it as it is. A freeze gets 409 `data_changed` if the data changes during its audit, and a list's gets 409 `list_changed` if a pair is struck during it.
+- A strike gets 409 `data_changed` if the data changes while it's being checked.
+- A control word that already fails to match its prime doesn't keep that prime's pair from being struck. It stays a problem until it's struck too.
+- A strike's `word` gets 400 if it's too long for a file or has a control character. `NA` is the word "na" there.
+- A draft from an earlier version may show a word in a spelling that's no longer used. Either spelling strikes it, and a trial that shows the word just as it was sent goes first.
 - Case, extra spaces, invisible characters, curly apostrophes, typographic hyphens and the ligature ĳ don't make a different word, but accents and dashes do. "ij" is two letters.
 - A file is UTF-8, with a header, and its other columns are ignored. Commas, tabs, bars or semicolons separate its cells, and with semicolons a fraction has a decimal comma. A frequency has at most four decimals. A word with a line break in it refuses the file, since stray quotes may have joined several rows. So does any other cell that has both a line break and the file's separator.
 - A row with several faults is refused for one of them. So a space outside a cell's quotes, or a count that isn't a number, is reported before an `NA` word.
 - A word list may have each word once. Counts may repeat a pair, and then add up.
 - Uploads with the same rows that an earlier version accepted all count, until someone withdraws them. A refusal names the first of them.
 - The limits are a depth of 20, 2,000 trials in a list or in a set's lists together, 400 bytes in a word (4,000 as it's typed), 100 MB in a file, a million words in a word list, and two million rows or 100 MB of counts in a study.
-- A server works on four drafts, audits or freezes at once, of lists and sets together, and at most three for one account. The rest wait, and get 503 after four minutes.
+- A server works on four drafts, audits, strikes or freezes at once, of lists and sets together, and at most three for one account. The rest wait, and get 503 after four minutes.
 - A request that's repeated with its `Idempotency-Key` gets 409 if its first reply was over 1 MiB. It isn't carried out again.
 - A request that takes over five minutes fails, and is never reported as a shortfall. To show that no pair is at some distance, or that no target of a set has a control word, takes a search from every cue, which can be minutes in a large, dense study.
