@@ -158,12 +158,13 @@ fn freeze(caller: SignedIn<Text>, edit tx: Tx, outcome: Review) -> ListView {
     last lists.find returned list and list.frozen_at is not none and result.is_view_of(list)
   }
 
-  // Only a draft is changed, and only while its study's data is held at the audited revision.
+  // Only the audited draft is changed, and only while its study's data is held at that revision.
   claim never uses Db.write except [Tx.must_change]
   claim before Tx.must_change {
     outcome.approval is some(approval)
       and last lists.find returned list
       and list.frozen_at is none
+      and list.contents.value == approval.contents
       and studies.hold_revision(_, _, list.study_id, approval.revision) returned _
   }
 
@@ -179,6 +180,9 @@ fn freeze(caller: SignedIn<Text>, edit tx: Tx, outcome: Review) -> ListView {
   list = lists.find(caller, edit tx, id)
   if list.is_frozen() { return list.view() }
   Approval { revision, contents, paths } = outcome.approval else panic("a frozen list stays frozen")
+  if list.contents.value != contents {
+    fail error.conflict("a pair was struck meanwhile, so try again", code: "list_changed")
+  }
 
   studies.hold_revision(caller, edit tx, list.study_id, revision)
   tx.must_change("""

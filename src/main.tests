@@ -924,9 +924,7 @@ test "an audit reads all of its study's data at one revision" {
   })
 }
 
-// No route alters a draft, so the server takes this for a bug.
 test "a draft that's altered between its audit and its commit isn't frozen" {
-  sim.allow_panics(1)
   with_draft((lead, _) => {
     with db.Pool = db.new_pool(), db.Db = test_db.of_scene() {
       _ = tasks.map_index(2, i => {
@@ -939,7 +937,8 @@ test "a draft that's altered between its audit and its commit isn't frozen" {
           })
         } else {
           wait(500ms)
-          expect freeze(lead).status() == 500
+          refusal = freeze(lead)
+          expect refusal.status() == 409 and refusal.text_at("code") == "list_changed"
         }
       })
     }
