@@ -229,3 +229,32 @@ fn paths_between(
 fn unless(is_fine: Bool, kind: ProblemKind, take words: List<Text>) -> List<Problem> {
   if is_fine { [] } else { [Problem { kind, words }] }
 }
+
+// ## Taking a trial out
+
+// A control word is known by the position of its trial.
+pub type Obstacle = matched_control(at: Size) | related_neighbors
+
+// Returns why the list would have a new problem without this trial, or none if it wouldn't.
+pub fn obstacle_to_removal(
+  trials: [Trial],
+  at: Size,
+  norms: Norms,
+  criteria: Criteria,
+) -> Obstacle? {
+  require at < trials.size
+
+  Trial { prime, target: _, relation } = trials[at]
+  control = trials.find_where(trial => {
+    relation is :related(_)
+      and trial.relation is :unrelated(matched_to)
+      and matched_to == prime
+      and matches(trial.prime, prime, norms, criteria)
+  })
+
+  if control is some(position) { return :matched_control(position) }
+  if not (0 < at < trials.size - 1) { return none }
+
+  links = neighbor_problems(trials[at - 1], trials[at + 1], norms, criteria.depth)
+  if links.is_empty() { none } else { :related_neighbors }
+}

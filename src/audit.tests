@@ -69,3 +69,20 @@ test "each word of an unrelated pair has to be a cue, but a related pair's targe
   expect report(sound, "{chains} tafel>wolk", never_asked: "wolk")
     == "never_a_cue wolk; related_control tafel wolk"
 }
+
+fn obstacle(at: Size, links: Str) -> Obstacle? {
+  obstacle_to_removal(sound, at, norms_of(links), to_depth(2))
+}
+
+test "a trial can't be taken from between two that are related" {
+  (one, other) = (each("kat", "hond"), each("leeuw", "strepen"))
+  expect obstacle(1, "{chains} {one}>x>{other}") == :related_neighbors
+  expect obstacle(1, "{chains} {other}>x>{one}") == :related_neighbors
+  expect obstacle(1, "{chains} {one}>x>y>{other}") is none
+  expect obstacle(0, "{chains} {one}>{other}") is none
+}
+
+test "a prime can't be taken from a control word, unless that no longer matches it" {
+  expect obstacle(2, chains) == :matched_control(1)
+  expect obstacle(2, chains.replace("leeuw", "zebra")) is none
+}

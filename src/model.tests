@@ -223,3 +223,24 @@ test "the audit agrees with the model when a pair is slipped into a list" (
   trials = list.map(pair => pair.trial())
   expect audit.problems(trials, norms, criteria).is_empty() == Model(sample).allows(list)
 }
+
+// The list is drafted before `new_links` are uploaded, so it may have problems already.
+test "a trial may be taken out just if that gives the list no new problem" (
+  sample: Sample,
+  new_links: [(Word, Word); 2],
+  new_frequencies: [Few; word_count]?,
+  wanted: [Few; 4],
+) {
+  trials = search.propose(plan_for(wanted, 0), sample.norms(), sample.criteria())
+  frequencies = new_frequencies else sample.frequencies
+  current = Sample { ..sample, links: sample.links + new_links[..each(0, 2)], frequencies }
+  (norms, criteria, model) = (current.norms(), current.criteria(), Model(current))
+  known = audit.problems(trials, norms, criteria)
+
+  for at in 0..trials.size {
+    rest = trials[..at] + trials[at + 1..]
+    may_go = audit.obstacle_to_removal(trials, at, norms, criteria) is none
+    expect may_go == audit.problems(rest, norms, criteria).all(problem => known.has(problem))
+    if model.allows(trials.map(pair_of)) { expect may_go == model.allows(rest.map(pair_of)) }
+  }
+}
