@@ -16,6 +16,7 @@ import ./freezing
 import ./lists
 import ./set_freezing
 import ./sets
+import ./striking
 import ./studies
 import ./study_data
 import ./uploads
@@ -29,6 +30,7 @@ claim never uses Db.write except [
   uploads.add_upload,
   uploads.withdraw_upload,
   lists.save_draft,
+  striking.strike,
   freezing.freeze,
   sets.save_draft,
   set_freezing.freeze,
@@ -54,6 +56,7 @@ fn add_routes(edit router: http.Router<Text>) {
   studies.add_routes(edit router)
   uploads.add_routes(edit router)
   lists.add_routes(edit router)
+  striking.add_routes(edit router)
   freezing.add_routes(edit router)
   sets.add_routes(edit router)
   set_freezing.add_routes(edit router)

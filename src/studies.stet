@@ -66,8 +66,11 @@ pub fn start_revision(caller: SignedIn<Text>, edit tx: Tx, study_id: Int) {
 
 // Keeps the study's data at this revision until the commit, or fails with 409 if it has moved on.
 pub fn hold_revision(caller: SignedIn<Text>, edit tx: Tx, study_id: Int, revision: Int) {
-  study = error.found(tx.find_for_update<Study>(access.studies(caller), study_id))
-  if study.revision != revision {
+  error.found(tx.find_for_update<Study>(access.studies(caller), study_id)).check_revision(revision)
+}
+
+pub fn Study.check_revision(self, revision: Int) {
+  if @revision != revision {
     fail error.conflict("the study's data changed meanwhile, so try again", code: "data_changed")
   }
 }
