@@ -948,7 +948,7 @@ test "a draft that's altered between its audit and its commit isn't frozen" {
 }
 
 // Has one account send twenty requests that are slow to load the counts, while `bystander` runs.
-fn during_a_flood(send: concurrent fn() -> Reply, status: Int, bystander: concurrent fn()) {
+fn during_a_flood(send: concurrent fn(Int) -> Reply, status: Int, bystander: concurrent fn()) {
   with db.Pool = db.new_pool(), db.Db = test_db.of_scene() {
     _ = tasks.all(
       () => db.transaction_no_retry(tx => {
@@ -957,7 +957,7 @@ fn during_a_flood(send: concurrent fn() -> Reply, status: Int, bystander: concur
       }),
       () => {
         wait(100ms)
-        expect tasks.map_index(20, _ => send().status()) == List.filled(20, status)
+        expect tasks.map_index(20, i => send(i).status()) == List.filled(20, status)
       },
       () => {
         wait(500ms)
@@ -982,7 +982,7 @@ fn LongWork.send(self, client: TestClient) -> Reply {
 test "many slow audits, drafts or freezes don't keep others from the database" {
   work = each(LongWork.all)
   with_draft((lead, assistant) => {
-    during_a_flood(() => work.send(lead), if work is :draft { 201 } else { 200 }, () => {
+    during_a_flood(_ => work.send(lead), if work is :draft { 201 } else { 200 }, () => {
       expect assistant.get("/lists/1").status() == 200
 
       // This needs a turn too, but not the counts.
@@ -1203,9 +1203,105 @@ test "a word that an earlier version spelled differently can be struck" {
   with_upgrade(stored, () => { expect pairs_in(strike(admin(), word)) == left })
 }
 
+// ## Strikes in races
+
+// Sends two requests at the same time, in many orders.
+fn race(one: concurrent fn() -> Reply, other: concurrent fn() -> Reply) -> (Reply, Reply) {
+  simulate(only: [:slow], () => tasks.all(() => patiently(one), () => patiently(other)))
+}
+
+test "a pair that's struck twice at once takes no other with it" {
+  set_time_limit(5m)
+  with_five_pairs((lead, assistant, drafted) => {
+    (one, other) = race(() => strike(lead, "hond"), () => strike(assistant, "kat"))
+    replies = [one, other].sorted_by(reply => reply.status())
+    expect replies[0].status() == 200 and is_conflict(replies[1], "word_not_in_list")
+    expect shown_trials(lead.get("/lists/1")) == trials_but(drafted, "hond")
+  })
+}
+
+test "two strikes that are each harmless don't make related neighbors together" {
+  set_time_limit(5m)
+  with_exact_study((lead, assistant) => {
+    add_chains(assistant, 0, spare_pairs: 4)
+    drafted = draft(assistant, `{"direct":4}`)
+    primes = primes_in(drafted)
+    expect upload(assistant, "{primes[0]},{primes[3]},9").status() == 201
+
+    (one, other) = race(() => strike(lead, primes[1]), () => strike(assistant, primes[2]))
+    (struck, refusal) = if one.status() == 200 { (1, other) } else { (2, one) }
+    expect is_conflict(refusal, "related_neighbors")
+    expect shown_trials(lead.get("/lists/1")) == trials_but(drafted, primes[struck])
+  })
+}
+
+test "a freeze that races with a strike never keeps a struck pair, or loses a frozen one" {
+  set_time_limit(5m)
+  with_five_pairs((lead, assistant, drafted) => {
+    (frozen, struck) = race(() => freeze(lead), () => strike(assistant, "kat"))
+    list = lead.get("/lists/1")
+    if struck.status() == 200 {
+      expect pairs_in(list) == pairs_in(struck)
+      expect shown_trials(struck) == trials_but(drafted, "hond")
+      expect frozen.body == list.body or is_conflict(frozen, "list_changed")
+    } else {
+      expect is_conflict(struck, "list_is_frozen") and frozen.body == list.body
+      expect pairs_in(list) == pairs_in(drafted)
+    }
+
+    expect list.contains("frozen_at") == (frozen.status() == 200)
+  })
+}
+
+test "a strike is refused if the data changes while it's loaded" {
+  with_five_pairs((lead, assistant, drafted) => {
+    with db.Pool = db.new_pool(), db.Db = test_db.of_scene() {
+      _ = tasks.all(
+        () => db.transaction_no_retry(tx => {
+          _ = tx.execute_and_count("update study set revision = revision + 1")
+          _ = tx.execute_and_count("lock table association")
+          wait(1s)
+        }),
+        () => {
+          wait(500ms)
+          expect is_conflict(strike(assistant, "kat"), "data_changed")
+        },
+      )
+    }
+
+    expect lead.get("/lists/1").body == drafted.body
+  })
+}
+
+test "a strike is done once, whatever fails before it's retried" {
+  set_time_limit(5m)
+  with_five_pairs((lead, assistant, drafted) => {
+    sender = assistant.with_header("idempotency-key", "k")
+    _ = simulate(() => strike(sender, "kat"))
+
+    wait(30s)  // A key that couldn't be freed lapses by then.
+    retry = strike(sender, "kat")
+    expect shown_trials(retry) == trials_but(drafted, "hond")
+    expect lead.get("/lists/1").body == retry.body
+  })
+}
+
+test "many slow strikes don't keep others from the database, and all succeed" {
+  with_exact_study((lead, assistant) => {
+    add_chains(assistant, 0, spare_pairs: 21)
+    expect draft(assistant, `{"direct":21}`).status() == 201
+    during_a_flood(i => strike(lead, "x{i + 1}"), 200, () => {
+      expect statements_waiting() == 3 and assistant.get("/lists/1").status() == 200
+      expect is_conflict(strike(assistant, "fiets"), "word_not_in_list")
+    })
+
+    expect pairs_in(lead.get("/lists/1")) == "x21>y21"
+  })
+}
+
 // ## The server beside a plain model
 
-type Action = add_counts | withdraw | replace_words | draft | freeze
+type Action = add_counts | withdraw | replace_words | draft | strike | freeze
 type Actions = List<Action> where it.size <= 10
 
 // A trial as a client reads it.
@@ -1277,7 +1373,30 @@ fn check_freeze(lead: TestClient, list: Reply, study: StudyModel) -> Reply {
   reply
 }
 
-test "drafts, audits and freezes agree with a plain model as the data changes" (
+// Tries to strike any word of a list, and returns the list as it should be shown from then on.
+fn check_strike(client: TestClient, list: Reply, rules: Model, edit rng: Rng) -> Reply {
+  trial = rng.choice(shown_trials(list)) else return list
+  reply =
+    strike(client, if rng.chance(0.5) { trial.prime } else { trial.target }, list.int_at("id"))
+  if list.contains("frozen_at") {
+    expect is_conflict(reply, "list_is_frozen")
+    return list
+  }
+
+  pairs = shown_pairs(list)
+  rest = pairs.filter(pair => pair.prime != word_named(trial.prime))
+  if reply.status() == 409 {
+    expect not rules.allows(rest)
+    return list
+  }
+
+  expect shown_pairs(reply) == rest and (rules.allows(rest) or not rules.allows(pairs))
+  expect reply.int_at("revision") == list.int_at("revision")
+  expect rest.size + reply.int_at("shortfalls.size") == 3
+  reply
+}
+
+test "drafts, audits, strikes and freezes agree with a plain model as the data changes" (
   actions: Actions,
   seed: u32,
 ) {
@@ -1309,6 +1428,9 @@ test "drafts, audits and freezes agree with a plain model as the data changes" (
           expect list.int_at("revision") == study.revision
           check_draft(list, study.rules())
           drafted.push(list)
+        }
+        :strike => for edit list in drafted {
+          list = check_strike(assistant, list, study.rules(), edit rng)
         }
         :freeze => for edit list in drafted { list = check_freeze(lead, list, study) }
       }
@@ -1667,7 +1789,7 @@ test "an account's slow work on sets and on lists shares its three turns" {
   with_set((lead, assistant) => {
     expect draft(lead).status() == 201
     during_a_flood(
-      () => tasks.all(() => work.send_for_set(lead), () => work.send(lead)).0,
+      _ => tasks.all(() => work.send_for_set(lead), () => work.send(lead)).0,
       if work is :draft { 201 } else { 200 },
       () => {
         expect statements_waiting() == 3 and assistant.get("/sets/99/problems").status() == 404
