@@ -2,6 +2,7 @@
 """Takes a study with the most rows allowed through the built server, and checks its frozen list."""
 import collections
 import random
+from concurrent.futures import ThreadPoolExecutor
 
 from server import as_csv, expect, with_server
 
@@ -65,6 +66,21 @@ def check_list(trials, frequencies, counts):
             assert all(response in links[cue] for cue, response in zip(path, path[1:]))
 
 
+def strike_at_once(draft):
+    """Strikes three unrelated pairs, and returns their targets."""
+    path = f"/lists/{draft['id']}"
+    words = [trial["target"] for trial in draft["trials"] if trial["condition"] == "unrelated"][:3]
+    with ThreadPoolExecutor(len(words)) as pool:
+        list(pool.map(lambda word: expect(200, "POST", f"{path}/strike", {"word": word}), words))
+
+    assert expect(200, "GET", path)["trials"] == without(words, draft["trials"])
+    return words
+
+
+def without(targets, trials):
+    return [trial for trial in trials if trial["target"] not in targets]
+
+
 def run_study():
     frequencies, counts = generate()
     criteria = {
@@ -82,7 +98,9 @@ def run_study():
     assert repeat["code"] == "already_uploaded", repeat
 
     draft = expect(201, "POST", f"{study}/lists", PLAN)
-    assert expect(201, "POST", f"{study}/lists", PLAN)["trials"] == draft["trials"]
+    twin = expect(201, "POST", f"{study}/lists", PLAN)
+    assert twin["trials"] == draft["trials"]
+    struck = strike_at_once(twin)
     assert expect(200, "GET", f"/lists/{draft['id']}/problems")["problems"] == []
     frozen = expect(200, "POST", f"/lists/{draft['id']}/freeze")
     expect(204, "DELETE", f"{study}/uploads/{upload['id']}")
@@ -90,6 +108,7 @@ def run_study():
     found = collections.Counter(trial.get("distance") for trial in frozen["trials"])
     assert found == {1: 400, 2: 300, 3: 300, None: 1000} and frozen["shortfalls"] == [], found
     check_list(frozen["trials"], frequencies, counts)
+    check_list(without(struck, frozen["trials"]), frequencies, counts)
 
 
 if __name__ == "__main__":
