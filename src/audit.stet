@@ -235,6 +235,22 @@ fn unless(is_fine: Bool, kind: ProblemKind, take words: List<Text>) -> List<Prob
 // A control word is known by the position of its trial.
 pub type Obstacle = matched_control(at: Size) | related_neighbors
 
+// What's left without this trial has no new problem. Each other trial that keeps its rules still
+// does, and the two that become neighbors may be.
+pub spec fn may_be_removed(trials: [Trial], at: Int, norms: Norms, criteria: Criteria) -> Bool {
+  if not (0 <= at < trials.size) { return false }
+
+  rest = trials[..at] + trials[at + 1..]
+  (every trial in rest {
+    if is_sound_trial(trial, trials, norms, criteria) {
+      is_sound_trial(trial, rest, norms, criteria)
+    }
+  })
+    and if 0 < at < rest.size {
+      may_be_neighbors(rest[at - 1], rest[at], norms, criteria.depth)
+    }
+}
+
 // Returns why the list would have a new problem without this trial, or none if it wouldn't.
 pub fn obstacle_to_removal(
   trials: [Trial],
@@ -243,6 +259,12 @@ pub fn obstacle_to_removal(
   criteria: Criteria,
 ) -> Obstacle? {
   require at < trials.size
+  claim if result is none { may_be_removed(trials, at, norms, criteria) }
+
+  // A list that keeps the rules is never spoiled, and never refused a removal that keeps them.
+  claim if is_sound(trials, norms, criteria) {
+    (result is none) == is_sound(trials[..at] + trials[at + 1..], norms, criteria)
+  }
 
   Trial { prime, target: _, relation } = trials[at]
   control = trials.find_where(trial => {

@@ -51,6 +51,9 @@ claim before freezing.freeze(_, _, outcome) { freezing.review returned outcome }
 claim before sets.save_draft(_, _, new) { sets.draft returned new }
 claim before set_freezing.freeze(_, _, outcome) { set_freezing.review returned outcome }
 
+// A strike is only judged on the data that was loaded for it.
+claim before striking.strike(_, _, prepared) { striking.prepare returned prepared }
+
 fn add_routes(edit router: http.Router<Text>) {
   accounts.add_routes(edit router)
   studies.add_routes(edit router)

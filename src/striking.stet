@@ -1,7 +1,7 @@
 // The route that strikes one pair out of a draft.
 import error
 import json { Json }
-import server/db { Tx }
+import server/db { Db, Tx }
 import server/http { SignedIn }
 import server/verbs { Verbs }
 import ./access
@@ -11,7 +11,7 @@ import ./lists { Contents, ListView, SavedList }
 import ./norms { Norms }
 import ./spelling
 import ./studies
-import ./study_data
+import ./study_data { StudyData }
 import ./trials { Trial }
 
 pub fn add_routes(edit router: http.Router<Text>) {
@@ -37,6 +37,24 @@ fn prepare(
   id: Int,
   order: Order,
 ) -> Prepared {
+  claim if succeeds { result.id == id and result.word == order.word }
+
+  // It reads this list's study, and returns that study's data with its revision.
+  claim before lists.find(_, _, list_id) { list_id == id }
+  claim before studies.find(_, _, study_id) {
+    last lists.find returned list and study_id == list.study_id
+  }
+
+  claim before study_data.load(_, _, study) { last studies.find returned study }
+  claim if succeeds {
+    any study_data.load(_, _, study) returned loaded {
+      result.revision == study.revision
+        and any StudyData.norms(source) returned norms {
+          source == loaded and identical(norms, result.norms.value)
+        }
+    }
+  }
+
   study_data.in_turn(() => {
     loaded = db.snapshot(tx => {
       list = lists.find(caller, edit tx, id)
@@ -50,6 +68,35 @@ fn prepare(
 }
 
 fn strike(caller: SignedIn<Text>, edit tx: Tx, prepared: Prepared) -> ListView {
+  claim before lists.find(_, _, id) { id == prepared.id and lists.lock(_, _, id) returned _ }
+  claim before studies.find(_, _, study_id) {
+    last lists.find returned list and study_id == list.study_id
+  }
+
+  // Only a draft is changed, and only if its study is still at the revision that was loaded.
+  claim never uses Db.write except [Tx.must_change]
+  claim before Tx.must_change {
+    last lists.find returned list
+      and list.frozen_at is none
+      and last studies.find returned study
+      and study.revision == prepared.revision
+  }
+
+  // The reply is the saved list. It has lost just a trial that shows the word, and has no new
+  // problem.
+  claim if succeeds {
+    last lists.find returned struck
+      and result.is_view_of(struck)
+      and last studies.find returned study
+      and any position_to_strike(list, _) returned at {
+        lists.find returned list
+          and is_struck(list.contents.value, at, prepared.word, struck.contents.value)
+          and audit.may_be_removed(
+            list.contents.value.trials, at, prepared.norms.value, study.criteria,
+          )
+      }
+  }
+
   Prepared { id, word, revision, norms } = prepared
   lists.lock(caller, edit tx, id)
   list = lists.find(caller, edit tx, id)
@@ -72,6 +119,18 @@ fn strike(caller: SignedIn<Text>, edit tx: Tx, prepared: Prepared) -> ListView {
   struck.view()
 }
 
+spec fn is_struck(before: Contents, at: Int, word: Str, after: Contents) -> Bool {
+  0 <= at < before.trials.size
+    and shows(before.trials[at], word)
+    and after.trials == before.trials[..at] + before.trials[at + 1..]
+    and after.plan == before.plan
+}
+
+spec fn shows(trial: Trial, word: Str) -> Bool {
+  spelled = spelling.normalize(word)
+  spelling.normalize(trial.prime) == spelled or spelling.normalize(trial.target) == spelled
+}
+
 fn position_to_strike(list: SavedList, word: Str) -> Size {
   if list.is_frozen() {
     fail error.conflict("a frozen list can't change", code: "list_is_frozen")
@@ -83,6 +142,11 @@ fn position_to_strike(list: SavedList, word: Str) -> Size {
 
 // An earlier version's draft may show a word in an older spelling, or even in two.
 fn find_word(trials: [Trial], word: Str) -> Size? {
+  claim match result {
+    some(at) => at < trials.size and shows(trials[at], word)
+    none => not any trial in trials { shows(trial, word) }
+  }
+
   spelled = spelling.normalize(word)
   trials.find_where(trial => trial.prime == word or trial.target == word)
     else trials.find_where(trial => {
