@@ -38,6 +38,32 @@ The frozen list has its trials in the order to show them, and says that it's one
 ]
 ```
 
+## Striking a pair
+
+Any account may take one pair out of a draft, by its prime or its target. Case and extra spaces make no difference. To go on with the study above:
+
+    api /studies/1/lists --json '{"direct": 1, "indirect": [{"distance": 2, "count": 1}]}'
+    api /lists/2/strike --json '{"word": "Maan"}'
+
+The reply is the list, with the same `id`, `plan` and `revision`, and its other trials in their order. Nothing is drawn in place of the pair:
+
+```json
+"shortfalls": [{"condition": "direct", "distance": 1, "wanted": 1, "found": 0}],
+"trials": [{"prime": "leeuw", "target": "strepen", "condition": "indirect", "distance": 2}]
+```
+
+A draft that has problems can be struck from, but a strike may not give it a new one on the study's current data. A refused strike changes nothing. Its message counts the trials from 1.
+
+| 409 with the code | Why |
+|-|-|
+| `list_is_frozen` | Only a draft can change |
+| `word_not_in_list` | No trial shows the word |
+| `unmatched_control` | A control word is matched to the pair's prime. Strike the control word's pair first |
+| `related_neighbors` | The trials before and after the pair are related, and would become neighbors. Striking one of them first may help |
+| `data_changed` | The study's data changed during the strike. Send it again |
+
+A strike loads the study's data, so it takes about as long as an audit. If it lands during a freeze, the freeze gets 409 `list_changed`, and can be sent again.
+
 ## Counterbalanced sets
 
 A set has a list for each of its conditions, which are its distances, shortest first, and then unrelated. Each of its items is a target with a prime for every condition. Counting from 0, list j shows item i in condition (i + j) modulo the number of conditions. To go on with the study above:
@@ -95,6 +121,7 @@ Each account is an `assistant`, a `researcher` or an `admin`, and sends its bear
 | `POST /studies/:id/lists` | Any account | Draft a list. Give another `seed` for another draw |
 | `GET /studies/:id/lists`, `GET /lists/:id` | Any account | Read lists |
 | `GET /lists/:id/problems` | Any account | Audit a list against the current data, with the path of each accidental link |
+| `POST /lists/:id/strike` | Any account | Take the pair that shows a `word` out of a draft |
 | `POST /lists/:id/freeze` | The study's lead | Freeze a list and get its paths, or get 409 if it has problems |
 | `POST /studies/:id/sets` | Any account | Draft a set |
 | `GET /studies/:id/sets`, `GET /sets/:id` | Any account | Read sets. Their lists have no ids, and aren't among the single lists |
@@ -129,11 +156,13 @@ The proofs begin at the rows that are loaded from the database, and end at the r
 - The network has every link that was loaded, and no other. Just the loaded words may be shown, each with its loaded frequency, and just the loaded cues count as cues. No chain of links within the depth is overlooked.
 - The audit passes a list exactly when no word repeats, each word is one that may be shown, each related pair has exactly its stated distance with no shorter way back, both words of each unrelated pair are cues, each control word matches a related prime and has no path to or from its target within the depth, and no such path joins two neighboring trials. A path that it reports follows real links. A list's `problems` are what the audit finds in the whole list, on its study's data.
 - The step that approves a freeze accepts just those lists, and gives each related pair a real path of its stated length.
-- A freeze only succeeds for the study's lead. It only writes after that approval, and after the calls that lock the list and check its study's revision.
+- A freeze only succeeds for the study's lead. It only writes after that approval, and after the calls that lock the list and check its study's revision. It only writes if the list is still the one that was approved.
+- A strike only writes to a draft, after the call that locks it, and if its study is still at the revision that was loaded. On that data, each other trial that kept its rules still does, and two trials that become neighbors are unrelated.
+- The check of a strike passes a list that has no problems exactly when what's left has none.
 - A list is shown with its saved trials, in their order, each with its own condition, distance, matched prime and path. Their JSON reads back as the same trials.
 - Its shortfalls name each kind of pair that it has too few of, with the right condition and numbers, and no other kind.
 - A set's audit passes it exactly when each list's pairs and neighbors keep those rules, except that a control word has to match every related prime of its own item. A set's `problems` are what that audit finds on its study's data.
-- What's said above of a list's freeze holds for a set's too, with the set's audit.
+- What's said above of a list's freeze holds for a set's too, with the set's audit. A set can't change, so it isn't compared with the approved one before the write.
 - A set is shown with its saved items, and each list in its saved order, with its saved paths. It has a shortfall, with the right numbers, just when it has too few items.
 - The rotation puts each item into each numbered condition in just one list. Which distance, prime and `matched_to` a condition's trial gets is only tested.
 - No route changes words or counts without starting a revision in the same transaction. Only the functions that src/main.stet lists write to the database.
@@ -146,19 +175,21 @@ A proof can't see what a SQL statement does. So it isn't proved that the right r
 - The searches that propose a list or a set aren't proved, so every draft is audited on its study's data before it's saved.
 - Whenever a set is built or read from the database, it's checked that no word repeats among its items, that each list has each item once, and that no run is over `max_run`. Given those checks, each list is proved to show each target exactly once.
 - Before a draft or a freeze commits, its row is read back and compared with the audited trials and paths. Given those checks, its reply is proved to show just what was audited.
+- Before a strike commits, its row is read back too. Given that check, the saved list and the reply are proved to have lost one trial, which shows the word, and to have the same plan and the other trials in their order.
 - The database refuses a second upload with the same digest of its rows, and any change to a frozen list or set.
 
 **Only tested:**
 - The search fills a list as far as it can, and never past its plan, and the distances of a short list take turns, against a brute-force model.
 - A set is short only if no further item fits, against a brute-force model. Its problems name the right words and list, and its plan is refused if it's out of range.
-- Adding counts up into links, and finding the cues and the words that may be shown. The server's drafts, audits and freezes are compared with a plain model while counts and word lists change, which also shows that a valid freeze is accepted.
+- Adding counts up into links, and finding the cues and the words that may be shown. The server's drafts, audits, strikes and freezes are compared with a plain model while counts and word lists change, which also shows that a valid freeze is accepted.
 - The same data, plan and seed give the same list and paths, however the counts are ordered or split into files. The same goes for a set's items and lists. One seed's list and set are pinned, so that a change to them is noticed.
 - A word that isn't a cue is reported by name, as `never_a_cue`, also in drafts from an earlier version.
 - A freeze is refused once a new word list unmatches a control word or leaves out one of the list's words.
+- A strike from a list that has problems is refused just if it would add one. A strike keeps its list's `revision`, a refused one changes nothing, and strikes that are sent at once each take out their own pair.
 - Two files have the same digest just when they have the same rows, also for uploads that an earlier version stored.
 - Reading CSV, spelling words and counting their letters, a study's limits, signing in and roles, and races and crashes.
-- test/large_study.py takes two million rows of counts through the built server, and checks the frozen list independently.
+- test/large_study.py takes two million rows of counts through the built server, and checks the frozen list independently, also after strikes.
 - test/large_set.py drafts and freezes sets in a study the size of published norms, checks them independently, and sees that they take about as long as a list.
-- Many slow drafts, audits or freezes from one account don't hold up others.
+- Many slow drafts, audits, strikes or freezes from one account don't hold up others.
 - A large upload succeeds while other studies change (test/busy_institute.py).
 - A large study reports its shortfall promptly (test/short_lists.py).
