@@ -150,33 +150,44 @@ Association networks are dense. If lists come out very short, nearly every word 
 
 ## What's proved and what's tested
 
-The proofs begin at the rows that are loaded from the database, and end at the reply that a handler returns. They're about the requests that succeed.
+The proofs begin at the rows that are loaded from the database, and end at the reply that a handler returns. They all share three gaps:
+- They're about the requests that succeed. That a valid request is accepted is only tested.
+- They can't see what a SQL statement does. So it isn't proved that the right rows are loaded, changed or locked, that `min_count` is applied, or that a revision is raised and held for the right study.
+- They take on trust how a word is spelled and how its letters are counted.
 
-**Proved:**
-- The network has every link that was loaded, and no other. Just the loaded words may be shown, each with its loaded frequency, and just the loaded cues count as cues. No chain of links within the depth is overlooked.
-- The audit passes a list exactly when no word repeats, each word is one that may be shown, each related pair has exactly its stated distance with no shorter way back, both words of each unrelated pair are cues, each control word matches a related prime and has no path to or from its target within the depth, and no such path joins two neighboring trials. A path that it reports follows real links. A list's `problems` are what the audit finds in the whole list, on its study's data.
-- The step that approves a freeze accepts just those lists, and gives each related pair a real path of its stated length.
-- A freeze only succeeds for the study's lead. It only writes after that approval, and after the calls that lock the list and check its study's revision. It only writes if the list is still the one that was approved.
-- A strike only writes to a draft, after the call that locks it, and if its study is still at the revision that was loaded. On that data, each other trial that kept its rules still does, and two trials that become neighbors are unrelated.
-- The check of a strike passes a list that has no problems exactly when what's left has none.
-- A list is shown with its saved trials, in their order, each with its own condition, distance, matched prime and path. Their JSON reads back as the same trials.
-- Its shortfalls name each kind of pair that it has too few of, with the right condition and numbers, and no other kind.
-- A set's audit passes it exactly when each list's pairs and neighbors keep those rules, except that a control word has to match every related prime of its own item. A set's `problems` are what that audit finds on its study's data.
-- What's said above of a list's freeze holds for a set's too, with the set's audit. A set can't change, so it isn't compared with the approved one before the write.
-- A set is shown with its saved items, and each list in its saved order, with its saved paths. It has a shortfall, with the right numbers, just when it has too few items.
-- The rotation puts each item into each numbered condition in just one list. Which distance, prime and `matched_to` a condition's trial gets is only tested.
+**Proved of a list:**
+- The audit works on just the links, words, frequencies and cues that were loaded. It overlooks no chain of links within the depth.
+- The audit passes a list exactly when all of these hold:
+  - No word repeats, and each is one that may be shown.
+  - Each related pair has exactly its stated distance, with no shorter way back.
+  - Both words of each unrelated pair are cues, with no path between them within the depth, either way.
+  - Each control word matches a related prime of the list.
+  - No path within the depth joins two neighboring trials.
+- A list's `problems` are empty just when it passes on its study's data, and a path in them follows real links. That they name every problem, with the right kind and words, is only tested.
+- Only the study's lead can freeze a list. A freeze approves just the lists that pass the audit, and gives each related pair a real path of its stated length.
+- Before a freeze writes, it locks the list, and checks that neither the list nor its study's revision has changed since the audit.
+- Before a strike writes, it locks the list, and checks that it's a draft and that its study's revision hasn't changed since the data was loaded. The study isn't locked, so its data may change just after that.
+- On the loaded data, a strike spoils no trial that kept its rules, and makes no neighbors of related trials. If a list has no problems, that check allows a strike exactly when what's left has none.
+- A list is shown with its saved trials, in their order, each with its own condition, distance, matched prime and path.
+- Its shortfalls name each kind of pair that it has too few of, with the right numbers, and no other kind.
+
+**Proved of a set:**
+- Its `problems` are empty just when each of its lists keeps the rules above for pairs and neighbors. But here a control word has to match every related prime of its own item, and repeated words are checked at run time.
+- Its freeze keeps the same rules as a list's, with the set's audit. No route edits a draft set, so before the write only the study's revision is checked for a change.
+- It's shown with its saved items, and each list in its saved order, with its saved paths. It has a shortfall, with the right numbers, just when it has too few items.
+- The formula for the rotation gives each item each condition in just one list. That the trials follow it, each with the right prime, distance and `matched_to`, is only tested.
+
+**Proved of the routes:**
 - No route changes words or counts without starting a revision in the same transaction. Only the functions that src/main.stet lists write to the database.
-- The route for uploads only adds one after the call that locks its study, and then a search for its digest that finds nothing.
-- No route loads a study's words and counts without waiting for a turn.
-
-A proof can't see what a SQL statement does. So it isn't proved that the right rows are loaded or changed, that they're locked, or that a revision is raised and held for the right study.
+- An upload is only added after its study is locked, and a search for an upload with the same digest has found none. The digest is a fingerprint of its rows.
+- No route loads a study's words and counts without waiting for a turn. How the turns are shared is only tested.
 
 **Checked at run time:**
 - The searches that propose a list or a set aren't proved, so every draft is audited on its study's data before it's saved.
 - Whenever a set is built or read from the database, it's checked that no word repeats among its items, that each list has each item once, and that no run is over `max_run`. Given those checks, each list is proved to show each target exactly once.
-- Before a draft or a freeze commits, its row is read back and compared with the audited trials and paths. Given those checks, its reply is proved to show just what was audited.
+- Before a draft or a freeze commits, its row is read back and compared with the audited trials and paths. Given that check, its reply is proved to show just what was audited.
 - Before a strike commits, its row is read back too. Given that check, the saved list and the reply are proved to have lost one trial, which shows the word, and to have the same plan and the other trials in their order.
-- The database refuses a second upload with the same digest of its rows, and any change to a frozen list or set.
+- The database refuses a second upload with the same digest, and any change to a frozen list or set.
 
 **Only tested:**
 - The search fills a list as far as it can, and never past its plan, and the distances of a short list take turns, against a brute-force model.
