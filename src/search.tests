@@ -54,3 +54,42 @@ test "direct pairs don't use up the chains that indirect pairs need" {
   plan = Plan { direct: 20, indirect: [Indirect { distance: 2, count: 20 }] }
   expect propose(plan, norms_of(chains), to_depth(2)).size == 40
 }
+
+// ## A study on one theme
+
+const theme_criteria = Criteria { depth: 2, length_tolerance: 2, frequency_tolerance_percent: 0 }
+
+// It has 20 direct pairs, p1>t1 to p20>t20, and only a pair of f words can stand next to one.
+fn themed_norms(f_words: Size = 800) -> Norms {
+  themed = List.filled_by(20, i => ["p{i + 1}", "t{i + 1}"]).flat_map(pair => copy pair[..])
+  others = List.filled_by(f_words, j => "f{j + 1}")
+
+  var norms = Norms.new(Set.of(themed + others))
+  for word in themed + others { norms.add_usable_word(word, 10) }
+  for pair in themed.chunks(2) { norms.add_link(pair[0], pair[1]) }
+  for word in others { norms.add_link(word, word.replace("f", "x")) }
+  for word in themed {
+    norms.add_link(word, "dier")
+    norms.add_link("dier", word)
+  }
+
+  norms
+}
+
+fn themed_list(norms: Norms, unrelated: Count, seed: u32) -> List<Trial> {
+  trials = propose(Plan { direct: 20, unrelated, seed }, norms, theme_criteria)
+  expect audit.problems(trials, norms, theme_criteria).is_empty()
+  trials
+}
+
+// How many control words each related prime has, from the fewest to the most.
+fn shares(trials: [Trial]) -> List<Int> {
+  trials
+    .filter(trial => trial.relation is :related(_))
+    .map(pair => trials.count(trial => trial.relation == :unrelated(pair.prime)))
+    .sorted()
+}
+
+test "primes that join a list late get their share of its control words" {
+  expect shares(themed_list(themed_norms(), 20, u32(each(0..20)))) == List.filled(20, 1)
+}
