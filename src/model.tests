@@ -1,4 +1,6 @@
 // A slow, plain reading of SPEC.md, to compare the search and the audit with on small studies.
+import arrays
+import random { Rng }
 import ./audit
 import ./criteria { Criteria }
 import ./norms { Frequency, Norms }
@@ -25,6 +27,23 @@ pub data Sample {
 
 fn Sample.is_cue(self, word: Word) -> Bool {
   @has_rare_responses[word] or @links.any(((cue, _)) => cue == word)
+}
+
+// Most words are cues, and a few of them are linked, so there's often room for several unrelated
+// pairs, but not everywhere. A generated Sample seldom has that.
+pub fn roomy_sample(edit rng: Rng) -> Sample {
+  linked = rng.between(4, 9)
+  Sample {
+    links: List.filled_by(
+      rng.between(2, 7),
+      _ => (Word(rng.below(linked)), Word(rng.below(linked))),
+    ),
+    has_rare_responses: arrays.map([0; word_count], _ => rng.chance(0.9)),
+    frequencies: arrays.map([0; word_count], _ => Few(rng.between(1, 2))),
+    depth: rng.between(2, 3),
+    length_tolerance: rng.between(1, 2),
+    frequency_tolerance_in_halves: rng.below(3),
+  }
 }
 
 // A control word has the prime that it's matched to, and a distance of 0.
@@ -87,6 +106,29 @@ pub fn Model.has_room(self, list: [Pair], distance: Few) -> Bool {
         pair = Pair { prime, target, distance, matched_to }
         if not @allows_pair(pair, list) { continue }
         if any gap in 0..=list.size { @allows(list[..gap] + [pair] + list[gap..]) } { return true }
+      }
+    }
+  }
+
+  false
+}
+
+fn controls_of(list: [Pair], prime: Word) -> Int {
+  list.count(pair => pair.distance == 0 and pair.matched_to == prime)
+}
+
+// Whether some unrelated pair could give its place to one for a prime that has at least two control
+// words fewer.
+fn Model.could_share_better(self, list: [Pair]) -> Bool {
+  for at, old_pair in list {
+    if old_pair.distance > 0 { continue }
+    for matched_to in list.filter(pair => pair.distance > 0).map(pair => pair.prime) {
+      if controls_of(list, old_pair.matched_to) - controls_of(list, matched_to) < 2 { continue }
+      for prime in 0..word_count {
+        for target in 0..word_count {
+          pair = Pair { prime, target, distance: 0, matched_to }
+          if @allows(list[..at] + [pair] + list[at + 1..]) { return true }
+        }
       }
     }
   }
@@ -184,20 +226,32 @@ fn plan_for(wanted: [Few; 4], seed: u32) -> Plan {
 
 // ## Tests
 
-test "a list keeps the rules, and is short only if no missing pair fits anywhere" (
-  sample: Sample,
-  wanted: [Few; 4],
-  seed: u32,
-) {
+fn check_list(sample: Sample, wanted: [Few; 4], seed: u32) {
   plan = plan_for(wanted, seed)
   trials = search.propose(plan, sample.norms(), sample.criteria())
   (model, list) = (Model(sample), trials.map(pair_of))
 
   expect model.allows(list)
+  expect not model.could_share_better(list)
   expect trials.size + plan.shortfalls(trials).sum(each => each.wanted - each.found) == wanted.sum()
   for distance, count in wanted {
     found = found_at(list, distance)
     expect found == count or (found < count and not model.has_room(list, distance))
+  }
+}
+
+test "a list keeps the rules, shares out its control words, and is short only if nothing fits" (
+  sample: Sample,
+  wanted: [Few; 4],
+  seed: u32,
+) {
+  check_list(sample, wanted, seed)
+}
+
+test "so does a list that has room for several control words" (seed: u32) {
+  var rng = random.new(seed)
+  for _ in 0..5 {
+    check_list(roomy_sample(edit rng), [3, rng.between(1, 3), rng.below(2), 0], seed)
   }
 }
 
