@@ -18,6 +18,7 @@
 12. Only a study's lead freezes a set, with all of its lists at one revision or none. After that it never changes.
 13. A strike takes the named pair out of a draft and no other, and adds none, also when several are sent at once. The other trials stay as they were, in their order. A refused strike changes nothing.
 14. A strike never gives a list a problem that it didn't have on the study's data at that moment. So it's refused if it would leave a control word without the prime that it matches (rule 1), or make neighbors of related trials (rule 4).
+15. In a new draft, no unrelated pair could give its place to one for a prime that has at least two control words fewer. The new pair may use the old one's words, and any that the list doesn't show.
 
 ## Other rules
 - Everyone at the institute may read any study, change its data and draft its lists.
@@ -30,7 +31,8 @@
 - A plan needs a related pair, and no distance in it may be over the study's depth.
 - A list never shows a word that's in no upload.
 - In a single list, a control word is the prime of an unrelated pair that has a target of its own. It's matched to the prime of one of the list's related pairs.
-- Related primes take turns to get a control word. One that has no match stays in the list, and another may then get two.
+- Related primes take turns to get a control word. One that has no match stays in the list, and the others then get more. Uneven shares aren't a problem for an audit, a freeze or a strike.
+- Once no more pairs can be added, unrelated pairs are replaced to keep rule 15, and then the missing pairs are tried again.
 - A control word's target resembles the target of the pair that it's matched to, if such a word fits. That's a preference, and not a rule.
 - A set's `plan` has its distances in the order that they were sent. Each distance is a condition of its own for `max_run`, though trials at distances 2 and 3 are both shown as `indirect`.
 - An item's trial fits into a list if it can go before, between or after the list's trials, in the order that they have.

@@ -140,7 +140,7 @@ fn found_at(list: [Pair], distance: Int) -> Int { list.count(pair => pair.distan
 
 // Of the distances that have room for a missing pair, returns the one with the smallest share of
 // its count, and the longest on a tie. If there's none, returns 0, for an unrelated pair.
-fn Model.next_turn(self, list: [Pair], wanted: [Few; 4]) -> Few {
+pub fn Model.next_turn(self, list: [Pair], wanted: [Few; 4]) -> Few {
   var turn: Few = 0
   for distance in 1..=3 {
     found = found_at(list, distance)
@@ -154,7 +154,8 @@ fn Model.next_turn(self, list: [Pair], wanted: [Few; 4]) -> Few {
 }
 
 // Whether the rest of the list's pairs could have been added in some order that gives each distance
-// its turn. Unrelated pairs are added several at a time.
+// its turn. Unrelated pairs are added several at a time. If one may have been replaced since, the
+// list doesn't show what happened from there on, and search.tests watches the draft instead.
 fn Model.could_take_turns(
   self,
   list: [Pair],
@@ -163,6 +164,8 @@ fn Model.could_take_turns(
   is_after_unrelated: Bool = false,
 ) -> Bool {
   turn = @next_turn(placed, wanted)
+  if turn == 0 and 2 <= found_at(list, 0) <= list.size - 2 { return true }
+
   placed.size == list.size or list.any(pair => {
     grown = list.filter(each => each == pair or placed.has(each))
     not placed.has(pair)
@@ -202,7 +205,7 @@ fn Pair.trial(self) -> Trial {
 
 pub fn word_named(name: Text) -> Word { names.find(name) else panic("the study has no such word") }
 
-fn pair_of(trial: Trial) -> Pair {
+pub fn pair_of(trial: Trial) -> Pair {
   Pair {
     prime: word_named(trial.prime),
     target: word_named(trial.target),
@@ -212,7 +215,7 @@ fn pair_of(trial: Trial) -> Pair {
 }
 
 // `wanted` has the number of pairs at each distance.
-fn plan_for(wanted: [Few; 4], seed: u32) -> Plan {
+pub fn plan_for(wanted: [Few; 4], seed: u32) -> Plan {
   Plan {
     unrelated: wanted[0],
     direct: wanted[1],

@@ -1,6 +1,6 @@
 // Proposes a list for a plan. Finding the longest list is NP-hard, so this is greedy: it takes the
 // words in a seeded random order, and puts each pair into any gap whose neighbors allow it. It
-// stops when the plan is filled, or when no missing pair fits into any gap.
+// stops when no missing pair fits into any gap, and no control word can be shared out better.
 import bitset { BitSet }
 import random { Rng }
 import ./criteria { Criteria, Distance }
@@ -32,10 +32,7 @@ fn best_attempt(plan: Plan, pool: Pool, order: Order, edit dead_ends: DeadEnds) 
   var best = List<Trial>(), searches = 0
   for attempt in 0..max_attempts {
     var draft = Draft.new(pool, random.stream(plan.seed, attempt), dead_ends)
-    match order {
-      :longest_first => draft.fill_longest_first(plan)
-      :in_turns => draft.fill_in_turns(plan)
-    }
+    draft.fill(plan, order)
 
     trials = draft.slots.map(slot => slot.trial)
     if rank(plan, trials) > rank(plan, best) { best = trials }
@@ -91,6 +88,22 @@ fn Draft.new(pool: Pool, take rng: Rng, take dead_ends: DeadEnds) -> Draft {
   Draft { pool, rng, candidates, cues, is_free, dead_ends }
 }
 
+// Sharing frees words and changes gaps, so a missing pair may fit afterward. This ends, since pairs
+// are never lost, and each replacement makes the shares more even.
+fn Draft.fill(edit self, plan: Plan, order: Order) {
+  loop {
+    @add_missing_pairs(plan, order)
+    if not @share_controls() { return }
+  }
+}
+
+fn Draft.add_missing_pairs(edit self, plan: Plan, order: Order) {
+  match order {
+    :longest_first => @fill_longest_first(plan)
+    :in_turns => @fill_in_turns(plan)
+  }
+}
+
 // Each new trial opens two gaps, which may suit a pair that had no place in the round before.
 fn Draft.fill_longest_first(edit self, plan: Plan) {
   quotas = plan.quotas().sorted_by(quota => -(quota.distance else 0))
@@ -113,7 +126,7 @@ fn Draft.fill_in_turns(edit self, plan: Plan) {
   var queues = plan.quotas().filter_map(quota => {
     distance = try quota.distance
     primes = words.filter(word => not @dead_ends[distance].has(word))
-    Queue { distance, count: quota.count, primes: Deque.of(primes) }
+    Queue { distance, count: quota.count, found: @found_at(distance), primes: Deque.of(primes) }
   })
 
   loop {
@@ -127,7 +140,11 @@ fn Draft.fill_in_turns(edit self, plan: Plan) {
 
 // The draft's size once it has the pairs that this quota is missing.
 fn Draft.size_when_full(self, quota: Quota) -> Int {
-  @slots.size + quota.count - @slots.count(slot => slot.trial.distance() == quota.distance)
+  @slots.size + quota.count - @found_at(quota.distance)
+}
+
+fn Draft.found_at(self, distance: Distance?) -> Int {
+  @slots.count(slot => slot.trial.distance() == distance)
 }
 
 // ## Related pairs
@@ -178,7 +195,7 @@ fn Draft.add_related_pair(edit self, prime: Node, targets: [Node], distance: Dis
 type Queue {
   distance: Distance,
   count: Count,
-  found: Int = 0,
+  found: Int,
   primes: Deque<Node>,  // Those that may still have a pair, unless they're blocked.
   stuck_at: Int = 0,    // The draft's size when no pair last fitted anywhere.
   // A prime is blocked if it fitted but none of its targets did. To search it again at every turn
@@ -230,16 +247,21 @@ fn Draft.add_next_pair(edit self, edit queue: Queue) -> Bool {
 
 // ## Unrelated pairs
 
-// The related pairs take turns, so one gets a second control word only when no other can get a
-// first.
-fn Draft.add_unrelated_pairs(edit self, goal: Int) {
+fn Draft.start_round(edit self) {
   for edit slot in @slots { slot.may_get_control = slot.trial.relation is :related(_) }
+}
 
+// The related pairs take turns, so this is the one in the round that has the fewest control words.
+fn Draft.next_to_get_control(self) -> Size? {
+  at = try @slots.find_min_by(slot => (not slot.may_get_control, slot.controls))
+  if @slots[at].may_get_control { at } else { none }
+}
+
+fn Draft.add_unrelated_pairs(edit self, goal: Int) {
+  @start_round()
   var tried = BitSet.new()
   while @slots.size < goal {
-    at = @slots.find_min_by(slot => (not slot.may_get_control, slot.controls)) else return
-    if not @slots[at].may_get_control { return }
-
+    at = @next_to_get_control() else return
     if @unrelated_pair(@slots[at].prime, @slots[at].target, edit tried) is some((control, target)) {
       @slots[at].controls += 1
       @insert(control, target, :unrelated(@slots[at].trial.prime))
@@ -249,8 +271,7 @@ fn Draft.add_unrelated_pairs(edit self, goal: Int) {
   }
 }
 
-// Finds a control word like `prime`. Its target is like `target` too, if there is such a one, since
-// it's the target that participants are timed on.
+// Finds a control word like `prime`, and a target for it.
 fn Draft.unrelated_pair(edit self, prime: Node, target: Node, edit tried: BitSet) -> (Node, Node)? {
   (ideal_control, ideal_target) = (@pool.measures_of(prime), @pool.measures_of(target))
 
@@ -267,25 +288,105 @@ fn Draft.unrelated_pair(edit self, prime: Node, target: Node, edit tried: BitSet
     if not (tried.add(control) and @is_available(control)) { continue }
 
     (gaps, related) = (@gaps_for(control), @related_to(control))
-    var fallback: Node? = none
-    for Candidate { word, measures } in @cues {
-      if not @is_free[word] or related.has(word) { continue }
-      if is_match(measures, ideal_target, @pool.criteria) and @fits_any(word, gaps) {
-        return (control, word)
-      }
+    found = @cue_like(ideal_target, word => {
+      @is_free[word] and not related.has(word) and @fits_any(word, gaps)
+    })
 
-      if fallback is none and @fits_any(word, gaps) { fallback = word }
-    }
-
-    if fallback is some(word) { return (control, word) }
+    if found is some(word) { return (control, word) }
   }
 
   none
 }
 
+// Finds a target for a control word. It's like the related pair's target if there is such a one,
+// since it's the target that participants are timed on.
+fn Draft.cue_like(self, ideal: Measures, is_allowed: fn(Node) -> Bool) -> Node? {
+  var fallback: Node? = none
+  for Candidate { word, measures } in @cues {
+    if is_match(measures, ideal, @pool.criteria) and is_allowed(word) { return word }
+    if fallback is none and is_allowed(word) { fallback = word }
+  }
+
+  fallback
+}
+
 fn Draft.related_to(edit self, word: Node) -> BitSet {
   @searches += 2
   @pool.related_to(word, edit @scratch)
+}
+
+// ## Sharing out the control words
+
+// A prime may have joined the draft late, or had no match that fitted when it was its turn. Returns
+// false if no prime could take a place from one that has at least two control words more.
+fn Draft.share_controls(edit self) -> Bool {
+  @start_round()
+  var has_changed = false
+  while @next_to_get_control() is some(at) {
+    if @take_place_for(at) { has_changed = true } else { @slots[at].may_get_control = false }
+  }
+
+  has_changed
+}
+
+// The positions of an unrelated pair, and of the related pair that it's matched to.
+data Place { at: Size, owner: Size }
+
+// The places of the primes that have at least this many control words, starting with the richest.
+fn Draft.places_to_spare(self, controls: Int) -> List<Place> {
+  var owners = Map<Text, Size>(), places = List<Place>()
+  for at, slot in @slots {
+    if slot.controls >= controls { owners[slot.trial.prime] = at }
+  }
+
+  for at, slot in @slots {
+    if slot.trial.relation is :unrelated(prime) and owners.get(prime) is some(owner) {
+      places.push(Place { at, owner })
+    }
+  }
+
+  places.sorted_by(place => -@slots[place.owner].controls)
+}
+
+// Replaces an unrelated pair by one that's matched to the related pair at `poor`, if it can.
+fn Draft.take_place_for(edit self, poor: Size) -> Bool {
+  places = @places_to_spare(@slots[poor].controls + 2)
+  if places.is_empty() { return false }
+
+  ideal_control = @pool.measures_of(@slots[poor].prime)
+  ideal_target = @pool.measures_of(@slots[poor].target)
+  var matches = @pool.near_in_frequency(ideal_control)
+    .filter(each => { is_match(each.measures, ideal_control, @pool.criteria) })
+
+  @rng.shuffle(edit matches)
+  for Place { at, owner } in places {
+    for Candidate { word: control, measures: _ } in matches {
+      if not @fits_in_place(control, at) { continue }
+
+      related = @related_to(control)
+      target = @cue_like(ideal_target, word => @fits_in_place(word, at) and not related.has(word))
+        else continue
+      @replace_pair(at, control, target, :unrelated(@slots[poor].trial.prime))
+      @slots[owner].controls -= 1
+      @slots[poor].controls += 1
+      return true
+    }
+  }
+
+  false
+}
+
+// Whether a pair that replaces this slot's could show the word.
+fn Draft.fits_in_place(self, word: Node, at: Size) -> Bool {
+  (@is_free[word] or word == @slots[at].prime or word == @slots[at].target)
+    and (at == 0 or not @slots[at - 1].related.has(word))
+    and (at + 1 == @slots.size or not @slots[at + 1].related.has(word))
+}
+
+fn Draft.replace_pair(edit self, at: Size, prime: Node, target: Node, take relation: Relation) {
+  @is_free[@slots[at].prime] = true
+  @is_free[@slots[at].target] = true
+  @slots[at] = @take_words(prime, target, relation, @slots[at].number)
 }
 
 // ## Gaps
@@ -324,12 +425,23 @@ fn Draft.gaps_opened_since(self, size: Int) -> List<Size> {
 fn Draft.insert(edit self, prime: Node, target: Node, take relation: Relation) {
   gaps = @gaps_for(prime).filter(gap => @fits(target, gap))
   gap = @rng.choice(gaps) else panic("a pair is only chosen if it fits into a gap")
+  slot = @take_words(prime, target, relation, @slots.size)
+  @slots.insert(gap, slot)
+}
+
+fn Draft.take_words(
+  edit self,
+  prime: Node,
+  target: Node,
+  take relation: Relation,
+  number: Int,
+) -> Slot {
+  @is_free[prime] = false
+  @is_free[target] = false
 
   var related = @related_to(prime)
   related.add_all(@related_to(target))
 
   trial = Trial { prime: @pool.norms.words[prime], target: @pool.norms.words[target], relation }
-  @slots.insert(gap, Slot { trial, prime, target, number: @slots.size, related })
-  @is_free[prime] = false
-  @is_free[target] = false
+  Slot { trial, prime, target, number, related }
 }

@@ -1,4 +1,5 @@
 import ./audit
+import ./model { Few, Model, Sample, pair_of, plan_for, roomy_sample }
 import ./plan { Indirect }
 import ./samples { norms_of, to_depth }
 
@@ -53,6 +54,40 @@ test "direct pairs don't use up the chains that indirect pairs need" {
   chains = List.filled_by(20, i => "a{i}>b{i}>c{i} d{i}>e{i}").join(" ")
   plan = Plan { direct: 20, indirect: [Indirect { distance: 2, count: 20 }] }
   expect propose(plan, norms_of(chains), to_depth(2)).size == 40
+}
+
+// ## The order in which pairs are added
+
+fn check_turns(sample: Sample, wanted: [Few; 4], seed: u32) {
+  (norms, rules) = (sample.norms(), Model(sample))
+  pool = Pool.new(norms, sample.criteria())
+  var draft = Draft.new(pool, random.new(seed), List.filled(4, BitSet.new()))
+  loop {
+    size_before = draft.slots.size
+    draft.add_missing_pairs(plan_for(wanted, seed), :in_turns)
+
+    var is_after_unrelated = false
+    for added in draft.slots.sorted_by(slot => slot.number)[size_before..] {
+      placed = draft.slots.filter(slot => slot.number < added.number)
+      turn = rules.next_turn(placed.map(slot => pair_of(slot.trial)), wanted)
+      distance = pair_of(added.trial).distance
+      expect distance == turn or (distance == 0 and is_after_unrelated)
+      is_after_unrelated = distance == 0
+    }
+
+    if not draft.share_controls() { return }
+  }
+}
+
+test "each pair is added in its turn" (sample: Sample, wanted: [Few; 4], seed: u32) {
+  check_turns(sample, wanted, seed)
+}
+
+test "so it is in a list whose control words have to be shared out" (seed: u32) {
+  var rng = random.new(seed)
+  for _ in 0..5 {
+    check_turns(roomy_sample(edit rng), [3, rng.between(1, 3), rng.below(2), 0], seed)
+  }
 }
 
 // ## A study on one theme
