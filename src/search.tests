@@ -1,5 +1,6 @@
 import ./audit
 import ./model { Few, Model, Sample, pair_of, plan_for, roomy_sample }
+import ./norms { Frequency }
 import ./plan { Indirect }
 import ./samples { norms_of, to_depth }
 
@@ -127,4 +128,38 @@ fn shares(trials: [Trial]) -> List<Int> {
 
 test "primes that join a list late get their share of its control words" {
   expect shares(themed_list(themed_norms(), 20, u32(each(0..20)))) == List.filled(20, 1)
+}
+
+test "so they do if there are more control words than primes" {
+  trials = themed_list(themed_norms(), 50, u32(each(0..20)))
+  expect shares(trials) == List.filled(10, 2) + List.filled(10, 3)
+}
+
+test "related pairs join a list as soon as unrelated ones make room, and bring their own matches" {
+  var norms = themed_norms()
+  for i in 1..=20 {
+    norms.add_usable_word("p{i}", Frequency.units(10_000 * (100 + i)))
+  }
+
+  for j in 1..=800 {
+    norms.add_usable_word("f{j}", Frequency.units(10_000 * (101 + j % 20)))
+  }
+
+  expect shares(themed_list(norms, 20, u32(each(0..20)))) == List.filled(20, 1)
+}
+
+test "each unrelated pair makes room for another direct one" {
+  var norms = themed_norms()
+  for i in 1..=20 { norms.add_usable_word("t{i}", 99) }
+  seed = u32(each(0..20))
+  expect shares(themed_list(norms, 20, seed)) == List.filled(20, 1)
+
+  trials = themed_list(norms, 5, seed)
+  expect trials.size == 11
+  expect every at, trial in trials { (trial.distance() == 1) == (at % 2 == 0) }
+}
+
+test "unrelated pairs don't take the words of direct pairs that fit" {
+  trials = themed_list(themed_norms(f_words: 40), 20, u32(each(0..20)))
+  expect shares(trials) == List.filled(20, 1)
 }
