@@ -154,24 +154,18 @@ pub fn Model.next_turn(self, list: [Pair], wanted: [Few; 4]) -> Few {
 }
 
 // Whether the rest of the list's pairs could have been added in some order that gives each distance
-// its turn. Unrelated pairs are added several at a time. If one may have been replaced since, the
-// list doesn't show what happened from there on, and search.tests watches the draft instead.
-fn Model.could_take_turns(
-  self,
-  list: [Pair],
-  wanted: [Few; 4],
-  placed: [Pair] = [],
-  is_after_unrelated: Bool = false,
-) -> Bool {
+// its turn. If an unrelated pair may have been replaced since, the list doesn't show what happened
+// from there on, and search.tests watches the draft instead.
+fn Model.could_take_turns(self, list: [Pair], wanted: [Few; 4], placed: [Pair] = []) -> Bool {
   turn = @next_turn(placed, wanted)
   if turn == 0 and 2 <= found_at(list, 0) <= list.size - 2 { return true }
 
   placed.size == list.size or list.any(pair => {
     grown = list.filter(each => each == pair or placed.has(each))
     not placed.has(pair)
-      and (pair.distance == turn or (pair.distance == 0 and is_after_unrelated))
+      and pair.distance == turn
       and @allows(grown)
-      and @could_take_turns(list, wanted, grown, pair.distance == 0)
+      and @could_take_turns(list, wanted, grown)
   })
 }
 

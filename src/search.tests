@@ -59,21 +59,20 @@ test "direct pairs don't use up the chains that indirect pairs need" {
 
 // ## The order in which pairs are added
 
-fn check_turns(sample: Sample, wanted: [Few; 4], seed: u32) {
+// In either order, an unrelated pair is only added while no missing related pair fits.
+fn check_turns(sample: Sample, wanted: [Few; 4], order: Order, seed: u32) {
   (norms, rules) = (sample.norms(), Model(sample))
   pool = Pool.new(norms, sample.criteria())
   var draft = Draft.new(pool, random.new(seed), List.filled(4, BitSet.new()))
   loop {
     size_before = draft.slots.size
-    draft.add_missing_pairs(plan_for(wanted, seed), :in_turns)
+    draft.add_missing_pairs(plan_for(wanted, seed), order)
 
-    var is_after_unrelated = false
     for added in draft.slots.sorted_by(slot => slot.number)[size_before..] {
       placed = draft.slots.filter(slot => slot.number < added.number)
       turn = rules.next_turn(placed.map(slot => pair_of(slot.trial)), wanted)
       distance = pair_of(added.trial).distance
-      expect distance == turn or (distance == 0 and is_after_unrelated)
-      is_after_unrelated = distance == 0
+      expect distance == turn or (order is :longest_first and distance > 0)
     }
 
     if not draft.share_controls() { return }
@@ -81,13 +80,15 @@ fn check_turns(sample: Sample, wanted: [Few; 4], seed: u32) {
 }
 
 test "each pair is added in its turn" (sample: Sample, wanted: [Few; 4], seed: u32) {
-  check_turns(sample, wanted, seed)
+  for order in Order.all { check_turns(sample, wanted, order, seed) }
 }
 
 test "so it is in a list whose control words have to be shared out" (seed: u32) {
   var rng = random.new(seed)
   for _ in 0..5 {
-    check_turns(roomy_sample(edit rng), [3, rng.between(1, 3), rng.below(2), 0], seed)
+    sample = roomy_sample(edit rng)
+    wanted: [Few; 4] = [3, rng.between(1, 3), rng.below(2), 0]
+    for order in Order.all { check_turns(sample, wanted, order, seed) }
   }
 }
 
