@@ -26,7 +26,7 @@
 - A study's criteria and lead never change. Its `revision` goes up with each change to its data, and a list or a set has the revision at which it was frozen, or else drafted.
 - The same data, plan and seed give the same list or set, however the counts are ordered or split into files.
 - A shortfall doesn't mean that no full list or set exists, so another seed may find more. A short one may still be frozen, even if it's empty.
-- A distance that was passed over gets its turn again as soon as one of its pairs fits.
+- An unrelated pair is only added while no missing related pair fits anywhere in the list. So a distance that was passed over gets its turn again after each pair that's added.
 - The search makes several attempts while they're cheap. It keeps one that has all of its related pairs if it can, and then the longest. For a set, it keeps the one with the most items.
 - A plan needs a related pair, and no distance in it may be over the study's depth.
 - A list never shows a word that's in no upload.

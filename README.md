@@ -144,7 +144,7 @@ A file of counts gets 409 `already_uploaded`, with an upload's id, if that uploa
 
 Both words of an unrelated pair must be cues. A word is a cue if one of the study's rows has it as its cue with a count of 1 or more, whatever `min_count` is. Too few such words is a shortfall. The audit reports any other word of an unrelated pair as `never_a_cue`, and a draft that has one can't be frozen. A related pair's target needn't be a cue, so its links to neighboring trials may be unmeasured.
 
-The longest distances are placed first, if that gives every distance its full count. Otherwise the distances take turns: the next pair goes to the one that has the smallest share of its count so far, and the longest on a tie, passing over any for which no pair fits. Unrelated pairs are added after them. A more even list may exist.
+The longest distances are placed first, if that gives every distance its full count. Otherwise the distances take turns: the next pair goes to the one that has the smallest share of its count so far, and the longest on a tie, passing over any for which no pair fits. An unrelated pair is only added while no missing related pair fits, so those get their turn again after each one. A longer or more even list may exist.
 
 Association networks are dense. If lists come out very short, nearly every word is probably within `depth` of every other.
 

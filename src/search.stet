@@ -61,10 +61,10 @@ type Slot {
   trial: Trial,
   prime: Node,
   target: Node,
-  number: Int,                    // How many trials were added before it.
-  related: BitSet,                // The words that its neighbors may not have.
-  controls: Int = 0,              // How many control words are matched to its prime.
-  may_get_control: Bool = false,  // It's related, and this round hasn't run out of its matches.
+  number: Int,            // How many trials were added before it.
+  related: BitSet,        // The words that its neighbors may not have.
+  controls: Int = 0,      // How many control words are matched to its prime.
+  may_get_control: Bool,  // It's related, and this round hasn't run out of its matches.
 }
 
 // Gap n is just before `slots[n]`, and one more gap is at the end.
@@ -97,50 +97,24 @@ fn Draft.fill(edit self, plan: Plan, order: Order) {
   }
 }
 
+// Each new trial opens two gaps, which may suit a pair that had no place before. So the related
+// pairs get their turn again after each unrelated one, and the primes get another round.
 fn Draft.add_missing_pairs(edit self, plan: Plan, order: Order) {
-  match order {
-    :longest_first => @fill_longest_first(plan)
-    :in_turns => @fill_in_turns(plan)
-  }
-}
+  if order is :longest_first { @add_longest_first(plan) }
 
-// Each new trial opens two gaps, which may suit a pair that had no place in the round before.
-fn Draft.fill_longest_first(edit self, plan: Plan) {
-  quotas = plan.quotas().sorted_by(quota => -(quota.distance else 0))
+  var queues = @queues(plan, stuck_at: if order is :longest_first { @slots.size } else { 0 })
+  while @take_turn(edit queues, order) {}
+
   loop {
     size_before = @slots.size
-    for quota in quotas {
-      goal = @size_when_full(quota)
-      match quota.distance {
-        some(distance) => @add_related_pairs(distance, goal)
-        none => @add_unrelated_pairs(goal)
-      }
+    @start_round()
+    var tried = BitSet.new()
+    while @found_at(none) < plan.unrelated and @add_unrelated_pair(edit tried) {
+      while @take_turn(edit queues, order) {}
     }
 
     if @slots.size == size_before { return }
   }
-}
-
-fn Draft.fill_in_turns(edit self, plan: Plan) {
-  words = @candidates.map(each => each.word).filter(word => @pool.linked.has(word))
-  var queues = plan.quotas().filter_map(quota => {
-    distance = try quota.distance
-    primes = words.filter(word => not @dead_ends[distance].has(word))
-    Queue { distance, count: quota.count, found: @found_at(distance), primes: Deque.of(primes) }
-  })
-
-  loop {
-    while @take_turn(edit queues) {}
-
-    size_before = @slots.size
-    @add_unrelated_pairs(@size_when_full(Quota { distance: none, count: plan.unrelated }))
-    if @slots.size == size_before { return }
-  }
-}
-
-// The draft's size once it has the pairs that this quota is missing.
-fn Draft.size_when_full(self, quota: Quota) -> Int {
-  @slots.size + quota.count - @found_at(quota.distance)
 }
 
 fn Draft.found_at(self, distance: Distance?) -> Int {
@@ -149,7 +123,19 @@ fn Draft.found_at(self, distance: Distance?) -> Int {
 
 // ## Related pairs
 
-fn Draft.add_related_pairs(edit self, distance: Distance, goal: Int) {
+// Stops when no missing related pair fits.
+fn Draft.add_longest_first(edit self, plan: Plan) {
+  quotas = plan.quotas().sorted_by(quota => -(quota.distance else 0))
+  loop {
+    size_before = @slots.size
+    for Quota { distance, count } in quotas { @add_related_pairs(distance else continue, count) }
+
+    if @slots.size == size_before { return }
+  }
+}
+
+fn Draft.add_related_pairs(edit self, distance: Distance, count: Count) {
+  goal = @slots.size + count - @found_at(distance)
   for i in 0..@candidates.size {
     if @slots.size == goal { return }
     prime = @candidates[i].word
@@ -197,18 +183,36 @@ type Queue {
   count: Count,
   found: Int,
   primes: Deque<Node>,  // Those that may still have a pair, unless they're blocked.
-  stuck_at: Int = 0,    // The draft's size when no pair last fitted anywhere.
+  stuck_at: Int,        // The draft's size when no pair last fitted anywhere.
   // A prime is blocked if it fitted but none of its targets did. To search it again at every turn
   // would be slow, so it waits until one of these targets fits.
   blocked_primes: List<Node> = [],
   blocked_targets: BitSet = BitSet.new(),
 }
 
-// Adds a pair at the distance that has the smallest share of its count, and the longest on a tie,
-// passing over any for which no pair fits. Returns false if that's all of them.
-fn Draft.take_turn(edit self, edit queues: List<Queue>) -> Bool {
+// A queue drops a prime that's taken, or whose targets are. So once words are freed, it takes a new
+// queue to find their pairs.
+fn Draft.queues(self, plan: Plan, stuck_at: Int) -> List<Queue> {
+  words = @candidates.map(each => each.word).filter(word => @pool.linked.has(word))
+  plan.quotas().filter_map(quota => {
+    distance = try quota.distance
+    found = @found_at(distance)
+    if found == quota.count { return none }
+
+    primes = words.filter(word => not @dead_ends[distance].has(word))
+    Queue { distance, count: quota.count, found, primes: Deque.of(primes), stuck_at }
+  })
+}
+
+// Adds a pair at the distance whose turn it is, passing over any for which no pair fits. Returns
+// false if that's all of them.
+fn Draft.take_turn(edit self, edit queues: List<Queue>, order: Order) -> Bool {
   queues.retain(queue => queue.found < queue.count)
-  queues.sort_by(queue => (F64(queue.found) / F64(queue.count), -queue.distance))
+  match order {
+    :longest_first => queues.sort_by(queue => -queue.distance)
+    :in_turns => queues.sort_by(queue => (F64(queue.found) / F64(queue.count), -queue.distance))
+  }
+
   for edit queue in queues {
     if @add_next_pair(edit queue) { return true }
   }
@@ -257,18 +261,19 @@ fn Draft.next_to_get_control(self) -> Size? {
   if @slots[at].may_get_control { at } else { none }
 }
 
-fn Draft.add_unrelated_pairs(edit self, goal: Int) {
-  @start_round()
-  var tried = BitSet.new()
-  while @slots.size < goal {
-    at = @next_to_get_control() else return
+// Returns false if the round is over.
+fn Draft.add_unrelated_pair(edit self, edit tried: BitSet) -> Bool {
+  while @next_to_get_control() is some(at) {
     if @unrelated_pair(@slots[at].prime, @slots[at].target, edit tried) is some((control, target)) {
       @slots[at].controls += 1
       @insert(control, target, :unrelated(@slots[at].trial.prime))
-    } else {
-      @slots[at].may_get_control = false
+      return true
     }
+
+    @slots[at].may_get_control = false
   }
+
+  false
 }
 
 // Finds a control word like `prime`, and a target for it.
@@ -443,5 +448,5 @@ fn Draft.take_words(
   related.add_all(@related_to(target))
 
   trial = Trial { prime: @pool.norms.words[prime], target: @pool.norms.words[target], relation }
-  Slot { trial, prime, target, number, related }
+  Slot { trial, prime, target, number, related, may_get_control: trial.relation is :related(_) }
 }
