@@ -326,9 +326,13 @@ fn Draft.related_to(edit self, word: Node) -> BitSet {
 // false if no prime could take a place from one that has at least two control words more.
 fn Draft.share_controls(edit self) -> Bool {
   @start_round()
-  var has_changed = false
+  var has_changed = false, tried = BitSet.new()
   while @next_to_get_control() is some(at) {
-    if @take_place_for(at) { has_changed = true } else { @slots[at].may_get_control = false }
+    if @take_place_for(at, edit tried) {
+      has_changed = true
+    } else {
+      @slots[at].may_get_control = false
+    }
   }
 
   has_changed
@@ -354,18 +358,22 @@ fn Draft.places_to_spare(self, controls: Int) -> List<Place> {
 }
 
 // Replaces an unrelated pair by one that's matched to the related pair at `poor`, if it can.
-fn Draft.take_place_for(edit self, poor: Size) -> Bool {
+// `tried` has the control words that had no place earlier in the round, for a prime that was at
+// least as poor.
+fn Draft.take_place_for(edit self, poor: Size, edit tried: BitSet) -> Bool {
   places = @places_to_spare(@slots[poor].controls + 2)
   if places.is_empty() { return false }
 
   ideal_control = @pool.measures_of(@slots[poor].prime)
   ideal_target = @pool.measures_of(@slots[poor].target)
   var matches = @pool.near_in_frequency(ideal_control)
-    .filter(each => { is_match(each.measures, ideal_control, @pool.criteria) })
+    .filter(each => is_match(each.measures, ideal_control, @pool.criteria))
+    .map(each => each.word)
+    .filter(word => not tried.has(word))
 
   @rng.shuffle(edit matches)
   for Place { at, owner } in places {
-    for Candidate { word: control, measures: _ } in matches {
+    for control in matches {
       if not @fits_in_place(control, at) { continue }
 
       related = @related_to(control)
@@ -378,6 +386,7 @@ fn Draft.take_place_for(edit self, poor: Size) -> Bool {
     }
   }
 
+  for control in matches { tried.add(control) }
   false
 }
 
