@@ -1,0 +1,30 @@
+#!/usr/bin/env python3
+"""Audits the longest drafts, once a study with the most rows allowed has spoiled them.
+
+This takes minutes, so the gate doesn't run it. After `stet build`:
+
+    PROGRAM=tmp/main PORT=8080 DATA=$(mktemp -d) kit/bin/with-database slow/largest_audits.py
+"""
+import pathlib
+import random
+import sys
+
+sys.path.insert(0, str(pathlib.Path(__file__).resolve().parent.parent / "test"))
+from server import with_server
+from spoiling import check_spoiled_drafts
+
+
+def run():
+    rng = random.Random(1)
+    words = [(f"w{i}", 1 + 10**6 // (i + 10)) for i in range(100_000)]
+    rows = [
+        (f"w{cue}", f"w{int(100_000 * rng.random() ** 3)}", 1 + 40 // rank)
+        for cue in range(20_000)
+        for rank in range(1, 101)
+    ]
+    rest = [row for i, row in enumerate(rows) if i % 20]
+    check_spoiled_drafts(words, rows[::20], rest, depth=4, time_limit=lambda usual: 4 * usual)
+
+
+if __name__ == "__main__":
+    with_server(run)
