@@ -41,3 +41,22 @@ test "distances agree with Floyd-Warshall" (
     }
   }
 }
+
+// Every way to follow exactly this many links from the end of `path`, in the order of the links.
+fn walks(network: Network, path: [Node], steps: Size) -> List<List<Node>> {
+  if steps == 0 { return [copy path] }
+  network.links[path[path.size - 1]].flat_map(next => walks(network, path + [next], steps - 1))
+}
+
+type FewLinks = List<(SmallNode, SmallNode)> where it.size <= 16
+
+// A lead may cite a path, so it mustn't depend on how the search goes about it.
+test "of the shortest paths, it's the first in the order of the links" (links: FewLinks) {
+  network = network_of(Set.of(links).keys())
+  for from in 0..node_count {
+    by_length = List.filled_by(5, steps => walks(network, [from], steps)).join([])
+    for to in 0..node_count {
+      expect network.shortest_path(from, to, 4) == by_length.first_where(path => path.last() == to)
+    }
+  }
+}
