@@ -1,5 +1,6 @@
 // A directed network of numbered nodes, and the shortest paths in it. The graph library's searches
 // have no depth limit, and a few links too many reach every word of a language.
+import bitset { BitSet }
 
 pub type Node = Size
 
@@ -64,6 +65,12 @@ pub spec fn Network.has_link(self, from: Int, to: Int) -> Bool {
   0 <= from < @links.size and any node in @links[from] { node == to }
 }
 
+pub spec fn Network.is_reverse_of(self, forward: Network) -> Bool {
+  @size() == forward.size() and every one: Int {
+    every other: Int { @has_link(other, one) == forward.has_link(one, other) }
+  }
+}
+
 // Whether following at most `steps` links leads from one node to the other.
 pub spec fn Network.reaches(self, from: Int, to: Int, steps: Int) -> Bool {
   if steps <= 0 { return steps == 0 and from == to }
@@ -90,6 +97,13 @@ pub proof fn Network.no_path_is_overlooked(self, path: [Node], from: Int, to: In
   if path.size > 1 {
     @no_path_is_overlooked(path[..path.size - 1], from, path[path.size - 2], steps - 1)
   }
+}
+
+proof fn Network.reaches_with_more(self, from: Int, to: Int, steps: Int, more: Int) {
+  require @reaches(from, to, steps), steps <= more
+  claim @reaches(from, to, more)
+
+  if steps < more { @reaches_with_more(from, to, steps, more - 1) }
 }
 
 // ## Searching
@@ -176,25 +190,141 @@ fn Network.next_ring(self, ring: [Node], edit is_seen: List<Bool>) -> List<Node>
   next
 }
 
-// Returns a path with the fewest links, including both ends, unless it needs more than `depth`.
-pub fn Network.shortest_path(self, from: Node, to: Node, depth: Size) -> List<Node>? {
+// ## Searching from both ends
+
+spec fn Network.meets(
+  self,
+  backward: Network,
+  from: Int,
+  to: Int,
+  ahead: Int,
+  behind: Int,
+) -> Bool {
+  any middle in 0..@size() {
+    @reaches(from, middle, ahead) and backward.reaches(to, middle, behind)
+  }
+}
+
+// However its links are divided between the two searches, they meet just if there's a path.
+proof fn Network.ends_meet(self, backward: Network, from: Int, to: Int, ahead: Int, behind: Int) {
+  require backward.is_reverse_of(self), 0 <= to < @size(), ahead >= 0, behind >= 0
+  claim @reaches(from, to, ahead + behind) == @meets(backward, from, to, ahead, behind)
+
+  if behind > 0 {
+    @ends_meet(backward, from, to, ahead + 1, behind - 1)
+  } else {
+    prove backward.reaches(to, to, 0)
+  }
+}
+
+// The nodes at each distance from one end of a path, as far as a search has come.
+type Sweep { rings: List<List<Node>>, is_seen: List<Bool> }
+
+fn Sweep.depth(self) -> Size { @rings.size - 1 }
+
+spec fn Network.is_sweep_from(self, sweep: Sweep, start: Int) -> Bool {
+  sweep.rings.size > 0
+    and sweep.is_seen.size == @size()
+    and (every ring in sweep.rings {
+      every node in ring { node < @size() }
+    })
+    and (every node in 0..@size() {
+      sweep.is_seen[node] == @reaches(start, node, sweep.rings.size - 1)
+    })
+    and every steps, ring in sweep.rings {
+      every node in 0..@size() { ring.has(node) == @is_distance(start, node, steps) }
+    }
+}
+
+fn Network.start_sweep(self, start: Node) -> Sweep {
+  require start < @size()
+  claim @is_sweep_from(result, start) and result.rings.size == 1
+
+  var is_seen = List.filled(@size(), false)
+  is_seen[start] = true
+  Sweep { rings: [[start]], is_seen }
+}
+
+fn Network.widen(self, edit sweep: Sweep, start: Node) {
+  proved require @is_sweep_from(sweep, start)
+  claim @is_sweep_from(sweep, start) and sweep.rings.size == (old sweep).rings.size + 1
+
+  next = @next_ring(sweep.rings[sweep.depth()], edit sweep.is_seen)
+  sweep.rings.push(next)
+}
+
+fn Network.links_to_follow(self, sweep: Sweep) -> Int {
+  sweep.rings[sweep.depth()].sum(node => @links[node].size)
+}
+
+// Returns a path with the fewest links, including both ends, unless it needs more than `depth`. If
+// there are several, it's the first in the order of the links.
+//
+// In a dense network, a search from one end would follow nearly every link. So this searches from
+// both, always widening the cheaper side, and stops where they meet.
+pub fn Network.shortest_path(
+  self,
+  backward: Network,
+  from: Node,
+  to: Node,
+  depth: Size,
+) -> List<Node>? {
   require from < @size(), to < @size()
+  proved require backward.is_reverse_of(self)
   claim (result is not none) == @reaches(from, to, depth)
   claim if result is some(path) {
     @is_path(path, from, to) and @is_distance(from, to, path.size - 1) and path.size - 1 <= depth
   }
 
-  var scratch = Scratch.new()
-  rings = @rings(from, depth, edit scratch)
-  distance = try rings.find_where(ring => ring.has(to))
+  var ahead = @start_sweep(from), behind = backward.start_sweep(to)
+  loop {
+    invariant @is_sweep_from(ahead, from) and backward.is_sweep_from(behind, to)
+    invariant ahead.depth() + behind.depth() <= depth
+    invariant not @reaches(from, to, ahead.depth() + behind.depth() - 1)
 
-  var path: List<Node> = [to]
-  for steps in reverse 0..distance {
-    invariant @is_path(path, path[0], to) and @is_distance(from, path[0], steps)
+    proof @ends_meet(backward, from, to, ahead.depth(), behind.depth())
+    proof if ahead.depth() > 0 {
+      @ends_meet(backward, from, to, ahead.depth() - 1, behind.depth())
+    }
 
-    before = rings[steps].first_where(node => @links[node].has(path[0]))
+    if ahead.rings[ahead.depth()].first_where(node => behind.is_seen[node]) is some(middle) {
+      proof if behind.depth() > 0 {
+        @ends_meet(backward, from, to, ahead.depth(), behind.depth() - 1)
+      }
+
+      prove backward.is_distance(to, middle, behind.depth())
+      proof @reaches_with_more(from, to, ahead.depth() + behind.depth(), depth)
+      return @path_through(middle, ahead, behind)
+    }
+
+    if ahead.depth() + behind.depth() == depth { return none }
+    if @links_to_follow(ahead) <= backward.links_to_follow(behind) {
+      @widen(edit ahead, from)
+    } else {
+      backward.widen(edit behind, to)
+    }
+  }
+}
+
+fn Network.path_through(self, middle: Node, ahead: Sweep, behind: Sweep) -> List<Node> {
+  proved require ahead.rings.size > 0, ahead.rings[ahead.depth()].has(middle)
+  proved require behind.rings.size > 0, behind.rings[behind.depth()].has(middle)
+  claim result.size == ahead.depth() + behind.depth() + 1
+  claim ahead.rings[0].has(result[0]) and behind.rings[0].has(result[result.size - 1])
+  claim every i in 1..result.size { @has_link(result[i - 1], result[i]) }
+
+  var path: List<Node> = [middle]
+  for steps in reverse 0..ahead.depth() {
+    before = ahead.rings[steps].first_where(node => @links[node].has(path[0]))
       else panic("each node of a ring is linked from the ring before it")
     path.insert(0, before)
+  }
+
+  for steps in reverse 0..behind.depth() {
+    ring = BitSet.of(behind.rings[steps])
+    after = @links[path[path.size - 1]].first_where(node => ring.has(node))
+      else panic("each node of a backward ring is linked to the ring before it")
+    path.push(after)
   }
 
   path

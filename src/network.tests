@@ -9,13 +9,17 @@ fn network_of(links: [(SmallNode, SmallNode)]) -> Network {
   network
 }
 
+fn Network.path(self, from: Node, to: Node, depth: Size) -> List<Node>? {
+  @shortest_path(@reversed(), from, to, depth)
+}
+
 test "a path takes the shortcut, follows links one way, and stops at the depth" {
   network = network_of([(0, 1), (1, 2), (2, 3), (1, 3), (3, 3), (2, 0)])
-  expect network.shortest_path(0, 3, 5) == [0, 1, 3]
-  expect network.shortest_path(0, 3, 2) == [0, 1, 3]
-  expect network.shortest_path(0, 3, 1) is none
-  expect network.shortest_path(3, 0, 5) is none
-  expect network.shortest_path(4, 4, 0) == [4]
+  expect network.path(0, 3, 5) == [0, 1, 3]
+  expect network.path(0, 3, 2) == [0, 1, 3]
+  expect network.path(0, 3, 1) is none
+  expect network.path(3, 0, 5) is none
+  expect network.path(4, 4, 0) == [4]
 }
 
 test "distances agree with Floyd-Warshall" (
@@ -36,7 +40,7 @@ test "distances agree with Floyd-Warshall" (
   network = network_of(links)
   for from, row in distances {
     for to, distance in row {
-      found = network.shortest_path(from, to, depth).map(path => path.size - 1)
+      found = network.path(from, to, depth).map(path => path.size - 1)
       expect found == if distance <= depth { some(distance) } else { none }
     }
   }
@@ -56,7 +60,7 @@ test "of the shortest paths, it's the first in the order of the links" (links: F
   for from in 0..node_count {
     by_length = List.filled_by(5, steps => walks(network, [from], steps)).join([])
     for to in 0..node_count {
-      expect network.shortest_path(from, to, 4) == by_length.first_where(path => path.last() == to)
+      expect network.path(from, to, 4) == by_length.first_where(path => path.last() == to)
     }
   }
 }

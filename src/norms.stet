@@ -11,12 +11,13 @@ pub type Norms {
   pub readonly words: List<Text> = [],
   pub readonly nodes: Map<Text, Node> = Map(),
   pub readonly network: Network = Network.new(),
+  pub readonly backward: Network = Network.new(),
   // Only these words may be shown. A path may pass through the others too.
   pub readonly frequencies: Map<Text, Frequency> = Map(),
   // The words that someone was asked about. Nobody knows what the others lead to.
   pub readonly cues: Set<Text> = Set(),
 }
-  claim @words.size == @network.size()
+  claim @words.size == @network.size() and @backward.is_reverse_of(@network)
   claim every word, node in @nodes { node < @words.size and @words[node] == word }
   claim every node, word in @words { @nodes.get(word) == node }
   claim every word, _ in @frequencies { @nodes.has(word) }
@@ -30,6 +31,7 @@ fn Norms.add_word(edit self, word: Str) -> Node {
 
   if @nodes.get(word) is some(node) { return node }
   node = @network.add_node()
+  _ = @backward.add_node()
   @words.push(word)
   @nodes[word] = node
   node
@@ -58,6 +60,7 @@ pub fn Norms.add_link(edit self, cue: Str, response: Str) {
   from = @add_word(cue)
   to = @add_word(response)
   @network.add_link(from, to)
+  @backward.add_link(to, from)
 }
 
 // ## Paths between words
@@ -105,7 +108,7 @@ pub fn Norms.shortest_path(self, start: Str, end: Str, depth: Size) -> List<Text
       and not @reaches(start, end, path.size - 2)
   }
 
-  path = try @network.shortest_path(try @nodes.get(start), try @nodes.get(end), depth)
+  path = try @network.shortest_path(@backward, try @nodes.get(start), try @nodes.get(end), depth)
   path.map(node => @words[node])
 }
 

@@ -1,13 +1,12 @@
 // The words that a search may choose from, arranged so that it can find them quickly.
 import bitset { BitSet }
 import ./criteria { Criteria }
-import ./network { Network, Node, Scratch }
+import ./network { Node, Scratch }
 import ./norms { Measures, Norms, is_match }
 
 pub data Pool {
   norms: read Norms,
   criteria: Criteria,
-  backward: Network,
   measures: List<Measures?>,    // By node. It's none for a word that can't be shown.
   candidates: List<Candidate>,  // In the order of their nodes.
   linked: BitSet,               // Those of them that lead to some word.
@@ -26,8 +25,7 @@ pub fn Pool.new(norms: Norms, criteria: Criteria) -> Pool {
 
   cues_by_frequency =
     candidates.filter(each => cues.has(each.word)).sorted_by(each => each.measures.frequency)
-  backward = norms.network.reversed()
-  Pool { norms, criteria, backward, measures, candidates, linked, cues, cues_by_frequency }
+  Pool { norms, criteria, measures, candidates, linked, cues, cues_by_frequency }
 }
 
 // The cues that would match if they had the right length.
@@ -63,7 +61,7 @@ pub data Candidate { word: Node, measures: Measures }
 pub fn Pool.related_to(self, word: Node, edit scratch: Scratch) -> BitSet {
   depth = @criteria.depth
   ahead = @norms.network.rings(word, depth, edit scratch)
-  behind = @backward.rings(word, depth, edit scratch)
+  behind = @norms.backward.rings(word, depth, edit scratch)
 
   var related = BitSet.new()
   for ring in ahead + behind {

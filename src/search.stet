@@ -159,7 +159,8 @@ fn Draft.free_targets(edit self, prime: Node, distance: Distance) -> List<Node> 
 
   if not rings[distance].any(word => @is_free[word]) { return [] }
 
-  closer_backward = BitSet.of(@pool.backward.rings(prime, distance - 1, edit @scratch).join([]))
+  behind = @pool.norms.backward.rings(prime, distance - 1, edit @scratch)
+  closer_backward = BitSet.of(behind.join([]))
   targets = rings[distance].filter(word => @pool.can_show(word) and not closer_backward.has(word))
   if targets.is_empty() { @dead_ends[distance].add(prime) }
   targets.filter(word => @is_free[word])

@@ -6,7 +6,7 @@ import random { Rng }
 import ./controls { Controls }
 import ./criteria { Criteria }
 import ./design { Design, Item, condition_of }
-import ./network { Node, Scratch }
+import ./network { Network, Node, Scratch }
 import ./norms { Norms, is_match }
 import ./pool { Pool }
 import ./search { max_attempts, max_searches_before_retry }
@@ -23,9 +23,12 @@ pub fn propose(
 
   pool = Pool.new(norms, criteria)
   controls = Controls.new(pool)
+
+  // A seed's set depends on the order of these links, and `norms.backward` has them in another.
+  backward = norms.network.reversed()
   var items = List<Item>(), orders = List.filled(plan.condition_count(), List<Size>()), searches = 0
   for attempt in 0..attempts {
-    var draft = Draft.new(plan, pool, controls, random.stream(plan.seed, attempt))
+    var draft = Draft.new(plan, pool, controls, backward, random.stream(plan.seed, attempt))
     while draft.items.size < plan.targets and draft.add_next_item() {}
 
     if draft.items.size > items.size {
@@ -46,6 +49,7 @@ type Draft {
   plan: SetPlan,
   pool: read Pool,
   controls: read Controls,
+  backward: read Network,
   rng: Rng,
   targets: Deque<Node>,  // The cues that may still be the target of an item.
   is_free: List<Bool>,   // By node: whether it can be shown, and isn't in an item yet.
@@ -55,12 +59,18 @@ type Draft {
   searches: Int = 0,
 }
 
-fn Draft.new(take plan: SetPlan, pool: Pool, controls: Controls, take rng: Rng) -> Draft {
+fn Draft.new(
+  take plan: SetPlan,
+  pool: Pool,
+  controls: Controls,
+  backward: Network,
+  take rng: Rng,
+) -> Draft {
   var targets = pool.cues.list()
   rng.shuffle(edit targets)
   is_free = pool.measures.map(measures => measures is not none)
   lists = List.filled(plan.condition_count(), Sequence {})
-  Draft { plan, pool, controls, rng, targets: Deque.of(targets), is_free, lists }
+  Draft { plan, pool, controls, backward, rng, targets: Deque.of(targets), is_free, lists }
 }
 
 // A target is blocked if the free words make items for it, but none that fits into the lists as
@@ -118,7 +128,7 @@ fn Draft.free_control(self, position: Size, near_target: BitSet) -> Node? {
 fn Draft.free_primes(edit self, target: Node) -> List<List<Node>> {
   @searches += 1
   longest = @plan.distances.max() else panic("a plan has a distance")
-  behind = @pool.backward.rings(target, longest, edit @scratch)
+  behind = @backward.rings(target, longest, edit @scratch)
   ahead = @pool.norms.network.rings(target, longest - 1, edit @scratch)
 
   var primes = List<List<Node>>(), closer = BitSet.new()
