@@ -417,6 +417,40 @@ test "a list has a pair of each kind, and outlasts a restart" {
   })
 }
 
+test "a frequency with an exponent is read as the number that it stands for" {
+  plan = `{"direct":1,"unrelated":1}`
+  criteria = `{"depth":2,"length_tolerance":2,"frequency_tolerance_percent":0}`
+  words = "word,frequency\nzon,ZON\npen,100000\nmaan,5\nwolk,7"
+  with_server(() => {
+    lead = add_account("lotte", :researcher)
+    expect lead.post("/studies", `{"name":"Zon","criteria":` + criteria + "}").status() == 201
+    expect upload(lead, "zon,maan,9 pen,inkt,9 wolk,regen,9").status() == 201
+
+    files = ["1e+05", "1E5", "0.1e+06"].map(frequency => words.replace("ZON", frequency))
+    for file in files + [words.replace(",", ";").replace("ZON", "0,1e+06")] {
+      expect lead.put("/studies/1/words", file, :text).status() == 200
+      list = draft(lead, plan)
+      expect pairs_in(list).contains("zon>maan")
+      expect list.contains(
+        `{"prime":"pen","target":"wolk","condition":"unrelated","matched_to":"zon"}`
+      )
+    }
+
+    expect lead.put("/studies/1/words", words.replace("ZON", "1.2e+05"), :text).status() == 200
+    expect shortfalls_in(draft(lead, plan)) == "unrelated 0 of 1"
+
+    for (frequency, rule) in [
+      ("1e-05", "must be a number with at most 4 decimal places"),
+      ("1e+13", "must be 0 to 1000000000000"),
+      ("10000000000000", "must be 0 to 1000000000000"),
+    ] {
+      refusal = put_words(lead, "zon,{frequency}")
+      expect refusal.status() == 400 and refusal.text_at("field") == "frequency"
+      expect refusal.text_at("error") == "frequency: {rule}, on line 2"
+    }
+  })
+}
+
 test "a list that can't be filled reports its shortfall" {
   with_study((_, assistant) => {
     expect draft(assistant).int_at("shortfalls.size") == 3
