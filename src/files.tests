@@ -29,6 +29,65 @@ expect read_words(concat(["word,frequency\nzee", [0xeb], "n,1"])) fails error.Er
   ..,
 }
 
+// Returns the frequency, or else why it's refused.
+fn frequency_in(cell: Str, separator: Str) -> Text {
+  rows = read_words("word{separator}frequency\nzon{separator}{cell}") catch e {
+    expect e.status == 400
+    return e.reason.trim_suffix(", on line 2")
+  }
+
+  rows[0].frequency.text()
+}
+
+const out_of_range: Str = "must be 0 to 1000000000000"
+const not_a_frequency: Str = "must be a number with at most 4 decimal places"
+
+type Power = Int where -14 <= it <= 14
+
+// Writes `digits` times ten to this power, without an exponent.
+fn written_out(digits: Int, power: Int) -> Text {
+  if power >= 0 { return "{digits}" + "0".repeat(power) }
+  padded = digits.zero_pad(1 - power)
+  "{padded[..padded.size + power]}.{padded[padded.size + power..]}"
+}
+
+test "a frequency is judged by its value, however it's written" (
+  digits: u16,
+  power: Power,
+  exponent: Power,
+) {
+  units = i128(digits) * i128(Int(10).pow(max(power + 4, 0)))
+  divisor = i128(Int(10).pow(max(-power - 4, 0)))
+  expected = if units % divisor != 0 {
+    copy not_a_frequency
+  } else if units / divisor > i128(Int(10).pow(16)) {
+    copy out_of_range
+  } else {
+    Frequency.units(Int(units / divisor)).text()
+  }
+
+  mantissa = written_out(digits, power - exponent)
+  as_r_writes_it = "{if exponent < 0 { "-" } else { "+" }}{exponent.abs().zero_pad(2)}"
+  for cell in [written_out(digits, power), "{mantissa}E{exponent}", "{mantissa}e{as_r_writes_it}"] {
+    expect frequency_in(cell, ",") == expected
+    expect frequency_in(cell.replace(".", ","), ";") == expected
+  }
+}
+
+test frequency_in {
+  "1e+12", ","                     => "1000000000000.0000"
+  "1000000000000.0001", ","        => out_of_range
+  "-1e3", ","                      => out_of_range
+  "1e99999999999999999999999", "," => out_of_range
+  "1e-9999", ","                   => not_a_frequency
+  "0e+9999", ","                   => "0.0000"
+  "1e+", ","                       => not_a_frequency
+  "inf", ","                       => not_a_frequency
+  "\"1,5e+05\"", ","               => not_a_frequency
+  " ", ","                         => "is empty, but {not_a_frequency}"
+  "1.2e+05", ";"                   => "has a point, but its decimal mark should be a comma"
+}
+
 test "a file may have as many rows as the limit, and no more" {
   file = "word,frequency\nkat,1\nhond,2\n"
   expect read_rows<WordFrequency>(file, 2, (row, _) => row).size == 2
