@@ -1,9 +1,10 @@
 // Reads the CSV files that assistants upload. One bad row refuses the whole file, with its line.
-import csv { Csv }
+import csv { Csv, DecimalMark }
+import decimal
 import error
 import sql { Row }
 import unicode
-import ./norms { Frequency }
+import ./norms { FourPlaces, Frequency, max_frequency }
 import ./spelling
 
 // A study's counts have to fit these limits together.
@@ -12,18 +13,47 @@ pub const max_associations = 2_000_000
 
 pub const max_words = 1_000_000
 
-pub data WordFrequency is Csv, Row { word: Text, frequency: Frequency }
+pub data WordFrequency is Row { word: Text, frequency: Frequency }
+
+// The csv library would refuse a Frequency that's written as 1e+05.
+data WordCells is Csv { word: Text, frequency: Text }
 
 pub fn read_words(file: [u8]) -> List<WordFrequency> {
   var seen = Set<Text>()
-  read_rows<WordFrequency>(file, max_words, (row, line) => {
+  read_rows<WordCells, WordFrequency>(file, max_words, (row, line, mark) => {
+    frequency = read_frequency(row.frequency, line, mark)
     word = read_word(row.word, line)
     if not seen.add(word) {
       fail error.bad_request("line {line} repeats an earlier word")
     }
 
-    WordFrequency { word, frequency: row.frequency }
+    WordFrequency { word, frequency }
   })
+}
+
+fn read_frequency(cell: Str, line: Int, mark: DecimalMark) -> Frequency {
+  if cell.is_empty() {
+    fail bad_frequency(line, "is empty, but must be a number with at most 4 decimal places")
+  }
+
+  if mark is :comma and cell.has('.') {
+    fail bad_frequency(line, "has a point, but its decimal mark should be a comma")
+  }
+
+  number = decimal.Unbounded.read(if mark is :comma { cell.replace(",", ".") } else { copy cell })
+  if number is some(value) and value.size().1 <= FourPlaces.places {
+    return frequency_of(value) else fail bad_frequency(line, "must be 0 to {max_frequency}")
+  }
+
+  fail bad_frequency(line, "must be a number with at most 4 decimal places")
+}
+
+fn frequency_of(number: decimal.Unbounded) -> Frequency? {
+  Frequency.of(try number.to<FourPlaces>())
+}
+
+fn bad_frequency(line: Int, take message: error.Sentence) -> error.Error {
+  csv.RecordError { column: "frequency", line, message }.error()
 }
 
 type People = Int where 0 <= it <= 1_000_000_000
@@ -32,7 +62,7 @@ type People = Int where 0 <= it <= 1_000_000_000
 pub data Association is Csv, Row { cue: Text, response: Text, count: People }
 
 pub fn read_counts(file: [u8]) -> List<Association> {
-  read_rows<Association>(file, max_associations, (row, line) => Association {
+  read_rows<Association, Association>(file, max_associations, (row, line, _) => Association {
     cue: read_word(row.cue, line),
     response: read_word(row.response, line),
     count: row.count,
@@ -68,22 +98,20 @@ fn check_quotes(cells: [Text], separator: csv.Separator, line: Int) {
   }
 }
 
-// `tidy` is given each row and its line.
-fn read_rows<T: Csv + Owned>(
+// `tidy` is given each row, its line and the file's decimal mark.
+fn read_rows<T: Csv + Owned, R: Owned>(
   file: [u8],
   max_rows: Int,
-  tidy: fn(T, Int) -> T fails error.Error,
-) -> List<T> {
+  tidy: fn(T, Int, DecimalMark) -> R fails error.Error,
+) -> List<R> {
   text = file.utf8() else fail error.bad_request("the file must be UTF-8")
   separator = csv.guess_separator(text)
 
   // A Dutch spreadsheet writes semicolons and decimal commas.
-  options = csv.RecordOptions {
-    trim_cells: true,
-    decimal_mark: if separator == ';' { :comma } else { :point },
-  }
+  mark: DecimalMark = if separator == ';' { :comma } else { :point }
+  options = csv.RecordOptions { trim_cells: true, decimal_mark: mark }
 
-  var rows = List<T>()
+  var rows = List<R>()
   {
     var reader = csv.named_reader(text, separator, max_cells: 1_000)
     check_quotes(reader.names, separator, reader.line)
@@ -91,7 +119,7 @@ fn read_rows<T: Csv + Owned>(
     while reader.next() {
       if rows.size == max_rows { fail error.new(413, "the file has over {max_rows} rows") }
       check_quotes(reader.row, separator, reader.line)
-      rows.push(tidy(reader.decode<T>(options) catch e { fail e.error() }, reader.line))
+      rows.push(tidy(reader.decode<T>(options) catch e { fail e.error() }, reader.line, mark))
     }
   } catch csv.ParseError(e) {
     fail e.error()

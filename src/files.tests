@@ -90,8 +90,11 @@ test frequency_in {
 
 test "a file may have as many rows as the limit, and no more" {
   file = "word,frequency\nkat,1\nhond,2\n"
-  expect read_rows<WordFrequency>(file, 2, (row, _) => row).size == 2
-  expect read_rows<WordFrequency>(file, 1, (row, _) => row) fails error.Error { status: 413, .. }
+  expect read_rows<WordCells, WordCells>(file, 2, (row, _, _) => row).size == 2
+  expect read_rows<WordCells, WordCells>(file, 1, (row, _, _) => row) fails error.Error {
+    status: 413,
+    ..,
+  }
 }
 
 expect read_counts("cue,response,count\nKat,Hond,12")
@@ -164,8 +167,9 @@ test "an enormous cell is refused without using much more memory than its file" 
   expect tasks.isolated(limits, () => read_counts(file)) fails error.Error { status: 400, .. }
 }
 
-test "so is an enormous word in a word list" {
-  file = "word,frequency\n{"\u{fdfa}".repeat(300_000)},1"
+test "so is an enormous word or frequency in a word list" {
+  row = each("{"\u{fdfa}".repeat(300_000)},1", "kat,{"9".repeat(300_000)}")
+  file = "word,frequency\n{row}"
   limits = tasks.Limits { memory: 8 * file.size }
   expect tasks.isolated(limits, () => read_words(file)) fails error.Error { status: 400, .. }
 }

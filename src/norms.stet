@@ -3,8 +3,11 @@ import ./criteria { Criteria, Distance }
 import ./network { Network, Node }
 import ./spelling
 
+pub type FourPlaces = Decimal(4)
+pub const max_frequency = 1_000_000_000_000
+
 // In any unit that's proportional to how often a word is used, such as uses per million words.
-pub type Frequency = Decimal(4) where 0 <= it <= 1_000_000_000_000
+pub type Frequency = FourPlaces where 0 <= it <= max_frequency
 
 pub type Norms {
   // Each word of `words` is the node of that number.
