@@ -242,6 +242,22 @@ test "a file that's saved again is refused, but one that only overlaps adds up" 
   })
 }
 
+test "two columns may have one name, unless the service reads it" {
+  with_study((lead, assistant) => {
+    path = "/studies/1/uploads"
+    first = assistant.post(path, "cue,response,count,note,note\nzon,maan,1,x,y", :text)
+    expect first.status() == 201
+    expect_repeat_of(first.int_at("id"), upload(assistant, "zon,maan,1"))
+    expect assistant.post(path, "cue,response,count,Note,note\nzon,maan,2,x,y", :text).status()
+      == 201
+    words = "word,pos,frequency,pos\nzon,N,10,N"
+    expect assistant.put("/studies/1/words", words, :text).status() == 200
+
+    expect assistant.post(path, "cue,response,count,Count\nzon,maan,3,4", :text).status() == 400
+    expect stored_counts() == 2 and lead.get("/studies/1").int_at("revision") == 3
+  })
+}
+
 fn expect_repeat_of(upload_id: Int, reply: Reply) {
   expect reply.status() == 409 and reply.text_at("code") == "already_uploaded"
   expect reply.text_at("error").ends_with("upload {upload_id}")
