@@ -105,6 +105,63 @@ test "a count is a whole number of people" {
   expect read_counts("cue,response,count\nkat,hond,{count}") fails error.Error { status: 400, .. }
 }
 
+table Heading | typed: Str {
+  note        | "note"
+  loud_note   | " NOTE"
+  long_note   | "\"no\r\nte\""
+  blank       | ""
+  space       | " "
+  cue         | "\"Cue\""
+  count       | "count "
+  word        | "word"
+  frequency   | "FREQUENCY"
+}
+
+type Extras = List<(Heading, u8)> where it.size <= 5
+
+// Adds the extra columns to a header and one row, each at some position.
+fn with_columns(header: Str, row: Str, extras: Extras, separator: Str) -> Text {
+  var names = header.words().map(name => copy name), cells = row.words().map(cell => copy cell)
+  for (heading, position) in extras {
+    at = Int(position) % (names.size + 1)
+    names.insert(at, heading.typed)
+    cells.insert(at, "7")
+  }
+
+  "{names.join(separator)}\r\n{cells.join(separator)}"
+}
+
+fn refusal_of(counts: Text) -> Text? {
+  _ = read_counts(counts) catch e { return "{e.reason}" }
+  none
+}
+
+test "other columns make no difference, whatever their names, unless one is a column that's read" (
+  extras: Extras,
+) {
+  (start, separator) = (each("", "\u{feff}", "\n\r\n"), each(",", ";"))
+
+  words = start + with_columns("word frequency", "zon 10", extras, separator)
+  if extras.any(((heading, _)) => heading is :word | :frequency) {
+    expect read_words(words) fails error.Error { status: 400, .. }
+  } else {
+    expect read_words(words) == [WordFrequency { word: "zon", frequency: 10 }]
+  }
+
+  counts = start + with_columns("cue response count", "zon maan 3", extras, separator)
+  if extras.any(((heading, _)) => heading is :cue | :count) {
+    line = 1 + start.count("\n")
+    expect refusal_of(counts) == "two columns have the same name, on line {line}"
+  } else {
+    expect read_counts(counts) == [Association { cue: "zon", response: "maan", count: 3 }]
+
+    // A later row still needs a cell for each column, and is refused with its own line.
+    line = counts.count("\n") + 2
+    expect refusal_of("{counts}\nkat")
+      == "a row has a different number of cells than the header, on line {line}"
+  }
+}
+
 test "two stray quotes don't swallow the rows between them" {
   rows = each("kat,\"hond,1\nmuis,kaas\",2", "\",muis,2\n\",kaas,3")
   file = "cue,response,count\nzon,maan,3\n{rows}".replace(",", each(",", "\t"))
