@@ -48,7 +48,7 @@
 - A strike's `word` gets 400 if it's too long for a file or has a control character. `NA` is the word "na" there.
 - A draft from an earlier version may show a word in a spelling that's no longer used. Either spelling strikes it, and a trial that shows the word just as it was sent goes first.
 - Case, extra spaces, invisible characters, curly apostrophes, typographic hyphens and the ligature ĳ don't make a different word, but accents and dashes do. "ij" is two letters.
-- A file is UTF-8, with a header, and its other columns are ignored. Commas, tabs, bars or semicolons separate its cells, and with semicolons a fraction has a decimal comma. A frequency is from 0 to a trillion, with at most four decimals. One with an exponent, such as `1e+05`, is judged as the number that it stands for. A word with a line break in it refuses the file, since stray quotes may have joined several rows. So does any other cell that has both a line break and the file's separator.
+- A file is UTF-8, with a header, and its other columns are ignored, whatever their names. A column that's read may be there only once, whatever its case. Commas, tabs, bars or semicolons separate its cells, and with semicolons a fraction has a decimal comma. A frequency is from 0 to a trillion, with at most four decimals. One with an exponent, such as `1e+05`, is judged as the number that it stands for. A word with a line break in it refuses the file, since stray quotes may have joined several rows. So does any other cell that has both a line break and the file's separator.
 - A row with several faults is refused for one of them. So a space outside a cell's quotes, or a count that isn't a number, is reported before an `NA` word.
 - A word list may have each word once. Counts may repeat a pair, and then add up.
 - Uploads with the same rows that an earlier version accepted all count, until someone withdraws them. A refusal names the first of them.

@@ -98,6 +98,31 @@ fn check_quotes(cells: [Text], separator: csv.Separator, line: Int) {
   }
 }
 
+const max_columns = 1_000
+
+// A csv reader refuses any name that's in the header twice, unless it's empty. So this writes the
+// names that are read in lower case, and leaves the others empty. Blank lines keep each row on its
+// line.
+fn with_plain_header(text: Str, separator: csv.Separator, names_to_read: [Text]) -> Text {
+  var header = csv.reader(text, separator)
+  header.max_cells = max_columns
+  if not header.next() { return "" }
+  check_quotes(header.row, separator, header.line)
+
+  names = header.row.map(cell => {
+    name = cell.trim().lower_ascii()
+    if names_to_read.has(name) { name } else { "" }
+  })
+
+  line_breaks = header.row.sum(cell => cell.count("\n"))
+  var rest = text
+  for _ in 0..header.line + line_breaks { rest = rest.cut('\n').1 else "" }
+
+  var tidied = "\n".repeat(header.line - 1)
+  csv.add_exact_row(edit tidied, names, separator)
+  tidied + "\n".repeat(line_breaks) + rest
+}
+
 // `tidy` is given each row, its line and the file's decimal mark.
 fn read_rows<T: Csv + Owned, R: Owned>(
   file: [u8],
@@ -113,9 +138,8 @@ fn read_rows<T: Csv + Owned, R: Owned>(
 
   var rows = List<R>()
   {
-    var reader = csv.named_reader(text, separator, max_cells: 1_000)
-    check_quotes(reader.names, separator, reader.line)
-    reader.rename_columns(name => name.trim().lower_ascii())
+    tidied = with_plain_header(text, separator, csv.column_names<T>())
+    var reader = csv.named_reader(tidied, separator, max_cells: max_columns)
     while reader.next() {
       if rows.size == max_rows { fail error.new(413, "the file has over {max_rows} rows") }
       check_quotes(reader.row, separator, reader.line)
