@@ -1,7 +1,7 @@
 # Notes
 
 ## Open questions
-- Should a strike that would break rule 1 or 4 repair the list? It could move trials, or match a control word to another prime. The ticket asks for neither, and its first case keeps the other trials as they were, so such a strike is refused (rule 14). In a dense study that may happen often.
+None.
 
 ## Rules that must always hold
 1. A control word has no path to its target within the study's depth, in either direction, and it matches a related prime of its list in length and frequency.
@@ -17,7 +17,7 @@
 11. A set is short only if no further item could join the end of its items, with its trial fitting somewhere in each list. It reports that, and no criterion is loosened to fill it.
 12. Only a study's lead freezes a set, with all of its lists at one revision or none. After that it never changes.
 13. A strike takes the named pair out of a draft and no other, and adds none, also when several are sent at once. The other trials stay as they were, in their order. A refused strike changes nothing.
-14. A strike never gives a list a problem that it didn't have on the study's data at that moment. So it's refused if it would leave a control word without the prime that it matches (rule 1), or make neighbors of related trials (rule 4).
+14. A strike never gives a list a problem that it didn't have on the study's data at that moment. It never moves or rematches other trials, so it's refused if it would leave a control word without the prime that it matches (rule 1), or make neighbors of related trials (rule 4).
 15. In a new draft, no unrelated pair could give its place to one for a prime that has at least two control words fewer. The new pair may use the old one's words, and any that the list doesn't show.
 
 ## Other rules

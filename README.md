@@ -146,7 +146,15 @@ Both words of an unrelated pair must be cues. A word is a cue if one of the stud
 
 The longest distances are placed first, if that gives every distance its full count. Otherwise the distances take turns: the next pair goes to the one that has the smallest share of its count so far, and the longest on a tie, passing over any for which no pair fits. An unrelated pair is only added while no missing related pair fits, so those get their turn again after each one. A longer or more even list may exist.
 
+A draft shares its control words among its related primes. One has two more than another only if none of its unrelated pairs could be replaced, in its place, by a pair that's matched to the other. A prime that has no match stays in the list. Uneven shares aren't reported, and don't stop a freeze or a strike.
+
 Association networks are dense. If lists come out very short, nearly every word is probably within `depth` of every other.
+
+## Limits to know of
+
+- In a dense study, most strikes can be refused, because most pairs stand between related trials. A strike never moves or rematches other trials.
+- A single list's unrelated targets can be over twice as frequent as its related ones, which could hide a priming effect. A set avoids that, since it shows the same targets in each condition.
+- `NA` is the only mark for a missing value that's noticed. Others, such as `#N/A`, are read as words.
 
 ## What's proved and what's tested
 
@@ -191,6 +199,7 @@ The proofs begin at the rows that are loaded from the database, and end at the r
 
 **Only tested:**
 - The search fills a list as far as it can, and never past its plan, and the distances of a short list take turns, against a brute-force model.
+- An unrelated pair is only added while no missing related pair fits, and none could give its place to a prime that has two control words fewer, against that model. test/shared_controls.py checks the shares in a study the size of published norms.
 - A set is short only if no further item fits, against a brute-force model. Its problems name the right words and list, and its plan is refused if it's out of range.
 - Adding counts up into links, and finding the cues and the words that may be shown. The server's drafts, audits, strikes and freezes are compared with a plain model while counts and word lists change, which also shows that a valid freeze is accepted.
 - The same data, plan and seed give the same list and paths, however the counts are ordered or split into files. The same goes for a set's items and lists. One seed's list and set are pinned, so that a change to them is noticed.
@@ -202,5 +211,6 @@ The proofs begin at the rows that are loaded from the database, and end at the r
 - test/large_study.py takes two million rows of counts through the built server, and checks the frozen list independently, also after strikes.
 - test/large_set.py drafts and freezes sets in a study the size of published norms, checks them independently, and sees that they take about as long as a list.
 - Many slow drafts, audits, strikes or freezes from one account don't hold up others.
+- A long draft that more counts have spoiled is audited, or refused its freeze, about as soon as a list of one trial, and with every problem in order (test/prompt_audits.py). slow/largest_audits.py checks that on two million rows, outside the gate.
 - A large upload succeeds while other studies change (test/busy_institute.py).
 - A large study reports its shortfall promptly (test/short_lists.py).
