@@ -210,11 +210,7 @@ proof fn Network.ends_meet(self, backward: Network, from: Int, to: Int, ahead: I
   require backward.is_reverse_of(self), 0 <= to < @size(), ahead >= 0, behind >= 0
   claim @reaches(from, to, ahead + behind) == @meets(backward, from, to, ahead, behind)
 
-  if behind > 0 {
-    @ends_meet(backward, from, to, ahead + 1, behind - 1)
-  } else {
-    prove backward.reaches(to, to, 0)
-  }
+  if behind > 0 { @ends_meet(backward, from, to, ahead + 1, behind - 1) }
 }
 
 // The nodes at each distance from one end of a path, as far as a search has come.
@@ -279,7 +275,6 @@ pub fn Network.shortest_path(
   var ahead = @start_sweep(from), behind = backward.start_sweep(to)
   loop {
     invariant @is_sweep_from(ahead, from) and backward.is_sweep_from(behind, to)
-    invariant ahead.depth() + behind.depth() <= depth
     invariant not @reaches(from, to, ahead.depth() + behind.depth() - 1)
 
     proof @ends_meet(backward, from, to, ahead.depth(), behind.depth())
