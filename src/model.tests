@@ -1,5 +1,4 @@
 // A slow, plain reading of SPEC.md, to compare the search and the audit with on small studies.
-import arrays
 import random { Rng }
 import ./audit
 import ./criteria { Criteria }
@@ -32,14 +31,20 @@ fn Sample.is_cue(self, word: Word) -> Bool {
 // Most words are cues, and a few of them are linked, so there's often room for several unrelated
 // pairs, but not everywhere. A generated Sample seldom has that.
 pub fn roomy_sample(edit rng: Rng) -> Sample {
+  var frequencies: [Few; word_count] = [0; word_count], has_rare_responses = [false; word_count]
+  for word in 0..word_count {
+    frequencies[word] = rng.between(1, 2)
+    has_rare_responses[word] = rng.chance(0.9)
+  }
+
   linked = rng.between(4, 9)
   Sample {
     links: List.filled_by(
       rng.between(2, 7),
       _ => (Word(rng.below(linked)), Word(rng.below(linked))),
     ),
-    has_rare_responses: arrays.map([0; word_count], _ => rng.chance(0.9)),
-    frequencies: arrays.map([0; word_count], _ => Few(rng.between(1, 2))),
+    has_rare_responses,
+    frequencies,
     depth: rng.between(2, 3),
     length_tolerance: rng.between(1, 2),
     frequency_tolerance_in_halves: rng.below(3),
