@@ -4,54 +4,60 @@
 None.
 
 ## Rules that must always hold
-1. A control word has no path to its target within the study's depth, in either direction, and it matches a related prime of its list in length and frequency.
-2. A related pair has exactly the stated shortest distance, and the path that the lead receives is a real one of that length.
-3. No word repeats within a list.
-4. No word of a trial is related to a word of the next trial.
-5. Every pair that was asked for is either in the list or reported as missing. A list is drafted short only if no missing pair fits anywhere in it, and the criteria are never loosened to fill a list or to share a shortfall. A pair that's struck is reported as missing, even if another would fit.
-6. Only a study's lead freezes a list, and only if it keeps rules 1 to 4 and 8 on the study's data at that moment. After that it never changes.
-7. An upload counts once and in full, or not at all. The same rows are never accepted twice into a study, even when they're sent at the same time, and a refused file changes nothing.
-8. No list is drafted or frozen with an unrelated pair unless both its words are cues in the study's data at that moment.
-9. Every target of a set appears exactly once in each of its lists, and exactly once in each condition across them, also when the set is short. No word appears twice among its items.
-10. No set is drafted or frozen unless each of its lists keeps rules 1 to 4 and 8 on the study's data at that moment, with at most `max_run` trials of one condition in a row. Only matching differs: a control word matches every related prime of its own item.
-11. A set is short only if no further item could join the end of its items, with its trial fitting somewhere in each list. It reports that, and no criterion is loosened to fill it.
-12. Only a study's lead freezes a set, with all of its lists at one revision or none. After that it never changes.
-13. A strike takes the named pair out of a draft and no other, and adds none, also when several are sent at once. The other trials stay as they were, in their order. A refused strike changes nothing.
-14. A strike never gives a list a problem that it didn't have on the study's data at that moment. It never moves or rematches other trials, so it's refused if it would leave a control word without the prime that it matches (rule 1), or make neighbors of related trials (rule 4).
-15. In a new draft, no unrelated pair could give its place to one for a prime that has at least two control words fewer. The new pair may use the old one's words, and any that the list doesn't show.
+1. A control word has no path to its target within the study's depth, in either direction. In a single list, it matches a related prime of that list in length and frequency. In a set, it matches every related prime of its own item.
+2. Both words of an unrelated pair are cues.
+3. A related pair has exactly the stated shortest distance, and the path that the lead receives is a real one of that length.
+4. No word repeats within a list, or among the items of a set.
+5. No word of a trial is related to a word of the next trial.
+6. Every target of a set appears exactly once in each of its lists, and exactly once in each condition across them, also when the set is short. None of its lists has more than `max_run` trials of one condition in a row.
+7. No list or set is drafted or frozen unless it keeps rules 1 to 6 on the study's data at that moment.
+8. Only a study's lead freezes a list or a set, and after that it never changes. A set's lists are all frozen at one revision, or none is.
+9. Every pair or item that was asked for is either there or reported as missing, and the criteria are never loosened to fill a draft or to share a shortfall. A list is drafted short only if no missing pair fits anywhere in it. A set is short only if no further item could join the end of its items, with its trial fitting somewhere in each list.
+10. In a new list, no unrelated pair could give its place to one for a prime that has at least two control words fewer. The new pair may use the old one's words, and any that the list doesn't show.
+11. A strike takes the named pair out of a draft and no other, and adds none, also when several are sent at once. The other trials stay as they were, in their order, and the pair is reported as missing, even if another would fit. A refused strike changes nothing.
+12. A strike never gives a list a problem that it didn't have on the study's data at that moment. It never moves or rematches other trials, so it's refused if it would leave a control word without the prime that it matches (rule 1), or make neighbors of related trials (rule 5).
+13. An upload counts once and in full, or not at all. The same rows are never accepted twice into a study, even when they're sent at the same time, and a refused file changes nothing.
 
 ## Other rules
-- Everyone at the institute may read any study, change its data and draft its lists.
+
+### Accounts and studies
 - Account 1 signs in with `ADMIN_TOKEN` alone, and a request to replace its token gets 409.
 - A study's criteria and lead never change. Its `revision` goes up with each change to its data, and a list or a set has the revision at which it was frozen, or else drafted.
-- The same data, plan and seed give the same list or set, however the counts are ordered or split into files.
-- A shortfall doesn't mean that no full list or set exists, so another seed may find more. A short one may still be frozen, even if it's empty.
-- An unrelated pair is only added while no missing related pair fits anywhere in the list. So a distance that was passed over gets its turn again after each pair that's added.
-- The search makes several attempts while they're cheap. It keeps one that has all of its related pairs if it can, and then the longest. For a set, it keeps the one with the most items.
-- A plan needs a related pair, and no distance in it may be over the study's depth.
-- A list never shows a word that's in no upload.
-- In a single list, a control word is the prime of an unrelated pair that has a target of its own. It's matched to the prime of one of the list's related pairs.
-- Related primes take turns to get a control word. One that has no match stays in the list, and the others then get more. Uneven shares aren't a problem for an audit, a freeze or a strike.
-- Once no more pairs can be added, unrelated pairs are replaced to keep rule 15, and then the missing pairs are tried again.
-- A control word's target resembles the target of the pair that it's matched to, if such a word fits. That's a preference, and not a rule.
-- A set's `plan` has its distances in the order that they were sent. Each distance is a condition of its own for `max_run`, though trials at distances 2 and 3 are both shown as `indirect`.
-- An item's trial fits into a list if it can go before, between or after the list's trials, in the order that they have.
-- Sets are numbered apart from single lists, so set 1 has nothing to do with list 1.
-- A set's problems come list by list, in the order of the trials. A target that may no longer be shown is reported in every list.
-- Only trials that are next to each other are neighbors.
-- A path follows every link from cue to response, so two words aren't related just by sharing a cue or a response.
-- An indirect pair's distance is counted from prime to target, and the way back may not be shorter.
-- A path may pass through words that aren't in the word list, and through the words of trials further away.
-- Freezing a frozen list or set returns it as it is. A freeze gets 409 `data_changed` if the data changes during its audit, and a list's gets 409 `list_changed` if a pair is struck during it.
-- A strike gets 409 `data_changed` if the data changes while it's being checked.
-- A control word that already fails to match its prime doesn't keep that prime's pair from being struck. It stays a problem until it's struck too.
-- A strike's `word` gets 400 if it's too long for a file or has a control character. `NA` is the word "na" there.
-- A draft from an earlier version may show a word in a spelling that's no longer used. Either spelling strikes it, and a trial that shows the word just as it was sent goes first.
+
+### Words and files
 - Case, extra spaces, invisible characters, curly apostrophes, typographic hyphens and the ligature ĳ don't make a different word, but accents and dashes do. "ij" is two letters.
-- A file is UTF-8, with a header, and its other columns are ignored, whatever their names. A column that's read may be there only once, whatever its case. Commas, tabs, bars or semicolons separate its cells, and with semicolons a fraction has a decimal comma. A frequency is from 0 to a trillion, with at most four decimals. One with an exponent, such as `1e+05`, is judged as the number that it stands for. A word with a line break in it refuses the file, since stray quotes may have joined several rows. So does any other cell that has both a line break and the file's separator.
+- A file is UTF-8, with a header, and its other columns are ignored, whatever their names. A column that's read may be there only once, whatever its case. Commas, tabs, bars or semicolons separate its cells, and with semicolons a fraction has a decimal comma.
+- A frequency is from 0 to a trillion, with at most four decimals. One with an exponent, such as `1e+05`, is judged as the number that it stands for.
+- A word with a line break in it refuses the file, since stray quotes may have joined several rows. So does any other cell that has both a line break and the file's separator.
 - A row with several faults is refused for one of them. So a space outside a cell's quotes, or a count that isn't a number, is reported before an `NA` word.
 - A word list may have each word once. Counts may repeat a pair, and then add up.
 - Uploads with the same rows that an earlier version accepted all count, until someone withdraws them. A refusal names the first of them.
+
+### Paths
+- A path follows every link from cue to response, so two words aren't related just by sharing a cue or a response.
+- An indirect pair's distance is counted from prime to target, and the way back may not be shorter.
+- A path may pass through words that aren't in the word list, and through the words of other trials. Only trials that are next to each other are neighbors.
+
+### Drafts
+- A plan needs a related pair, and no distance in it may be over the study's depth.
+- A list never shows a word that's in no upload.
+- The search makes several attempts while they're cheap. For a list, it keeps one that has all of its related pairs if it can, and then the longest. For a set, it keeps the one with the most items. Another seed may find more.
+- In a single list, an unrelated pair has a target of its own. It resembles the target of the pair that it's matched to, if such a word fits. That's a preference, and not a rule.
+- Related primes take turns to get a control word. If one has no match, the others get more.
+- Once no more pairs can be added, unrelated pairs are replaced to keep rule 10. The missing pairs, related ones first, get their turn after each round of replacements, and not after each single one.
+- A set's `plan` has its distances in the order that they were sent. Each distance is a condition of its own for `max_run`, though trials at distances 2 and 3 are both shown as `indirect`.
+- An item's trial fits into a list if it can go before, between or after the list's trials, in the order that they have.
+- Sets are numbered apart from single lists, so set 1 has nothing to do with list 1.
+
+### Audits, strikes and freezes
+- A set's problems come list by list, in the order of the trials. A target that may no longer be shown is reported in every list.
+- A short list or set may be frozen, even if it's empty. When the lead freezes one that's already frozen, it's returned as it is.
+- A freeze or a strike gets 409 `data_changed` if the study's data changes while it's being checked.
+- A control word that already fails to match its prime doesn't keep that prime's pair from being struck. It stays a problem until it's struck too.
+- A strike's `word` gets 400 if it's too long for a file or has a control character. `NA` is the word "na" there.
+- A draft from an earlier version may show a word in a spelling that's no longer used. Either spelling strikes it, and a trial that shows the word just as it was sent goes first.
+
+### Limits
 - The limits are a depth of 20, 2,000 trials in a list or in a set's lists together, 400 bytes in a word (4,000 as it's typed), 100 MB in a file, a million words in a word list, and two million rows or 100 MB of counts in a study.
 - A server works on four drafts, audits, strikes or freezes at once, of lists and sets together, and at most three for one account. The rest wait, and get 503 after four minutes.
 - A request that's repeated with its `Idempotency-Key` gets 409 if its first reply was over 1 MiB. It isn't carried out again.
