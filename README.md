@@ -155,6 +155,11 @@ Association networks are dense. If lists come out very short, nearly every word 
 - In a dense study, most strikes can be refused, because most pairs stand between related trials. A strike never moves or rematches other trials.
 - A single list's unrelated targets can be over twice as frequent as its related ones, which could hide a priming effect. A set avoids that, since it shows the same targets in each condition.
 - `NA` is the only mark for a missing value that's noticed. Others, such as `#N/A`, are read as words.
+- In a very dense study, a set that can't be filled may get 503 after five minutes, and not its shortfall.
+- A very short file may be refused if a quoted note of several lines holds another separator, such as a semicolon in a file with commas.
+- Ignored columns count toward a study's 100 MB of counts.
+- An apostrophe counts as a letter, so "kasten" is as long as "auto's".
+- An upgrade respells a study's words, but not its drafts'. An audit then reports the old spellings as problems, so strike those pairs or draft again.
 
 ## What's proved and what's tested
 
