@@ -224,7 +224,7 @@ test "an enormous cell is refused without using much more memory than its file" 
   expect tasks.isolated(limits, () => read_counts(file)) fails error.Error { status: 400, .. }
 }
 
-test "so is an enormous word or frequency in a word list" {
+test "an enormous word or frequency in a word list is refused without using much more memory" {
   row = each("{"\u{fdfa}".repeat(300_000)},1", "kat,{"9".repeat(300_000)}")
   file = "word,frequency\n{row}"
   limits = tasks.Limits { memory: 8 * file.size }

@@ -136,12 +136,22 @@ test "criteria that are out of range are refused" {
 // ## Uploads
 
 // Runs a scene with study 1, its lead and an assistant.
-fn with_study(scene: fn(TestClient, TestClient)) {
+fn with_study(study: Str = new_study, scene: fn(TestClient, TestClient)) {
   with_server(() => {
     lead = add_account("lotte", :researcher)
-    expect lead.post("/studies", new_study).status() == 201
+    expect lead.post("/studies", study).status() == 201
     scene(lead, add_account("arie", :assistant))
   })
+}
+
+// In this study, both tolerances are 0.
+fn with_exact_study(scene: fn(TestClient, TestClient)) {
+  with_study(new_study.replace(":10", ":0"), scene)
+}
+
+// Runs a statement behind the server's back, and returns how many rows it changed.
+fn run_sql(statement: sql.Statement) -> Int {
+  with db.Pool = db.new_pool(), db.Db = test_db.of_scene() { db.execute(statement) }
 }
 
 fn put_words(client: TestClient, rows: Str, study_id: Int = 1) -> Reply {
@@ -259,7 +269,7 @@ test "two columns may have one name, unless the service reads it" {
 }
 
 fn expect_repeat_of(upload_id: Int, reply: Reply) {
-  expect reply.status() == 409 and reply.text_at("code") == "already_uploaded"
+  expect is_conflict(reply, "already_uploaded")
   expect reply.text_at("error").ends_with("upload {upload_id}")
 }
 
@@ -337,12 +347,10 @@ test "uploads from before an upgrade are known by their rows, and their duplicat
 test "the database itself refuses a second upload of the same rows" {
   with_study((_, assistant) => {
     expect upload(assistant, "kat,hond,5").status() == 201
-    with db.Pool = db.new_pool(), db.Db = test_db.of_scene() {
-      expect db.execute("""
-        insert into upload (study_id, rows_digest, uploaded_by, row_count, byte_count)
-        select study_id, rows_digest, uploaded_by, row_count, byte_count from upload
-        """) fails _
-    }
+    expect run_sql("""
+      insert into upload (study_id, rows_digest, uploaded_by, row_count, byte_count)
+      select study_id, rows_digest, uploaded_by, row_count, byte_count from upload
+      """) fails _
   })
 }
 
@@ -378,13 +386,11 @@ test "a study's counts may reach its own limits, and only one upload gets the la
 
     // This stands for a large file, which leaves room for one more with one row and 29 bytes.
     (rows, bytes) = if is_by_rows { (1_999_999, 29) } else { (1, 99_999_971) }
-    with db.Pool = db.new_pool(), db.Db = test_db.of_scene() {
-      expect db.execute("update upload set row_count = {rows}, byte_count = {bytes}") == 1
-    }
+    expect run_sql("update upload set row_count = {rows}, byte_count = {bytes}") == 1
 
     replies = tasks.map_index(2, i => upload(assistant, "zon,maan,{i}"))
     expect replies.map(reply => reply.status()).sorted() == [201, 409]
-    expect replies.any(reply => reply.contains("study_full"))
+    expect replies.any(reply => is_conflict(reply, "study_full"))
     expect stored_counts() == 2 and lead.get("/studies/1").int_at("revision") == 2
     expect lead.get("/studies/1/uploads").int_at("items.size") == 2
 
@@ -403,10 +409,7 @@ const sample_counts: Str =
   "zon,maan,30 leeuw,tijger,20 tijger,strepen,9 tafel,stoel,50 wolk,regen,25"
 
 // This has just one pair of each kind. "tijger" isn't in the word list.
-fn add_sample_data(assistant: TestClient) {
-  expect put_words(assistant, sample_words).status() == 200
-  expect upload(assistant, sample_counts).status() == 201
-}
+fn add_sample_data(assistant: TestClient) { add_data(assistant, sample_words, sample_counts) }
 
 fn draft(client: TestClient, plan: Str = one_of_each) -> Reply {
   client.post("/studies/1/lists", plan)
@@ -437,9 +440,7 @@ test "a frequency with an exponent is read as the number that it stands for" {
   plan = `{"direct":1,"unrelated":1}`
   criteria = `{"depth":2,"length_tolerance":2,"frequency_tolerance_percent":0}`
   words = "word,frequency\nzon,ZON\npen,100000\nmaan,5\nwolk,7"
-  with_server(() => {
-    lead = add_account("lotte", :researcher)
-    expect lead.post("/studies", `{"name":"Zon","criteria":` + criteria + "}").status() == 201
+  with_study(`{"name":"Zon","criteria":` + criteria + "}", (lead, _) => {
     expect upload(lead, "zon,maan,9 pen,inkt,9 wolk,regen,9").status() == 201
 
     files = ["1e+05", "1E5", "0.1e+06"].map(frequency => words.replace("ZON", frequency))
@@ -554,8 +555,7 @@ fn add_chains(client: TestClient, chains: Size, spare_pairs: Size) {
     rows.push("x{i},y{i},9")
   }
 
-  expect put_words(client, words.join(" ")).status() == 200
-  expect upload(client, rows.join(" ")).status() == 201
+  add_data(client, words.join(" "), rows.join(" "))
 }
 
 fn plan_of(direct: Count, indirect: Count, unrelated: Count = 0, seed: u32 = 0) -> Text {
@@ -617,8 +617,7 @@ fn larger_plan(seed: u32) -> Text {
 }
 
 fn add_in_order(client: TestClient, totals: [Total]) {
-  expect put_words(client, numbered_words.join(" ")).status() == 200
-  expect upload(client, totals.map(total => total.row()).join(" ")).status() == 201
+  add_data(client, numbered_words.join(" "), totals.map(total => total.row()).join(" "))
 }
 
 // Splits each count over two rows, shuffles them into three files, and sends the word list last.
@@ -656,7 +655,7 @@ test "a seed gives the same list and paths, however the counts are ordered or sp
     expect lead.post("/studies", new_study).status() == 201
     add_scattered(assistant, totals, 2, edit rng)
     expect lead.post("/studies/2/lists", larger_plan(seed)).status() == 201
-    second = lead.post("/lists/2/freeze", "")
+    second = freeze(lead, 2)
 
     expect second.json_at("trials") == first.json_at("trials")
     expect second.json_at("shortfalls") == first.json_at("shortfalls")
@@ -695,7 +694,7 @@ fn with_draft(scene: fn(TestClient, TestClient)) {
   })
 }
 
-fn freeze(client: TestClient) -> Reply { client.post("/lists/1/freeze", "") }
+fn freeze(client: TestClient, id: Int = 1) -> Reply { client.post("/lists/{id}/freeze", "") }
 
 test "only the lead freezes a list, and receives each related pair's path" {
   with_draft((lead, assistant) => {
@@ -715,7 +714,7 @@ test "only the lead freezes a list, and receives each related pair's path" {
 test "a link that's uploaded after a draft stops its freeze, until it's withdrawn" {
   with_draft((lead, assistant) => {
     id = upload(assistant, "regen,tafel,3").int_at("id")
-    expect freeze(lead).status() == 409
+    expect is_conflict(freeze(lead), "list_has_problems")
     expect lead.get("/lists/1/problems").json_at("problems")
       == `[{"kind":"related_control","words":["wolk","regen","tafel"]}]`
 
@@ -739,8 +738,7 @@ test "a new word list that spoils a draft stops its freeze, until it's put right
     drafted = lead.get("/lists/1")
     expect put_words(assistant, sample_words.replace(before, after)).status() == 200
 
-    refusal = freeze(lead)
-    expect refusal.status() == 409 and refusal.contains("list_has_problems")
+    expect is_conflict(freeze(lead), "list_has_problems")
     expect lead.get("/lists/1").body == drafted.body
 
     report = lead.get("/lists/1/problems")
@@ -764,7 +762,7 @@ test "a control word that leaves the word list or the counts stops a freeze" {
 
     // A cue that only leaves the word list is still a cue.
     never_a_cue = if leaves_word_list { "" } else { `{"kind":"never_a_cue","words":["tafel"]},` }
-    expect freeze(lead).status() == 409
+    expect is_conflict(freeze(lead), "list_has_problems")
     expect lead.get("/lists/1/problems").json_at("problems")
       == `[{"kind":"unusable_word","words":["tafel"]},`
         + never_a_cue
@@ -806,11 +804,10 @@ test "an unrelated pair is only drafted or frozen while both its words are cues"
     expect assistant.delete("/studies/1/uploads/{id}").status() == 204
     expect lead.get("/lists/3/problems").json_at("problems")
       == `[{"kind":"never_a_cue","words":["hond"]}]`
-    refusal = lead.post("/lists/3/freeze", "")
-    expect refusal.status() == 409 and refusal.text_at("code") == "list_has_problems"
+    expect is_conflict(freeze(lead, 3), "list_has_problems")
 
     expect upload(assistant, "hond,riem,1").status() == 201
-    expect lead.post("/lists/3/freeze", "").contains("frozen_at")
+    expect freeze(lead, 3).contains("frozen_at")
   })
 }
 
@@ -832,7 +829,7 @@ test "a list that was frozen with words that aren't cues stays, and such a draft
   with_upgrade(stored, () => {
     frozen = freeze(admin())
     expect frozen.status() == 200 and pairs_in(frozen) == "zon>maan kat>hond"
-    expect admin().post("/lists/2/freeze", "").text_at("code") == "list_has_problems"
+    expect is_conflict(freeze(admin(), 2), "list_has_problems")
     expect admin().get("/lists/2/problems").json_at("problems")
       == `[{"kind":"never_a_cue","words":["kat"]},{"kind":"never_a_cue","words":["hond"]}]`
   })
@@ -881,12 +878,10 @@ test "a frozen list stays as it is when the data changes" {
 
 test "the database itself refuses to change or delete a frozen list" {
   with_draft((lead, _) => {
-    with db.Pool = db.new_pool(), db.Db = test_db.of_scene() {
-      expect db.execute("update list set revision = 1") == 1
-      expect freeze(lead).status() == 200
-      expect db.execute("update list set revision = 1") fails _
-      expect db.execute("delete from list") fails _
-    }
+    expect run_sql("update list set revision = 1") == 1
+    expect freeze(lead).status() == 200
+    expect run_sql("update list set revision = 1") fails _
+    expect run_sql("delete from list") fails _
   })
 }
 
@@ -901,122 +896,112 @@ fn patiently(send: fn() -> Reply) -> Reply {
   send()
 }
 
-// `spoil` changes the data so that list 1 breaks a rule, and has to get `status`.
-fn race_freezes_with(spoil: concurrent fn(TestClient) -> Reply, status: Int) {
-  with_draft((lead, assistant) => {
-    replies = simulate(only: [:slow], () => tasks.map_index(3, i => {
-      patiently(() => if i == 0 { spoil(assistant) } else { freeze(lead) })
-    }))
+// Freezes the list or set at `address` twice, while `spoil` changes the data of revision 2 so that
+// it breaks a rule. `spoil` has to get `status`.
+fn race_freezes(lead: TestClient, address: Str, spoil: concurrent fn() -> Reply, status: Int) {
+  replies = simulate(only: [:slow], () => tasks.map_index(3, i => {
+    patiently(() => if i == 0 { spoil() } else { lead.post("{address}/freeze", "") })
+  }))
 
-    list = lead.get("/lists/1")
-    expect replies[0].status() == status and list.int_at("revision") == 2
-    expect replies[1..].all(reply => reply.status() == 409 or reply.body == list.body)
-    expect list.contains("frozen_at") == replies[1..].any(reply => reply.status() == 200)
-  })
+  saved = lead.get(address)
+  expect replies[0].status() == status and saved.int_at("revision") == 2
+  expect replies[1..].all(reply => reply.status() == 409 or reply.body == saved.body)
+  expect saved.contains("frozen_at") == replies[1..].any(reply => reply.status() == 200)
 }
 
 test "freezes that race with an upload agree, and never approve the data that it spoils" {
   set_time_limit(5m)
-  race_freezes_with(assistant => upload(assistant, "regen,tafel,3"), 201)
+  with_draft((lead, assistant) => {
+    race_freezes(lead, "/lists/1", () => upload(assistant, "regen,tafel,3"), 201)
+  })
 }
 
 test "freezes that race with a new word list never approve a word that it leaves out" {
   set_time_limit(5m)
-  race_freezes_with(assistant => put_words(assistant, "zon,70 maan,40"), 200)
+  with_draft((lead, assistant) => {
+    race_freezes(lead, "/lists/1", () => put_words(assistant, "zon,70 maan,40"), 200)
+  })
 }
 
 test "freezes that race with a withdrawal never approve a path that it takes away" {
   set_time_limit(5m)
-  race_freezes_with(assistant => assistant.delete("/studies/1/uploads/1"), 204)
+  with_draft((lead, assistant) => {
+    race_freezes(lead, "/lists/1", () => assistant.delete("/studies/1/uploads/1"), 204)
+  })
 }
+
+// Runs these statements in a transaction, which holds its locks for a while before it commits.
+fn hold_open(statements: [sql.Statement], duration: Duration) {
+  with db.Pool = db.new_pool(), db.Db = test_db.of_scene() {
+    db.transaction_no_retry(tx => {
+      for statement in statements { _ = tx.execute_and_count(statement) }
+      wait(duration)
+    })
+  }
+}
+
+// Sends a request after these statements have run, and half a second before they commit.
+fn during_transaction(statements: [sql.Statement], send: concurrent fn() -> Reply) -> Reply {
+  (_, reply) = tasks.all(
+    () => hold_open(statements, 1s),
+    () => {
+      wait(500ms)
+      send()
+    },
+  )
+
+  reply
+}
+
+// This stands for a large upload that's under way.
+fn new_revision() -> sql.Statement { "update study set revision = revision + 1" }
+
+// Until the commit, a request can read a study but not its counts.
+fn lock_counts() -> sql.Statement { "lock table association" }
 
 test "a freeze is refused if the data changes between its audit and its commit" {
   with_draft((lead, _) => {
-    with db.Pool = db.new_pool(), db.Db = test_db.of_scene() {
-      _ = tasks.map_index(2, i => {
-        if i == 0 {
-          // This stands for a large upload that's under way.
-          db.transaction_no_retry(tx => {
-            _ = tx.execute_and_count("update study set revision = revision + 1")
-            wait(1s)
-          })
-        } else {
-          wait(500ms)
-          expect freeze(lead).contains("data_changed")
-        }
-      })
-    }
-
+    expect is_conflict(during_transaction([new_revision()], () => freeze(lead)), "data_changed")
     expect not lead.get("/lists/1").contains("frozen_at")
   })
 }
 
 test "an audit reads all of its study's data at one revision" {
+  new_link: sql.Statement = "insert into association values (1, 'regen', 'tafel', 3)"
   with_draft((lead, _) => {
-    with db.Pool = db.new_pool(), db.Db = test_db.of_scene() {
-      _ = tasks.map_index(2, i => {
-        if i == 0 {
-          // This commits after the audit has read the study, and before it can read the counts.
-          db.transaction_no_retry(tx => {
-            _ = tx.execute_and_count("update study set revision = revision + 1")
-            _ = tx.execute_and_count("lock table association")
-            _ = tx.execute_and_count("insert into association values (1, 'regen', 'tafel', 3)")
-            wait(1s)
-          })
-        } else {
-          wait(500ms)
-          expect lead.get("/lists/1/problems").body == `{"revision":2,"problems":[]}`
-        }
-      })
-    }
-
+    report = during_transaction(
+      [new_revision(), lock_counts(), new_link],
+      () => lead.get("/lists/1/problems"),
+    )
+    expect report.body == `{"revision":2,"problems":[]}`
     expect lead.get("/lists/1/problems").contains("related_control")
   })
 }
 
 test "a draft that's altered between its audit and its commit isn't frozen" {
+  new_word: sql.Statement =
+    "update list set contents = replace(contents::text, 'wolk', 'stoel')::jsonb"
   with_draft((lead, _) => {
-    with db.Pool = db.new_pool(), db.Db = test_db.of_scene() {
-      _ = tasks.map_index(2, i => {
-        if i == 0 {
-          db.transaction_no_retry(tx => {
-            _ = tx.execute_and_count(
-              "update list set contents = replace(contents::text, 'wolk', 'stoel')::jsonb"
-            )
-            wait(1s)
-          })
-        } else {
-          wait(500ms)
-          refusal = freeze(lead)
-          expect refusal.status() == 409 and refusal.text_at("code") == "list_changed"
-        }
-      })
-    }
-
+    expect is_conflict(during_transaction([new_word], () => freeze(lead)), "list_changed")
     expect not lead.get("/lists/1").contains("frozen_at")
   })
 }
 
 // Has one account send twenty requests that are slow to load the counts, while `bystander` runs.
 fn during_a_flood(send: concurrent fn(Int) -> Reply, status: Int, bystander: concurrent fn()) {
-  with db.Pool = db.new_pool(), db.Db = test_db.of_scene() {
-    _ = tasks.all(
-      () => db.transaction_no_retry(tx => {
-        _ = tx.execute_and_count("lock table association")
-        wait(2s)
-      }),
-      () => {
-        wait(100ms)
-        expect tasks.map_index(20, i => send(i).status()) == List.filled(20, status)
-      },
-      () => {
-        wait(500ms)
-        began = Clock.monotonic()
-        bystander()
-        expect Clock.monotonic() - began < 500ms
-      },
-    )
-  }
+  _ = tasks.all(
+    () => hold_open([lock_counts()], 2s),
+    () => {
+      wait(100ms)
+      expect tasks.map_index(20, i => send(i).status()) == List.filled(20, status)
+    },
+    () => {
+      wait(500ms)
+      began = Clock.monotonic()
+      bystander()
+      expect Clock.monotonic() - began < 500ms
+    },
+  )
 }
 
 type LongWork = audit | draft | freeze
@@ -1305,20 +1290,8 @@ test "a freeze that races with a strike never keeps a struck pair, or loses a fr
 
 test "a strike is refused if the data changes while it's loaded" {
   with_five_pairs((lead, assistant, drafted) => {
-    with db.Pool = db.new_pool(), db.Db = test_db.of_scene() {
-      _ = tasks.all(
-        () => db.transaction_no_retry(tx => {
-          _ = tx.execute_and_count("update study set revision = revision + 1")
-          _ = tx.execute_and_count("lock table association")
-          wait(1s)
-        }),
-        () => {
-          wait(500ms)
-          expect is_conflict(strike(assistant, "kat"), "data_changed")
-        },
-      )
-    }
-
+    refusal = during_transaction([new_revision(), lock_counts()], () => strike(assistant, "kat"))
+    expect is_conflict(refusal, "data_changed")
     expect lead.get("/lists/1").body == drafted.body
   })
 }
@@ -1406,14 +1379,14 @@ fn check_paths(list: Reply, rules: Model) {
 
 // Tries to freeze a list, and returns it as it should be shown from then on.
 fn check_freeze(lead: TestClient, list: Reply, study: StudyModel) -> Reply {
-  reply = lead.post("/lists/{list.int_at("id")}/freeze", "")
+  reply = freeze(lead, list.int_at("id"))
   if list.contains("frozen_at") {
     expect reply.body == list.body
     return list
   }
 
   if not study.rules().allows(shown_pairs(list)) {
-    expect reply.status() == 409 and reply.contains("list_has_problems")
+    expect is_conflict(reply, "list_has_problems")
     return list
   }
 
@@ -1496,15 +1469,6 @@ test "drafts, audits, strikes and freezes agree with a plain model as the data c
 }
 
 // ## Drafting sets
-
-// Runs a scene with study 1, in which both tolerances are 0.
-fn with_exact_study(scene: fn(TestClient, TestClient)) {
-  with_server(() => {
-    lead = add_account("lotte", :researcher)
-    expect lead.post("/studies", new_study.replace(":10", ":0")).status() == 201
-    scene(lead, add_account("arie", :assistant))
-  })
-}
 
 // Family i makes one item: the target ti, with the primes di and ni, and the control word ui.
 fn family_words(families: Size) -> Text {
@@ -1749,8 +1713,7 @@ test "one list's problem stops a set's freeze, and a frozen set stays as it is" 
   with_set((lead, assistant) => {
     drafted = lead.get("/sets/1")
     id = upload(assistant, "t1,u1,9").int_at("id")
-    refusal = freeze_set(lead)
-    expect refusal.status() == 409 and refusal.text_at("code") == "set_has_problems"
+    expect is_conflict(freeze_set(lead), "set_has_problems")
     expect lead.get("/sets/1").body == drafted.body and not drafted.body.contains("path")
 
     expect assistant.delete("/studies/1/uploads/{id}").status() == 204
@@ -1773,46 +1736,24 @@ test "an empty set may be frozen" {
 
 test "the database itself refuses to change or delete a frozen set" {
   with_set((lead, _) => {
-    with db.Pool = db.new_pool(), db.Db = test_db.of_scene() {
-      expect db.execute("update list_set set revision = 1") == 1
-      expect freeze_set(lead).status() == 200
-      expect db.execute("update list_set set revision = 1") fails _
-      expect db.execute("delete from list_set") fails _
-    }
+    expect run_sql("update list_set set revision = 1") == 1
+    expect freeze_set(lead).status() == 200
+    expect run_sql("update list_set set revision = 1") fails _
+    expect run_sql("delete from list_set") fails _
   })
 }
 
 test "a set's freezes that race with an upload agree, and never approve the data that it spoils" {
   set_time_limit(5m)
   with_set((lead, assistant) => {
-    replies = simulate(only: [:slow], () => tasks.map_index(3, i => {
-      patiently(() => if i == 0 { upload(assistant, "t1,u1,9") } else { freeze_set(lead) })
-    }))
-
-    set = lead.get("/sets/1")
-    expect replies[0].status() == 201 and set.int_at("revision") == 2
-    expect replies[1..].all(reply => reply.status() == 409 or reply.body == set.body)
-    expect set.contains("frozen_at") == replies[1..].any(reply => reply.status() == 200)
+    race_freezes(lead, "/sets/1", () => upload(assistant, "t1,u1,9"), 201)
   })
 }
 
 test "a set isn't frozen if the data changes between its audit and its commit" {
   with_set((lead, _) => {
     drafted = lead.get("/sets/1")
-    with db.Pool = db.new_pool(), db.Db = test_db.of_scene() {
-      _ = tasks.all(
-        () => db.transaction_no_retry(tx => {
-          _ = tx.execute_and_count("update study set revision = revision + 1")
-          wait(1s)
-        }),
-        () => {
-          wait(500ms)
-          refusal = freeze_set(lead)
-          expect refusal.status() == 409 and refusal.text_at("code") == "data_changed"
-        },
-      )
-    }
-
+    expect is_conflict(during_transaction([new_revision()], () => freeze_set(lead)), "data_changed")
     expect lead.get("/sets/1").body == drafted.body
   })
 }

@@ -250,7 +250,7 @@ test "a list keeps the rules, shares out its control words, and is short only if
   check_list(sample, wanted, seed)
 }
 
-test "so does a list that has room for several control words" (seed: u32) {
+test "a list with room for several control words keeps the rules, and shares them out" (seed: u32) {
   var rng = random.new(seed)
   for _ in 0..5 {
     check_list(roomy_sample(edit rng), [3, rng.between(1, 3), rng.below(2), 0], seed)

@@ -83,7 +83,9 @@ test "each pair is added in its turn" (sample: Sample, wanted: [Few; 4], seed: u
   for order in Order.all { check_turns(sample, wanted, order, seed) }
 }
 
-test "so it is in a list whose control words have to be shared out" (seed: u32) {
+test "each pair is added in its turn in a list whose control words have to be shared out" (
+  seed: u32,
+) {
   var rng = random.new(seed)
   for _ in 0..5 {
     sample = roomy_sample(edit rng)
@@ -131,7 +133,7 @@ test "primes that join a list late get their share of its control words" {
   expect shares(themed_list(themed_norms(), 20, u32(each(0..20)))) == List.filled(20, 1)
 }
 
-test "so they do if there are more control words than primes" {
+test "primes that join a list late get their share of more control words than there are primes" {
   trials = themed_list(themed_norms(), 50, u32(each(0..20)))
   expect shares(trials) == List.filled(10, 2) + List.filled(10, 3)
 }
