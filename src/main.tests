@@ -1,54 +1,52 @@
-// These tests run the real server beside an empty database, on a simulated network and clock.
+// A scene runs the real server beside an empty database, on a simulated network and clock. This
+// starts it for the scenes in src/scenes.
 import codec
 import json
 import keys { FakeKeys }
 import random { Rng }
 import sha256
-import sim
 import sql
 import tasks
 import server/db { Schema }
-import server/scenarios {
-  Reply, TestClient, anonymous, as_user, becomes_true, checkpoint, day, kill, start, wait,
-}
+import server/scenarios { Reply, TestClient, anonymous, checkpoint, kill, start, wait }
 import server/test_db
-import ./design { Item }
 import ./model { Model, Pair, word_named }
-import ./plan { Count, Indirect, Plan, Shortfall }
+import ./scenes/interference {
+  during_transaction, hold_open, lock_counts, new_revision, patiently, race, race_freezes, run_sql,
+}
+import ./scenes/replies {
+  ShownTrial, is_conflict, items_in, lists_in, pairs_in, shortfalls_in, shown_trials,
+}
+import ./scenes/requests {
+  add_account, add_data, admin, draft, draft_set, freeze, freeze_set, one_item, one_of_each,
+  plan_of, put_words, strike, upload, with_token,
+}
+import ./scenes/setups {
+  add_chains, add_sample_data, family_rows, family_words, four_words, new_study, sample_counts,
+  sample_words, with_draft, with_exact_study, with_set, with_study,
+}
 import ./study_model {
   Answer, StudyModel, answer_rows, have_same_rows, saved_somehow, random_answers, random_words,
   word_rows,
 }
 
 with scenarios
+with Keys, KeyChecks = server_keys()
 
-const admin_token: Str = "the admin's token for tests"
+pub const admin_token: Str = "the admin's token for tests"
 
 // The test database accepts any client, so its password is empty.
-with Keys, KeyChecks =
-  FakeKeys.with_keys([("DATABASE_URL", "".bytes), ("ADMIN_TOKEN", admin_token.bytes)])
+fn server_keys(admin: Str = admin_token) -> FakeKeys {
+  FakeKeys.with_keys([("DATABASE_URL", "".bytes), ("ADMIN_TOKEN", admin.bytes)])
+}
 
-fn with_server(scene: fn()) { test_db.run(main, database.Migrations.steps, scene) }
+pub fn with_server(scene: fn()) { test_db.run(main, database.Migrations.steps, scene) }
 
 // Starts the server on a database that the first version made, with its ten migrations, and that
 // has these rows.
 fn with_upgrade(inserts: [Sql], scene: fn()) {
   test_db.run(main, database.Migrations.steps[..10], inserts: inserts, scene)
 }
-
-fn with_token(name: Str, token: Str) -> TestClient {
-  as_user(name).with_header("authorization", "Bearer {token}")
-}
-
-fn admin() -> TestClient { with_token("admin", admin_token) }
-
-fn add_account(name: Str, role: Role) -> TestClient {
-  body = json.object().text("name", name).text("role", role.name).finish()
-  id = admin().post("/accounts", body).int_at("id")
-  with_token(name, admin().post("/accounts/{id}/token", "").text_at("token"))
-}
-
-const new_study: Str = `{"name":"Leeuw en strepen","criteria":{"depth":2,"min_count":3,"length_tolerance":0,"frequency_tolerance_percent":10}}`
 
 test "only admins hand out tokens, and a new token ends the last one" {
   with_server(() => {
@@ -96,8 +94,7 @@ test "no account ever has two tokens that work" {
 }
 
 test "the server won't start with an admin token that could be guessed"
-    with Keys, KeyChecks =
-      FakeKeys.with_keys([("DATABASE_URL", "".bytes), ("ADMIN_TOKEN", "fifteen letters".bytes)]) {
+    with Keys, KeyChecks = server_keys(admin: "fifteen letters") {
   test_db.run(main, database.Migrations.steps, autostart: false, () => {
     since = checkpoint()
     start([])
@@ -135,29 +132,6 @@ test "criteria that are out of range are refused" {
 
 // ## Uploads
 
-// Runs a scene with study 1, its lead and an assistant.
-fn with_study(study: Str = new_study, scene: fn(TestClient, TestClient)) {
-  with_server(() => {
-    lead = add_account("lotte", :researcher)
-    expect lead.post("/studies", study).status() == 201
-    scene(lead, add_account("arie", :assistant))
-  })
-}
-
-// In this study, both tolerances are 0.
-fn with_exact_study(scene: fn(TestClient, TestClient)) {
-  with_study(new_study.replace(":10", ":0"), scene)
-}
-
-// Runs a statement behind the server's back, and returns how many rows it changed.
-fn run_sql(statement: sql.Statement) -> Int {
-  with db.Pool = db.new_pool(), db.Db = test_db.of_scene() { db.execute(statement) }
-}
-
-fn put_words(client: TestClient, rows: Str, study_id: Int = 1) -> Reply {
-  client.put("/studies/{study_id}/words", "word,frequency\n{rows.replace(" ", "\n")}", :text)
-}
-
 test "a word list replaces its study's last one, unless it has a bad row" {
   with_study((lead, assistant) => {
     expect put_words(assistant, "zon,1", study_id: 2).status() == 404
@@ -184,10 +158,6 @@ test "word lists that are sent at once are never mixed" {
     expect statuses == [200, 200]
     expect test_db.rows("select count(*) from word group by frequency") == [["2"]]
   })
-}
-
-fn upload(client: TestClient, rows: Str, study_id: Int = 1) -> Reply {
-  client.post("/studies/{study_id}/uploads", "cue,response,count\n{rows.replace(" ", "\n")}", :text)
 }
 
 fn stored_counts() -> Int { test_db.rows("select * from association").size }
@@ -236,6 +206,11 @@ test "a file that two people send at once counts once" {
   })
 }
 
+fn expect_repeat_of(upload_id: Int, reply: Reply) {
+  expect is_conflict(reply, "already_uploaded")
+  expect reply.text_at("error").ends_with("upload {upload_id}")
+}
+
 test "a file that's saved again is refused, but one that only overlaps adds up" {
   saved_again = "Count;Cue;Response;note\r\n1;Kat;hond;x\r\n2;zon;maan;y\r\n"
   with_study((lead, assistant) => {
@@ -266,11 +241,6 @@ test "two columns may have one name, unless the service reads it" {
     expect assistant.post(path, "cue,response,count,Count\nzon,maan,3,4", :text).status() == 400
     expect stored_counts() == 2 and lead.get("/studies/1").int_at("revision") == 3
   })
-}
-
-fn expect_repeat_of(upload_id: Int, reply: Reply) {
-  expect is_conflict(reply, "already_uploaded")
-  expect reply.text_at("error").ends_with("upload {upload_id}")
 }
 
 // There are so few possible rows that files often overlap, or have the same totals.
@@ -401,20 +371,6 @@ test "a study's counts may reach its own limits, and only one upload gets the la
 
 // ## Drafts
 
-const one_of_each: Str = `{"direct":1,"indirect":[{"distance":2,"count":1}],"unrelated":1}`
-
-const sample_words: Str = "zon,70 maan,40 leeuw,15 strepen,5 tafel,16 wolk,6"
-
-const sample_counts: Str =
-  "zon,maan,30 leeuw,tijger,20 tijger,strepen,9 tafel,stoel,50 wolk,regen,25"
-
-// This has just one pair of each kind. "tijger" isn't in the word list.
-fn add_sample_data(assistant: TestClient) { add_data(assistant, sample_words, sample_counts) }
-
-fn draft(client: TestClient, plan: Str = one_of_each) -> Reply {
-  client.post("/studies/1/lists", plan)
-}
-
 test "a list has a pair of each kind, and outlasts a restart" {
   with_study((lead, assistant) => {
     add_sample_data(assistant)
@@ -542,38 +498,6 @@ test "a plan that the study could never fill is refused" {
   })
 }
 
-// Each chain gives a direct pair or an indirect one, but not both. A spare pair is direct.
-fn add_chains(client: TestClient, chains: Size, spare_pairs: Size) {
-  var words = List<Text>(), rows = List<Text>()
-  for i in 1..=chains {
-    words.push("a{i},10 b{i},10 c{i},10")
-    rows.push("a{i},b{i},9 b{i},c{i},9")
-  }
-
-  for i in 1..=spare_pairs {
-    words.push("x{i},10 y{i},10")
-    rows.push("x{i},y{i},9")
-  }
-
-  add_data(client, words.join(" "), rows.join(" "))
-}
-
-fn plan_of(direct: Count, indirect: Count, unrelated: Count = 0, seed: u32 = 0) -> Text {
-  json.encode(Plan {
-    direct,
-    indirect: [Indirect { distance: 2, count: indirect }],
-    unrelated,
-    seed,
-  })
-}
-
-// Gives the number found of each kind of pair that the list is short of, as in "direct 2 of 4".
-fn shortfalls_in(list: Reply) -> Text {
-  json.decode<List<Shortfall>>(list.json_at("shortfalls"))
-    .map(each => "{each.condition} {each.found} of {each.wanted}")
-    .join(", ")
-}
-
 test "the distances share a shortfall in proportion to their counts" {
   with_study((_, assistant) => {
     add_chains(assistant, 4, spare_pairs: 0)
@@ -662,15 +586,6 @@ test "a seed gives the same list and paths, however the counts are ordered or sp
   })
 }
 
-fn pairs_in(list: Reply) -> Text {
-  List
-    .filled_by(
-      list.int_at("trials.size"),
-      i => "{list.text_at("trials.{i}.prime")}>{list.text_at("trials.{i}.target")}",
-    )
-    .join(" ")
-}
-
 // A researcher may cite a seed, so a change to the search or to the order of the rows mustn't alter
 // its list unnoticed.
 test "a seed gives the list that it always has, and another seed gives another" {
@@ -684,17 +599,6 @@ test "a seed gives the list that it always has, and another seed gives another" 
 }
 
 // ## Freezing
-
-// Runs a scene with list 1, a full draft from the sample data.
-fn with_draft(scene: fn(TestClient, TestClient)) {
-  with_study((lead, assistant) => {
-    add_sample_data(assistant)
-    expect draft(assistant).int_at("trials.size") == 3
-    scene(lead, assistant)
-  })
-}
-
-fn freeze(client: TestClient, id: Int = 1) -> Reply { client.post("/lists/{id}/freeze", "") }
 
 test "only the lead freezes a list, and receives each related pair's path" {
   with_draft((lead, assistant) => {
@@ -782,7 +686,6 @@ test "a new word list in which the control still matches allows a freeze" {
   })
 }
 
-const four_words: Str = "zon,10 maan,10 kat,10 hond,10"
 const with_control: Str = `{"direct":1,"unrelated":1}`
 
 test "an unrelated pair is only drafted or frozen while both its words are cues" {
@@ -885,30 +788,6 @@ test "the database itself refuses to change or delete a frozen list" {
   })
 }
 
-// A transaction that the database stalls for seconds is rolled back, with a 503 that asks for a
-// retry. A simulation may stall the retry too.
-fn patiently(send: fn() -> Reply) -> Reply {
-  for _ in 0..4 {
-    reply = send()
-    if reply.status() != 503 { return reply }
-  }
-
-  send()
-}
-
-// Freezes the list or set at `address` twice, while `spoil` changes the data of revision 2 so that
-// it breaks a rule. `spoil` has to get `status`.
-fn race_freezes(lead: TestClient, address: Str, spoil: concurrent fn() -> Reply, status: Int) {
-  replies = simulate(only: [:slow], () => tasks.map_index(3, i => {
-    patiently(() => if i == 0 { spoil() } else { lead.post("{address}/freeze", "") })
-  }))
-
-  saved = lead.get(address)
-  expect replies[0].status() == status and saved.int_at("revision") == 2
-  expect replies[1..].all(reply => reply.status() == 409 or reply.body == saved.body)
-  expect saved.contains("frozen_at") == replies[1..].any(reply => reply.status() == 200)
-}
-
 test "freezes that race with an upload agree, and never approve the data that it spoils" {
   set_time_limit(5m)
   with_draft((lead, assistant) => {
@@ -929,35 +808,6 @@ test "freezes that race with a withdrawal never approve a path that it takes awa
     race_freezes(lead, "/lists/1", () => assistant.delete("/studies/1/uploads/1"), 204)
   })
 }
-
-// Runs these statements in a transaction, which holds its locks for a while before it commits.
-fn hold_open(statements: [sql.Statement], duration: Duration) {
-  with db.Pool = db.new_pool(), db.Db = test_db.of_scene() {
-    db.transaction_no_retry(tx => {
-      for statement in statements { _ = tx.execute_and_count(statement) }
-      wait(duration)
-    })
-  }
-}
-
-// Sends a request after these statements have run, and half a second before they commit.
-fn during_transaction(statements: [sql.Statement], send: concurrent fn() -> Reply) -> Reply {
-  (_, reply) = tasks.all(
-    () => hold_open(statements, 1s),
-    () => {
-      wait(500ms)
-      send()
-    },
-  )
-
-  reply
-}
-
-// This stands for a large upload that's under way.
-fn new_revision() -> sql.Statement { "update study set revision = revision + 1" }
-
-// Until the commit, a request can read a study but not its counts.
-fn lock_counts() -> sql.Statement { "lock table association" }
 
 test "a freeze is refused if the data changes between its audit and its commit" {
   with_draft((lead, _) => {
@@ -1059,6 +909,12 @@ const strike_words: Str =
 const strike_rows: Str =
   "zon,maan,9 hond,kat,9 brood,boter,9 leeuw,tijger,9 tijger,strepen,9 pen,inkt,1 wolk,regen,1"
 
+fn primes_in(list: Reply) -> List<Text> { shown_trials(list).map(trial => trial.prime) }
+
+fn trials_but(list: Reply, primes: Str) -> List<ShownTrial> {
+  shown_trials(list).filter(trial => not primes.words().has(trial.prime))
+}
+
 // Runs a scene with list 1, which has zon>maan, hond>kat, brood>boter, leeuw>strepen and the
 // unrelated pen>wolk. The scene is also given that draft.
 fn with_five_pairs(scene: fn(TestClient, TestClient, Reply)) {
@@ -1068,20 +924,6 @@ fn with_five_pairs(scene: fn(TestClient, TestClient, Reply)) {
     expect primes_in(drafted).sorted() == ["brood", "hond", "leeuw", "pen", "zon"]
     scene(lead, assistant, drafted)
   })
-}
-
-fn strike(client: TestClient, word: Str, id: Int = 1) -> Reply {
-  client.post("/lists/{id}/strike", json.object().text("word", word).finish())
-}
-
-fn primes_in(list: Reply) -> List<Text> { shown_trials(list).map(trial => trial.prime) }
-
-fn trials_but(list: Reply, primes: Str) -> List<ShownTrial> {
-  shown_trials(list).filter(trial => not primes.words().has(trial.prime))
-}
-
-fn is_conflict(reply: Reply, code: Str) -> Bool {
-  reply.status() == 409 and reply.text_at("code") == code
 }
 
 test "a strike leaves the other trials as they were, and each is frozen with its own path" {
@@ -1240,11 +1082,6 @@ test "a word that an earlier version spelled differently can be struck" {
 
 // ## Strikes in races
 
-// Sends two requests at the same time, in many orders.
-fn race(one: concurrent fn() -> Reply, other: concurrent fn() -> Reply) -> (Reply, Reply) {
-  simulate(only: [:slow], () => tasks.all(() => patiently(one), () => patiently(other)))
-}
-
 test "a pair that's struck twice at once takes no other with it" {
   set_time_limit(5m)
   with_five_pairs((lead, assistant, drafted) => {
@@ -1325,21 +1162,8 @@ test "many slow strikes don't keep others from the database, and all succeed" {
 // ## The server beside a plain model
 
 type Action = add_counts | withdraw | replace_words | draft | strike | freeze
+
 type Actions = List<Action> where it.size <= 10
-
-// A trial as a client reads it.
-data ShownTrial is json.Json {
-  prime: Text,
-  target: Text,
-  condition: Text,
-  distance: Int = 0,
-  matched_to: Text?,
-  path: List<Text> = [],
-}
-
-fn shown_trials(list: Reply) -> List<ShownTrial> {
-  json.decode<List<ShownTrial>>(list.json_at("trials"))
-}
 
 fn shown_pairs(list: Reply) -> List<Pair> {
   shown_trials(list).map(trial => Pair {
@@ -1470,37 +1294,6 @@ test "drafts, audits, strikes and freezes agree with a plain model as the data c
 
 // ## Drafting sets
 
-// Family i makes one item: the target ti, with the primes di and ni, and the control word ui.
-fn family_words(families: Size) -> Text {
-  List.filled_by(families, i => "t#,#0 d#,#0 n#,#0 u#,#0".replace("#", "{i + 1}")).join(" ")
-}
-
-fn family_rows(families: Size) -> Text {
-  rows = "d#,t#,9 n#,m#,9 m#,t#,9 t#,x#,1 u#,y#,1"
-  List.filled_by(families, i => rows.replace("#", "{i + 1}")).join(" ")
-}
-
-fn add_data(client: TestClient, words: Str, rows: Str) {
-  expect put_words(client, words).status() == 200 and upload(client, rows).status() == 201
-}
-
-// `fields` are those of the plan, but for its seed.
-fn draft_set(client: TestClient, fields: Str, seed: Int = 0, study_id: Int = 1) -> Reply {
-  client.post("/studies/{study_id}/sets", "\{{fields},\"seed\":{seed}}")
-}
-
-// Gives each item's words in one text, from its target to its control word.
-fn items_in(set: Reply) -> List<Text> {
-  json.decode<List<Item>>(set.json_at("items")).map(item => "{item.target} {item.primes.join(" ")}")
-}
-
-fn lists_in(set: Reply) -> List<List<ShownTrial>> {
-  List.filled_by(set.int_at("lists.size"), j => {
-    expect set.int_at("lists.{j}.number") == j + 1
-    json.decode<List<ShownTrial>>(set.json_at("lists.{j}.trials"))
-  })
-}
-
 test "a set rotates each target through its conditions, and outlasts a restart" {
   with_exact_study((lead, assistant) => {
     add_data(assistant, family_words(6), family_rows(6))
@@ -1607,8 +1400,6 @@ test "a set's plan is refused if it's out of range, and a set may be empty" {
   })
 }
 
-const one_item: Str = `"targets":1,"distances":[1,2]`
-
 test "a study pages through its own sets, and a retried draft is one of them" {
   with_exact_study((lead, assistant) => {
     expect draft_set(lead, one_item, study_id: 2).status() == 404
@@ -1651,17 +1442,6 @@ test "a seed gives the set that it always has, however the counts are ordered or
 
 // ## Auditing and freezing sets
 
-// Runs a scene with set 1, whose lists show d1, n1 and u1 before t1.
-fn with_set(scene: fn(TestClient, TestClient)) {
-  with_exact_study((lead, assistant) => {
-    add_data(assistant, family_words(1), family_rows(1))
-    lists = lists_in(draft_set(assistant, one_item))
-    expect lists.join([]).map(trial => "{trial.prime}>{trial.target}")
-      == ["d1>t1", "n1>t1", "u1>t1"]
-    scene(lead, assistant)
-  })
-}
-
 test "a set's problems are those of the current data, each with the list that shows it" {
   with_set((_, assistant) => {
     expect assistant.get("/sets/1/problems").body == `{"revision":2,"problems":[]}`
@@ -1682,8 +1462,6 @@ test "a set's problems are those of the current data, each with the list that sh
       == `[{"kind":"related_control","words":["t1","u1"],"list":3}]`
   })
 }
-
-fn freeze_set(client: TestClient, id: Int = 1) -> Reply { client.post("/sets/{id}/freeze", "") }
 
 test "only the lead freezes a set, full or short, and receives each related trial's path" {
   fields = each(`"targets":6,"distances":[2,1]`, `"targets":9,"distances":[1],"max_run":1`)
