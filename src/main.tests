@@ -1,14 +1,12 @@
 // A scene runs the real server beside an empty database, on a simulated network and clock. This
 // starts it for the scenes in src/scenes.
-import codec
 import json
 import keys { FakeKeys }
 import random { Rng }
-import sha256
 import sql
 import tasks
 import server/db { Schema }
-import server/scenarios { Reply, TestClient, anonymous, checkpoint, kill, start, wait }
+import server/scenarios { Reply, TestClient, checkpoint, kill, start, wait }
 import server/test_db
 import ./model { Model, Pair, word_named }
 import ./scenes/interference {
@@ -18,585 +16,17 @@ import ./scenes/replies {
   ShownTrial, is_conflict, items_in, lists_in, pairs_in, shortfalls_in, shown_trials,
 }
 import ./scenes/requests {
-  add_account, add_data, admin, draft, draft_set, freeze, freeze_set, one_item, one_of_each,
-  plan_of, put_words, strike, upload, with_token,
+  add_account, add_data, admin, draft, draft_set, freeze, freeze_set, one_item, plan_of, put_words,
+  strike, upload,
 }
 import ./scenes/setups {
-  add_chains, add_sample_data, family_rows, family_words, four_words, new_study, sample_counts,
-  sample_words, with_draft, with_exact_study, with_set, with_study,
+  add_chains, family_rows, family_words, four_words, new_study, sample_counts, sample_words,
+  with_draft, with_exact_study, with_set, with_study,
 }
-import ./study_model {
-  Answer, StudyModel, answer_rows, have_same_rows, saved_somehow, random_answers, random_words,
-  word_rows,
-}
+import ./study_model { StudyModel, answer_rows, random_answers, random_words, word_rows }
 
 with scenarios
 with Keys, KeyChecks = server_keys()
-
-pub const admin_token: Str = "the admin's token for tests"
-
-// The test database accepts any client, so its password is empty.
-fn server_keys(admin: Str = admin_token) -> FakeKeys {
-  FakeKeys.with_keys([("DATABASE_URL", "".bytes), ("ADMIN_TOKEN", admin.bytes)])
-}
-
-pub fn with_server(scene: fn()) { test_db.run(main, database.Migrations.steps, scene) }
-
-// Starts the server on a database that the first version made, with its ten migrations, and that
-// has these rows.
-fn with_upgrade(inserts: [Sql], scene: fn()) {
-  test_db.run(main, database.Migrations.steps[..10], inserts: inserts, scene)
-}
-
-test "only admins hand out tokens, and a new token ends the last one" {
-  with_server(() => {
-    lead = add_account("lotte", :researcher)
-    expect lead.get("/studies").status() == 200 and anonymous().get("/studies").status() == 401
-    expect lead.post("/accounts", `{"name":"lotte","role":"admin"}`).status() == 403
-    expect lead.post("/accounts/2/token", "").status() == 403
-    expect admin().post("/accounts/2/token", "").status() == 201
-    expect lead.get("/studies").status() == 401
-  })
-}
-
-test "the token in ADMIN_TOKEN isn't reported as replaced, since it goes on working" {
-  with_server(() => {
-    expect admin().post("/accounts/1/token", "").status() == 409
-    expect admin().get("/studies").status() == 200
-  })
-}
-
-test "an upgrade ends any token that was stored for the first admin" {
-  with_upgrade(
-    [
-      "update account set token_hash = 'a'",
-      "insert into account (name, role, token_hash) values ('ada', 'admin', 'b')",
-    ],
-    () => {
-      expect test_db.rows("select name from account where token_hash is not null") == [["ada"]]
-    },
-  )
-}
-
-test "no account ever has two tokens that work" {
-  id = each(1..=4)
-  with_server(() => {
-    clients = [admin()] + Role.all.map(role => add_account("an {role.name}", role))
-    var holders: List<TestClient> = [clients[id - 1]]
-    for _ in 0..2 {
-      reply = admin().post("/accounts/{id}/token", "")
-      if reply.status() == 201 { holders.push(with_token("holder", reply.text_at("token"))) }
-      for i, holder in holders {
-        expect holder.get("/studies").status() == if i == holders.size - 1 { 200 } else { 401 }
-      }
-    }
-  })
-}
-
-test "the server won't start with an admin token that could be guessed"
-    with Keys, KeyChecks = server_keys(admin: "fifteen letters") {
-  test_db.run(main, database.Migrations.steps, autostart: false, () => {
-    since = checkpoint()
-    start([])
-    expect since.exit_codes() == [2] and since.was_logged("ADMIN_TOKEN")
-  })
-}
-
-test "a researcher starts a study and leads it, and an assistant can only read it" {
-  with_server(() => {
-    (lead, assistant) = (add_account("lotte", :researcher), add_account("arie", :assistant))
-    expect assistant.post("/studies", new_study).status() == 403
-    expect lead.post("/studies", new_study).status() == 201
-
-    study = assistant.get("/studies/1")
-    expect study.int_at("lead_id") == 2 and study.int_at("criteria.depth") == 2
-    expect assistant.get("/studies").int_at("items.size") == 1
-    expect assistant.get("/studies/2").status() == 404
-  })
-}
-
-test "criteria that are out of range are refused" {
-  with_server(() => {
-    lead = add_account("lotte", :researcher)
-    for (good, bad) in [
-      (":2,", ":0,"),
-      (":2,", ":21,"),
-      (":3,", ":0,"),
-      (":0,", ":-1,"),
-      (":10", ":-1"),
-    ] {
-      expect lead.post("/studies", new_study.replace(good, bad)).status() == 400
-    }
-  })
-}
-
-// ## Uploads
-
-test "a word list replaces its study's last one, unless it has a bad row" {
-  with_study((lead, assistant) => {
-    expect put_words(assistant, "zon,1", study_id: 2).status() == 404
-    expect lead.post("/studies", new_study).status() == 201
-    expect put_words(assistant, "zon,1", study_id: 2).status() == 200
-
-    expect put_words(assistant, "kat,1 hond,2").int_at("row_count") == 2
-    expect put_words(assistant, "Leeuw,3").int_at("row_count") == 1
-    expect put_words(assistant, "tafel,1 stoel,veel").status() == 400
-
-    expect test_db.rows("select study_id, word from word order by 1")
-      == [["1", "leeuw"], ["2", "zon"]]
-    expect lead.get("/studies/1").int_at("revision") == 2
-  })
-}
-
-test "word lists that are sent at once are never mixed" {
-  set_time_limit(5m)
-  with_study((_, assistant) => {
-    statuses = simulate(only: [:slow], () => tasks.map_index(2, i => {
-      patiently(() => put_words(assistant, "kat{i},{i} hond{i},{i}")).status()
-    }))
-
-    expect statuses == [200, 200]
-    expect test_db.rows("select count(*) from word group by frequency") == [["2"]]
-  })
-}
-
-fn stored_counts() -> Int { test_db.rows("select * from association").size }
-
-test "an upload is listed until it's withdrawn, and may then be sent again" {
-  with_study((lead, assistant) => {
-    id = upload(assistant, "kat,hond,5 kat,muis,2").int_at("id")
-    listed = lead.get("/studies/1/uploads")
-    expect listed.int_at("items.0.uploaded_by") == 3 and listed.int_at("items.0.row_count") == 2
-
-    expect lead.get("/studies/2/uploads").status() == 404
-    expect lead.post("/studies", new_study).status() == 201
-    expect lead.get("/studies/2/uploads").int_at("items.size") == 0
-    expect assistant.delete("/studies/2/uploads/{id}").status() == 404
-
-    expect assistant.delete("/studies/1/uploads/{id}").status() == 204 and stored_counts() == 0
-    expect upload(assistant, "kat,hond,5 kat,muis,2").status() == 201
-  })
-}
-
-test "a file with a bad row saves nothing" {
-  with_study((_, assistant) => {
-    reply = upload(assistant, "kat,hond,5 kat,muis,-2")
-    expect reply.status() == 400 and reply.contains("line 3") and stored_counts() == 0
-  })
-}
-
-test "a missing response doesn't join a chain as the word na" {
-  plan = `{"indirect":[{"distance":2,"count":1}]}`
-  with_study((_, assistant) => {
-    expect put_words(assistant, "zon,10 later,10").status() == 200
-    refusal = upload(assistant, "zon,NA,9 na,later,9")
-    expect refusal.status() == 400 and refusal.contains("line 2") and stored_counts() == 0
-    expect put_words(assistant, "NA,10").status() == 400
-
-    expect upload(assistant, "zon,Na,9 na,later,9").status() == 201
-    expect pairs_in(draft(assistant, plan)) == "zon>later"
-  })
-}
-
-test "a file that two people send at once counts once" {
-  with_study((lead, assistant) => {
-    senders = [lead, assistant]
-    statuses = tasks.map_index(2, i => upload(senders[i], "kat,hond,5").status())
-    expect statuses.sorted() == [201, 409] and stored_counts() == 1
-  })
-}
-
-fn expect_repeat_of(upload_id: Int, reply: Reply) {
-  expect is_conflict(reply, "already_uploaded")
-  expect reply.text_at("error").ends_with("upload {upload_id}")
-}
-
-test "a file that's saved again is refused, but one that only overlaps adds up" {
-  saved_again = "Count;Cue;Response;note\r\n1;Kat;hond;x\r\n2;zon;maan;y\r\n"
-  with_study((lead, assistant) => {
-    expect put_words(assistant, four_words).status() == 200
-    id = upload(assistant, "zon,maan,2 kat,hond,1").int_at("id")
-    expect_repeat_of(id, assistant.post("/studies/1/uploads", saved_again, :text))
-    expect lead.get("/studies/1").int_at("revision") == 2
-    expect pairs_in(draft(assistant, `{"direct":1}`)) == ""
-
-    expect upload(assistant, "zon,maan,2 kat,hond,2").status() == 201
-    expect upload(assistant, "zon,maan,2 kat,hond,1 kat,hond,1").status() == 201
-    expect lead.post("/studies", new_study).status() == 201
-    expect assistant.post("/studies/2/uploads", saved_again, :text).status() == 201
-  })
-}
-
-test "two columns may have one name, unless the service reads it" {
-  with_study((lead, assistant) => {
-    path = "/studies/1/uploads"
-    first = assistant.post(path, "cue,response,count,note,note\nzon,maan,1,x,y", :text)
-    expect first.status() == 201
-    expect_repeat_of(first.int_at("id"), upload(assistant, "zon,maan,1"))
-    expect assistant.post(path, "cue,response,count,Note,note\nzon,maan,2,x,y", :text).status()
-      == 201
-    words = "word,pos,frequency,pos\nzon,N,10,N"
-    expect assistant.put("/studies/1/words", words, :text).status() == 200
-
-    expect assistant.post(path, "cue,response,count,Count\nzon,maan,3,4", :text).status() == 400
-    expect stored_counts() == 2 and lead.get("/studies/1").int_at("revision") == 3
-  })
-}
-
-// There are so few possible rows that files often overlap, or have the same totals.
-test "a file is refused just when an upload has its rows, however it's written" (seed: u32) {
-  set_time_limit(5m)
-  with_study((lead, assistant) => {
-    var rng = random.new(seed), study = StudyModel {}
-    for _ in 0..20 {
-      answers = List.filled_by(rng.between(1, 2), _ => {
-        cue = rng.below(2)
-        Answer { cue, response: 1 - cue, count: rng.below(3) }
-      })
-
-      reply = assistant.post("/studies/1/uploads", saved_somehow(answers, edit rng), :text)
-      if study.uploads.keys().first_where(id => have_same_rows(study.uploads[id], answers))
-          is some(id) {
-        expect_repeat_of(id, reply)
-        if rng.chance(0.5) { continue }
-        expect assistant.delete("/studies/1/uploads/{id}").status() == 204
-        _ = study.uploads.swap_remove(id)
-      } else {
-        study.uploads[reply.int_at("id")] = answers
-      }
-
-      study.revision += 1
-    }
-
-    expect lead.get("/studies/1").int_at("revision") == study.revision
-    expect stored_counts() == study.uploads.values().sum(answers => answers.size)
-  })
-}
-
-test "the same rows count once when they're sent at the same time in different files" {
-  set_time_limit(5m)
-  files = ["kat,hond,5 zon,maan,1", "Zon,maan,1 kat,hond,5"]
-  with_study((lead, assistant) => {
-    senders = [lead, assistant]
-    replies = simulate(only: [:slow], () => tasks.map_index(2, i => {
-      patiently(() => upload(senders[i], files[i]))
-    })).sorted_by(reply => reply.status())
-
-    expect_repeat_of(replies[0].int_at("id"), replies[1])
-    expect stored_counts() == 2 and lead.get("/studies/1").int_at("revision") == 1
-  })
-}
-
-test "uploads from before an upgrade are known by their rows, and their duplicates stay" {
-  stored: [Sql; 3] = [
-    "insert into study values (1, 'old', 1, 2, 3, 0, 0, 30)",
-    """
-      insert into upload (study_id, digest, uploaded_by, row_count, byte_count)
-      select 1, int4send(n), 1, 3, 1 from generate_series(1, 30) as n
-      """,
-    // Uploads 29 and 30 have the same rows.
-    """
-      insert into association
-      select id, 'zeeën', 'e\u{2010}mail', 0 from upload, generate_series(1, 2)
-      union all select id, 'a\\b', 'zon', least(id, 29) from upload
-      """,
-  ]
-
-  with_upgrade(stored, () => {
-    expect stored_counts() == 90 and admin().get("/studies/1/uploads").int_at("items.size") == 30
-    for id in [1, 29, 30] {
-      rows = "Zeeën,e-mail,0 a\\b,zon,{min(id, 29)} zeeën,e-mail,0"
-      expect_repeat_of(id, upload(admin(), rows))
-      expect admin().delete("/studies/1/uploads/{id}").status() == 204
-    }
-
-    expect upload(admin(), "zeeën,e-mail,0 zeeën,e-mail,0 a\\b,zon,29").status() == 201
-  })
-}
-
-test "the database itself refuses a second upload of the same rows" {
-  with_study((_, assistant) => {
-    expect upload(assistant, "kat,hond,5").status() == 201
-    expect run_sql("""
-      insert into upload (study_id, rows_digest, uploaded_by, row_count, byte_count)
-      select study_id, rows_digest, uploaded_by, row_count, byte_count from upload
-      """) fails _
-  })
-}
-
-test "an upload counts once and in full, whatever fails before it's retried" {
-  set_time_limit(5m)
-  with_study((_, assistant) => {
-    sender = assistant.with_header("idempotency-key", "k")
-    _ = simulate(() => upload(sender, "kat,hond,5 kat,muis,2"))
-
-    // A request that lost its database can't free its key, so a retry gets 503 until that lapses.
-    wait(30s)
-    expect upload(sender, "kat,hond,5 kat,muis,2").status() == 201 and stored_counts() == 2
-  })
-}
-
-test "a word list is replaced in full, with a new revision, or not at all" {
-  set_time_limit(5m)
-  with_study((_, assistant) => {
-    expect put_words(assistant, "kat,1 hond,2").status() == 200
-    reply = simulate(() => put_words(assistant, "maan,3 zon,4"))
-
-    stored = test_db.rows("select word, revision from word, study order by word")
-    is_replaced = stored == [["maan", "2"], ["zon", "2"]]
-    is_untouched = stored == [["hond", "1"], ["kat", "1"]]
-    expect is_replaced or (is_untouched and reply.end is not :status(200))
-  })
-}
-
-test "a study's counts may reach its own limits, and only one upload gets the last room" {
-  is_by_rows = each(true, false)
-  with_study((lead, assistant) => {
-    expect upload(assistant, "kat,hond,5").status() == 201
-
-    // This stands for a large file, which leaves room for one more with one row and 29 bytes.
-    (rows, bytes) = if is_by_rows { (1_999_999, 29) } else { (1, 99_999_971) }
-    expect run_sql("update upload set row_count = {rows}, byte_count = {bytes}") == 1
-
-    replies = tasks.map_index(2, i => upload(assistant, "zon,maan,{i}"))
-    expect replies.map(reply => reply.status()).sorted() == [201, 409]
-    expect replies.any(reply => is_conflict(reply, "study_full"))
-    expect stored_counts() == 2 and lead.get("/studies/1").int_at("revision") == 2
-    expect lead.get("/studies/1/uploads").int_at("items.size") == 2
-
-    expect lead.post("/studies", new_study).status() == 201
-    expect upload(assistant, "kat,hond,5", study_id: 2).status() == 201
-  })
-}
-
-// ## Drafts
-
-test "a list has a pair of each kind, and outlasts a restart" {
-  with_study((lead, assistant) => {
-    add_sample_data(assistant)
-    list = draft(assistant)
-    expect list.status() == 201
-      and list.int_at("trials.size") == 3
-      and list.json_at("shortfalls") == "[]"
-    expect list.contains(`{"prime":"zon","target":"maan","condition":"direct","distance":1}`)
-    expect list.contains(`{"prime":"leeuw","target":"strepen","condition":"indirect","distance":2}`)
-    expect list.contains(
-      `{"prime":"tafel","target":"wolk","condition":"unrelated","matched_to":"leeuw"}`
-    )
-
-    kill()
-    start([])
-    expect lead.get("/lists/1").body == list.body
-    expect lead.get("/studies/1/lists").int_at("items.size") == 1
-    expect lead.get("/lists/2").status() == 404 and lead.get("/studies/2/lists").status() == 404
-  })
-}
-
-test "a frequency with an exponent is read as the number that it stands for" {
-  plan = `{"direct":1,"unrelated":1}`
-  criteria = `{"depth":2,"length_tolerance":2,"frequency_tolerance_percent":0}`
-  words = "word,frequency\nzon,ZON\npen,100000\nmaan,5\nwolk,7"
-  with_study(`{"name":"Zon","criteria":` + criteria + "}", (lead, _) => {
-    expect upload(lead, "zon,maan,9 pen,inkt,9 wolk,regen,9").status() == 201
-
-    files = ["1e+05", "1E5", "0.1e+06"].map(frequency => words.replace("ZON", frequency))
-    for file in files + [words.replace(",", ";").replace("ZON", "0,1e+06")] {
-      expect lead.put("/studies/1/words", file, :text).status() == 200
-      list = draft(lead, plan)
-      expect pairs_in(list).contains("zon>maan")
-      expect list.contains(
-        `{"prime":"pen","target":"wolk","condition":"unrelated","matched_to":"zon"}`
-      )
-    }
-
-    expect lead.put("/studies/1/words", words.replace("ZON", "1.2e+05"), :text).status() == 200
-    expect shortfalls_in(draft(lead, plan)) == "unrelated 0 of 1"
-
-    for (frequency, rule) in [
-      ("1e-05", "must be a number with at most 4 decimal places"),
-      ("1e+13", "must be 0 to 1000000000000"),
-      ("10000000000000", "must be 0 to 1000000000000"),
-    ] {
-      refusal = put_words(lead, "zon,{frequency}")
-      expect refusal.status() == 400 and refusal.text_at("field") == "frequency"
-      expect refusal.text_at("error") == "frequency: {rule}, on line 2"
-    }
-  })
-}
-
-test "a list that can't be filled reports its shortfall" {
-  with_study((_, assistant) => {
-    expect draft(assistant).int_at("shortfalls.size") == 3
-
-    add_sample_data(assistant)
-    list = draft(assistant, one_of_each.replace(`"count":1`, `"count":4`))
-    expect list.json_at("shortfalls")
-      == `[{"condition":"indirect","distance":2,"wanted":4,"found":1}]`
-  })
-}
-
-test "counts add up to a link across a study's own uploads and spellings" {
-  with_study((lead, assistant) => {
-    expect lead.post("/studies", new_study).status() == 201
-    expect upload(assistant, "zon,maan,50", study_id: 2).status() == 201
-    expect put_words(assistant, "zon,70 maan,40").status() == 200
-
-    expect upload(assistant, "zon,maan,1 Zon,MAAN,1").status() == 201
-    expect draft(assistant).int_at("trials.size") == 0
-    expect upload(assistant, "zon,maan,1").status() == 201
-    expect draft(assistant).int_at("trials.size") == 1
-  })
-}
-
-test "a path isn't broken by a word that's typed with another hyphen" {
-  with_study((_, assistant) => {
-    add_sample_data(assistant)
-    expect upload(assistant, "tafel,e-mail,9 e\u{2011}mail,wolk,9").status() == 201
-    expect draft(assistant).json_at("shortfalls")
-      == `[{"condition":"unrelated","wanted":1,"found":0}]`
-  })
-}
-
-test "an upgrade respells the hyphens and apostrophes that are stored, in a new revision" {
-  stored: [Sql; 4] = [
-    "insert into study values (1, 'odd', 1, 2, 1, 0, 0, 7), (2, 'plain', 1, 2, 1, 0, 0, 7)",
-    """
-      insert into word values (1, 'e\u{2010}mail', 1), (1, 'e-mail', 2), (1, 'zo\u{2bc}n', 3),
-        (1, 'zo\u{201b}n', 4), (2, 'zeeën', 5)
-      """,
-    "insert into upload values (1, 1, '', 1, now(), 1, 1)",
-    "insert into association values (1, 'e\u{2010}mail', 'zo\u{2bc}n', 1)",
-  ]
-
-  with_upgrade(stored, () => {
-    expect test_db.rows("select word, frequency::int from word order by 2")
-      == [["e-mail", "2"], ["zo'n", "3"], ["zeeën", "5"]]
-    expect test_db.rows("select revision from study order by id") == [["8"], ["7"]]
-    expect pairs_in(draft(admin())) == "e-mail>zo'n"
-  })
-}
-
-test "a list only shows words that are in both its study's word list and its counts" {
-  with_study((lead, assistant) => {
-    add_sample_data(assistant)
-    expect lead.post("/studies", new_study).status() == 201
-    expect put_words(assistant, "tafel,16", study_id: 2).status() == 200
-    expect upload(assistant, "zebra,paard,9", study_id: 2).status() == 201
-
-    expect put_words(assistant, "zon,70 maan,40 leeuw,15 strepen,5 zebra,15 wolk,6").status() == 200
-    expect draft(assistant).json_at("shortfalls")
-      == `[{"condition":"unrelated","wanted":1,"found":0}]`
-  })
-}
-
-test "a plan that the study could never fill is refused" {
-  with_study((_, assistant) => {
-    expect draft(assistant, `{}`).status() == 400
-    expect draft(assistant, `{"unrelated":5}`).status() == 400
-    expect draft(assistant, `{"direct":1001,"unrelated":1000}`).status() == 400
-    expect draft(assistant, `{"indirect":[{"distance":3,"count":1}]}`).status() == 400
-  })
-}
-
-test "the distances share a shortfall in proportion to their counts" {
-  with_study((_, assistant) => {
-    add_chains(assistant, 4, spare_pairs: 0)
-    for seed in u32(0)..5 {
-      expect shortfalls_in(draft(assistant, plan_of(4, 4, seed: seed)))
-        == "direct 2 of 4, indirect 2 of 4"
-      expect shortfalls_in(draft(assistant, plan_of(6, 2, seed: seed)))
-        == "direct 3 of 6, indirect 1 of 2"
-    }
-  })
-}
-
-test "a plan that's filled by placing the longest distance first keeps that list" {
-  with_study((_, assistant) => {
-    add_chains(assistant, 40, spare_pairs: 40)
-    full = draft(assistant, plan_of(40, 40))
-    expect shortfalls_in(full) == ""
-    expect codec.hex(sha256.sha256(pairs_in(full))[..8]) == "d1d641f9bdc71664"
-    expect shortfalls_in(draft(assistant, plan_of(40, 40, unrelated: 100))) == "unrelated 20 of 100"
-  })
-}
-
-// ## The same list from the same data
-
-data Total { cue: Int, response: Int, count: Int }
-
-const numbered_words = List.filled_by(40, word => "w{word},{10 + word % 3}")
-
-// Each cue has three responses, and their counts are on both sides of the study's `min_count`.
-fn random_totals(edit rng: Rng) -> List<Total> {
-  List.filled_by(120, i => Total { cue: i / 3, response: rng.below(45), count: rng.between(1, 3) })
-}
-
-fn Total.row(self) -> Text { "w{@cue},w{@response},{@count}" }
-
-fn larger_plan(seed: u32) -> Text {
-  `{"direct":3,"indirect":[{"distance":2,"count":2}],"unrelated":3,"seed":SEED}`.replace(
-    "SEED",
-    "{seed}",
-  )
-}
-
-fn add_in_order(client: TestClient, totals: [Total]) {
-  add_data(client, numbered_words.join(" "), totals.map(total => total.row()).join(" "))
-}
-
-// Splits each count over two rows, shuffles them into three files, and sends the word list last.
-fn add_scattered(client: TestClient, totals: [Total], study_id: Int, edit rng: Rng) {
-  var rows = List<Text>(), words = copy numbered_words
-  for total in totals {
-    share = rng.between(0, total.count)
-    rows.push(Total { ..total, count: share }.row())
-    rows.push(Total { ..total, count: total.count - share }.row().upper_ascii())
-  }
-
-  rng.shuffle(edit rows)
-  rng.shuffle(edit words)
-  mistake = upload(client, "w0,w1,9 w2,a,9 a,w3,9", study_id).int_at("id")
-  for file in rows.chunks(rng.between(80, 110)) {
-    expect upload(client, file.join(" "), study_id).status() == 201
-  }
-
-  expect client.delete("/studies/{study_id}/uploads/{mistake}").status() == 204
-  expect put_words(client, words.join(" "), study_id).status() == 200
-}
-
-test "a seed gives the same list and paths, however the counts are ordered or split" (seed: u32) {
-  set_time_limit(5m)
-  with_study((lead, assistant) => {
-    var rng = random.new(seed)
-    totals = random_totals(edit rng)
-    add_in_order(assistant, totals)
-    expect draft(assistant, larger_plan(seed)).int_at("trials.size") > 0
-    first = freeze(lead)
-
-    // Postgres groups a small table by sorting it, which would hide a missing `order by`.
-    kill()
-    start(["DATABASE_URL={test_db.url}&options=-c%20enable_sort%3Doff"])
-    expect lead.post("/studies", new_study).status() == 201
-    add_scattered(assistant, totals, 2, edit rng)
-    expect lead.post("/studies/2/lists", larger_plan(seed)).status() == 201
-    second = freeze(lead, 2)
-
-    expect second.json_at("trials") == first.json_at("trials")
-    expect second.json_at("shortfalls") == first.json_at("shortfalls")
-  })
-}
-
-// A researcher may cite a seed, so a change to the search or to the order of the rows mustn't alter
-// its list unnoticed.
-test "a seed gives the list that it always has, and another seed gives another" {
-  with_study((_, assistant) => {
-    var rng = random.new(1)
-    add_in_order(assistant, random_totals(edit rng))
-    pairs = pairs_in(draft(assistant, larger_plan(7)))
-    expect pairs == "w26>w0 w22>w24 w13>w17 w16>w33 w35>w1 w30>w3 w29>w18 w20>w31"
-    expect pairs_in(draft(assistant, larger_plan(8))) != pairs
-  })
-}
 
 // ## Freezing
 
@@ -834,70 +264,6 @@ test "a draft that's altered between its audit and its commit isn't frozen" {
   with_draft((lead, _) => {
     expect is_conflict(during_transaction([new_word], () => freeze(lead)), "list_changed")
     expect not lead.get("/lists/1").contains("frozen_at")
-  })
-}
-
-// Has one account send twenty requests that are slow to load the counts, while `bystander` runs.
-fn during_a_flood(send: concurrent fn(Int) -> Reply, status: Int, bystander: concurrent fn()) {
-  _ = tasks.all(
-    () => hold_open([lock_counts()], 2s),
-    () => {
-      wait(100ms)
-      expect tasks.map_index(20, i => send(i).status()) == List.filled(20, status)
-    },
-    () => {
-      wait(500ms)
-      began = Clock.monotonic()
-      bystander()
-      expect Clock.monotonic() - began < 500ms
-    },
-  )
-}
-
-type LongWork = audit | draft | freeze
-
-fn LongWork.send(self, client: TestClient) -> Reply {
-  match self {
-    :audit => client.get("/lists/1/problems")
-    :draft => draft(client)
-    :freeze => freeze(client)
-  }
-}
-
-test "many slow audits, drafts or freezes don't keep others from the database" {
-  work = each(LongWork.all)
-  with_draft((lead, assistant) => {
-    during_a_flood(_ => work.send(lead), if work is :draft { 201 } else { 200 }, () => {
-      expect assistant.get("/lists/1").status() == 200
-
-      // This needs a turn too, but not the counts.
-      expect assistant.get("/lists/99/problems").status() == 404
-    })
-  })
-}
-
-test "a stranger can reach nothing of a study" {
-  with_draft((_, _) => {
-    stranger = with_token("stranger", "a token that was never issued")
-    for path in [
-      "/studies/1", "/studies/1/uploads", "/studies/1/lists", "/lists/1", "/lists/1/problems",
-      "/studies/1/sets", "/sets/1", "/sets/1/problems",
-    ] {
-      expect stranger.get(path).status() == 401
-    }
-
-    writes = [
-      stranger.post("/studies", new_study),
-      put_words(stranger, "kat,1"),
-      upload(stranger, "kat,hond,5"),
-      stranger.delete("/studies/1/uploads/1"),
-      draft(stranger),
-      strike(stranger, "zon"),
-      freeze(stranger),
-      draft_set(stranger, one_item),
-      freeze_set(stranger),
-    ]
-    expect writes.all(reply => reply.status() == 401)
   })
 }
 
@@ -1143,19 +509,6 @@ test "a strike is done once, whatever fails before it's retried" {
     retry = strike(sender, "kat")
     expect shown_trials(retry) == trials_but(drafted, "hond")
     expect lead.get("/lists/1").body == retry.body
-  })
-}
-
-test "many slow strikes don't keep others from the database, and all succeed" {
-  with_exact_study((lead, assistant) => {
-    add_chains(assistant, 0, spare_pairs: 21)
-    expect draft(assistant, `{"direct":21}`).status() == 201
-    during_a_flood(i => strike(lead, "x{i + 1}"), 200, () => {
-      expect statements_waiting() == 3 and assistant.get("/lists/1").status() == 200
-      expect is_conflict(strike(assistant, "fiets"), "word_not_in_list")
-    })
-
-    expect pairs_in(lead.get("/lists/1")) == "x21>y21"
   })
 }
 
@@ -1418,28 +771,6 @@ test "a study pages through its own sets, and a retried draft is one of them" {
   })
 }
 
-// As for a list, a change to the search mustn't alter a seed's set unnoticed.
-test "a seed gives the set that it always has, however the counts are ordered or split" {
-  fields = `"targets":4,"distances":[1,2]`
-  with_study((lead, assistant) => {
-    var rng = random.new(1)
-    totals = random_totals(edit rng)
-    add_in_order(assistant, totals)
-    expect lead.post("/studies", new_study).status() == 201
-    add_scattered(assistant, totals, 2, edit rng)
-
-    (first, second) = (draft_set(lead, fields, 7), draft_set(lead, fields, 7, study_id: 2))
-    expect items_in(second) == items_in(first) and lists_in(second) == lists_in(first)
-    expect lists_in(first).map(list => list.map(each => "{each.prime}>{each.target}").join(" "))
-      == [
-        "w13>w17 w36>w26 w18>w4 w7>w31",
-        "w0>w31 w12>w17 w16>w26 w23>w4",
-        "w5>w31 w37>w17 w35>w26 w25>w4",
-      ]
-    expect items_in(draft_set(lead, fields, 8)) != items_in(first)
-  })
-}
-
 // ## Auditing and freezing sets
 
 test "a set's problems are those of the current data, each with the list that shows it" {
@@ -1536,13 +867,52 @@ test "a set isn't frozen if the data changes between its audit and its commit" {
   })
 }
 
-fn LongWork.send_for_set(self, client: TestClient) -> Reply {
-  match self {
-    :audit => client.get("/sets/1/problems")
-    :draft => draft_set(client, one_item)
-    :freeze => freeze_set(client)
-  }
+// ## top
+
+pub const admin_token: Str = "the admin's token for tests"
+
+// The test database accepts any client, so its password is empty.
+pub fn server_keys(admin: Str = admin_token) -> FakeKeys {
+  FakeKeys.with_keys([("DATABASE_URL", "".bytes), ("ADMIN_TOKEN", admin.bytes)])
 }
+
+pub fn with_server(scene: fn()) { test_db.run(main, database.Migrations.steps, scene) }
+
+// Starts the server on a database that the first version made, with its ten migrations, and that
+// has these rows.
+pub fn with_upgrade(inserts: [Sql], scene: fn()) {
+  test_db.run(main, database.Migrations.steps[..10], inserts: inserts, scene)
+}
+
+test "the server won't start with an admin token that could be guessed"
+    with Keys, KeyChecks = server_keys(admin: "fifteen letters") {
+  test_db.run(main, database.Migrations.steps, autostart: false, () => {
+    since = checkpoint()
+    start([])
+    expect since.exit_codes() == [2] and since.was_logged("ADMIN_TOKEN")
+  })
+}
+
+// ## Freezing
+
+// Has one account send twenty requests that are slow to load the counts, while `bystander` runs.
+fn during_a_flood(send: concurrent fn(Int) -> Reply, status: Int, bystander: concurrent fn()) {
+  _ = tasks.all(
+    () => hold_open([lock_counts()], 2s),
+    () => {
+      wait(100ms)
+      expect tasks.map_index(20, i => send(i).status()) == List.filled(20, status)
+    },
+    () => {
+      wait(500ms)
+      began = Clock.monotonic()
+      bystander()
+      expect Clock.monotonic() - began < 500ms
+    },
+  )
+}
+
+// ## Auditing and freezing sets
 
 fn statements_waiting() -> Int {
   with db.Pool = db.new_pool() {
@@ -1552,6 +922,59 @@ fn statements_waiting() -> Int {
       """).size
   }
 }
+
+// ## Freezing
+
+type LongWork = audit | draft | freeze
+
+fn LongWork.send(self, client: TestClient) -> Reply {
+  match self {
+    :audit => client.get("/lists/1/problems")
+    :draft => draft(client)
+    :freeze => freeze(client)
+  }
+}
+
+// ## Auditing and freezing sets
+
+fn LongWork.send_for_set(self, client: TestClient) -> Reply {
+  match self {
+    :audit => client.get("/sets/1/problems")
+    :draft => draft_set(client, one_item)
+    :freeze => freeze_set(client)
+  }
+}
+
+// ## Freezing
+
+test "many slow audits, drafts or freezes don't keep others from the database" {
+  work = each(LongWork.all)
+  with_draft((lead, assistant) => {
+    during_a_flood(_ => work.send(lead), if work is :draft { 201 } else { 200 }, () => {
+      expect assistant.get("/lists/1").status() == 200
+
+      // This needs a turn too, but not the counts.
+      expect assistant.get("/lists/99/problems").status() == 404
+    })
+  })
+}
+
+// ## Strikes in races
+
+test "many slow strikes don't keep others from the database, and all succeed" {
+  with_exact_study((lead, assistant) => {
+    add_chains(assistant, 0, spare_pairs: 21)
+    expect draft(assistant, `{"direct":21}`).status() == 201
+    during_a_flood(i => strike(lead, "x{i + 1}"), 200, () => {
+      expect statements_waiting() == 3 and assistant.get("/lists/1").status() == 200
+      expect is_conflict(strike(assistant, "fiets"), "word_not_in_list")
+    })
+
+    expect pairs_in(lead.get("/lists/1")) == "x21>y21"
+  })
+}
+
+// ## Auditing and freezing sets
 
 test "an account's slow work on sets and on lists shares its three turns" {
   work = each(LongWork.all)
