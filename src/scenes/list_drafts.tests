@@ -7,8 +7,8 @@ import server/scenarios { kill, start }
 import server/test_db
 import ../main { server_keys, with_upgrade }
 import ./replies { pairs_in, shortfalls_in }
-import ./requests { admin, draft, one_of_each, plan_of, put_words, upload }
-import ./setups { add_chains, add_sample_data, new_study, with_study }
+import ./requests { add_data, admin, draft, one_of_each, plan_of, put_words, upload }
+import ./setups { add_chains, add_sample_data, new_study, with_plain_study, with_study }
 
 with scenarios
 with Keys, keys.KeyChecks = server_keys()
@@ -140,6 +140,32 @@ test "a plan that the study could never fill is refused" {
   })
 }
 
+test "a distance over the depth is refused in a list or a set, once its study is found" {
+  (kind, plan) = each(
+    ("lists", `{"direct":1,"indirect":[{"distance":3,"count":0}]}`),
+    ("sets", `{"targets":1,"distances":[3]}`),
+  )
+
+  with_plain_study((_, assistant) => {
+    refusal = assistant.post("/studies/1/{kind}", plan)
+    expect refusal.status() == 400
+    expect refusal.text_at("error") == "a distance can't be over the study's depth, which is 2"
+    expect assistant.post("/studies/2/{kind}", plan).status() == 404
+  })
+}
+
+test "an apostrophe counts as a letter of a prime" {
+  with_plain_study((_, assistant) => {
+    words = "auto's,10 weg,20 kasten,10 wolk,30"
+    add_data(assistant, words, "auto's,weg,9 kasten,deur,1 wolk,regen,1")
+    list = draft(assistant, `{"direct":1,"unrelated":1}`)
+    expect list.contains(`{"prime":"auto's","target":"weg","condition":"direct","distance":1}`)
+    expect list.contains(
+      `{"prime":"kasten","target":"wolk","condition":"unrelated","matched_to":"auto's"}`
+    )
+  })
+}
+
 test "the distances share a shortfall in proportion to their counts" {
   with_study((_, assistant) => {
     add_chains(assistant, 4, spare_pairs: 0)
@@ -159,5 +185,23 @@ test "a plan that's filled by placing the longest distance first keeps that list
     expect shortfalls_in(full) == ""
     expect codec.hex(sha256.sha256(pairs_in(full))[..8]) == "d1d641f9bdc71664"
     expect shortfalls_in(draft(assistant, plan_of(40, 40, unrelated: 100))) == "unrelated 20 of 100"
+  })
+}
+
+test "a study's uploads and lists come in pages, oldest first" {
+  address = "/studies/1/{each("uploads", "lists")}?limit=2"
+  with_plain_study((lead, assistant) => {
+    for count in 1..=3 {
+      expect upload(assistant, "zon,maan,{count}").status() == 201
+      expect draft(assistant).status() == 201
+    }
+
+    first = lead.get(address)
+    expect first.int_at("items.size") == 2
+    expect first.int_at("items.0.id") == 1 and first.int_at("items.1.id") == 2
+
+    last = lead.get("{address}&after={first.text_at("next")}")
+    expect last.int_at("items.size") == 1 and last.int_at("items.0.id") == 3
+    expect not last.body.contains("next")
   })
 }

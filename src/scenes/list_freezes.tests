@@ -5,8 +5,10 @@ import server/scenarios
 import ../main { server_keys, with_upgrade }
 import ./interference { during_transaction, lock_counts, new_revision, race_freezes, run_sql }
 import ./replies { is_conflict, pairs_in }
-import ./requests { add_account, admin, draft, freeze, put_words, upload }
-import ./setups { four_words, sample_counts, sample_words, with_draft, with_study }
+import ./requests { add_account, add_data, admin, draft, freeze, plan_of, put_words, upload }
+import ./setups {
+  four_words, new_study, sample_counts, sample_words, with_draft, with_plain_study, with_study,
+}
 
 with scenarios
 with Keys, keys.KeyChecks = server_keys()
@@ -155,6 +157,23 @@ test "the paths are those of the data at the freeze" {
     counts = "zon,maan,3 leeuw,zebra,3 zebra,strepen,3 tafel,wolk,2 wolk,regen,1"
     expect upload(assistant, counts).status() == 201
     expect freeze(lead).contains(`["leeuw","zebra","strepen"]`)
+  })
+}
+
+test "of two shortest paths, the lead gets the first by spelling, whatever their counts" {
+  words = each("leeuw,10 strepen,10", "leeuw,10 strepen,10 zebra,10")
+  with_plain_study((lead, assistant) => {
+    add_data(assistant, words, "leeuw,zebra,50 zebra,strepen,50 leeuw,tijger,1 tijger,strepen,1")
+    expect draft(assistant, plan_of(0, 1)).status() == 201
+    expect freeze(lead).json_at("trials.0.path") == `["leeuw","tijger","strepen"]`
+  })
+}
+
+test "a path may pass through #N/A, and a count may have an exponent" {
+  with_study(new_study.replace(":10", ":0").replace(":3", ":10"), (lead, assistant) => {
+    add_data(assistant, "zon,10 kat,10", "zon,#N/A,1e+01 #N/A,kat,10")
+    expect draft(assistant, plan_of(0, 1)).status() == 201
+    expect freeze(lead).json_at("trials.0.path") == `["zon","#n/a","kat"]`
   })
 }
 

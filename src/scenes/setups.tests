@@ -22,6 +22,11 @@ pub fn with_exact_study(scene: fn(TestClient, TestClient)) {
   with_study(new_study.replace(":10", ":0"), scene)
 }
 
+// In this study, both tolerances are 0 too, and one person's response makes a link.
+pub fn with_plain_study(scene: fn(TestClient, TestClient)) {
+  with_study(new_study.replace(":10", ":0").replace(":3", ":1"), scene)
+}
+
 // ## Data for lists
 
 pub const sample_words: Str = "zon,70 maan,40 leeuw,15 strepen,5 tafel,16 wolk,6"

@@ -7,7 +7,7 @@ import ../main { server_keys, with_upgrade }
 import ./interference { during_transaction, lock_counts, new_revision, patiently, race }
 import ./replies { ShownTrial, is_conflict, pairs_in, shortfalls_in, shown_trials }
 import ./requests { add_data, admin, draft, freeze, plan_of, put_words, strike, upload }
-import ./setups { add_chains, with_exact_study }
+import ./setups { add_chains, with_exact_study, with_plain_study }
 
 with scenarios
 with Keys, keys.KeyChecks = server_keys()
@@ -135,6 +135,30 @@ test "the last pair may be struck, and nothing is drawn in its place" {
     again = draft(assistant, `{"direct":1}`)
     expect again.int_at("id") == 3 and pairs_in(again) == pairs_in(first)
     expect lead.get("/lists/1").body == struck.body and lead.get("/lists/2").body == twin.body
+  })
+}
+
+test "NA strikes the word na, and only the lead freezes the empty list that's left" {
+  with_plain_study((lead, assistant) => {
+    add_data(assistant, "na,10 later,10", "na,later,9")
+    expect pairs_in(draft(assistant, `{"direct":1}`)) == "na>later"
+    struck = strike(assistant, "NA")
+    expect struck.status() == 200 and struck.json_at("trials") == "[]"
+    expect freeze(lead).status() == 200 and freeze(assistant).status() == 403
+  })
+}
+
+test "uneven shares of control words aren't a problem for an audit, a strike or a freeze" {
+  others = "pen,10 mes,10 bus,10 wolk,40 stoel,50 tafel,60"
+  rows = "pen mes bus wolk stoel tafel".words().map(word => "{word},x{word},1").join(" ")
+  with_plain_study((lead, assistant) => {
+    words = "zon,10 maan,20 leeuw,99 tijger,30 {others}"
+    add_data(assistant, words, "zon,maan,9 leeuw,tijger,9 {rows}")
+    list = draft(assistant, `{"direct":2,"unrelated":3}`)
+    controls = shown_trials(list).filter_map(trial => "{trial.prime} {try trial.matched_to}")
+    expect shortfalls_in(list) == "" and controls.sorted() == ["bus zon", "mes zon", "pen zon"]
+    expect lead.get("/lists/1/problems").json_at("problems") == "[]"
+    expect strike(assistant, "pen").status() == 200 and freeze(lead).status() == 200
   })
 }
 
