@@ -100,9 +100,8 @@ fn check_quotes(cells: [Text], separator: csv.Separator, line: Int) {
 
 const max_columns = 1_000
 
-// A csv reader refuses any name that's in the header twice, unless it's empty. So this writes the
-// names that are read in lower case, and leaves the others empty. Blank lines keep each row on its
-// line.
+// A csv reader refuses any name that's in the header twice, unless it's empty. So this gives the
+// file a new header, with the names that are read in lower case, and the others empty.
 fn with_plain_header(text: Str, separator: csv.Separator, names_to_read: [Text]) -> Text {
   var header = csv.reader(text, separator)
   header.max_cells = max_columns
@@ -114,20 +113,29 @@ fn with_plain_header(text: Str, separator: csv.Separator, names_to_read: [Text])
     if names_to_read.has(name) { name } else { "" }
   })
 
-  line_breaks = header.row.sum(cell => cell.count("\n"))
-  var rest = text
-  for _ in 0..header.line + line_breaks { rest = rest.cut('\n').1 else "" }
+  // A refusal names its row's line, so no row may move. The old header may come after blank lines,
+  // and may take several lines if a quoted name has a line break. The new one takes just the first
+  // of those, and leaves the others blank, since a reader skips blank lines.
+  first_line = header.line
+  last_line = first_line + header.row.sum(cell => cell.count("\n"))
 
-  var tidied = "\n".repeat(header.line - 1)
-  csv.add_exact_row(edit tidied, names, separator)
-  tidied + "\n".repeat(line_breaks) + rest
+  var new_header = "\n".repeat(first_line - 1)
+  csv.add_exact_row(edit new_header, names, separator)
+  new_header + "\n".repeat(last_line - first_line) + after_line(text, last_line)
 }
 
-// `tidy` is given each row, its line and the file's decimal mark.
+// Returns what follows this line of the text, counting from 1.
+fn after_line(text: Str, line: Int) -> Str {
+  var rest = text
+  for _ in 0..line { rest = rest.cut('\n').1 else "" }
+  rest
+}
+
+// `convert` is given each row, its line and the file's decimal mark.
 fn read_rows<T: Csv + Owned, R: Owned>(
   file: [u8],
   max_rows: Int,
-  tidy: fn(T, Int, DecimalMark) -> R fails error.Error,
+  convert: fn(T, Int, DecimalMark) -> R fails error.Error,
 ) -> List<R> {
   text = file.utf8() else fail error.bad_request("the file must be UTF-8")
   separator = csv.guess_separator(text)
@@ -138,12 +146,12 @@ fn read_rows<T: Csv + Owned, R: Owned>(
 
   var rows = List<R>()
   {
-    tidied = with_plain_header(text, separator, csv.column_names<T>())
-    var reader = csv.named_reader(tidied, separator, max_cells: max_columns)
+    plain_text = with_plain_header(text, separator, csv.column_names<T>())
+    var reader = csv.named_reader(plain_text, separator, max_cells: max_columns)
     while reader.next() {
       if rows.size == max_rows { fail error.new(413, "the file has over {max_rows} rows") }
       check_quotes(reader.row, separator, reader.line)
-      rows.push(tidy(reader.decode<T>(options) catch e { fail e.error() }, reader.line, mark))
+      rows.push(convert(reader.decode<T>(options) catch e { fail e.error() }, reader.line, mark))
     }
   } catch csv.ParseError(e) {
     fail e.error()

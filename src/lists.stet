@@ -12,7 +12,7 @@ import ./audit
 import ./criteria { Criteria, Distance }
 import ./norms { Norms }
 import ./plan { Plan, Shortfall, max_trials }
-import ./search
+import ./list_search
 import ./studies { Paging }
 import ./study_data { StudyData }
 import ./trials { Condition, Trial }
@@ -80,7 +80,7 @@ fn check_plan(plan: Plan, criteria: Criteria) {
 fn build(plan: Plan, norms: Norms, criteria: Criteria) -> List<Trial> {
   claim audit.is_sound(result, norms, criteria)
 
-  trials = search.propose(plan, norms, criteria)
+  trials = list_search.propose(plan, norms, criteria)
   if not audit.problems(trials, norms, criteria).is_empty() {
     panic("the search proposed a list that breaks a rule")
   }

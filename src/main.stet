@@ -12,7 +12,7 @@ import server/slots
 import ./access { Role }
 import ./accounts
 import ./database
-import ./freezing
+import ./list_freezing
 import ./lists
 import ./set_freezing
 import ./sets
@@ -31,7 +31,7 @@ claim never uses Db.write except [
   uploads.withdraw_upload,
   lists.save_draft,
   striking.strike,
-  freezing.freeze,
+  list_freezing.freeze,
   sets.save_draft,
   set_freezing.freeze,
 ]
@@ -47,7 +47,7 @@ claim before study_data.load inside slots.run_when_free { true }
 
 // No route saves or freezes a list or a set that didn't come from its audit.
 claim before lists.save_draft(_, _, new) { lists.draft returned new }
-claim before freezing.freeze(_, _, outcome) { freezing.review returned outcome }
+claim before list_freezing.freeze(_, _, outcome) { list_freezing.review returned outcome }
 claim before sets.save_draft(_, _, new) { sets.draft returned new }
 claim before set_freezing.freeze(_, _, outcome) { set_freezing.review returned outcome }
 
@@ -60,7 +60,7 @@ fn add_routes(edit router: http.Router<Text>) {
   uploads.add_routes(edit router)
   lists.add_routes(edit router)
   striking.add_routes(edit router)
-  freezing.add_routes(edit router)
+  list_freezing.add_routes(edit router)
   sets.add_routes(edit router)
   set_freezing.add_routes(edit router)
   router.health("/healthz", () => true)

@@ -4,7 +4,7 @@ import ./audit
 import ./criteria { Criteria }
 import ./norms { Frequency, Norms }
 import ./plan { Indirect, Plan }
-import ./search
+import ./list_search
 import ./trials { Trial }
 
 pub const word_count = 12
@@ -160,7 +160,7 @@ pub fn Model.next_turn(self, list: [Pair], wanted: [Few; 4]) -> Few {
 
 // Whether the rest of the list's pairs could have been added in some order that gives each distance
 // its turn. If an unrelated pair may have been replaced since, the list doesn't show what happened
-// from there on, and search.tests watches the draft instead.
+// from there on, and list_search.tests watches the draft instead.
 fn Model.could_take_turns(self, list: [Pair], wanted: [Few; 4], placed: [Pair] = []) -> Bool {
   turn = @next_turn(placed, wanted)
   if turn == 0 and 2 <= found_at(list, 0) <= list.size - 2 { return true }
@@ -230,7 +230,7 @@ pub fn plan_for(wanted: [Few; 4], seed: u32) -> Plan {
 
 fn check_list(sample: Sample, wanted: [Few; 4], seed: u32) {
   plan = plan_for(wanted, seed)
-  trials = search.propose(plan, sample.norms(), sample.criteria())
+  trials = list_search.propose(plan, sample.norms(), sample.criteria())
   (model, list) = (Model(sample), trials.map(pair_of))
 
   expect model.allows(list)
@@ -262,7 +262,7 @@ test "a list has all of its related pairs, or else its distances took turns" (
   wanted: [Few; 4],
   seed: u32,
 ) {
-  list = search.propose(plan_for(wanted, seed), sample.norms(), sample.criteria()).map(pair_of)
+  list = list_search.propose(plan_for(wanted, seed), sample.norms(), sample.criteria()).map(pair_of)
   is_full = every distance in 1..=3 { found_at(list, distance) == wanted[distance] }
   expect is_full or Model(sample).could_take_turns(list, wanted)
 }
@@ -273,7 +273,7 @@ test "the audit agrees with the model when a pair is slipped into a list" (
   gap: Few,
 ) {
   (norms, criteria) = (sample.norms(), sample.criteria())
-  var list = search.propose(Plan { direct: 1, unrelated: 1 }, norms, criteria).map(pair_of)
+  var list = list_search.propose(Plan { direct: 1, unrelated: 1 }, norms, criteria).map(pair_of)
   list.insert(gap % (list.size + 1), extra)
 
   trials = list.map(pair => pair.trial())
@@ -287,7 +287,7 @@ test "a trial may be taken out just if that gives the list no new problem" (
   new_frequencies: [Few; word_count]?,
   wanted: [Few; 4],
 ) {
-  trials = search.propose(plan_for(wanted, 0), sample.norms(), sample.criteria())
+  trials = list_search.propose(plan_for(wanted, 0), sample.norms(), sample.criteria())
   frequencies = new_frequencies else sample.frequencies
   current = Sample { ..sample, links: sample.links + new_links[..each(0, 2)], frequencies }
   (norms, criteria, model) = (current.norms(), current.criteria(), Model(current))

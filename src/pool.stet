@@ -29,7 +29,7 @@ pub fn Pool.new(norms: Norms, criteria: Criteria) -> Pool {
 }
 
 // The cues that would match if they had the right length.
-pub fn Pool.near_in_frequency(self, ideal: Measures) -> [Candidate] {
+pub fn Pool.cues_near_in_frequency(self, ideal: Measures) -> [Candidate] {
   (start, end) = @frequency_range(ideal)
   @cues_by_frequency[start..end]
 }

@@ -7,7 +7,7 @@ import server/verbs { Verbs }
 import ./access
 import ./criteria { Criteria }
 import ./design { Design }
-import ./freezing { connecting_path, is_path_of }
+import ./list_freezing { connecting_path, is_path_of }
 import ./lists { Paths }
 import ./norms { Norms }
 import ./set_audit { SetProblem }

@@ -3,13 +3,13 @@
 // It stops when the plan is filled, or when every target has been tried for the next item.
 import bitset { BitSet }
 import random { Rng }
-import ./controls { Controls }
+import ./set_controls { Controls }
 import ./criteria { Criteria }
 import ./design { Design, Item, condition_of }
 import ./network { Network, Node, Scratch }
 import ./norms { Norms, is_match }
 import ./pool { Pool }
-import ./search { max_attempts, max_searches_before_retry }
+import ./list_search { max_attempts, max_searches_before_retry }
 import ./set_plan { SetPlan }
 
 pub fn propose(

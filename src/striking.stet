@@ -23,7 +23,7 @@ pub fn add_routes(edit router: http.Router<Text>) {
 type TypedWord = Text
   where spelling.normalize(it) is not none, "must be a word, as it could be written in a file"
 
-data Order is Json { word: TypedWord }
+data StrikeBody is Json { word: TypedWord }
 
 // A strike, with its study's data at one revision.
 data Prepared { id: Int, word: Text, revision: Int, norms: Frozen<Norms> }
@@ -35,9 +35,9 @@ fn prepare(
   take _key: http.CallKey,
   request: http.Request,
   id: Int,
-  order: Order,
+  body: StrikeBody,
 ) -> Prepared {
-  claim if succeeds { result.id == id and result.word == order.word }
+  claim if succeeds { result.id == id and result.word == body.word }
 
   // It reads this list's study, and returns that study's data with its revision.
   claim before lists.find(_, _, list_id) { list_id == id }
@@ -58,12 +58,12 @@ fn prepare(
   study_data.in_turn(() => {
     loaded = db.snapshot(tx => {
       list = lists.find(caller, edit tx, id)
-      _ = position_to_strike(list, order.word)  // These refusals needn't wait for the data.
+      _ = position_to_strike(list, body.word)  // These refusals needn't wait for the data.
       study_data.load(caller, edit tx, studies.find(caller, edit tx, list.study_id))
     })
 
     norms = request.compute(() => Frozen.of(loaded.norms()))
-    Prepared { id, word: order.word, revision: loaded.study.revision, norms }
+    Prepared { id, word: body.word, revision: loaded.study.revision, norms }
   })
 }
 
@@ -108,7 +108,7 @@ fn strike(caller: SignedIn<Text>, edit tx: Tx, prepared: Prepared) -> ListView {
   study.check_revision(revision)
 
   Contents { plan, trials } = list.contents.value
-  contents = Contents { plan, trials: without(trials, at, norms.value, study.criteria) }
+  contents = Contents { plan, trials: remove_or_refuse(trials, at, norms.value, study.criteria) }
   tx.must_change("""
     update {access.lists(caller)} set contents = {json.AsText(contents)} where id = {id}
     """)
@@ -154,7 +154,8 @@ fn find_word(trials: [Trial], word: Str) -> Size? {
     })
 }
 
-fn without(trials: [Trial], at: Size, norms: Norms, criteria: Criteria) -> List<Trial> {
+// Returns the other trials, or fails with 409 if they would have a new problem.
+fn remove_or_refuse(trials: [Trial], at: Size, norms: Norms, criteria: Criteria) -> List<Trial> {
   require at < trials.size
 
   if audit.obstacle_to_removal(trials, at, norms, criteria) is some(obstacle) {

@@ -13,8 +13,8 @@ pub data StudyModel {
   revision: Int = 0,
 }
 
-// The criteria are those of `new_study` in main.tests. Frequencies this small are only within 10%
-// of each other if they're equal.
+// The criteria are those of `new_study` in scenes/setups.tests. Frequencies this small are only
+// within 10% of each other if they're equal.
 pub fn StudyModel.rules(self) -> Model {
   answers = @uploads.values().join([])
 

@@ -282,7 +282,7 @@ fn Draft.unrelated_pair(edit self, prime: Node, target: Node, edit tried: BitSet
   (ideal_control, ideal_target) = (@pool.measures_of(prime), @pool.measures_of(target))
 
   // The scan below would have to read every word to learn that none matches.
-  has_free_match = @pool.near_in_frequency(ideal_control).any(each => {
+  has_free_match = @pool.cues_near_in_frequency(ideal_control).any(each => {
     is_match(each.measures, ideal_control, @pool.criteria) and @is_free[each.word]
   })
 
@@ -367,7 +367,7 @@ fn Draft.take_place_for(edit self, poor: Size, edit tried: BitSet) -> Bool {
 
   ideal_control = @pool.measures_of(@slots[poor].prime)
   ideal_target = @pool.measures_of(@slots[poor].target)
-  var matches = @pool.near_in_frequency(ideal_control)
+  var matches = @pool.cues_near_in_frequency(ideal_control)
     .filter(each => is_match(each.measures, ideal_control, @pool.criteria))
     .map(each => each.word)
     .filter(word => not tried.has(word))
