@@ -2,18 +2,14 @@
 // words in a seeded random order, and puts each pair into any gap whose neighbors allow it. It
 // stops when no missing pair fits into any gap, and no control word can be shared out better.
 import bitset { BitSet }
-import random { Rng }
+import ./attempts { Attempt, Outcome, best_of, max_attempts }
 import ./criteria { Criteria, Distance }
-import ./network { Network, Node, Scratch }
+import ./network { Node }
 import ./norms { Measures, Norms, is_match }
 import ./plan { Count, Plan, Quota }
 import ./pool { Candidate, Pool }
+import ./sequence { Sequence, Slot }
 import ./trials { Relation, Trial }
-
-// An unlucky early pair can block the rest, so a short list is started afresh while that's cheap.
-// The work is counted and not timed, so that a seed always gives the same list.
-pub const max_attempts = 50
-pub const max_searches_before_retry = 5_000
 
 // Longer chains go first, since each of their links could be taken for a shorter pair. But if
 // there aren't enough to go round, that may leave nothing for a shorter distance.
@@ -29,24 +25,21 @@ pub fn propose(plan: Plan, norms: Norms, criteria: Criteria) -> List<Trial> {
 }
 
 fn best_attempt(plan: Plan, pool: Pool, order: Order, edit dead_ends: DeadEnds) -> List<Trial> {
-  var best = List<Trial>(), searches = 0
-  for attempt in 0..max_attempts {
-    var draft = Draft.new(pool, random.stream(plan.seed, attempt), dead_ends)
+  best_of(max_attempts, pool, plan.seed, attempt => {
+    var draft = Draft.new(attempt, dead_ends)
     draft.fill(plan, order)
-
-    trials = draft.slots.map(slot => slot.trial)
-    if rank(plan, trials) > rank(plan, best) { best = trials }
-
     dead_ends = draft.dead_ends
-    searches += draft.searches
-    if best.size == plan.size() or searches > max_searches_before_retry { break }
-  }
 
-  best
+    // A list that has all of its related pairs is better than a longer one that doesn't.
+    trials = draft.list.slots.map(slot => slot.pair.trial)
+    Outcome {
+      found: trials,
+      rank: (has_all_related(plan, trials), trials.size),
+      is_full: trials.size == plan.size(),
+      searches: draft.attempt.searches,
+    }
+  })
 }
-
-// A list that has all of its related pairs is better than a longer one that doesn't.
-fn rank(plan: Plan, trials: [Trial]) -> (Bool, Int) { (has_all_related(plan, trials), trials.size) }
 
 fn has_all_related(plan: Plan, trials: [Trial]) -> Bool {
   plan.shortfalls(trials).all(each => each.condition is :unrelated)
@@ -57,35 +50,28 @@ fn has_all_related(plan: Plan, trials: [Trial]) -> Bool {
 type DeadEnds = List<BitSet>  // By distance.
 
 // A trial that's in the draft.
-type Slot {
+type Pair {
   trial: Trial,
   prime: Node,
   target: Node,
   number: Int,            // How many trials were added before it.
-  related: BitSet,        // The words that its neighbors may not have.
   controls: Int = 0,      // How many control words are matched to its prime.
   may_get_control: Bool,  // It's related, and this round hasn't run out of its matches.
 }
 
-// Gap n is just before `slots[n]`, and one more gap is at the end.
 type Draft {
-  pool: read Pool,
-  rng: Rng,
+  attempt: Attempt,
   candidates: List<Candidate>,  // Shuffled.
   cues: List<Candidate>,        // In the same order.
-  is_free: List<Bool>,          // By node: whether it can be shown, and isn't in a slot yet.
   dead_ends: DeadEnds,
-  scratch: Scratch = Scratch.new(),
-  slots: List<Slot> = [],
-  searches: Int = 0,
+  list: Sequence<Pair> = Sequence {},
 }
 
-fn Draft.new(pool: Pool, take rng: Rng, take dead_ends: DeadEnds) -> Draft {
-  is_free = pool.measures.map(measures => measures is not none)
-  var candidates = copy pool.candidates
-  rng.shuffle(edit candidates)
-  cues = candidates.filter(each => pool.cues.has(each.word))
-  Draft { pool, rng, candidates, cues, is_free, dead_ends }
+fn Draft.new(take attempt: Attempt, take dead_ends: DeadEnds) -> Draft {
+  var candidates = copy attempt.pool.candidates
+  attempt.rng.shuffle(edit candidates)
+  cues = candidates.filter(each => attempt.pool.cues.has(each.word))
+  Draft { attempt, candidates, cues, dead_ends }
 }
 
 // Sharing frees words and changes gaps, so a missing pair may fit afterward. This ends, since pairs
@@ -102,23 +88,23 @@ fn Draft.fill(edit self, plan: Plan, order: Order) {
 fn Draft.add_missing_pairs(edit self, plan: Plan, order: Order) {
   if order is :longest_first { @add_longest_first(plan) }
 
-  var queues = @queues(plan, stuck_at: if order is :longest_first { @slots.size } else { 0 })
+  var queues = @queues(plan, stuck_at: if order is :longest_first { @list.slots.size } else { 0 })
   while @take_turn(edit queues, order) {}
 
   loop {
-    size_before = @slots.size
+    size_before = @list.slots.size
     @start_round()
     var tried = BitSet.new()
     while @found_at(none) < plan.unrelated and @add_unrelated_pair(edit tried) {
       while @take_turn(edit queues, order) {}
     }
 
-    if @slots.size == size_before { return }
+    if @list.slots.size == size_before { return }
   }
 }
 
 fn Draft.found_at(self, distance: Distance?) -> Int {
-  @slots.count(slot => slot.trial.distance() == distance)
+  @list.slots.count(slot => slot.pair.trial.distance() == distance)
 }
 
 // ## Related pairs
@@ -127,17 +113,17 @@ fn Draft.found_at(self, distance: Distance?) -> Int {
 fn Draft.add_longest_first(edit self, plan: Plan) {
   quotas = plan.quotas().sorted_by(quota => -(quota.distance else 0))
   loop {
-    size_before = @slots.size
+    size_before = @list.slots.size
     for Quota { distance, count } in quotas { @add_related_pairs(distance else continue, count) }
 
-    if @slots.size == size_before { return }
+    if @list.slots.size == size_before { return }
   }
 }
 
 fn Draft.add_related_pairs(edit self, distance: Distance, count: Count) {
-  goal = @slots.size + count - @found_at(distance)
+  goal = @list.slots.size + count - @found_at(distance)
   for i in 0..@candidates.size {
-    if @slots.size == goal { return }
+    if @list.slots.size == goal { return }
     prime = @candidates[i].word
     if @is_available(prime) {
       _ = @add_related_pair(prime, @free_targets(prime, distance), distance)
@@ -147,23 +133,24 @@ fn Draft.add_related_pairs(edit self, distance: Distance, count: Count) {
 
 // The free words that are at this distance from the prime, with no shorter way back.
 fn Draft.free_targets(edit self, prime: Node, distance: Distance) -> List<Node> {
-  if not @pool.linked.has(prime) { return [] }
+  if not @attempt.pool.linked.has(prime) { return [] }
 
-  @searches += 1
+  @attempt.searches += 1
   if @dead_ends[distance].has(prime) { return [] }
 
-  rings = @pool.norms.network.rings(prime, distance, edit @scratch)
+  rings = @attempt.rings_ahead(prime, distance)
   for steps, ring in rings {
-    if not ring.any(word => @pool.can_show(word)) { @dead_ends[steps].add(prime) }
+    if not ring.any(word => @attempt.pool.can_show(word)) { @dead_ends[steps].add(prime) }
   }
 
-  if not rings[distance].any(word => @is_free[word]) { return [] }
+  if not rings[distance].any(word => @attempt.is_free(word)) { return [] }
 
-  behind = @pool.norms.backward.rings(prime, distance - 1, edit @scratch)
+  behind = @attempt.rings_behind(prime, distance - 1)
   closer_backward = BitSet.of(behind.join([]))
-  targets = rings[distance].filter(word => @pool.can_show(word) and not closer_backward.has(word))
+  targets =
+    rings[distance].filter(word => @attempt.pool.can_show(word) and not closer_backward.has(word))
   if targets.is_empty() { @dead_ends[distance].add(prime) }
-  targets.filter(word => @is_free[word])
+  targets.filter(word => @attempt.is_free(word))
 }
 
 // Returns false if none of the targets fits into a gap with the prime.
@@ -171,7 +158,7 @@ fn Draft.add_related_pair(edit self, prime: Node, targets: [Node], distance: Dis
   if targets.is_empty() { return false }
 
   gaps = @gaps_for(prime)
-  target = @rng.choice(targets.filter(word => @fits_any(word, gaps))) else return false
+  target = @attempt.rng.choice(targets.filter(word => @list.fits_any(word, gaps))) else return false
   @insert(prime, target, :related(distance))
   true
 }
@@ -194,7 +181,7 @@ type Queue {
 // A queue drops a prime that's taken, or whose targets are. So once words are freed, it takes a new
 // queue to find their pairs.
 fn Draft.queues(self, plan: Plan, stuck_at: Int) -> List<Queue> {
-  words = @candidates.map(each => each.word).filter(word => @pool.linked.has(word))
+  words = @candidates.map(each => each.word).filter(word => @attempt.pool.linked.has(word))
   plan.quotas().filter_map(quota => {
     distance = try quota.distance
     found = @found_at(distance)
@@ -223,15 +210,16 @@ fn Draft.take_turn(edit self, edit queues: List<Queue>, order: Order) -> Bool {
 
 fn Draft.add_next_pair(edit self, edit queue: Queue) -> Bool {
   gaps = @gaps_opened_since(queue.stuck_at)
-  if queue.blocked_targets.iter().any(word => @is_free[word] and @fits_any(word, gaps)) {
+  if queue.blocked_targets.iter()
+      .any(word => @attempt.is_free(word) and @list.fits_any(word, gaps)) {
     for prime in replace(edit queue.blocked_primes, []) { queue.primes.push_back(prime) }
     queue.blocked_targets.clear()
   }
 
   for _ in 0..queue.primes.size {
     prime = queue.primes.pop_front() else break
-    if not @is_free[prime] { continue }
-    if not @fits_any(prime, gaps) {
+    if not @attempt.is_free(prime) { continue }
+    if not @list.fits_any(prime, gaps) {
       queue.primes.push_back(prime)
       continue
     }
@@ -246,32 +234,35 @@ fn Draft.add_next_pair(edit self, edit queue: Queue) -> Bool {
     for target in targets { queue.blocked_targets.add(target) }
   }
 
-  queue.stuck_at = @slots.size
+  queue.stuck_at = @list.slots.size
   false
 }
 
 // ## Unrelated pairs
 
 fn Draft.start_round(edit self) {
-  for edit slot in @slots { slot.may_get_control = slot.trial.relation is :related(_) }
+  for edit slot in @list.slots {
+    slot.pair.may_get_control = slot.pair.trial.relation is :related(_)
+  }
 }
 
 // The related pairs take turns, so this is the one in the round that has the fewest control words.
 fn Draft.next_to_get_control(self) -> Size? {
-  at = try @slots.find_min_by(slot => (not slot.may_get_control, slot.controls))
-  if @slots[at].may_get_control { at } else { none }
+  at = try @list.slots.find_min_by(slot => (not slot.pair.may_get_control, slot.pair.controls))
+  if @list.slots[at].pair.may_get_control { at } else { none }
 }
 
 // Returns false if the round is over.
 fn Draft.add_unrelated_pair(edit self, edit tried: BitSet) -> Bool {
   while @next_to_get_control() is some(at) {
-    if @unrelated_pair(@slots[at].prime, @slots[at].target, edit tried) is some((control, target)) {
-      @slots[at].controls += 1
-      @insert(control, target, :unrelated(@slots[at].trial.prime))
+    if @unrelated_pair(@list.slots[at].pair.prime, @list.slots[at].pair.target, edit tried)
+        is some((control, target)) {
+      @list.slots[at].pair.controls += 1
+      @insert(control, target, :unrelated(@list.slots[at].pair.trial.prime))
       return true
     }
 
-    @slots[at].may_get_control = false
+    @list.slots[at].pair.may_get_control = false
   }
 
   false
@@ -279,23 +270,24 @@ fn Draft.add_unrelated_pair(edit self, edit tried: BitSet) -> Bool {
 
 // Finds a control word like `prime`, and a target for it.
 fn Draft.unrelated_pair(edit self, prime: Node, target: Node, edit tried: BitSet) -> (Node, Node)? {
-  (ideal_control, ideal_target) = (@pool.measures_of(prime), @pool.measures_of(target))
+  (ideal_control, ideal_target) =
+    (@attempt.pool.measures_of(prime), @attempt.pool.measures_of(target))
 
   // The scan below would have to read every word to learn that none matches.
-  has_free_match = @pool.cues_near_in_frequency(ideal_control).any(each => {
-    is_match(each.measures, ideal_control, @pool.criteria) and @is_free[each.word]
+  has_free_match = @attempt.pool.cues_near_in_frequency(ideal_control).any(each => {
+    is_match(each.measures, ideal_control, @attempt.pool.criteria) and @attempt.is_free(each.word)
   })
 
   if not has_free_match { return none }
 
   for i in 0..@cues.size {
-    if not is_match(@cues[i].measures, ideal_control, @pool.criteria) { continue }
+    if not is_match(@cues[i].measures, ideal_control, @attempt.pool.criteria) { continue }
     control = @cues[i].word
     if not (tried.add(control) and @is_available(control)) { continue }
 
-    (gaps, related) = (@gaps_for(control), @related_to(control))
+    (gaps, related) = (@gaps_for(control), @attempt.related_to(control))
     found = @cue_like(ideal_target, word => {
-      @is_free[word] and not related.has(word) and @fits_any(word, gaps)
+      @attempt.is_free(word) and not related.has(word) and @list.fits_any(word, gaps)
     })
 
     if found is some(word) { return (control, word) }
@@ -309,16 +301,11 @@ fn Draft.unrelated_pair(edit self, prime: Node, target: Node, edit tried: BitSet
 fn Draft.cue_like(self, ideal: Measures, is_allowed: fn(Node) -> Bool) -> Node? {
   var fallback: Node? = none
   for Candidate { word, measures } in @cues {
-    if is_match(measures, ideal, @pool.criteria) and is_allowed(word) { return word }
+    if is_match(measures, ideal, @attempt.pool.criteria) and is_allowed(word) { return word }
     if fallback is none and is_allowed(word) { fallback = word }
   }
 
   fallback
-}
-
-fn Draft.related_to(edit self, word: Node) -> BitSet {
-  @searches += 2
-  @pool.related_to(word, edit @scratch)
 }
 
 // ## Sharing out the control words
@@ -332,7 +319,7 @@ fn Draft.share_controls(edit self) -> Bool {
     if @take_place_for(at, edit tried) {
       has_changed = true
     } else {
-      @slots[at].may_get_control = false
+      @list.slots[at].pair.may_get_control = false
     }
   }
 
@@ -345,44 +332,44 @@ data Place { at: Size, owner: Size }
 // The places of the primes that have at least this many control words, starting with the richest.
 fn Draft.places_to_spare(self, controls: Int) -> List<Place> {
   var owners = Map<Text, Size>(), places = List<Place>()
-  for at, slot in @slots {
-    if slot.controls >= controls { owners[slot.trial.prime] = at }
+  for at, slot in @list.slots {
+    if slot.pair.controls >= controls { owners[slot.pair.trial.prime] = at }
   }
 
-  for at, slot in @slots {
-    if slot.trial.relation is :unrelated(prime) and owners.get(prime) is some(owner) {
+  for at, slot in @list.slots {
+    if slot.pair.trial.relation is :unrelated(prime) and owners.get(prime) is some(owner) {
       places.push(Place { at, owner })
     }
   }
 
-  places.sorted_by(place => -@slots[place.owner].controls)
+  places.sorted_by(place => -@list.slots[place.owner].pair.controls)
 }
 
 // Replaces an unrelated pair by one that's matched to the related pair at `poor`, if it can.
 // `tried` has the control words that had no place earlier in the round, for a prime that was at
 // least as poor.
 fn Draft.take_place_for(edit self, poor: Size, edit tried: BitSet) -> Bool {
-  places = @places_to_spare(@slots[poor].controls + 2)
+  places = @places_to_spare(@list.slots[poor].pair.controls + 2)
   if places.is_empty() { return false }
 
-  ideal_control = @pool.measures_of(@slots[poor].prime)
-  ideal_target = @pool.measures_of(@slots[poor].target)
-  var matches = @pool.cues_near_in_frequency(ideal_control)
-    .filter(each => is_match(each.measures, ideal_control, @pool.criteria))
+  ideal_control = @attempt.pool.measures_of(@list.slots[poor].pair.prime)
+  ideal_target = @attempt.pool.measures_of(@list.slots[poor].pair.target)
+  var matches = @attempt.pool.cues_near_in_frequency(ideal_control)
+    .filter(each => is_match(each.measures, ideal_control, @attempt.pool.criteria))
     .map(each => each.word)
     .filter(word => not tried.has(word))
 
-  @rng.shuffle(edit matches)
+  @attempt.rng.shuffle(edit matches)
   for Place { at, owner } in places {
     for control in matches {
       if not @fits_in_place(control, at) { continue }
 
-      related = @related_to(control)
+      related = @attempt.related_to(control)
       target = @cue_like(ideal_target, word => @fits_in_place(word, at) and not related.has(word))
         else continue
-      @replace_pair(at, control, target, :unrelated(@slots[poor].trial.prime))
-      @slots[owner].controls -= 1
-      @slots[poor].controls += 1
+      @replace_pair(at, control, target, :unrelated(@list.slots[poor].pair.trial.prime))
+      @list.slots[owner].pair.controls -= 1
+      @list.slots[poor].pair.controls += 1
       return true
     }
   }
@@ -393,44 +380,31 @@ fn Draft.take_place_for(edit self, poor: Size, edit tried: BitSet) -> Bool {
 
 // Whether a pair that replaces this slot's could show the word.
 fn Draft.fits_in_place(self, word: Node, at: Size) -> Bool {
-  (@is_free[word] or word == @slots[at].prime or word == @slots[at].target)
-    and (at == 0 or not @slots[at - 1].related.has(word))
-    and (at + 1 == @slots.size or not @slots[at + 1].related.has(word))
+  (@attempt.is_free(word)
+      or word == @list.slots[at].pair.prime
+      or word == @list.slots[at].pair.target)
+    and @list.fits_instead_of(word, at, at + 1)
 }
 
 fn Draft.replace_pair(edit self, at: Size, prime: Node, target: Node, take relation: Relation) {
-  @is_free[@slots[at].prime] = true
-  @is_free[@slots[at].target] = true
-  @slots[at] = @take_words(prime, target, relation, @slots[at].number)
+  @attempt.give_back(@list.slots[at].pair.prime)
+  @attempt.give_back(@list.slots[at].pair.target)
+  @list.slots[at] = @take_words(prime, target, relation, @list.slots[at].pair.number)
 }
 
 // ## Gaps
 
-fn Draft.fits(self, word: Node, gap: Size) -> Bool {
-  (gap == 0 or not @slots[gap - 1].related.has(word))
-    and (gap == @slots.size or not @slots[gap].related.has(word))
-}
-
-fn Draft.fits_any(self, word: Node, gaps: [Size]) -> Bool { gaps.any(gap => @fits(word, gap)) }
-
 fn Draft.is_available(self, word: Node) -> Bool {
-  @is_free[word] and any gap in 0..=@slots.size { @fits(word, gap) }
+  @attempt.is_free(word) and any gap in 0..=@list.slots.size { @list.fits(word, gap) }
 }
 
-fn Draft.gaps_for(self, word: Node) -> List<Size> {
-  var gaps = List<Size>()
-  for gap in 0..=@slots.size {
-    if @fits(word, gap) { gaps.push(gap) }
-  }
-
-  gaps
-}
+fn Draft.gaps_for(self, word: Node) -> List<Size> { @list.gaps_where(gap => @list.fits(word, gap)) }
 
 // The gaps that a draft of this size didn't have yet. An empty draft's one gap is always new.
 fn Draft.gaps_opened_since(self, size: Int) -> List<Size> {
-  var gaps: List<Size> = if @slots.is_empty() { [0] } else { [] }
-  for at, slot in @slots {
-    if slot.number >= size { gaps.extend([at, at + 1]) }
+  var gaps: List<Size> = if @list.slots.is_empty() { [0] } else { [] }
+  for at, slot in @list.slots {
+    if slot.pair.number >= size { gaps.extend([at, at + 1]) }
   }
 
   gaps.dedup()
@@ -438,10 +412,10 @@ fn Draft.gaps_opened_since(self, size: Int) -> List<Size> {
 }
 
 fn Draft.insert(edit self, prime: Node, target: Node, take relation: Relation) {
-  gaps = @gaps_for(prime).filter(gap => @fits(target, gap))
-  gap = @rng.choice(gaps) else panic("a pair is only chosen if it fits into a gap")
-  slot = @take_words(prime, target, relation, @slots.size)
-  @slots.insert(gap, slot)
+  gaps = @list.narrow(@gaps_for(prime), target)
+  gap = @attempt.rng.choice(gaps) else panic("a pair is only chosen if it fits into a gap")
+  slot = @take_words(prime, target, relation, @list.slots.size)
+  @list.slots.insert(gap, slot)
 }
 
 fn Draft.take_words(
@@ -450,13 +424,19 @@ fn Draft.take_words(
   target: Node,
   take relation: Relation,
   number: Int,
-) -> Slot {
-  @is_free[prime] = false
-  @is_free[target] = false
+) -> Slot<Pair> {
+  @attempt.take_word(prime)
+  @attempt.take_word(target)
 
-  var related = @related_to(prime)
-  related.add_all(@related_to(target))
+  var related = @attempt.related_to(prime)
+  related.add_all(@attempt.related_to(target))
 
-  trial = Trial { prime: @pool.norms.words[prime], target: @pool.norms.words[target], relation }
-  Slot { trial, prime, target, number, related, may_get_control: trial.relation is :related(_) }
+  trial = Trial {
+    prime: @attempt.pool.norms.words[prime],
+    target: @attempt.pool.norms.words[target],
+    relation,
+  }
+
+  may_get_control = trial.relation is :related(_)
+  Slot { pair: Pair { trial, prime, target, number, may_get_control }, related }
 }

@@ -1,3 +1,4 @@
+import random
 import ./audit
 import ./model { Few, Model, Sample, pair_of, plan_for, roomy_sample }
 import ./norms { Frequency }
@@ -63,15 +64,15 @@ test "direct pairs don't use up the chains that indirect pairs need" {
 fn check_turns(sample: Sample, wanted: [Few; 4], order: Order, seed: u32) {
   (norms, rules) = (sample.norms(), Model(sample))
   pool = Pool.new(norms, sample.criteria())
-  var draft = Draft.new(pool, random.new(seed), List.filled(4, BitSet.new()))
+  var draft = Draft.new(Attempt.new(pool, random.new(seed)), List.filled(4, BitSet.new()))
   loop {
-    size_before = draft.slots.size
+    size_before = draft.list.slots.size
     draft.add_missing_pairs(plan_for(wanted, seed), order)
 
-    for added in draft.slots.sorted_by(slot => slot.number)[size_before..] {
-      placed = draft.slots.filter(slot => slot.number < added.number)
-      turn = rules.next_turn(placed.map(slot => pair_of(slot.trial)), wanted)
-      distance = pair_of(added.trial).distance
+    for added in draft.list.slots.sorted_by(slot => slot.pair.number)[size_before..] {
+      placed = draft.list.slots.filter(slot => slot.pair.number < added.pair.number)
+      turn = rules.next_turn(placed.map(slot => pair_of(slot.pair.trial)), wanted)
+      distance = pair_of(added.pair.trial).distance
       expect distance == turn or (order is :longest_first and distance > 0)
     }
 

@@ -1,7 +1,7 @@
 // The words that a search may choose from, arranged so that it can find them quickly.
 import bitset { BitSet }
 import ./criteria { Criteria }
-import ./network { Node, Scratch }
+import ./network { Node }
 import ./norms { Measures, Norms, is_match }
 
 pub data Pool {
@@ -56,19 +56,3 @@ pub fn Pool.measures_of(self, word: Node) -> Measures {
 
 // A word that can be shown. Its measures are beside it, so that a scan for a match is quick.
 pub data Candidate { word: Node, measures: Measures }
-
-// The words that can be shown and are within the study's depth of this one, including itself.
-pub fn Pool.related_to(self, word: Node, edit scratch: Scratch) -> BitSet {
-  depth = @criteria.depth
-  ahead = @norms.network.rings(word, depth, edit scratch)
-  behind = @norms.backward.rings(word, depth, edit scratch)
-
-  var related = BitSet.new()
-  for ring in ahead + behind {
-    for node in ring {
-      if @can_show(node) { related.add(node) }
-    }
-  }
-
-  related
-}
