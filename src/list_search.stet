@@ -54,9 +54,8 @@ type Pair {
   trial: Trial,
   prime: Node,
   target: Node,
-  number: Int,            // How many trials were added before it.
-  controls: Int = 0,      // How many control words are matched to its prime.
-  may_get_control: Bool,  // It's related, and this round hasn't run out of its matches.
+  number: Int,        // How many trials were added before it.
+  controls: Int = 0,  // How many control words are matched to its prime.
 }
 
 type Draft {
@@ -79,7 +78,7 @@ fn Draft.new(take attempt: Attempt, take dead_ends: DeadEnds) -> Draft {
 fn Draft.fill(edit self, plan: Plan, order: Order) {
   loop {
     @add_missing_pairs(plan, order)
-    if not @share_controls() { return }
+    if not share_controls(edit self) { return }
   }
 }
 
@@ -93,15 +92,16 @@ fn Draft.add_missing_pairs(edit self, plan: Plan, order: Order) {
 
   loop {
     size_before = @list.slots.size
-    @start_round()
-    var tried = BitSet.new()
-    while @found_at(none) < plan.unrelated and @add_unrelated_pair(edit tried) {
+    var round = Round.new()
+    while @found_at(none) < plan.unrelated and round.add_pair(edit self) {
       while @take_turn(edit queues, order) {}
     }
 
     if @list.slots.size == size_before { return }
   }
 }
+
+fn Draft.pair(self, at: Size) -> read Pair { @list.slots[at].pair }
 
 fn Draft.found_at(self, distance: Distance?) -> Int {
   @list.slots.count(slot => slot.pair.trial.distance() == distance)
@@ -159,7 +159,7 @@ fn Draft.add_related_pair(edit self, prime: Node, targets: [Node], distance: Dis
 
   gaps = @gaps_for(prime)
   target = @attempt.rng.choice(targets.filter(word => @list.fits_any(word, gaps))) else return false
-  @insert(prime, target, :related(distance))
+  @add_related(prime, target, distance)
   true
 }
 
@@ -238,161 +238,160 @@ fn Draft.add_next_pair(edit self, edit queue: Queue) -> Bool {
   false
 }
 
-// ## Unrelated pairs
+// ## Control words
 
-fn Draft.start_round(edit self) {
-  for edit slot in @list.slots {
-    slot.pair.may_get_control = slot.pair.trial.relation is :related(_)
-  }
+// In a round, the related primes take turns to get a control word, until none can get another.
+type Round {
+  passed_over: BitSet = BitSet.new(),  // The primes that couldn't get one.
+  placeless: BitSet = BitSet.new(),  // The control words that had no place, wherever they could go.
 }
 
-// The related pairs take turns, so this is the one in the round that has the fewest control words.
-fn Draft.next_to_get_control(self) -> Size? {
-  at = try @list.slots.find_min_by(slot => (not slot.pair.may_get_control, slot.pair.controls))
-  if @list.slots[at].pair.may_get_control { at } else { none }
+fn Round.new() -> Round { Round {} }
+
+// The position of the related pair whose turn it is, which has the fewest control words.
+fn Round.next_turn(self, draft: Draft) -> Size? {
+  slots = draft.list.slots
+  at = try slots.find_min_by(slot => (not @includes(slot.pair), slot.pair.controls))
+  if @includes(slots[at].pair) { at } else { none }
 }
 
-// Returns false if the round is over.
-fn Draft.add_unrelated_pair(edit self, edit tried: BitSet) -> Bool {
-  while @next_to_get_control() is some(at) {
-    if @unrelated_pair(@list.slots[at].pair.prime, @list.slots[at].pair.target, edit tried)
-        is some((control, target)) {
-      @list.slots[at].pair.controls += 1
-      @insert(control, target, :unrelated(@list.slots[at].pair.trial.prime))
-      return true
-    }
+fn Round.includes(self, pair: Pair) -> Bool {
+  pair.trial.relation is :related(_) and not @passed_over.has(pair.prime)
+}
 
-    @list.slots[at].pair.may_get_control = false
+// Gives out turns until `serve` finds a prime a control word. Returns false if the round is over.
+fn Round.serve_next(
+  edit self,
+  edit draft: Draft,
+  serve: fn(edit Round, edit Draft, Size) -> Bool,
+) -> Bool {
+  while @next_turn(draft) is some(owner) {
+    if serve(edit self, edit draft, owner) { return true }
+    @passed_over.add(draft.pair(owner).prime)
   }
 
   false
 }
 
-// Finds a control word like `prime`, and a target for it.
-fn Draft.unrelated_pair(edit self, prime: Node, target: Node, edit tried: BitSet) -> (Node, Node)? {
-  (ideal_control, ideal_target) =
-    (@attempt.pool.measures_of(prime), @attempt.pool.measures_of(target))
+// Adds an unrelated pair. Returns false if the round is over.
+fn Round.add_pair(edit self, edit draft: Draft) -> Bool { @serve_next(edit draft, add_pair_for) }
 
-  // The scan below would have to read every word to learn that none matches.
-  has_free_match = @attempt.pool.cues_near_in_frequency(ideal_control).any(each => {
-    is_match(each.measures, ideal_control, @attempt.pool.criteria) and @attempt.is_free(each.word)
-  })
-
-  if not has_free_match { return none }
-
-  for i in 0..@cues.size {
-    if not is_match(@cues[i].measures, ideal_control, @attempt.pool.criteria) { continue }
-    control = @cues[i].word
-    if not (tried.add(control) and @is_available(control)) { continue }
-
-    (gaps, related) = (@gaps_for(control), @attempt.related_to(control))
-    found = @cue_like(ideal_target, word => {
-      @attempt.is_free(word) and not related.has(word) and @list.fits_any(word, gaps)
-    })
-
-    if found is some(word) { return (control, word) }
-  }
-
-  none
+// A prime may have joined the draft late, or had no match that fitted when it was its turn. Returns
+// false if no prime could take a place from one that has at least two control words more.
+fn share_controls(edit draft: Draft) -> Bool {
+  var round = Round.new(), has_changed = false
+  while round.serve_next(edit draft, take_place_for) { has_changed = true }
+  has_changed
 }
 
-// Finds a target for a control word. It's like the related pair's target if there is such a one,
-// since it's the target that participants are timed on.
-fn Draft.cue_like(self, ideal: Measures, is_allowed: fn(Node) -> Bool) -> Node? {
+// ## Finding a pair
+
+// Tries the control words in the draft's order, each in every gap.
+fn add_pair_for(edit round: Round, edit draft: Draft, owner: Size) -> Bool {
+  pool = draft.attempt.pool
+  ideal = pool.measures_of(draft.pair(owner).prime)
+
+  // The scan below would have to read every word to learn that none matches.
+  has_free_match = pool.cues_near_in_frequency(ideal).any(each => {
+    is_match(each.measures, ideal, pool.criteria) and draft.attempt.is_free(each.word)
+  })
+
+  if not has_free_match { return false }
+
+  for i in 0..draft.cues.size {
+    if not is_match(draft.cues[i].measures, ideal, pool.criteria) { continue }
+    control = draft.cues[i].word
+    if round.placeless.has(control) or not draft.attempt.is_free(control) { continue }
+
+    if find_target(edit draft, control, owner, :gaps(draft.gaps_for(control))) is some(target) {
+      draft.add_unrelated(control, target, owner)
+      return true
+    }
+
+    round.placeless.add(control)
+  }
+
+  false
+}
+
+// Tries the places of the richer primes' unrelated pairs, each with every control word. The poorest
+// primes come first in a round, so a control word that had no place for one has none for the rest.
+fn take_place_for(edit round: Round, edit draft: Draft, poor: Size) -> Bool {
+  places = places_to_spare(draft, draft.pair(poor).controls + 2)
+  if places.is_empty() { return false }
+
+  pool = draft.attempt.pool
+  ideal = pool.measures_of(draft.pair(poor).prime)
+  var matches = pool.cues_near_in_frequency(ideal)
+    .filter(each => is_match(each.measures, ideal, pool.criteria))
+    .map(each => each.word)
+    .filter(word => not round.placeless.has(word))
+
+  draft.attempt.rng.shuffle(edit matches)
+  for place in places {
+    for control in matches {
+      target = find_target(edit draft, control, poor, :instead_of(place.at)) else continue
+      draft.replace_unrelated(place, control, target, poor)
+      return true
+    }
+  }
+
+  for control in matches { round.placeless.add(control) }
+  false
+}
+
+// The places of the primes that have at least this many control words, starting with the richest.
+fn places_to_spare(draft: Draft, controls: Int) -> List<Place> {
+  var owners = Map<Text, Size>(), places = List<Place>()
+  for at, slot in draft.list.slots {
+    if slot.pair.controls >= controls { owners[slot.pair.trial.prime] = at }
+  }
+
+  for at, slot in draft.list.slots {
+    if slot.pair.trial.relation is :unrelated(prime) and owners.get(prime) is some(owner) {
+      places.push(Place { at, owner })
+    }
+  }
+
+  places.sorted_by(place => -draft.pair(place.owner).controls)
+}
+
+// Finds a target that's unrelated to the control word, if the room admits them both. It's like the
+// target of the pair at `owner` if there is such a one, since participants are timed on the target.
+inline fn find_target(edit draft: Draft, control: Node, owner: Size, room: Room) -> Node? {
+  if not draft.admits(control, room) { return none }
+
+  related = draft.attempt.related_to(control)
+  ideal = draft.attempt.pool.measures_of(draft.pair(owner).target)
+  cue_like(draft, ideal, word => draft.admits(word, room) and not related.has(word))
+}
+
+// Returns the first allowed cue that matches, or else the first that's allowed.
+fn cue_like(draft: Draft, ideal: Measures, is_allowed: fn(Node) -> Bool) -> Node? {
   var fallback: Node? = none
-  for Candidate { word, measures } in @cues {
-    if is_match(measures, ideal, @attempt.pool.criteria) and is_allowed(word) { return word }
+  for Candidate { word, measures } in draft.cues {
+    if is_match(measures, ideal, draft.attempt.pool.criteria) and is_allowed(word) { return word }
     if fallback is none and is_allowed(word) { fallback = word }
   }
 
   fallback
 }
 
-// ## Sharing out the control words
+// ## Where a word fits
 
-// A prime may have joined the draft late, or had no match that fitted when it was its turn. Returns
-// false if no prime could take a place from one that has at least two control words more.
-fn Draft.share_controls(edit self) -> Bool {
-  @start_round()
-  var has_changed = false, tried = BitSet.new()
-  while @next_to_get_control() is some(at) {
-    if @take_place_for(at, edit tried) {
-      has_changed = true
-    } else {
-      @list.slots[at].pair.may_get_control = false
-    }
+// A new pair goes into one of these gaps, or takes the place of the pair at this position.
+type Room = gaps(List<Size>) | instead_of(Size)
+
+// Whether a new pair could show the word there. It may keep a word of the pair that it replaces.
+fn Draft.admits(self, word: Node, room: Room) -> Bool {
+  match room {
+    :gaps(gaps) => @attempt.is_free(word) and @list.fits_any(word, gaps)
+    :instead_of(at) => (@attempt.is_free(word)
+        or word == @pair(at).prime
+        or word == @pair(at).target)
+      and @list.fits_instead_of(word, at, at + 1)
   }
-
-  has_changed
 }
-
-// The positions of an unrelated pair, and of the related pair that it's matched to.
-data Place { at: Size, owner: Size }
-
-// The places of the primes that have at least this many control words, starting with the richest.
-fn Draft.places_to_spare(self, controls: Int) -> List<Place> {
-  var owners = Map<Text, Size>(), places = List<Place>()
-  for at, slot in @list.slots {
-    if slot.pair.controls >= controls { owners[slot.pair.trial.prime] = at }
-  }
-
-  for at, slot in @list.slots {
-    if slot.pair.trial.relation is :unrelated(prime) and owners.get(prime) is some(owner) {
-      places.push(Place { at, owner })
-    }
-  }
-
-  places.sorted_by(place => -@list.slots[place.owner].pair.controls)
-}
-
-// Replaces an unrelated pair by one that's matched to the related pair at `poor`, if it can.
-// `tried` has the control words that had no place earlier in the round, for a prime that was at
-// least as poor.
-fn Draft.take_place_for(edit self, poor: Size, edit tried: BitSet) -> Bool {
-  places = @places_to_spare(@list.slots[poor].pair.controls + 2)
-  if places.is_empty() { return false }
-
-  ideal_control = @attempt.pool.measures_of(@list.slots[poor].pair.prime)
-  ideal_target = @attempt.pool.measures_of(@list.slots[poor].pair.target)
-  var matches = @attempt.pool.cues_near_in_frequency(ideal_control)
-    .filter(each => is_match(each.measures, ideal_control, @attempt.pool.criteria))
-    .map(each => each.word)
-    .filter(word => not tried.has(word))
-
-  @attempt.rng.shuffle(edit matches)
-  for Place { at, owner } in places {
-    for control in matches {
-      if not @fits_in_place(control, at) { continue }
-
-      related = @attempt.related_to(control)
-      target = @cue_like(ideal_target, word => @fits_in_place(word, at) and not related.has(word))
-        else continue
-      @replace_pair(at, control, target, :unrelated(@list.slots[poor].pair.trial.prime))
-      @list.slots[owner].pair.controls -= 1
-      @list.slots[poor].pair.controls += 1
-      return true
-    }
-  }
-
-  for control in matches { tried.add(control) }
-  false
-}
-
-// Whether a pair that replaces this slot's could show the word.
-fn Draft.fits_in_place(self, word: Node, at: Size) -> Bool {
-  (@attempt.is_free(word)
-      or word == @list.slots[at].pair.prime
-      or word == @list.slots[at].pair.target)
-    and @list.fits_instead_of(word, at, at + 1)
-}
-
-fn Draft.replace_pair(edit self, at: Size, prime: Node, target: Node, take relation: Relation) {
-  @attempt.give_back(@list.slots[at].pair.prime)
-  @attempt.give_back(@list.slots[at].pair.target)
-  @list.slots[at] = @take_words(prime, target, relation, @list.slots[at].pair.number)
-}
-
-// ## Gaps
 
 fn Draft.is_available(self, word: Node) -> Bool {
   @attempt.is_free(word) and any gap in 0..=@list.slots.size { @list.fits(word, gap) }
@@ -409,6 +408,31 @@ fn Draft.gaps_opened_since(self, size: Int) -> List<Size> {
 
   gaps.dedup()
   gaps
+}
+
+// ## Changes
+
+fn Draft.add_related(edit self, prime: Node, target: Node, distance: Distance) {
+  @insert(prime, target, :related(distance))
+}
+
+// `owner` is the position of the related pair that the control word is matched to.
+fn Draft.add_unrelated(edit self, control: Node, target: Node, owner: Size) {
+  @list.slots[owner].pair.controls += 1
+  @insert(control, target, :unrelated(@pair(owner).trial.prime))
+}
+
+// The positions of an unrelated pair, and of the related pair that it's matched to.
+data Place { at: Size, owner: Size }
+
+fn Draft.replace_unrelated(edit self, place: Place, control: Node, target: Node, new_owner: Size) {
+  Place { at, owner } = place
+  @attempt.give_back(@pair(at).prime)
+  @attempt.give_back(@pair(at).target)
+  @list.slots[owner].pair.controls -= 1
+  @list.slots[new_owner].pair.controls += 1
+  @list.slots[at] =
+    @take_words(control, target, :unrelated(@pair(new_owner).trial.prime), @pair(at).number)
 }
 
 fn Draft.insert(edit self, prime: Node, target: Node, take relation: Relation) {
@@ -437,6 +461,5 @@ fn Draft.take_words(
     relation,
   }
 
-  may_get_control = trial.relation is :related(_)
-  Slot { pair: Pair { trial, prime, target, number, may_get_control }, related }
+  Slot { pair: Pair { trial, prime, target, number }, related }
 }

@@ -76,7 +76,7 @@ fn check_turns(sample: Sample, wanted: [Few; 4], order: Order, seed: u32) {
       expect distance == turn or (order is :longest_first and distance > 0)
     }
 
-    if not draft.share_controls() { return }
+    if not share_controls(edit draft) { return }
   }
 }
 
