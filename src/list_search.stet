@@ -11,10 +11,6 @@ import ./pool { Candidate, Pool }
 import ./sequence { Sequence, Slot }
 import ./trials { Relation, Trial }
 
-// Longer chains go first, since each of their links could be taken for a shorter pair. But if
-// there aren't enough to go round, that may leave nothing for a shorter distance.
-type Order = longest_first | in_turns
-
 pub fn propose(plan: Plan, norms: Norms, criteria: Criteria) -> List<Trial> {
   pool = Pool.new(norms, criteria)
   longest = plan.indirect.map(each => each.distance).max() else 1
@@ -24,11 +20,15 @@ pub fn propose(plan: Plan, norms: Norms, criteria: Criteria) -> List<Trial> {
   best_attempt(plan, pool, :in_turns, edit dead_ends)
 }
 
-fn best_attempt(plan: Plan, pool: Pool, order: Order, edit dead_ends: DeadEnds) -> List<Trial> {
+fn best_attempt(
+  plan: Plan,
+  pool: Pool,
+  placement: Placement,
+  edit dead_ends: DeadEnds,
+) -> List<Trial> {
   best_of(max_attempts, pool, plan.seed, attempt => {
-    var draft = Draft.new(attempt, dead_ends)
-    draft.fill(plan, order)
-    dead_ends = draft.dead_ends
+    var draft = Draft.new(attempt)
+    fill(edit draft, plan, placement, edit dead_ends)
 
     // A list that has all of its related pairs is better than a longer one that doesn't.
     trials = draft.list.slots.map(slot => slot.pair.trial)
@@ -45,9 +45,36 @@ fn has_all_related(plan: Plan, trials: [Trial]) -> Bool {
   plan.shortfalls(trials).all(each => each.condition is :unrelated)
 }
 
-// The primes that searches have shown to have no target at some distance, whatever is in the list.
-// To learn that can take minutes, so each attempt passes it on to the next.
-type DeadEnds = List<BitSet>  // By distance.
+// Sharing frees words and changes gaps, so a missing pair may fit afterward. This ends, since pairs
+// are never lost, and each replacement makes the shares more even.
+fn fill(edit draft: Draft, plan: Plan, placement: Placement, edit dead_ends: DeadEnds) {
+  loop {
+    add_missing_pairs(edit draft, plan, placement, edit dead_ends)
+    if not share_controls(edit draft) { return }
+  }
+}
+
+// Each new trial opens two gaps, which may suit a pair that had no place before. So the related
+// pairs get their turn again after each unrelated one, and the primes get another round.
+fn add_missing_pairs(
+  edit draft: Draft,
+  plan: Plan,
+  placement: Placement,
+  edit dead_ends: DeadEnds,
+) {
+  var turns = Turns.start(edit draft, plan, placement, edit dead_ends)
+  turns.add_all_that_fit(edit draft, edit dead_ends)
+
+  loop {
+    size_before = draft.size()
+    var round = Round.new()
+    while draft.found_at(none) < plan.unrelated and round.add_pair(edit draft) {
+      turns.add_all_that_fit(edit draft, edit dead_ends)
+    }
+
+    if draft.size() == size_before { return }
+  }
+}
 
 // A trial that's in the draft.
 type Pair {
@@ -62,44 +89,17 @@ type Draft {
   attempt: Attempt,
   candidates: List<Candidate>,  // Shuffled.
   cues: List<Candidate>,        // In the same order.
-  dead_ends: DeadEnds,
   list: Sequence<Pair> = Sequence {},
 }
 
-fn Draft.new(take attempt: Attempt, take dead_ends: DeadEnds) -> Draft {
+fn Draft.new(take attempt: Attempt) -> Draft {
   var candidates = copy attempt.pool.candidates
   attempt.rng.shuffle(edit candidates)
   cues = candidates.filter(each => attempt.pool.cues.has(each.word))
-  Draft { attempt, candidates, cues, dead_ends }
+  Draft { attempt, candidates, cues }
 }
 
-// Sharing frees words and changes gaps, so a missing pair may fit afterward. This ends, since pairs
-// are never lost, and each replacement makes the shares more even.
-fn Draft.fill(edit self, plan: Plan, order: Order) {
-  loop {
-    @add_missing_pairs(plan, order)
-    if not share_controls(edit self) { return }
-  }
-}
-
-// Each new trial opens two gaps, which may suit a pair that had no place before. So the related
-// pairs get their turn again after each unrelated one, and the primes get another round.
-fn Draft.add_missing_pairs(edit self, plan: Plan, order: Order) {
-  if order is :longest_first { @add_longest_first(plan) }
-
-  var queues = @queues(plan, stuck_at: if order is :longest_first { @list.slots.size } else { 0 })
-  while @take_turn(edit queues, order) {}
-
-  loop {
-    size_before = @list.slots.size
-    var round = Round.new()
-    while @found_at(none) < plan.unrelated and round.add_pair(edit self) {
-      while @take_turn(edit queues, order) {}
-    }
-
-    if @list.slots.size == size_before { return }
-  }
-}
+fn Draft.size(self) -> Size { @list.slots.size }
 
 fn Draft.pair(self, at: Size) -> read Pair { @list.slots[at].pair }
 
@@ -109,58 +109,71 @@ fn Draft.found_at(self, distance: Distance?) -> Int {
 
 // ## Related pairs
 
-// Stops when no missing related pair fits.
-fn Draft.add_longest_first(edit self, plan: Plan) {
+// Longer chains go first, since each of their links could be taken for a shorter pair. But if
+// there aren't enough to go round, that may leave nothing for a shorter distance.
+type Placement = longest_first | in_turns
+
+// The primes that searches have shown to have no target at some distance, whatever is in the list.
+// To learn that can take minutes, so each attempt passes it on to the next.
+type DeadEnds = List<BitSet>  // By distance.
+
+// The distances that still miss pairs. The one with the lowest rank has the next turn.
+type Turns { queues: List<Queue>, rank: fn(Queue) -> (F64, Int) }
+
+fn by_distance(queue: Queue) -> (F64, Int) { (0, -queue.distance) }
+
+fn by_share(queue: Queue) -> (F64, Int) { (F64(queue.found) / F64(queue.count), -queue.distance) }
+
+// A queue drops a prime that's taken, or whose targets are. So once words are freed, the turns have
+// to start again to find their pairs.
+fn Turns.start(
+  edit draft: Draft,
+  plan: Plan,
+  placement: Placement,
+  edit dead_ends: DeadEnds,
+) -> Turns {
+  match placement {
+    :longest_first => {
+      // No pair fits after this, so the queues only look at the gaps that are opened later.
+      add_longest_first(edit draft, plan, edit dead_ends)
+      Turns {
+        queues: new_queues(draft, plan, dead_ends, stuck_at: draft.size()),
+        rank: by_distance,
+      }
+    }
+    :in_turns => Turns { queues: new_queues(draft, plan, dead_ends, stuck_at: 0), rank: by_share }
+  }
+}
+
+// ## Longest first
+
+// Goes through all of the primes for each distance, until no missing related pair fits.
+//
+// The queues alone would fill a list too, but with other pairs: they go back to the longest
+// distance after every pair, and carry on from the prime where they stopped. A researcher may have
+// cited a seed, so its list has to be placed in this way.
+fn add_longest_first(edit draft: Draft, plan: Plan, edit dead_ends: DeadEnds) {
   quotas = plan.quotas().sorted_by(quota => -(quota.distance else 0))
   loop {
-    size_before = @list.slots.size
-    for Quota { distance, count } in quotas { @add_related_pairs(distance else continue, count) }
+    size_before = draft.size()
+    for Quota { distance, count } in quotas {
+      add_pairs_at(edit draft, distance else continue, count, edit dead_ends)
+    }
 
-    if @list.slots.size == size_before { return }
+    if draft.size() == size_before { return }
   }
 }
 
-fn Draft.add_related_pairs(edit self, distance: Distance, count: Count) {
-  goal = @list.slots.size + count - @found_at(distance)
-  for i in 0..@candidates.size {
-    if @list.slots.size == goal { return }
-    prime = @candidates[i].word
-    if @is_available(prime) {
-      _ = @add_related_pair(prime, @free_targets(prime, distance), distance)
+fn add_pairs_at(edit draft: Draft, distance: Distance, count: Count, edit dead_ends: DeadEnds) {
+  goal = draft.size() + count - draft.found_at(distance)
+  for i in 0..draft.candidates.size {
+    if draft.size() == goal { return }
+    prime = draft.candidates[i].word
+    if draft.is_available(prime) {
+      targets = free_targets(edit draft.attempt, prime, distance, edit dead_ends)
+      _ = add_with_any_target(edit draft, prime, targets, distance)
     }
   }
-}
-
-// The free words that are at this distance from the prime, with no shorter way back.
-fn Draft.free_targets(edit self, prime: Node, distance: Distance) -> List<Node> {
-  if not @attempt.pool.linked.has(prime) { return [] }
-
-  @attempt.searches += 1
-  if @dead_ends[distance].has(prime) { return [] }
-
-  rings = @attempt.rings_ahead(prime, distance)
-  for steps, ring in rings {
-    if not ring.any(word => @attempt.pool.can_show(word)) { @dead_ends[steps].add(prime) }
-  }
-
-  if not rings[distance].any(word => @attempt.is_free(word)) { return [] }
-
-  behind = @attempt.rings_behind(prime, distance - 1)
-  closer_backward = BitSet.of(behind.join([]))
-  targets =
-    rings[distance].filter(word => @attempt.pool.can_show(word) and not closer_backward.has(word))
-  if targets.is_empty() { @dead_ends[distance].add(prime) }
-  targets.filter(word => @attempt.is_free(word))
-}
-
-// Returns false if none of the targets fits into a gap with the prime.
-fn Draft.add_related_pair(edit self, prime: Node, targets: [Node], distance: Distance) -> Bool {
-  if targets.is_empty() { return false }
-
-  gaps = @gaps_for(prime)
-  target = @attempt.rng.choice(targets.filter(word => @list.fits_any(word, gaps))) else return false
-  @add_related(prime, target, distance)
-  true
 }
 
 // ## Taking turns
@@ -178,64 +191,106 @@ type Queue {
   blocked_targets: BitSet = BitSet.new(),
 }
 
-// A queue drops a prime that's taken, or whose targets are. So once words are freed, it takes a new
-// queue to find their pairs.
-fn Draft.queues(self, plan: Plan, stuck_at: Int) -> List<Queue> {
-  words = @candidates.map(each => each.word).filter(word => @attempt.pool.linked.has(word))
+fn new_queues(draft: Draft, plan: Plan, dead_ends: DeadEnds, stuck_at: Int) -> List<Queue> {
+  linked = draft.attempt.pool.linked
+  words = draft.candidates.map(each => each.word).filter(word => linked.has(word))
   plan.quotas().filter_map(quota => {
     distance = try quota.distance
-    found = @found_at(distance)
+    found = draft.found_at(distance)
     if found == quota.count { return none }
 
-    primes = words.filter(word => not @dead_ends[distance].has(word))
+    primes = words.filter(word => not dead_ends[distance].has(word))
     Queue { distance, count: quota.count, found, primes: Deque.of(primes), stuck_at }
   })
 }
 
+fn Turns.add_all_that_fit(edit self, edit draft: Draft, edit dead_ends: DeadEnds) {
+  while @take_turn(edit draft, edit dead_ends) {}
+}
+
 // Adds a pair at the distance whose turn it is, passing over any for which no pair fits. Returns
 // false if that's all of them.
-fn Draft.take_turn(edit self, edit queues: List<Queue>, order: Order) -> Bool {
-  queues.retain(queue => queue.found < queue.count)
-  match order {
-    :longest_first => queues.sort_by(queue => -queue.distance)
-    :in_turns => queues.sort_by(queue => (F64(queue.found) / F64(queue.count), -queue.distance))
-  }
-
-  for edit queue in queues {
-    if @add_next_pair(edit queue) { return true }
+fn Turns.take_turn(edit self, edit draft: Draft, edit dead_ends: DeadEnds) -> Bool {
+  @queues.retain(queue => queue.found < queue.count)
+  @queues.sort_by(@rank)
+  for edit queue in @queues {
+    if queue.add_next_pair(edit draft, edit dead_ends) { return true }
   }
 
   false
 }
 
-fn Draft.add_next_pair(edit self, edit queue: Queue) -> Bool {
-  gaps = @gaps_opened_since(queue.stuck_at)
-  if queue.blocked_targets.iter()
-      .any(word => @attempt.is_free(word) and @list.fits_any(word, gaps)) {
-    for prime in replace(edit queue.blocked_primes, []) { queue.primes.push_back(prime) }
-    queue.blocked_targets.clear()
+fn Queue.add_next_pair(edit self, edit draft: Draft, edit dead_ends: DeadEnds) -> Bool {
+  room = Room.gaps(draft.gaps_opened_since(@stuck_at))
+  if @blocked_targets.iter().any(word => draft.admits(word, room)) {
+    for prime in replace(edit @blocked_primes, []) { @primes.push_back(prime) }
+    @blocked_targets.clear()
   }
 
-  for _ in 0..queue.primes.size {
-    prime = queue.primes.pop_front() else break
-    if not @attempt.is_free(prime) { continue }
-    if not @list.fits_any(prime, gaps) {
-      queue.primes.push_back(prime)
+  for _ in 0..@primes.size {
+    prime = @primes.pop_front() else break
+    if not draft.attempt.is_free(prime) { continue }
+    if not draft.admits(prime, room) {
+      @primes.push_back(prime)
       continue
     }
 
-    targets = @free_targets(prime, queue.distance)
-    if @add_related_pair(prime, targets, queue.distance) {
-      queue.found += 1
+    targets = free_targets(edit draft.attempt, prime, @distance, edit dead_ends)
+    if add_with_any_target(edit draft, prime, targets, @distance) {
+      @found += 1
       return true
     }
 
-    if not targets.is_empty() { queue.blocked_primes.push(prime) }
-    for target in targets { queue.blocked_targets.add(target) }
+    if not targets.is_empty() { @blocked_primes.push(prime) }
+    for target in targets { @blocked_targets.add(target) }
   }
 
-  queue.stuck_at = @list.slots.size
+  @stuck_at = draft.size()
   false
+}
+
+// ## Finding a target
+
+// The free words that are at this distance from the prime, with no shorter way back.
+fn free_targets(
+  edit attempt: Attempt,
+  prime: Node,
+  distance: Distance,
+  edit dead_ends: DeadEnds,
+) -> List<Node> {
+  pool = attempt.pool
+  if not pool.linked.has(prime) { return [] }
+
+  attempt.searches += 1
+  if dead_ends[distance].has(prime) { return [] }
+
+  rings = attempt.rings_ahead(prime, distance)
+  for steps, ring in rings {
+    if not ring.any(word => pool.can_show(word)) { dead_ends[steps].add(prime) }
+  }
+
+  if not rings[distance].any(word => attempt.is_free(word)) { return [] }
+
+  closer_backward = BitSet.of(attempt.rings_behind(prime, distance - 1).join([]))
+  targets = rings[distance].filter(word => pool.can_show(word) and not closer_backward.has(word))
+  if targets.is_empty() { dead_ends[distance].add(prime) }
+  targets.filter(word => attempt.is_free(word))
+}
+
+// Returns false if none of the targets fits into a gap with the prime.
+fn add_with_any_target(
+  edit draft: Draft,
+  prime: Node,
+  targets: [Node],
+  distance: Distance,
+) -> Bool {
+  if targets.is_empty() { return false }
+
+  gaps = draft.gaps_for(prime)
+  fitting = targets.filter(word => draft.list.fits_any(word, gaps))
+  target = draft.attempt.rng.choice(fitting) else return false
+  draft.add_related(prime, target, distance)
+  true
 }
 
 // ## Control words

@@ -60,20 +60,21 @@ test "direct pairs don't use up the chains that indirect pairs need" {
 
 // ## The order in which pairs are added
 
-// In either order, an unrelated pair is only added while no missing related pair fits.
-fn check_turns(sample: Sample, wanted: [Few; 4], order: Order, seed: u32) {
+// With either placement, an unrelated pair is only added while no missing related pair fits.
+fn check_turns(sample: Sample, wanted: [Few; 4], placement: Placement, seed: u32) {
   (norms, rules) = (sample.norms(), Model(sample))
   pool = Pool.new(norms, sample.criteria())
-  var draft = Draft.new(Attempt.new(pool, random.new(seed)), List.filled(4, BitSet.new()))
+  var draft = Draft.new(Attempt.new(pool, random.new(seed)))
+  var dead_ends = List.filled(4, BitSet.new())
   loop {
-    size_before = draft.list.slots.size
-    draft.add_missing_pairs(plan_for(wanted, seed), order)
+    size_before = draft.size()
+    add_missing_pairs(edit draft, plan_for(wanted, seed), placement, edit dead_ends)
 
     for added in draft.list.slots.sorted_by(slot => slot.pair.number)[size_before..] {
       placed = draft.list.slots.filter(slot => slot.pair.number < added.pair.number)
       turn = rules.next_turn(placed.map(slot => pair_of(slot.pair.trial)), wanted)
       distance = pair_of(added.pair.trial).distance
-      expect distance == turn or (order is :longest_first and distance > 0)
+      expect distance == turn or (placement is :longest_first and distance > 0)
     }
 
     if not share_controls(edit draft) { return }
@@ -81,7 +82,7 @@ fn check_turns(sample: Sample, wanted: [Few; 4], order: Order, seed: u32) {
 }
 
 test "each pair is added in its turn" (sample: Sample, wanted: [Few; 4], seed: u32) {
-  for order in Order.all { check_turns(sample, wanted, order, seed) }
+  for placement in Placement.all { check_turns(sample, wanted, placement, seed) }
 }
 
 test "each pair is added in its turn in a list whose control words have to be shared out" (
@@ -91,7 +92,7 @@ test "each pair is added in its turn in a list whose control words have to be sh
   for _ in 0..5 {
     sample = roomy_sample(edit rng)
     wanted: [Few; 4] = [3, rng.between(1, 3), rng.below(2), 0]
-    for order in Order.all { check_turns(sample, wanted, order, seed) }
+    for placement in Placement.all { check_turns(sample, wanted, placement, seed) }
   }
 }
 
