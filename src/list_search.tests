@@ -1,8 +1,9 @@
 import random
+import ./attempts { Attempt }
 import ./audit
 import ./model { Few, Model, Sample, pair_of, plan_for, roomy_sample }
 import ./norms { Frequency }
-import ./plan { Indirect }
+import ./plan { Count, Indirect }
 import ./samples { norms_of, to_depth }
 
 fn pairs(trials: [Trial]) -> List<Text> { trials.map(trial => "{trial.prime} {trial.target}") }
