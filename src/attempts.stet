@@ -2,7 +2,7 @@
 // times, with the words in another random order.
 import bitset { BitSet }
 import random { Rng }
-import ./network { Node, Scratch }
+import ./network { Node, Sweep }
 import ./pool { Pool }
 
 // An unlucky early choice can block the rest, so a short draft is started afresh while that's
@@ -40,7 +40,7 @@ pub type Attempt {
   pub rng: Rng,
   pub searches: Int = 0,
   free: List<Bool>,  // By node.
-  scratch: Scratch = Scratch.new(),
+  sweep: Sweep = Sweep.new(),
 }
 
 pub fn Attempt.new(pool: Pool, take rng: Rng) -> Attempt {
@@ -56,12 +56,12 @@ pub fn Attempt.give_back(edit self, word: Node) { @free[word] = true }
 
 // The words that this one leads to, by their distance from it.
 pub fn Attempt.rings_ahead(edit self, word: Node, depth: Size) -> List<List<Node>> {
-  @pool.norms.network.rings(word, depth, edit @scratch)
+  @pool.norms.network.rings(word, depth, edit @sweep)
 }
 
 // The words that lead to this one, by their distance to it.
 pub fn Attempt.rings_behind(edit self, word: Node, depth: Size) -> List<List<Node>> {
-  @pool.norms.backward.rings(word, depth, edit @scratch)
+  @pool.norms.backward.rings(word, depth, edit @sweep)
 }
 
 // The words that can be shown and are within the study's depth of this one, including itself.

@@ -108,51 +108,23 @@ proof fn Network.reaches_with_more(self, from: Int, to: Int, steps: Int, more: I
 
 // ## Searching
 
-// Where a search marks the nodes that it has seen. If many searches share one, each only takes time
-// for the nodes that it reaches.
-pub type Scratch { is_seen: List<Bool> = [] }
-  claim every is_seen in @is_seen { not is_seen }
-
-pub fn Scratch.new() -> Scratch { Scratch {} }
-
-// Returns the nodes at each distance from `from`, starting at 0.
-pub fn Network.rings(self, from: Node, depth: Size, edit scratch: Scratch) -> List<List<Node>> {
-  require from < @size()
-  claim result.size == depth + 1
-  claim every ring in result {
-    every node in ring { node < @size() }
+// A search, ring by ring: the nodes at each distance from its start, as far as it has come. If many
+// searches use one Sweep in turn, each only takes time for the nodes that it reaches.
+pub type Sweep { rings: List<List<Node>> = [], is_seen: List<Bool> = [] }
+  claim every node in 0..@is_seen.size {
+    @is_seen[node] == any ring in @rings { ring.has(node) }
   }
 
-  claim every steps, ring in result {
-    every node in 0..@size() { ring.has(node) == @is_distance(from, node, steps) }
-  }
+pub fn Sweep.new() -> Sweep { Sweep {} }
 
-  claim every node in 0..@size() {
-    @reaches(from, node, depth) == any ring in result { ring.has(node) }
-  }
+fn Sweep.depth(self) -> Size { @rings.size - 1 }
 
-  var is_seen = replace(edit scratch.is_seen, [])
-  if is_seen.size != @size() { is_seen = List.filled(@size(), false) }
-  is_seen[from] = true
+// Returns the rings, and leaves the sweep as if it had seen nothing.
+fn Sweep.finish(edit self) -> List<List<Node>> {
+  claim result == old @rings and @rings.is_empty()
 
-  var rings: List<List<Node>> = [[from]]
-  for done in 0..depth {
-    invariant every node in 0..@size() { is_seen[node] == @reaches(from, node, done) }
-    invariant every steps, ring in rings {
-      every node in 0..@size() { ring.has(node) == @is_distance(from, node, steps) }
-    }
-
-    invariant every node in 0..@size() {
-      is_seen[node] == any ring in rings { ring.has(node) }
-    }
-
-    next = @next_ring(rings[done], edit is_seen)
-    rings.push(next)
-  }
-
-  unmark(rings, edit is_seen)
-  scratch.is_seen = is_seen
-  rings
+  unmark(@rings, edit @is_seen)
+  replace(edit @rings, [])
 }
 
 fn unmark(rings: [List<Node>], edit is_seen: List<Bool>) {
@@ -164,6 +136,38 @@ fn unmark(rings: [List<Node>], edit is_seen: List<Bool>) {
   for ring in rings {
     for node in ring { is_seen[node] = false }
   }
+}
+
+spec fn Network.is_sweep_from(self, sweep: Sweep, start: Int) -> Bool {
+  sweep.rings.size > 0
+    and sweep.is_seen.size == @size()
+    and (every ring in sweep.rings {
+      every node in ring { node < @size() }
+    })
+    and (every node in 0..@size() {
+      sweep.is_seen[node] == @reaches(start, node, sweep.rings.size - 1)
+    })
+    and every steps, ring in sweep.rings {
+      every node in 0..@size() { ring.has(node) == @is_distance(start, node, steps) }
+    }
+}
+
+fn Network.start_sweep(self, edit sweep: Sweep, start: Node) {
+  require start < @size()
+  claim @is_sweep_from(sweep, start) and sweep.rings.size == 1
+
+  _ = sweep.finish()
+  if sweep.is_seen.size != @size() { sweep.is_seen = List.filled(@size(), false) }
+  sweep.is_seen[start] = true
+  sweep.rings.push([start])
+}
+
+fn Network.widen(self, edit sweep: Sweep, start: Node) {
+  proved require @is_sweep_from(sweep, start)
+  claim @is_sweep_from(sweep, start) and sweep.rings.size == (old sweep).rings.size + 1
+
+  next = @next_ring(sweep.rings[sweep.depth()], edit sweep.is_seen)
+  sweep.rings.push(next)
 }
 
 fn Network.next_ring(self, ring: [Node], edit is_seen: List<Bool>) -> List<Node> {
@@ -190,6 +194,32 @@ fn Network.next_ring(self, ring: [Node], edit is_seen: List<Bool>) -> List<Node>
   next
 }
 
+// Returns the nodes at each distance from `from`, starting at 0.
+pub fn Network.rings(self, from: Node, depth: Size, edit sweep: Sweep) -> List<List<Node>> {
+  require from < @size()
+  claim result.size == depth + 1
+  claim every ring in result {
+    every node in ring { node < @size() }
+  }
+
+  claim every steps, ring in result {
+    every node in 0..@size() { ring.has(node) == @is_distance(from, node, steps) }
+  }
+
+  claim every node in 0..@size() {
+    @reaches(from, node, depth) == any ring in result { ring.has(node) }
+  }
+
+  @start_sweep(edit sweep, from)
+  for done in 0..depth {
+    invariant @is_sweep_from(sweep, from) and sweep.depth() == done
+
+    @widen(edit sweep, from)
+  }
+
+  sweep.finish()
+}
+
 // ## Searching from both ends
 
 spec fn Network.meets(
@@ -211,42 +241,6 @@ proof fn Network.ends_meet(self, backward: Network, from: Int, to: Int, ahead: I
   claim @reaches(from, to, ahead + behind) == @meets(backward, from, to, ahead, behind)
 
   if behind > 0 { @ends_meet(backward, from, to, ahead + 1, behind - 1) }
-}
-
-// The nodes at each distance from one end of a path, as far as a search has come.
-type Sweep { rings: List<List<Node>>, is_seen: List<Bool> }
-
-fn Sweep.depth(self) -> Size { @rings.size - 1 }
-
-spec fn Network.is_sweep_from(self, sweep: Sweep, start: Int) -> Bool {
-  sweep.rings.size > 0
-    and sweep.is_seen.size == @size()
-    and (every ring in sweep.rings {
-      every node in ring { node < @size() }
-    })
-    and (every node in 0..@size() {
-      sweep.is_seen[node] == @reaches(start, node, sweep.rings.size - 1)
-    })
-    and every steps, ring in sweep.rings {
-      every node in 0..@size() { ring.has(node) == @is_distance(start, node, steps) }
-    }
-}
-
-fn Network.start_sweep(self, start: Node) -> Sweep {
-  require start < @size()
-  claim @is_sweep_from(result, start) and result.rings.size == 1
-
-  var is_seen = List.filled(@size(), false)
-  is_seen[start] = true
-  Sweep { rings: [[start]], is_seen }
-}
-
-fn Network.widen(self, edit sweep: Sweep, start: Node) {
-  proved require @is_sweep_from(sweep, start)
-  claim @is_sweep_from(sweep, start) and sweep.rings.size == (old sweep).rings.size + 1
-
-  next = @next_ring(sweep.rings[sweep.depth()], edit sweep.is_seen)
-  sweep.rings.push(next)
 }
 
 fn Network.links_to_follow(self, sweep: Sweep) -> Int {
@@ -272,7 +266,9 @@ pub fn Network.shortest_path(
     @is_path(path, from, to) and @is_distance(from, to, path.size - 1) and path.size - 1 <= depth
   }
 
-  var ahead = @start_sweep(from), behind = backward.start_sweep(to)
+  var ahead = Sweep.new(), behind = Sweep.new()
+  @start_sweep(edit ahead, from)
+  backward.start_sweep(edit behind, to)
   loop {
     invariant @is_sweep_from(ahead, from) and backward.is_sweep_from(behind, to)
     invariant not @reaches(from, to, ahead.depth() + behind.depth() - 1)

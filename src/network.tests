@@ -38,7 +38,12 @@ test "distances agree with Floyd-Warshall" (
   }
 
   network = network_of(links)
+  var sweep = Sweep.new()
   for from, row in distances {
+    for steps, ring in network.rings(from, depth, edit sweep) {
+      expect every to, distance in row { ring.has(to) == (distance == steps) }
+    }
+
     for to, distance in row {
       found = network.path(from, to, depth).map(path => path.size - 1)
       expect found == if distance <= depth { some(distance) } else { none }

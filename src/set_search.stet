@@ -5,7 +5,7 @@ import bitset { BitSet }
 import ./attempts { Attempt, Outcome, best_of, max_attempts }
 import ./criteria { Criteria }
 import ./design { Design, Item, condition_of }
-import ./network { Network, Node, Scratch }
+import ./network { Network, Node, Sweep }
 import ./norms { Norms, is_match }
 import ./pool { Pool }
 import ./sequence { Sequence, Slot }
@@ -54,7 +54,7 @@ type Draft {
   targets: Deque<Node>,  // The cues that may still be the target of an item.
   lists: List<Sequence<Pair>>,
   items: List<Item> = [],
-  scratch: Scratch = Scratch.new(),
+  sweep: Sweep = Sweep.new(),
 }
 
 fn Draft.new(
@@ -124,7 +124,7 @@ fn Draft.free_control(self, position: Size, near_target: BitSet) -> Node? {
 fn Draft.free_primes(edit self, target: Node) -> List<List<Node>> {
   @attempt.searches += 1
   longest = @plan.distances.max() else panic("a plan has a distance")
-  behind = @backward.rings(target, longest, edit @scratch)
+  behind = @backward.rings(target, longest, edit @sweep)
   ahead = @attempt.rings_ahead(target, longest - 1)
 
   var primes = List<List<Node>>(), closer = BitSet.new()
