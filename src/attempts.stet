@@ -56,7 +56,7 @@ pub fn Attempt.give_back(edit self, word: Node) { @free[word] = true }
 
 // The words that this one leads to, by their distance from it.
 pub fn Attempt.rings_ahead(edit self, word: Node, depth: Size) -> List<List<Node>> {
-  @pool.norms.network.rings(word, depth, edit @sweep)
+  @pool.norms.lexicon.network.rings(word, depth, edit @sweep)
 }
 
 // The words that lead to this one, by their distance to it.

@@ -97,7 +97,7 @@ spec fn has_real_paths(found: [Problem], norms: Norms) -> Bool {
   every problem in found {
     if problem.kind is :path_too_short | :related_control | :related_neighbors {
       problem.words.size > 0 and every i in 1..problem.words.size {
-        norms.has_link(problem.words[i - 1], problem.words[i])
+        norms.lexicon.has_link(problem.words[i - 1], problem.words[i])
       }
     }
   }

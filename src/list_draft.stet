@@ -127,7 +127,7 @@ fn Draft.take_words(
   var related = @attempt.related_to(prime)
   related.add_all(@attempt.related_to(target))
 
-  words = @attempt.pool.norms.words
+  words = @attempt.pool.norms.lexicon.words
   trial = Trial { prime: words[prime], target: words[target], relation }
   Slot { pair: Pair { trial, prime, target, number }, related }
 }

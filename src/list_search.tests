@@ -4,7 +4,7 @@ import ./audit
 import ./model { Few, Model, Sample, pair_of, plan_for, roomy_sample }
 import ./norms { Frequency }
 import ./plan { Count, Indirect }
-import ./samples { norms_of, to_depth }
+import ./samples { norms_from, norms_of, set_frequency, to_depth }
 
 fn pairs(trials: [Trial]) -> List<Text> { trials.map(trial => "{trial.prime} {trial.target}") }
 
@@ -33,7 +33,7 @@ test "two linked pairs share a list only with another trial between them" {
 
 test "a control word that's just outside a tolerance is left out" {
   var norms = norms_of("kat>hond wolk tafel zon")
-  norms.add_usable_word("zon", 11.0001)
+  set_frequency(edit norms, "zon", 11.0001)
   expect pairs(propose(Plan { direct: 1, unrelated: 1 }, norms, to_depth(2))) == ["kat hond"]
 }
 
@@ -101,21 +101,17 @@ test "each pair is added in its turn in a list whose control words have to be sh
 
 const theme_criteria = Criteria { depth: 2, length_tolerance: 2, frequency_tolerance_percent: 0 }
 
+fn all_alike(_word: Str) -> Frequency { 10 }
+
 // It has 20 direct pairs, p1>t1 to p20>t20, and only a pair of f words can stand next to one.
-fn themed_norms(f_words: Size = 800) -> Norms {
+fn themed_norms(f_words: Size = 800, frequency_of: fn(Str) -> Frequency = all_alike) -> Norms {
   themed = List.filled_by(20, i => ["p{i + 1}", "t{i + 1}"]).flat_map(pair => copy pair[..])
   others = List.filled_by(f_words, j => "f{j + 1}")
 
-  var norms = Norms.new(Set.of(themed + others))
-  for word in themed + others { norms.add_usable_word(word, 10) }
-  for pair in themed.chunks(2) { norms.add_link(pair[0], pair[1]) }
-  for word in others { norms.add_link(word, word.replace("f", "x")) }
-  for word in themed {
-    norms.add_link(word, "dier")
-    norms.add_link("dier", word)
-  }
-
-  norms
+  links = themed.chunks(2).map(pair => (pair[0], pair[1]))
+    + others.map(word => (word, word.replace("f", "x")))
+    + themed.flat_map(word => [(word, "dier"), ("dier", word)])
+  norms_from((themed + others).map(word => (word, frequency_of(word))), links, themed + others)
 }
 
 fn themed_list(norms: Norms, unrelated: Count, seed: u32) -> List<Trial> {
@@ -142,21 +138,22 @@ test "primes that join a list late get their share of more control words than th
 }
 
 test "related pairs join a list as soon as unrelated ones make room, and bring their own matches" {
-  var norms = themed_norms()
-  for i in 1..=20 {
-    norms.add_usable_word("p{i}", Frequency.units(10_000 * (100 + i)))
-  }
-
-  for j in 1..=800 {
-    norms.add_usable_word("f{j}", Frequency.units(10_000 * (101 + j % 20)))
-  }
+  norms = themed_norms(frequency_of: word => {
+    number = word[1..].to_int() else panic("each word is a letter and a number")
+    Frequency.units(
+      10_000 * match word[0] {
+        'p' => 100 + number
+        'f' => 101 + number % 20
+        else => 10
+      }
+    )
+  })
 
   expect shares(themed_list(norms, 20, u32(each(0..20)))) == List.filled(20, 1)
 }
 
 test "each unrelated pair makes room for another direct one" {
-  var norms = themed_norms()
-  for i in 1..=20 { norms.add_usable_word("t{i}", 99) }
+  norms = themed_norms(frequency_of: word => if word.starts_with("t") { 99 } else { 10 })
   seed = u32(each(0..20))
   expect shares(themed_list(norms, 20, seed)) == List.filled(20, 1)
 

@@ -5,6 +5,7 @@ import ./criteria { Criteria }
 import ./norms { Frequency, Norms }
 import ./plan { Indirect, Plan }
 import ./list_search
+import ./samples { norms_from }
 import ./trials { Trial }
 
 pub const word_count = 12
@@ -177,13 +178,11 @@ fn Model.could_take_turns(self, list: [Pair], wanted: [Few; 4], placed: [Pair] =
 // ## To and from the code's types
 
 pub fn Sample.norms(self) -> Norms {
-  var norms = Norms.new(Set.of(names.filter(name => @is_cue(word_named(name)))))
-  for word, name in names {
-    norms.add_usable_word(name, Frequency.units(@frequencies[word]))
-  }
-
-  for (cue, response) in @links { norms.add_link(names[cue], names[response]) }
-  norms
+  norms_from(
+    List.filled_by(word_count, word => (names[word], Frequency.units(@frequencies[word]))),
+    @links.map(((cue, response)) => (names[cue], names[response])),
+    cues: names.filter(name => @is_cue(word_named(name))),
+  )
 }
 
 pub fn Sample.criteria(self) -> Criteria {

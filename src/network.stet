@@ -36,6 +36,7 @@ pub fn Network.add_link(edit self, from: Node, to: Node) {
   @links[from].push(to)
 }
 
+// Each node's backward links are in the order of the nodes that they lead to.
 pub fn Network.reversed(self) -> Network {
   claim result.size() == @size()
   claim every one in 0..@size() {

@@ -1,9 +1,8 @@
-import ./samples { norms_of, to_depth }
+import ./samples { norms_from, to_depth }
 
 test "a path may pass through a word that can't be shown" {
-  var norms = norms_of("leeuw strepen")
-  norms.add_link("leeuw", "tijger")
-  norms.add_link("tijger", "strepen")
+  links: List<(Text, Text)> = [("leeuw", "tijger"), ("tijger", "strepen")]
+  norms = norms_from([("leeuw", 10), ("strepen", 10)], links, cues: [])
 
   expect norms.measures("tijger") is none
   expect norms.shortest_path("leeuw", "strepen", 2) == ["leeuw", "tijger", "strepen"]

@@ -15,12 +15,12 @@ pub data Pool {
 }
 
 pub fn Pool.new(norms: Norms, criteria: Criteria) -> Pool {
-  measures = norms.words.map(word => norms.measures(word))
+  measures = norms.lexicon.words.map(word => norms.measures(word))
   var candidates = List<Candidate>(), linked = BitSet.new(), cues = BitSet.new()
   for word, measured in measures {
     candidates.push(Candidate { word, measures: measured else continue })
-    if not norms.network.links[word].is_empty() { linked.add(word) }
-    if norms.cues.has(norms.words[word]) { cues.add(word) }
+    if not norms.lexicon.network.links[word].is_empty() { linked.add(word) }
+    if norms.cues.has(norms.lexicon.words[word]) { cues.add(word) }
   }
 
   cues_by_frequency =

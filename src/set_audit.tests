@@ -1,4 +1,4 @@
-import ./samples { norms_of, to_depth }
+import ./samples { norms_of, set_frequency, to_depth }
 import ./set_plan { SetPlan }
 
 const chains: Str = "d0>t0 n0>m0>t0 u0 d1>t1 n1>m1>t1 u1"
@@ -36,10 +36,10 @@ test "two words are only neighbors in the lists that show both" {
 
 test "a control word is reported for each prime of its own item that it doesn't match" {
   var norms = norms_of(chains)
-  norms.add_usable_word("u0", 11)
+  set_frequency(edit norms, "u0", 11)
   expect report(norms) == ""
-  norms.add_usable_word("n0", 9.9999)
+  set_frequency(edit norms, "n0", 9.9999)
   expect report(norms) == "3 unmatched_control u0 n0"
-  norms.add_usable_word("u0", 11.0001)
+  set_frequency(edit norms, "u0", 11.0001)
   expect report(norms) == "3 unmatched_control u0 d0; 3 unmatched_control u0 n0"
 }

@@ -4,6 +4,7 @@ import random { Rng }
 import ./criteria { Criteria, Distance }
 import ./design { Design }
 import ./norms { Frequency, Norms }
+import ./samples { norms_from }
 import ./set_audit
 import ./set_plan { SetPlan }
 import ./set_search
@@ -154,15 +155,12 @@ fn Study.has_room(self, set: PlainSet, conditions: [Int]) -> Bool {
 // ## To and from the code's types
 
 fn Study.norms(self) -> Norms {
-  var norms = Norms.new(Set.of(@cues.map(name)))
+  var words = List<(Text, Frequency)>()
   for word, frequency in @frequencies {
-    if frequency > 0 {
-      norms.add_usable_word(name(word), Frequency.units(frequency))
-    }
+    if frequency > 0 { words.push((name(word), Frequency.units(frequency))) }
   }
 
-  for (cue, response) in @links { norms.add_link(name(cue), name(response)) }
-  norms
+  norms_from(words, @links.map(((cue, response)) => (name(cue), name(response))), @cues.map(name))
 }
 
 fn plain(design: Design) -> PlainSet {

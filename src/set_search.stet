@@ -5,7 +5,7 @@ import bitset { BitSet }
 import ./attempts { Attempt, Outcome, best_of, max_attempts }
 import ./criteria { Criteria }
 import ./design { Design, Item, condition_of }
-import ./network { Network, Node, Sweep }
+import ./network { Node }
 import ./norms { Norms, is_match }
 import ./pool { Pool }
 import ./sequence { Sequence, Slot }
@@ -23,11 +23,8 @@ pub fn propose(
 
   pool = Pool.new(norms, criteria)
   controls = Controls.new(pool)
-
-  // A seed's set depends on the order of these links, and `norms.backward` has them in another.
-  backward = norms.network.reversed()
   (items, orders) = best_of(attempt_count, pool, plan.seed, attempt => {
-    var draft = Draft.new(plan, controls, backward, attempt)
+    var draft = Draft.new(plan, controls, attempt)
     while draft.items.size < plan.targets and draft.add_next_item() {}
 
     Outcome {
@@ -49,24 +46,17 @@ data Pair { item: Size, condition: Size }
 type Draft {
   plan: SetPlan,
   controls: read Controls,
-  backward: read Network,
   attempt: Attempt,
   targets: Deque<Node>,  // The cues that may still be the target of an item.
   lists: List<Sequence<Pair>>,
   items: List<Item> = [],
-  sweep: Sweep = Sweep.new(),
 }
 
-fn Draft.new(
-  take plan: SetPlan,
-  controls: Controls,
-  backward: Network,
-  take attempt: Attempt,
-) -> Draft {
+fn Draft.new(take plan: SetPlan, controls: Controls, take attempt: Attempt) -> Draft {
   var targets = attempt.pool.cues.list()
   attempt.rng.shuffle(edit targets)
   lists = List.filled(plan.condition_count(), Sequence<Pair> {})
-  Draft { plan, controls, backward, attempt, targets: Deque.of(targets), lists }
+  Draft { plan, controls, attempt, targets: Deque.of(targets), lists }
 }
 
 // A target is blocked if the free words make items for it, but none that fits into the lists as
@@ -124,7 +114,7 @@ fn Draft.free_control(self, position: Size, near_target: BitSet) -> Node? {
 fn Draft.free_primes(edit self, target: Node) -> List<List<Node>> {
   @attempt.searches += 1
   longest = @plan.distances.max() else panic("a plan has a distance")
-  behind = @backward.rings(target, longest, edit @sweep)
+  behind = @attempt.rings_behind(target, longest)
   ahead = @attempt.rings_ahead(target, longest - 1)
 
   var primes = List<List<Node>>(), closer = BitSet.new()
@@ -158,7 +148,7 @@ fn Draft.add_item(edit self, target: Node, near_target: BitSet, primes: [Node], 
   }
 
   @attempt.take_word(target)
-  words = @attempt.pool.norms.words
+  words = @attempt.pool.norms.lexicon.words
   @items.push(Item { target: words[target], primes: primes.map(prime => words[prime]) })
 }
 

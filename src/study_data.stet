@@ -6,7 +6,8 @@ import server/http { SignedIn }
 import server/slots
 import ./access
 import ./files { WordFrequency }
-import ./norms { Norms }
+import ./lexicon { Lexicon }
+import ./norms { Frequency, Norms }
 import ./studies { Study }
 
 data Link is Row { cue: Text, response: Text }
@@ -67,7 +68,7 @@ pub fn StudyData.norms(self) -> Norms {
   // The network has every link that was loaded, and no other.
   claim every cue: Text {
     every response: Text {
-      result.has_link(cue, response) == has_link(@links, cue, response)
+      result.lexicon.has_link(cue, response) == has_link(@links, cue, response)
     }
   }
 
@@ -79,26 +80,27 @@ pub fn StudyData.norms(self) -> Norms {
 
   claim every word: Text { result.cues.has(word) == @cues.has(word) }
 
-  var norms = Norms.new(Set.of(@cues))
+  var lexicon = Lexicon.new(), frequencies = Map<Text, Frequency>()
   for each in @usable_words {
     // Adding a word adds no link.
     invariant every cue: Text {
-      every response: Text { not norms.has_link(cue, response) }
+      every response: Text { not lexicon.has_link(cue, response) }
     }
 
-    norms.add_usable_word(each.word, each.frequency)
+    _ = lexicon.add_word(each.word)
+    frequencies[each.word] = each.frequency
   }
 
   for i, link in @links {
     // It has just the links that came before this one.
     invariant every cue: Text {
       every response: Text {
-        norms.has_link(cue, response) == has_link(@links[..i], cue, response)
+        lexicon.has_link(cue, response) == has_link(@links[..i], cue, response)
       }
     }
 
-    norms.add_link(link.cue, link.response)
+    lexicon.add_link(link.cue, link.response)
   }
 
-  norms
+  Norms.new(lexicon, frequencies, Set.of(@cues))
 }
