@@ -7,10 +7,12 @@ import server/verbs { Verbs }
 import ./access
 import ./audit { Problem }
 import ./criteria { Criteria }
-import ./lists { Contents, ListView, Paths }
+import ./lists { Contents, ListView }
 import ./norms { Norms }
+import ./paths { Paths, connecting_paths, is_path_of }
 import ./studies
 import ./study_data { StudyData }
+import ./trial_views { have_paths }
 import ./trials { Trial }
 
 pub fn add_routes(edit router: http.Router<Text>) {
@@ -130,26 +132,12 @@ fn approve(trials: [Trial], norms: Norms, criteria: Criteria) -> Paths? {
   claim if result is some(paths) { are_paths_of(trials, paths, norms) }
 
   if not audit.problems(trials, norms, criteria).is_empty() { return none }
-  Paths { by_trial: trials.map(trial => connecting_path(trial, norms)) }
+  connecting_paths(trials, norms)
 }
 
 spec fn are_paths_of(trials: [Trial], paths: Paths, norms: Norms) -> Bool {
   paths.by_trial.size == trials.size
     and every i, trial in trials { is_path_of(trial, paths.by_trial[i], norms) }
-}
-
-pub spec fn is_path_of(trial: Trial, path: List<Text>?, norms: Norms) -> Bool {
-  :related(distance) = trial.relation else return path is none
-  path is some(words)
-    and words.size == distance + 1
-    and norms.is_path(words, trial.prime, trial.target)
-}
-
-pub fn connecting_path(trial: Trial, norms: Norms) -> List<Text>? {
-  claim is_path_of(trial, result, norms)
-    or (trial.relation is :related(distance) and not audit.is_at_distance(trial, distance, norms))
-
-  norms.shortest_path(trial.prime, trial.target, try trial.distance())
 }
 
 fn freeze(caller: SignedIn<Text>, edit tx: Tx, outcome: Review) -> ListView {
@@ -172,7 +160,7 @@ fn freeze(caller: SignedIn<Text>, edit tx: Tx, outcome: Review) -> ListView {
   claim if succeeds and Tx.must_change called {
     outcome.approval is some(approval)
       and result.shows(approval.contents)
-      and result.has_paths(approval.paths)
+      and have_paths(result.trials, approval.paths)
   }
 
   id = outcome.id

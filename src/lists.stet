@@ -9,13 +9,15 @@ import server/row_ids { Id }
 import server/verbs { Verbs }
 import ./access { Lists }
 import ./audit
-import ./criteria { Criteria, Distance }
+import ./criteria { Criteria }
 import ./norms { Norms }
+import ./paths { Paths }
 import ./plan { Plan, Shortfall, max_trials }
 import ./list_search
 import ./studies { Paging }
 import ./study_data { StudyData }
-import ./trials { Condition, Trial }
+import ./trial_views { TrialView, have_no_paths, have_paths, views_of }
+import ./trials { Trial }
 
 pub fn add_routes(edit router: http.Router<Text>) {
   router.with(studies.long_work, group => {
@@ -106,10 +108,6 @@ fn save_draft(caller: SignedIn<Text>, edit tx: Tx, new: NewList) -> Created<List
 pub data Contents { plan: Plan, trials: List<Trial> }
 pub Contents is Json { is_saved = true }
 
-// An unrelated trial has no path.
-pub data Paths { by_trial: List<List<Text>?> }
-pub Paths is Json { is_saved = true }
-
 pub data SavedList {
   id: Id<Lists>,
   study_id: Int,
@@ -136,36 +134,12 @@ pub data ListView {
 pub ListView is Json
 pub ListView is row_ids.Searchable { skip trials }
 
-pub data TrialView {
-  prime: Text,
-  target: Text,
-  condition: Condition,
-  distance: Distance?,
-  matched_to: Text?,
-  path: List<Text>? = none,
-}
-
-pub TrialView is Json
-
 // It has these trials in this order, with their plan and its shortfalls.
 pub spec fn ListView.shows(self, contents: Contents) -> Bool {
   @plan == contents.plan
     and contents.plan.has_shortfalls(contents.trials, @shortfalls)
     and @trials.size == contents.trials.size
     and every i, trial in contents.trials { @trials[i].shows(trial) }
-}
-
-pub spec fn TrialView.shows(self, trial: Trial) -> Bool {
-  @prime == trial.prime and @target == trial.target and match trial.relation {
-    :related(1) => @condition is :direct and @distance == 1 and @matched_to is none
-    :related(distance) => @condition is :indirect and @distance == distance and @matched_to is none
-    :unrelated(prime) => @condition is :unrelated and @distance is none and @matched_to == prime
-  }
-}
-
-pub spec fn ListView.has_paths(self, paths: Paths) -> Bool {
-  @trials.size == paths.by_trial.size
-    and every i, trial in @trials { trial.path == paths.by_trial[i] }
 }
 
 pub spec fn ListView.is_view_of(self, list: SavedList) -> Bool {
@@ -175,8 +149,8 @@ pub spec fn ListView.is_view_of(self, list: SavedList) -> Bool {
     and @frozen_at == list.frozen_at
     and @shows(list.contents.value)
     and match list.paths {
-      some(paths) => @has_paths(paths.value)
-      none => every trial in @trials { trial.path is none }
+      some(paths) => have_paths(@trials, paths.value)
+      none => have_no_paths(@trials)
     }
 }
 
@@ -185,11 +159,6 @@ pub fn SavedList.view(self) -> ListView {
   claim result.is_view_of(self)
 
   Contents { plan, trials } = @contents.value
-  var views = trials.map(trial_view)
-  if @paths is some(paths) {
-    for i, path in paths.value.by_trial { views[i].path = path }
-  }
-
   ListView {
     id: @id,
     study_id: @study_id,
@@ -197,23 +166,8 @@ pub fn SavedList.view(self) -> ListView {
     frozen_at: @frozen_at,
     plan,
     shortfalls: plan.shortfalls(trials),
-    trials: views,
+    trials: views_of(trials, @paths?.value),
   }
-}
-
-pub fn trial_view(trial: Trial) -> TrialView {
-  TrialView {
-    prime: trial.prime,
-    target: trial.target,
-    condition: Condition.at(trial.distance()),
-    distance: trial.distance(),
-    matched_to: if trial.relation is :unrelated(prime) { prime } else { none },
-  }
-}
-
-// Writing a reply's trials as JSON loses nothing of them.
-pub proof fn trials_read_back(views: List<TrialView>) {
-  claim json.try_decode<List<TrialView>>(json.encode(views)) == views
 }
 
 // Fails with 404 if there's no such list.

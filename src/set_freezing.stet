@@ -7,9 +7,8 @@ import server/verbs { Verbs }
 import ./access
 import ./criteria { Criteria }
 import ./design { Design }
-import ./list_freezing { connecting_path, is_path_of }
-import ./lists { Paths }
 import ./norms { Norms }
+import ./paths { connecting_paths, is_path_of }
 import ./set_audit { SetProblem }
 import ./sets { SetPaths, SetView }
 import ./studies
@@ -132,11 +131,8 @@ fn approve(design: Design, norms: Norms, criteria: Criteria) -> SetPaths? {
   claim if result is some(paths) { are_paths_of(design, paths, norms) }
 
   if not set_audit.problems(design, norms, criteria).is_empty() { return none }
-  SetPaths {
-    by_list: List.filled_by(design.orders.size, list => Paths {
-      by_trial: design.trials(list).map(trial => connecting_path(trial, norms)),
-    }),
-  }
+  by_list = List.filled_by(design.orders.size, list => connecting_paths(design.trials(list), norms))
+  SetPaths { by_list }
 }
 
 spec fn are_paths_of(design: Design, paths: SetPaths, norms: Norms) -> Bool {

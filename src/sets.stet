@@ -10,14 +10,16 @@ import server/verbs { Verbs }
 import ./access { Sets }
 import ./criteria { Criteria }
 import ./design { Design, Item }
-import ./lists { Paths, Summary, TrialView, trial_view }
+import ./lists { Summary }
 import ./norms { Norms }
+import ./paths { Paths }
 import ./plan { max_trials }
 import ./set_audit
 import ./set_plan { SetPlan, SetShortfall }
 import ./set_search
 import ./studies { Paging }
 import ./study_data { StudyData }
+import ./trial_views { TrialView, have_no_paths, have_paths, views_of }
 
 pub fn add_routes(edit router: http.Router<Text>) {
   router.with(studies.long_work, group => {
@@ -158,12 +160,7 @@ spec fn NumberedList.shows(self, design: Design, list: Size) -> Bool {
 
 pub spec fn SetView.has_paths(self, paths: SetPaths) -> Bool {
   @lists.size == paths.by_list.size
-    and every list, shown in @lists { shown.has_paths(paths.by_list[list]) }
-}
-
-spec fn NumberedList.has_paths(self, paths: Paths) -> Bool {
-  @trials.size == paths.by_trial.size
-    and every at, trial in @trials { trial.path == paths.by_trial[at] }
+    and every list, shown in @lists { have_paths(shown.trials, paths.by_list[list]) }
 }
 
 pub spec fn SetView.is_view_of(self, set: SavedSet) -> Bool {
@@ -174,9 +171,7 @@ pub spec fn SetView.is_view_of(self, set: SavedSet) -> Bool {
     and @shows(set.design.value)
     and match set.paths {
       some(paths) => @has_paths(paths.value)
-      none => every shown in @lists {
-        every trial in shown.trials { trial.path is none }
-      }
+      none => every shown in @lists { have_no_paths(shown.trials) }
     }
 }
 
@@ -204,16 +199,11 @@ fn numbered_list(design: Design, list: Size, frozen_paths: Paths?) -> NumberedLi
   require if frozen_paths is some(paths) { paths.by_trial.size == design.items.size }
   claim result.shows(design, list)
   claim match frozen_paths {
-    some(paths) => result.has_paths(paths)
-    none => every trial in result.trials { trial.path is none }
+    some(paths) => have_paths(result.trials, paths)
+    none => have_no_paths(result.trials)
   }
 
-  var trials = design.trials(list).map(trial_view)
-  if frozen_paths is some(paths) {
-    for at, path in paths.by_trial { trials[at].path = path }
-  }
-
-  NumberedList { number: list + 1, trials }
+  NumberedList { number: list + 1, trials: views_of(design.trials(list), frozen_paths) }
 }
 
 // Fails with 404 if there's no such set.
