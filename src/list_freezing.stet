@@ -7,7 +7,8 @@ import server/verbs { Verbs }
 import ./access
 import ./audit { Problem }
 import ./criteria { Criteria }
-import ./lists { Contents, ListView }
+import ./drafts
+import ./lists { Contents, ListView, SavedList }
 import ./norms { Norms }
 import ./paths { Paths, connecting_paths, is_path_of }
 import ./studies
@@ -26,16 +27,16 @@ data Report is Json { revision: Int, problems: List<Problem> }
 
 fn show_problems(caller: SignedIn<Text>, request: http.Request, id: Int) -> Report {
   // It reads this list, its study and that study's data.
-  claim before lists.find(_, _, list_id) { list_id == id }
+  claim before drafts.find<SavedList>(_, _, list_id) { list_id == id }
   claim before studies.find(_, _, study_id) {
-    last lists.find returned list and study_id == list.study_id
+    last drafts.find<SavedList> returned list and study_id == list.study_id
   }
 
   claim before study_data.load(_, _, study) { last studies.find returned study }
 
   // It reports what the audit finds in the whole list, on that data.
   claim before audit.problems(audited, _, _) {
-    last lists.find returned list and audited == list.contents.value.trials
+    last drafts.find<SavedList> returned list and audited == list.contents.value.trials
   }
 
   claim before audit.problems(_, norms, criteria) {
@@ -53,7 +54,7 @@ fn show_problems(caller: SignedIn<Text>, request: http.Request, id: Int) -> Repo
 
   study_data.in_turn(() => {
     (list, loaded) = db.snapshot(tx => {
-      found = lists.find(caller, edit tx, id)
+      found = drafts.find<SavedList>(caller, edit tx, id)
       study = studies.find(caller, edit tx, found.study_id)
       (found, study_data.load(caller, edit tx, study))
     })
@@ -78,9 +79,9 @@ fn review(
   id: Int,
 ) -> Review {
   // It reads this list, its study and that study's data, and only answers the study's lead.
-  claim before lists.find(_, _, list_id) { list_id == id }
+  claim before drafts.find<SavedList>(_, _, list_id) { list_id == id }
   claim before studies.find(_, _, study_id) {
-    last lists.find returned list and study_id == list.study_id
+    last drafts.find<SavedList> returned list and study_id == list.study_id
   }
 
   claim before study_data.load(_, _, study) { last studies.find returned study }
@@ -90,7 +91,7 @@ fn review(
 
   // What it approves is this list, which keeps the rules on that data.
   claim if succeeds and result.approval is some(approval) {
-    last lists.find returned list and approval.contents == list.contents.value
+    last drafts.find<SavedList> returned list and approval.contents == list.contents.value
   }
 
   claim if succeeds and result.approval is some(approval) {
@@ -106,7 +107,7 @@ fn review(
 
   study_data.in_turn(() => {
     (list, data_if_draft) = db.snapshot(tx => {
-      found = lists.find(caller, edit tx, id)
+      found = drafts.find<SavedList>(caller, edit tx, id)
       study = studies.find(caller, edit tx, found.study_id)
       if study.lead_id != access.account_id(caller) {
         fail error.forbidden("only the study's lead may freeze a list")
@@ -141,16 +142,21 @@ spec fn are_paths_of(trials: [Trial], paths: Paths, norms: Norms) -> Bool {
 }
 
 fn freeze(caller: SignedIn<Text>, edit tx: Tx, outcome: Review) -> ListView {
-  claim before lists.find(_, _, id) { id == outcome.id and lists.lock(_, _, id) returned _ }
+  claim before drafts.find<SavedList>(_, _, id) {
+    id == outcome.id and drafts.lock<SavedList>(_, _, id) returned _
+  }
+
   claim if succeeds {
-    last lists.find returned list and list.frozen_at is not none and result.is_view_of(list)
+    last drafts.find<SavedList> returned list
+      and list.frozen_at is not none
+      and result.is_view_of(list)
   }
 
   // Only the audited draft is changed, and only while its study's data is held at that revision.
   claim never uses Db.write except [Tx.must_change]
   claim before Tx.must_change {
     outcome.approval is some(approval)
-      and last lists.find returned list
+      and last drafts.find<SavedList> returned list
       and list.frozen_at is none
       and list.contents.value == approval.contents
       and studies.hold_revision(_, _, list.study_id, approval.revision) returned _
@@ -164,8 +170,8 @@ fn freeze(caller: SignedIn<Text>, edit tx: Tx, outcome: Review) -> ListView {
   }
 
   id = outcome.id
-  lists.lock(caller, edit tx, id)
-  list = lists.find(caller, edit tx, id)
+  drafts.lock<SavedList>(caller, edit tx, id)
+  list = drafts.find<SavedList>(caller, edit tx, id)
   if list.is_frozen() { return list.view() }
   Approval { revision, contents, paths } = outcome.approval else panic("a frozen list stays frozen")
   if list.contents.value != contents {
@@ -179,7 +185,7 @@ fn freeze(caller: SignedIn<Text>, edit tx: Tx, outcome: Review) -> ListView {
     """)
 
   // A proof can't see what a statement does, so the row is checked before the commit.
-  frozen = lists.find(caller, edit tx, id)
+  frozen = drafts.find<SavedList>(caller, edit tx, id)
   if not frozen.is_frozen() or frozen.contents.value != contents or frozen.paths?.value != paths {
     panic("a list wasn't frozen as it was audited")
   }

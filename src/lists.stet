@@ -10,6 +10,7 @@ import server/verbs { Verbs }
 import ./access { Lists }
 import ./audit
 import ./criteria { Criteria }
+import ./drafts { Summary }
 import ./norms { Norms }
 import ./paths { Paths }
 import ./plan { Plan, Shortfall, max_trials }
@@ -119,7 +120,12 @@ pub data SavedList {
 
 pub SavedList is Row
 
-pub fn SavedList.is_frozen(self) -> Bool { @frozen_at is not none }
+pub SavedList is drafts.Saved {
+  Table = Lists
+  fn rows(caller: SignedIn<Text>) -> sql.Writable<Lists, sql.Children> { access.lists(caller) }
+  fn study(self) -> Int { @study_id }
+  fn is_frozen(self) -> Bool { @frozen_at is not none }
+}
 
 pub data ListView {
   id: Id<Lists>,
@@ -170,25 +176,15 @@ pub fn SavedList.view(self) -> ListView {
   }
 }
 
-// Fails with 404 if there's no such list.
-pub fn find(caller: SignedIn<Text>, edit tx: Tx, id: Int) -> SavedList {
-  error.found(tx.find<SavedList>(access.lists(caller), id))
-}
-
-// Keeps others from changing the list until the commit. Fails with 404 if there's no such list.
-pub fn lock(caller: SignedIn<Text>, edit tx: Tx, id: Int) {
-  _ = error.found(tx.find_for_update<Summary>(access.lists(caller), id))
-}
-
 fn show(caller: SignedIn<Text>, edit tx: Tx, id: Int) -> ListView {
   claim if succeeds {
-    any find(_, _, asked) returned list { asked == id and result.is_view_of(list) }
+    any drafts.find<SavedList>(_, _, asked) returned list {
+      asked == id and result.is_view_of(list)
+    }
   }
 
-  find(caller, edit tx, id).view()
+  drafts.find<SavedList>(caller, edit tx, id).view()
 }
-
-pub data Summary is Json, Row { id: Int, revision: Int, frozen_at: Moment? }
 
 fn list_summaries(
   caller: SignedIn<Text>,
@@ -196,6 +192,5 @@ fn list_summaries(
   study_id: Int,
   paging: Paging,
 ) -> Page<Summary> {
-  _ = studies.find(caller, edit tx, study_id)
-  tx.page<Summary>(access.lists(caller).where("study_id = {study_id}"), "id", paging.page())
+  drafts.summaries<SavedList>(caller, edit tx, study_id, paging)
 }

@@ -7,10 +7,11 @@ import server/verbs { Verbs }
 import ./access
 import ./criteria { Criteria }
 import ./design { Design }
+import ./drafts
 import ./norms { Norms }
 import ./paths { connecting_paths, is_path_of }
 import ./set_audit { SetProblem }
-import ./sets { SetPaths, SetView }
+import ./sets { SavedSet, SetPaths, SetView }
 import ./studies
 import ./study_data { StudyData }
 
@@ -25,16 +26,16 @@ data Report is Json { revision: Int, problems: List<SetProblem> }
 
 fn show_problems(caller: SignedIn<Text>, request: http.Request, id: Int) -> Report {
   // It reads this set, its study and that study's data.
-  claim before sets.find(_, _, set_id) { set_id == id }
+  claim before drafts.find<SavedSet>(_, _, set_id) { set_id == id }
   claim before studies.find(_, _, study_id) {
-    last sets.find returned set and study_id == set.study_id
+    last drafts.find<SavedSet> returned set and study_id == set.study_id
   }
 
   claim before study_data.load(_, _, study) { last studies.find returned study }
 
   // It reports what the audit finds in the whole set, on that data.
   claim before set_audit.problems(audited, _, _) {
-    last sets.find returned set and audited == set.design.value
+    last drafts.find<SavedSet> returned set and audited == set.design.value
   }
 
   claim before set_audit.problems(_, norms, criteria) {
@@ -52,7 +53,7 @@ fn show_problems(caller: SignedIn<Text>, request: http.Request, id: Int) -> Repo
 
   study_data.in_turn(() => {
     (set, loaded) = db.snapshot(tx => {
-      found = sets.find(caller, edit tx, id)
+      found = drafts.find<SavedSet>(caller, edit tx, id)
       study = studies.find(caller, edit tx, found.study_id)
       (found, study_data.load(caller, edit tx, study))
     })
@@ -77,9 +78,9 @@ fn review(
   id: Int,
 ) -> Review {
   // It reads this set, its study and that study's data, and only answers the study's lead.
-  claim before sets.find(_, _, set_id) { set_id == id }
+  claim before drafts.find<SavedSet>(_, _, set_id) { set_id == id }
   claim before studies.find(_, _, study_id) {
-    last sets.find returned set and study_id == set.study_id
+    last drafts.find<SavedSet> returned set and study_id == set.study_id
   }
 
   claim before study_data.load(_, _, study) { last studies.find returned study }
@@ -89,7 +90,7 @@ fn review(
 
   // What it approves is this set, which keeps the rules on that data.
   claim if succeeds and result.approval is some(approval) {
-    last sets.find returned set and approval.design == set.design.value
+    last drafts.find<SavedSet> returned set and approval.design == set.design.value
   }
 
   claim if succeeds and result.approval is some(approval) {
@@ -105,7 +106,7 @@ fn review(
 
   study_data.in_turn(() => {
     (set, data_if_draft) = db.snapshot(tx => {
-      found = sets.find(caller, edit tx, id)
+      found = drafts.find<SavedSet>(caller, edit tx, id)
       study = studies.find(caller, edit tx, found.study_id)
       if study.lead_id != access.account_id(caller) {
         fail error.forbidden("only the study's lead may freeze a set")
@@ -144,16 +145,19 @@ spec fn are_paths_of(design: Design, paths: SetPaths, norms: Norms) -> Bool {
 }
 
 fn freeze(caller: SignedIn<Text>, edit tx: Tx, outcome: Review) -> SetView {
-  claim before sets.find(_, _, id) { id == outcome.id and sets.lock(_, _, id) returned _ }
+  claim before drafts.find<SavedSet>(_, _, id) {
+    id == outcome.id and drafts.lock<SavedSet>(_, _, id) returned _
+  }
+
   claim if succeeds {
-    last sets.find returned set and set.frozen_at is not none and result.is_view_of(set)
+    last drafts.find<SavedSet> returned set and set.frozen_at is not none and result.is_view_of(set)
   }
 
   // Only a draft is changed, and only while its study's data is held at the audited revision.
   claim never uses Db.write except [Tx.must_change]
   claim before Tx.must_change {
     outcome.approval is some(approval)
-      and last sets.find returned set
+      and last drafts.find<SavedSet> returned set
       and set.frozen_at is none
       and studies.hold_revision(_, _, set.study_id, approval.revision) returned _
   }
@@ -166,8 +170,8 @@ fn freeze(caller: SignedIn<Text>, edit tx: Tx, outcome: Review) -> SetView {
   }
 
   id = outcome.id
-  sets.lock(caller, edit tx, id)
-  set = sets.find(caller, edit tx, id)
+  drafts.lock<SavedSet>(caller, edit tx, id)
+  set = drafts.find<SavedSet>(caller, edit tx, id)
   if set.is_frozen() { return set.view() }
   Approval { revision, design, paths } = outcome.approval else panic("a frozen set stays frozen")
 
@@ -178,7 +182,7 @@ fn freeze(caller: SignedIn<Text>, edit tx: Tx, outcome: Review) -> SetView {
     """)
 
   // A proof can't see what a statement does, so the row is checked before the commit.
-  frozen = sets.find(caller, edit tx, id)
+  frozen = drafts.find<SavedSet>(caller, edit tx, id)
   if not frozen.is_frozen() or frozen.design.value != design or frozen.paths?.value != paths {
     panic("a set wasn't frozen as it was audited")
   }

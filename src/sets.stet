@@ -10,7 +10,7 @@ import server/verbs { Verbs }
 import ./access { Sets }
 import ./criteria { Criteria }
 import ./design { Design, Item }
-import ./lists { Summary }
+import ./drafts { Summary }
 import ./norms { Norms }
 import ./paths { Paths }
 import ./plan { max_trials }
@@ -116,7 +116,12 @@ pub data SavedSet {
 
 pub SavedSet is Row
 
-pub fn SavedSet.is_frozen(self) -> Bool { @frozen_at is not none }
+pub SavedSet is drafts.Saved {
+  Table = Sets
+  fn rows(caller: SignedIn<Text>) -> sql.Writable<Sets, sql.Children> { access.sets(caller) }
+  fn study(self) -> Int { @study_id }
+  fn is_frozen(self) -> Bool { @frozen_at is not none }
+}
 
 pub data SetView {
   id: Id<Sets>,
@@ -206,22 +211,12 @@ fn numbered_list(design: Design, list: Size, frozen_paths: Paths?) -> NumberedLi
   NumberedList { number: list + 1, trials: views_of(design.trials(list), frozen_paths) }
 }
 
-// Fails with 404 if there's no such set.
-pub fn find(caller: SignedIn<Text>, edit tx: Tx, id: Int) -> SavedSet {
-  error.found(tx.find<SavedSet>(access.sets(caller), id))
-}
-
-// Keeps others from changing the set until the commit. Fails with 404 if there's no such set.
-pub fn lock(caller: SignedIn<Text>, edit tx: Tx, id: Int) {
-  _ = error.found(tx.find_for_update<Summary>(access.sets(caller), id))
-}
-
 fn show(caller: SignedIn<Text>, edit tx: Tx, id: Int) -> SetView {
   claim if succeeds {
-    any find(_, _, asked) returned set { asked == id and result.is_view_of(set) }
+    any drafts.find<SavedSet>(_, _, asked) returned set { asked == id and result.is_view_of(set) }
   }
 
-  find(caller, edit tx, id).view()
+  drafts.find<SavedSet>(caller, edit tx, id).view()
 }
 
 fn list_summaries(
@@ -230,6 +225,5 @@ fn list_summaries(
   study_id: Int,
   paging: Paging,
 ) -> Page<Summary> {
-  _ = studies.find(caller, edit tx, study_id)
-  tx.page<Summary>(access.sets(caller).where("study_id = {study_id}"), "id", paging.page())
+  drafts.summaries<SavedSet>(caller, edit tx, study_id, paging)
 }

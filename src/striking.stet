@@ -7,6 +7,7 @@ import server/verbs { Verbs }
 import ./access
 import ./audit { Obstacle }
 import ./criteria { Criteria }
+import ./drafts
 import ./lists { Contents, ListView, SavedList }
 import ./norms { Norms }
 import ./spelling
@@ -40,9 +41,9 @@ fn prepare(
   claim if succeeds { result.id == id and result.word == body.word }
 
   // It reads this list's study, and returns that study's data with its revision.
-  claim before lists.find(_, _, list_id) { list_id == id }
+  claim before drafts.find<SavedList>(_, _, list_id) { list_id == id }
   claim before studies.find(_, _, study_id) {
-    last lists.find returned list and study_id == list.study_id
+    last drafts.find<SavedList> returned list and study_id == list.study_id
   }
 
   claim before study_data.load(_, _, study) { last studies.find returned study }
@@ -57,7 +58,7 @@ fn prepare(
 
   study_data.in_turn(() => {
     loaded = db.snapshot(tx => {
-      list = lists.find(caller, edit tx, id)
+      list = drafts.find<SavedList>(caller, edit tx, id)
       _ = position_to_strike(list, body.word)  // These refusals needn't wait for the data.
       study_data.load(caller, edit tx, studies.find(caller, edit tx, list.study_id))
     })
@@ -68,15 +69,18 @@ fn prepare(
 }
 
 fn strike(caller: SignedIn<Text>, edit tx: Tx, prepared: Prepared) -> ListView {
-  claim before lists.find(_, _, id) { id == prepared.id and lists.lock(_, _, id) returned _ }
+  claim before drafts.find<SavedList>(_, _, id) {
+    id == prepared.id and drafts.lock<SavedList>(_, _, id) returned _
+  }
+
   claim before studies.find(_, _, study_id) {
-    last lists.find returned list and study_id == list.study_id
+    last drafts.find<SavedList> returned list and study_id == list.study_id
   }
 
   // Only a draft is changed, and only if its study is still at the revision that was loaded.
   claim never uses Db.write except [Tx.must_change]
   claim before Tx.must_change {
-    last lists.find returned list
+    last drafts.find<SavedList> returned list
       and list.frozen_at is none
       and last studies.find returned study
       and study.revision == prepared.revision
@@ -85,11 +89,11 @@ fn strike(caller: SignedIn<Text>, edit tx: Tx, prepared: Prepared) -> ListView {
   // The reply is the saved list. It has lost just a trial that shows the word, and has no new
   // problem.
   claim if succeeds {
-    last lists.find returned struck
+    last drafts.find<SavedList> returned struck
       and result.is_view_of(struck)
       and last studies.find returned study
       and any position_to_strike(list, _) returned at {
-        lists.find returned list
+        drafts.find<SavedList> returned list
           and is_struck(list.contents.value, at, prepared.word, struck.contents.value)
           and audit.may_be_removed(
             list.contents.value.trials, at, prepared.norms.value, study.criteria,
@@ -98,8 +102,8 @@ fn strike(caller: SignedIn<Text>, edit tx: Tx, prepared: Prepared) -> ListView {
   }
 
   Prepared { id, word, revision, norms } = prepared
-  lists.lock(caller, edit tx, id)
-  list = lists.find(caller, edit tx, id)
+  drafts.lock<SavedList>(caller, edit tx, id)
+  list = drafts.find<SavedList>(caller, edit tx, id)
   at = position_to_strike(list, word)
 
   // The study isn't locked, or strikes would pile up behind a large upload, each with its norms. A
@@ -114,7 +118,7 @@ fn strike(caller: SignedIn<Text>, edit tx: Tx, prepared: Prepared) -> ListView {
     """)
 
   // A proof can't see what a statement does, so the row is checked before the commit.
-  struck = lists.find(caller, edit tx, id)
+  struck = drafts.find<SavedList>(caller, edit tx, id)
   if struck.contents.value != contents { panic("a strike wasn't stored as it was checked") }
   struck.view()
 }
