@@ -26,25 +26,17 @@ pub fn add_routes(edit router: http.Router<Text>) {
 data Report is Json { revision: Int, problems: List<Problem> }
 
 fn show_problems(caller: SignedIn<Text>, request: http.Request, id: Int) -> Report {
-  // It reads this list, its study and that study's data.
-  claim before drafts.find<SavedList>(_, _, list_id) { list_id == id }
-  claim before studies.find(_, _, study_id) {
-    last drafts.find<SavedList> returned list and study_id == list.study_id
-  }
-
-  claim before study_data.load(_, _, study) { last studies.find returned study }
-
-  // It reports what the audit finds in the whole list, on that data.
+  // It reports what the audit finds in the whole of this list, on its study's data.
+  claim before study_data.load(_, _, study) { drafts.is_study_of<SavedList>(id, study) }
   claim before audit.problems(audited, _, _) {
-    last drafts.find<SavedList> returned list and audited == list.contents.value.trials
+    last drafts.find<SavedList>(_, _, asked) returned list
+      and asked == id
+      and audited == list.contents.value.trials
   }
 
   claim before audit.problems(_, norms, criteria) {
-    any study_data.load(_, _, study) returned loaded {
-      criteria == study.criteria
-        and any StudyData.norms(source) returned built {
-          source == loaded and identical(built, norms)
-        }
+    any StudyData.norms(loaded) returned built {
+      loaded.was_loaded() and identical(built, norms) and criteria == loaded.study.criteria
     }
   }
 
@@ -53,12 +45,7 @@ fn show_problems(caller: SignedIn<Text>, request: http.Request, id: Int) -> Repo
   }
 
   study_data.in_turn(() => {
-    (list, loaded) = db.snapshot(tx => {
-      found = drafts.find<SavedList>(caller, edit tx, id)
-      study = studies.find(caller, edit tx, found.study_id)
-      (found, study_data.load(caller, edit tx, study))
-    })
-
+    (list, loaded) = drafts.load<SavedList>(caller, id, _ => {})
     trials = list.contents.value.trials
     problems = request.compute(() => audit.problems(trials, loaded.norms(), loaded.study.criteria))
     Report { revision: loaded.study.revision, problems }
@@ -78,45 +65,36 @@ fn review(
   request: http.Request,
   id: Int,
 ) -> Review {
-  // It reads this list, its study and that study's data, and only answers the study's lead.
-  claim before drafts.find<SavedList>(_, _, list_id) { list_id == id }
-  claim before studies.find(_, _, study_id) {
-    last drafts.find<SavedList> returned list and study_id == list.study_id
-  }
-
-  claim before study_data.load(_, _, study) { last studies.find returned study }
+  // It only answers the lead of this list's study.
   claim if succeeds {
-    result.id == id and last studies.find returned study and caller.id.to_int() == study.lead_id
+    result.id == id
+      and last drafts.find<SavedList>(_, _, asked) returned list
+      and asked == id
+      and last studies.find(_, _, study_id) returned study
+      and study_id == list.study_id
+      and caller.id.to_int() == study.lead_id
   }
 
-  // What it approves is this list, which keeps the rules on that data.
+  // What it approves is this list, which keeps the rules on its study's data.
+  claim before study_data.load(_, _, study) { drafts.is_study_of<SavedList>(id, study) }
   claim if succeeds and result.approval is some(approval) {
-    last drafts.find<SavedList> returned list and approval.contents == list.contents.value
+    last drafts.find<SavedList>(_, _, asked) returned list
+      and asked == id
+      and approval.contents == list.contents.value
   }
 
   claim if succeeds and result.approval is some(approval) {
-    any study_data.load(_, _, study) returned loaded {
-      approval.revision == study.revision
-        and any StudyData.norms(source) returned norms {
-          source == loaded
-            and audit.is_sound(approval.contents.trials, norms, study.criteria)
-            and are_paths_of(approval.contents.trials, approval.paths, norms)
-        }
+    any StudyData.norms(loaded) returned norms {
+      loaded.was_loaded()
+        and approval.revision == loaded.study.revision
+        and audit.is_sound(approval.contents.trials, norms, loaded.study.criteria)
+        and are_paths_of(approval.contents.trials, approval.paths, norms)
     }
   }
 
   study_data.in_turn(() => {
-    (list, data_if_draft) = db.snapshot(tx => {
-      found = drafts.find<SavedList>(caller, edit tx, id)
-      study = studies.find(caller, edit tx, found.study_id)
-      if study.lead_id != access.account_id(caller) {
-        fail error.forbidden("only the study's lead may freeze a list")
-      }
-
-      (found, if found.is_frozen() { none } else { some(study_data.load(caller, edit tx, study)) })
-    })
-
-    loaded = data_if_draft else return Review { id, approval: none }
+    (list, loaded) = drafts.load_for_lead<SavedList>(caller, id)
+      else return Review { id, approval: none }
     contents = list.contents.value
     paths = request.compute(() => approve(contents.trials, loaded.norms(), loaded.study.criteria))
       else fail error.conflict(

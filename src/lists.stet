@@ -45,21 +45,15 @@ fn draft(
   // The trials keep the rules on this study's data, at the revision that's saved with them.
   claim before study_data.load(_, _, study) { studies.find(_, _, study_id) returned study }
   claim if succeeds {
-    any study_data.load(_, _, study) returned loaded {
-      result.revision == study.revision
-        and any StudyData.norms(source) returned norms {
-          source == loaded and audit.is_sound(result.contents.trials, norms, study.criteria)
-        }
+    any StudyData.norms(loaded) returned norms {
+      loaded.was_loaded()
+        and result.revision == loaded.study.revision
+        and audit.is_sound(result.contents.trials, norms, loaded.study.criteria)
     }
   }
 
   study_data.in_turn(() => {
-    loaded = db.snapshot(tx => {
-      study = studies.find(caller, edit tx, study_id)
-      check_plan(plan, study.criteria)
-      study_data.load(caller, edit tx, study)
-    })
-
+    loaded = drafts.load_study(caller, study_id, criteria => check_plan(plan, criteria))
     trials = request.compute(() => build(plan, loaded.norms(), loaded.study.criteria))
     NewList { study_id, revision: loaded.study.revision, contents: Contents { plan, trials } }
   })
@@ -121,9 +115,16 @@ pub data SavedList {
 pub SavedList is Row
 
 pub SavedList is drafts.Saved {
+  kind = :list
   Table = Lists
   fn rows(caller: SignedIn<Text>) -> sql.Writable<Lists, sql.Children> { access.lists(caller) }
-  fn study(self) -> Int { @study_id }
+
+  fn study(self) -> Int {
+    claim result == @study_id
+
+    @study_id
+  }
+
   fn is_frozen(self) -> Bool { @frozen_at is not none }
 }
 

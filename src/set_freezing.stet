@@ -25,25 +25,17 @@ pub fn add_routes(edit router: http.Router<Text>) {
 data Report is Json { revision: Int, problems: List<SetProblem> }
 
 fn show_problems(caller: SignedIn<Text>, request: http.Request, id: Int) -> Report {
-  // It reads this set, its study and that study's data.
-  claim before drafts.find<SavedSet>(_, _, set_id) { set_id == id }
-  claim before studies.find(_, _, study_id) {
-    last drafts.find<SavedSet> returned set and study_id == set.study_id
-  }
-
-  claim before study_data.load(_, _, study) { last studies.find returned study }
-
-  // It reports what the audit finds in the whole set, on that data.
+  // It reports what the audit finds in the whole of this set, on its study's data.
+  claim before study_data.load(_, _, study) { drafts.is_study_of<SavedSet>(id, study) }
   claim before set_audit.problems(audited, _, _) {
-    last drafts.find<SavedSet> returned set and audited == set.design.value
+    last drafts.find<SavedSet>(_, _, asked) returned set
+      and asked == id
+      and audited == set.design.value
   }
 
   claim before set_audit.problems(_, norms, criteria) {
-    any study_data.load(_, _, study) returned loaded {
-      criteria == study.criteria
-        and any StudyData.norms(source) returned built {
-          source == loaded and identical(built, norms)
-        }
+    any StudyData.norms(loaded) returned built {
+      loaded.was_loaded() and identical(built, norms) and criteria == loaded.study.criteria
     }
   }
 
@@ -52,12 +44,7 @@ fn show_problems(caller: SignedIn<Text>, request: http.Request, id: Int) -> Repo
   }
 
   study_data.in_turn(() => {
-    (set, loaded) = db.snapshot(tx => {
-      found = drafts.find<SavedSet>(caller, edit tx, id)
-      study = studies.find(caller, edit tx, found.study_id)
-      (found, study_data.load(caller, edit tx, study))
-    })
-
+    (set, loaded) = drafts.load<SavedSet>(caller, id, _ => {})
     (design, criteria) = (set.design.value, loaded.study.criteria)
     problems = request.compute(() => set_audit.problems(design, loaded.norms(), criteria))
     Report { revision: loaded.study.revision, problems }
@@ -77,45 +64,36 @@ fn review(
   request: http.Request,
   id: Int,
 ) -> Review {
-  // It reads this set, its study and that study's data, and only answers the study's lead.
-  claim before drafts.find<SavedSet>(_, _, set_id) { set_id == id }
-  claim before studies.find(_, _, study_id) {
-    last drafts.find<SavedSet> returned set and study_id == set.study_id
-  }
-
-  claim before study_data.load(_, _, study) { last studies.find returned study }
+  // It only answers the lead of this set's study.
   claim if succeeds {
-    result.id == id and last studies.find returned study and caller.id.to_int() == study.lead_id
+    result.id == id
+      and last drafts.find<SavedSet>(_, _, asked) returned set
+      and asked == id
+      and last studies.find(_, _, study_id) returned study
+      and study_id == set.study_id
+      and caller.id.to_int() == study.lead_id
   }
 
-  // What it approves is this set, which keeps the rules on that data.
+  // What it approves is this set, which keeps the rules on its study's data.
+  claim before study_data.load(_, _, study) { drafts.is_study_of<SavedSet>(id, study) }
   claim if succeeds and result.approval is some(approval) {
-    last drafts.find<SavedSet> returned set and approval.design == set.design.value
+    last drafts.find<SavedSet>(_, _, asked) returned set
+      and asked == id
+      and approval.design == set.design.value
   }
 
   claim if succeeds and result.approval is some(approval) {
-    any study_data.load(_, _, study) returned loaded {
-      approval.revision == study.revision
-        and any StudyData.norms(source) returned norms {
-          source == loaded
-            and set_audit.is_sound(approval.design, norms, study.criteria)
-            and are_paths_of(approval.design, approval.paths, norms)
-        }
+    any StudyData.norms(loaded) returned norms {
+      loaded.was_loaded()
+        and approval.revision == loaded.study.revision
+        and set_audit.is_sound(approval.design, norms, loaded.study.criteria)
+        and are_paths_of(approval.design, approval.paths, norms)
     }
   }
 
   study_data.in_turn(() => {
-    (set, data_if_draft) = db.snapshot(tx => {
-      found = drafts.find<SavedSet>(caller, edit tx, id)
-      study = studies.find(caller, edit tx, found.study_id)
-      if study.lead_id != access.account_id(caller) {
-        fail error.forbidden("only the study's lead may freeze a set")
-      }
-
-      (found, if found.is_frozen() { none } else { some(study_data.load(caller, edit tx, study)) })
-    })
-
-    loaded = data_if_draft else return Review { id, approval: none }
+    (set, loaded) = drafts.load_for_lead<SavedSet>(caller, id)
+      else return Review { id, approval: none }
     design = set.design.value
     paths = request.compute(() => approve(design, loaded.norms(), loaded.study.criteria))
       else fail error.conflict(

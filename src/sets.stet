@@ -46,21 +46,15 @@ fn draft(
   // The set keeps the rules on this study's data, at the revision that's saved with it.
   claim before study_data.load(_, _, study) { studies.find(_, _, study_id) returned study }
   claim if succeeds {
-    any study_data.load(_, _, study) returned loaded {
-      result.revision == study.revision
-        and any StudyData.norms(source) returned norms {
-          source == loaded and set_audit.is_sound(result.design, norms, study.criteria)
-        }
+    any StudyData.norms(loaded) returned norms {
+      loaded.was_loaded()
+        and result.revision == loaded.study.revision
+        and set_audit.is_sound(result.design, norms, loaded.study.criteria)
     }
   }
 
   study_data.in_turn(() => {
-    loaded = db.snapshot(tx => {
-      study = studies.find(caller, edit tx, study_id)
-      check_plan(plan, study.criteria)
-      study_data.load(caller, edit tx, study)
-    })
-
+    loaded = drafts.load_study(caller, study_id, criteria => check_plan(plan, criteria))
     design = request.compute(() => build(plan, loaded.norms(), loaded.study.criteria))
     NewSet { study_id, revision: loaded.study.revision, design }
   })
@@ -117,9 +111,16 @@ pub data SavedSet {
 pub SavedSet is Row
 
 pub SavedSet is drafts.Saved {
+  kind = :set
   Table = Sets
   fn rows(caller: SignedIn<Text>) -> sql.Writable<Sets, sql.Children> { access.sets(caller) }
-  fn study(self) -> Int { @study_id }
+
+  fn study(self) -> Int {
+    claim result == @study_id
+
+    @study_id
+  }
+
   fn is_frozen(self) -> Bool { @frozen_at is not none }
 }
 

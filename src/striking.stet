@@ -40,29 +40,19 @@ fn prepare(
 ) -> Prepared {
   claim if succeeds { result.id == id and result.word == body.word }
 
-  // It reads this list's study, and returns that study's data with its revision.
-  claim before drafts.find<SavedList>(_, _, list_id) { list_id == id }
-  claim before studies.find(_, _, study_id) {
-    last drafts.find<SavedList> returned list and study_id == list.study_id
-  }
-
-  claim before study_data.load(_, _, study) { last studies.find returned study }
+  // It returns the data of this list's study, with its revision.
+  claim before study_data.load(_, _, study) { drafts.is_study_of<SavedList>(id, study) }
   claim if succeeds {
-    any study_data.load(_, _, study) returned loaded {
-      result.revision == study.revision
-        and any StudyData.norms(source) returned norms {
-          source == loaded and identical(norms, result.norms.value)
-        }
+    any StudyData.norms(loaded) returned norms {
+      loaded.was_loaded()
+        and result.revision == loaded.study.revision
+        and identical(norms, result.norms.value)
     }
   }
 
   study_data.in_turn(() => {
-    loaded = db.snapshot(tx => {
-      list = drafts.find<SavedList>(caller, edit tx, id)
-      _ = position_to_strike(list, body.word)  // These refusals needn't wait for the data.
-      study_data.load(caller, edit tx, studies.find(caller, edit tx, list.study_id))
-    })
-
+    (_, loaded) =
+      drafts.load<SavedList>(caller, id, list => { _ = position_to_strike(list, body.word) })
     norms = request.compute(() => Frozen.of(loaded.norms()))
     Prepared { id, word: body.word, revision: loaded.study.revision, norms }
   })

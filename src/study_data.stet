@@ -60,6 +60,11 @@ pub fn load(caller: SignedIn<Text>, edit tx: Tx, study: Study) -> StudyData {
   StudyData { study, usable_words, links, cues }
 }
 
+// For a handler's claims: this is what `load` returned, and it was asked for this study.
+pub spec fn StudyData.was_loaded(self) -> Bool {
+  any load(_, _, study) returned loaded { loaded == self and study == @study }
+}
+
 spec fn has_link(links: [Link], cue: Str, response: Str) -> Bool {
   any link in links { link.cue == cue and link.response == response }
 }
