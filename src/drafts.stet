@@ -1,12 +1,15 @@
 // What the routes for single lists and for sets have in common. Here a draft is either of those,
 // frozen or not.
+//
+// Each kind still has its own handlers, because their claims name its own audit and its own fields.
+// In generic code those would be members of a trait, and a claim can't ask about their calls.
 import error
 import json { Json }
 import sql { Row }
 import server/db { Page, Tx }
 import server/http { SignedIn }
 import ./access
-import ./criteria { Criteria }
+import ./criteria { Criteria, Distance }
 import ./studies { Paging, Study }
 import ./study_data { StudyData }
 
@@ -19,6 +22,29 @@ pub trait Saved: Row + Owned + Copy {
   rows(caller: SignedIn<Text>) -> sql.Writable<Self.Table, sql.Children>
   study(self) -> Int uses nothing
   is_frozen(self) -> Bool uses nothing
+}
+
+// ## What the handlers pass on
+
+// What the search found, and the revision of the study's data that it read.
+pub data NewDraft<C> { study_id: Int, revision: Int, contents: C }
+
+pub data Report<P> { revision: Int, problems: List<P> }
+pub Report<P: Json> is Json
+
+// What the audit passed, and the revision of the study's data that it read.
+pub data Approval<C, P> { revision: Int, contents: C, paths: P }
+
+// A draft that's already frozen needs no approval.
+pub data Review<C, P> { id: Int, approval: Approval<C, P>? }
+
+// ## Plans
+
+// A pair at a greater distance would count as unrelated too.
+pub fn check_depth(distances: [Distance], criteria: Criteria) {
+  if distances.any(distance => distance > criteria.depth) {
+    fail error.bad_request("a distance can't be over the study's depth, which is {criteria.depth}")
+  }
 }
 
 // ## Finding

@@ -1,13 +1,14 @@
-// The routes that audit a list against its study's current data, and freeze it.
+// The routes that audit a single list against its study's current data, and freeze it.
+// src/drafts.stet has what they share with those for sets, and says why each has its own handlers.
 import error
-import json { Json }
+import json
 import server/db { Db, Tx }
 import server/http { SignedIn }
 import server/verbs { Verbs }
 import ./access
 import ./audit { Problem }
 import ./criteria { Criteria }
-import ./drafts
+import ./drafts { Approval, Report, Review }
 import ./lists { Contents, ListView, SavedList }
 import ./norms { Norms }
 import ./paths { Paths, connecting_paths, is_path_of }
@@ -23,9 +24,7 @@ pub fn add_routes(edit router: http.Router<Text>) {
   })
 }
 
-data Report is Json { revision: Int, problems: List<Problem> }
-
-fn show_problems(caller: SignedIn<Text>, request: http.Request, id: Int) -> Report {
+fn show_problems(caller: SignedIn<Text>, request: http.Request, id: Int) -> Report<Problem> {
   // It reports what the audit finds in the whole of this list, on its study's data.
   claim before study_data.load(_, _, study) { drafts.is_study_of<SavedList>(id, study) }
   claim before audit.problems(audited, _, _) {
@@ -52,19 +51,13 @@ fn show_problems(caller: SignedIn<Text>, request: http.Request, id: Int) -> Repo
   })
 }
 
-// What the audit passed, and the revision of the study's data that it read.
-data Approval { revision: Int, contents: Contents, paths: Paths }
-
-// A list that's already frozen needs no approval.
-data Review { id: Int, approval: Approval? }
-
 // The audit may take seconds, so it runs before the transaction that saves its result.
 fn review(
   caller: SignedIn<Text>,
   take _key: http.CallKey,
   request: http.Request,
   id: Int,
-) -> Review {
+) -> Review<Contents, Paths> {
   // It only answers the lead of this list's study.
   claim if succeeds {
     result.id == id
@@ -119,7 +112,7 @@ spec fn are_paths_of(trials: [Trial], paths: Paths, norms: Norms) -> Bool {
     and every i, trial in trials { is_path_of(trial, paths.by_trial[i], norms) }
 }
 
-fn freeze(caller: SignedIn<Text>, edit tx: Tx, outcome: Review) -> ListView {
+fn freeze(caller: SignedIn<Text>, edit tx: Tx, outcome: Review<Contents, Paths>) -> ListView {
   claim before drafts.find<SavedList>(_, _, id) {
     id == outcome.id and drafts.lock<SavedList>(_, _, id) returned _
   }

@@ -1,4 +1,5 @@
-// The routes that draft a list and show it.
+// The routes that draft a single list and show it. src/drafts.stet has what they share with those
+// for sets, and says why each has its own handlers.
 import error
 import json { Json }
 import sql { Row }
@@ -9,8 +10,8 @@ import server/row_ids { Id }
 import server/verbs { Verbs }
 import ./access { Lists }
 import ./audit
-import ./criteria { Criteria }
-import ./drafts { Summary }
+import ./criteria { Criteria, Distance }
+import ./drafts { NewDraft, Summary }
 import ./norms { Norms }
 import ./paths { Paths }
 import ./plan { Plan, Shortfall, max_trials }
@@ -31,15 +32,13 @@ pub fn add_routes(edit router: http.Router<Text>) {
 
 // ## Drafting
 
-data NewList { study_id: Int, revision: Int, contents: Contents }
-
 fn draft(
   caller: SignedIn<Text>,
   take _key: http.CallKey,
   request: http.Request,
   study_id: Int,
   plan: Plan,
-) -> NewList {
+) -> NewDraft<Contents> {
   claim if succeeds { result.study_id == study_id and result.contents.plan == plan }
 
   // The trials keep the rules on this study's data, at the revision that's saved with them.
@@ -55,7 +54,7 @@ fn draft(
   study_data.in_turn(() => {
     loaded = drafts.load_study(caller, study_id, criteria => check_plan(plan, criteria))
     trials = request.compute(() => build(plan, loaded.norms(), loaded.study.criteria))
-    NewList { study_id, revision: loaded.study.revision, contents: Contents { plan, trials } }
+    NewDraft { study_id, revision: loaded.study.revision, contents: Contents { plan, trials } }
   })
 }
 
@@ -68,10 +67,7 @@ fn check_plan(plan: Plan, criteria: Criteria) {
     fail error.bad_request("a list needs related pairs, for its control words to be matched to")
   }
 
-  // Such a pair would count as unrelated too.
-  if plan.indirect.any(each => each.distance > criteria.depth) {
-    fail error.bad_request("a distance can't be over the study's depth, which is {criteria.depth}")
-  }
+  drafts.check_depth(plan.indirect.map(each => Distance(each.distance)), criteria)
 }
 
 fn build(plan: Plan, norms: Norms, criteria: Criteria) -> List<Trial> {
@@ -85,7 +81,7 @@ fn build(plan: Plan, norms: Norms, criteria: Criteria) -> List<Trial> {
   trials
 }
 
-fn save_draft(caller: SignedIn<Text>, edit tx: Tx, new: NewList) -> Created<ListView> {
+fn save_draft(caller: SignedIn<Text>, edit tx: Tx, new: NewDraft<Contents>) -> Created<ListView> {
   claim if succeeds { result.value.shows(new.contents) }
 
   saved = row.required(tx.execute_one<SavedList>("""

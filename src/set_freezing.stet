@@ -1,13 +1,17 @@
-// The routes that audit a set against its study's current data, and freeze it.
+// The routes that audit a set against its study's current data, and freeze it. They take the same
+// steps as those in src/list_freezing.stet, and src/drafts.stet says why the claims need both.
+//
+// A set differs in two ways. It has its own audit, and paths for each of its lists. And no route
+// edits it, so its freeze needn't check that it's still the draft that was audited.
 import error
-import json { Json }
+import json
 import server/db { Db, Tx }
 import server/http { SignedIn }
 import server/verbs { Verbs }
 import ./access
 import ./criteria { Criteria }
 import ./design { Design }
-import ./drafts
+import ./drafts { Approval, Report, Review }
 import ./norms { Norms }
 import ./paths { connecting_paths, is_path_of }
 import ./set_audit { SetProblem }
@@ -22,9 +26,7 @@ pub fn add_routes(edit router: http.Router<Text>) {
   })
 }
 
-data Report is Json { revision: Int, problems: List<SetProblem> }
-
-fn show_problems(caller: SignedIn<Text>, request: http.Request, id: Int) -> Report {
+fn show_problems(caller: SignedIn<Text>, request: http.Request, id: Int) -> Report<SetProblem> {
   // It reports what the audit finds in the whole of this set, on its study's data.
   claim before study_data.load(_, _, study) { drafts.is_study_of<SavedSet>(id, study) }
   claim before set_audit.problems(audited, _, _) {
@@ -51,19 +53,13 @@ fn show_problems(caller: SignedIn<Text>, request: http.Request, id: Int) -> Repo
   })
 }
 
-// What the audit passed, and the revision of the study's data that it read.
-data Approval { revision: Int, design: Design, paths: SetPaths }
-
-// A set that's already frozen needs no approval.
-data Review { id: Int, approval: Approval? }
-
 // The audit may take seconds, so it runs before the transaction that saves its result.
 fn review(
   caller: SignedIn<Text>,
   take _key: http.CallKey,
   request: http.Request,
   id: Int,
-) -> Review {
+) -> Review<Design, SetPaths> {
   // It only answers the lead of this set's study.
   claim if succeeds {
     result.id == id
@@ -79,15 +75,15 @@ fn review(
   claim if succeeds and result.approval is some(approval) {
     last drafts.find<SavedSet>(_, _, asked) returned set
       and asked == id
-      and approval.design == set.design.value
+      and approval.contents == set.design.value
   }
 
   claim if succeeds and result.approval is some(approval) {
     any StudyData.norms(loaded) returned norms {
       loaded.was_loaded()
         and approval.revision == loaded.study.revision
-        and set_audit.is_sound(approval.design, norms, loaded.study.criteria)
-        and are_paths_of(approval.design, approval.paths, norms)
+        and set_audit.is_sound(approval.contents, norms, loaded.study.criteria)
+        and are_paths_of(approval.contents, approval.paths, norms)
     }
   }
 
@@ -100,7 +96,7 @@ fn review(
         "the set breaks a rule on the study's current data: see /sets/{id}/problems",
         code: "set_has_problems",
       )
-    Review { id, approval: Approval { revision: loaded.study.revision, design, paths } }
+    Review { id, approval: Approval { revision: loaded.study.revision, contents: design, paths } }
   })
 }
 
@@ -122,7 +118,7 @@ spec fn are_paths_of(design: Design, paths: SetPaths, norms: Norms) -> Bool {
   }
 }
 
-fn freeze(caller: SignedIn<Text>, edit tx: Tx, outcome: Review) -> SetView {
+fn freeze(caller: SignedIn<Text>, edit tx: Tx, outcome: Review<Design, SetPaths>) -> SetView {
   claim before drafts.find<SavedSet>(_, _, id) {
     id == outcome.id and drafts.lock<SavedSet>(_, _, id) returned _
   }
@@ -143,7 +139,7 @@ fn freeze(caller: SignedIn<Text>, edit tx: Tx, outcome: Review) -> SetView {
   // The lead then gets the trials that were audited, each with its own path.
   claim if succeeds and Tx.must_change called {
     outcome.approval is some(approval)
-      and result.shows(approval.design)
+      and result.shows(approval.contents)
       and result.has_paths(approval.paths)
   }
 
@@ -151,7 +147,8 @@ fn freeze(caller: SignedIn<Text>, edit tx: Tx, outcome: Review) -> SetView {
   drafts.lock<SavedSet>(caller, edit tx, id)
   set = drafts.find<SavedSet>(caller, edit tx, id)
   if set.is_frozen() { return set.view() }
-  Approval { revision, design, paths } = outcome.approval else panic("a frozen set stays frozen")
+  Approval { revision, contents: design, paths } =
+    outcome.approval else panic("a frozen set stays frozen")
 
   studies.hold_revision(caller, edit tx, set.study_id, revision)
   tx.must_change("""

@@ -1,4 +1,6 @@
-// The routes that draft a counterbalanced set of lists and show it.
+// The routes that draft a counterbalanced set of lists and show it. They take the same steps as
+// those in src/lists.stet, and src/drafts.stet says why the claims need both. A set differs in its
+// plan's limits, its search and its audit, and it's shown as items and numbered lists.
 import error
 import json { Json }
 import sql { Row }
@@ -10,7 +12,7 @@ import server/verbs { Verbs }
 import ./access { Sets }
 import ./criteria { Criteria }
 import ./design { Design, Item }
-import ./drafts { Summary }
+import ./drafts { NewDraft, Summary }
 import ./norms { Norms }
 import ./paths { Paths }
 import ./plan { max_trials }
@@ -32,16 +34,14 @@ pub fn add_routes(edit router: http.Router<Text>) {
 
 // ## Drafting
 
-data NewSet { study_id: Int, revision: Int, design: Design }
-
 fn draft(
   caller: SignedIn<Text>,
   take _key: http.CallKey,
   request: http.Request,
   study_id: Int,
   plan: SetPlan,
-) -> NewSet {
-  claim if succeeds { result.study_id == study_id and result.design.plan == plan }
+) -> NewDraft<Design> {
+  claim if succeeds { result.study_id == study_id and result.contents.plan == plan }
 
   // The set keeps the rules on this study's data, at the revision that's saved with it.
   claim before study_data.load(_, _, study) { studies.find(_, _, study_id) returned study }
@@ -49,14 +49,14 @@ fn draft(
     any StudyData.norms(loaded) returned norms {
       loaded.was_loaded()
         and result.revision == loaded.study.revision
-        and set_audit.is_sound(result.design, norms, loaded.study.criteria)
+        and set_audit.is_sound(result.contents, norms, loaded.study.criteria)
     }
   }
 
   study_data.in_turn(() => {
     loaded = drafts.load_study(caller, study_id, criteria => check_plan(plan, criteria))
     design = request.compute(() => build(plan, loaded.norms(), loaded.study.criteria))
-    NewSet { study_id, revision: loaded.study.revision, design }
+    NewDraft { study_id, revision: loaded.study.revision, contents: design }
   })
 }
 
@@ -65,9 +65,7 @@ fn check_plan(plan: SetPlan, criteria: Criteria) {
     fail error.bad_request("a set's lists may have at most {max_trials} trials together")
   }
 
-  if plan.distances.any(distance => distance > criteria.depth) {
-    fail error.bad_request("a distance can't be over the study's depth, which is {criteria.depth}")
-  }
+  drafts.check_depth(plan.distances, criteria)
 }
 
 fn build(plan: SetPlan, norms: Norms, criteria: Criteria) -> Design {
@@ -81,16 +79,16 @@ fn build(plan: SetPlan, norms: Norms, criteria: Criteria) -> Design {
   design
 }
 
-fn save_draft(caller: SignedIn<Text>, edit tx: Tx, new: NewSet) -> Created<SetView> {
-  claim if succeeds { result.value.shows(new.design) }
+fn save_draft(caller: SignedIn<Text>, edit tx: Tx, new: NewDraft<Design>) -> Created<SetView> {
+  claim if succeeds { result.value.shows(new.contents) }
 
   saved = row.required(tx.execute_one<SavedSet>("""
     insert into {access.sets(caller).under_parent(new.study_id)} (revision, design)
-    values ({new.revision}, {json.AsText(new.design)}) returning *
+    values ({new.revision}, {json.AsText(new.contents)}) returning *
     """))
 
   // A proof can't see what a statement does, so the row is checked before the commit.
-  if saved.design.value != new.design { panic("a set wasn't stored as it was audited") }
+  if saved.design.value != new.contents { panic("a set wasn't stored as it was audited") }
   Created(saved.view())
 }
 

@@ -16,7 +16,9 @@ with Keys, keys.KeyChecks = server_keys()
 test "only the lead freezes a list, and receives each related pair's path" {
   with_draft((lead, assistant) => {
     for other in [assistant, add_account("ruud", :researcher), admin()] {
-      expect freeze(other).status() == 403
+      refusal = freeze(other)
+      expect refusal.status() == 403
+      expect refusal.text_at("error") == "only the study's lead may freeze a list"
     }
 
     expect not lead.get("/lists/1").contains("frozen_at")

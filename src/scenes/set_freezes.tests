@@ -39,7 +39,9 @@ test "only the lead freezes a set, full or short, and receives each related tria
     add_data(assistant, family_words(6), family_rows(6))
     var expected = lists_in(draft_set(assistant, fields))
     for other in [assistant, add_account("ruud", :researcher), admin()] {
-      expect freeze_set(other).status() == 403
+      refusal = freeze_set(other)
+      expect refusal.status() == 403
+      expect refusal.text_at("error") == "only the study's lead may freeze a set"
     }
 
     for edit list in expected {
