@@ -10,8 +10,8 @@ import random
 import sys
 
 sys.path.insert(0, str(pathlib.Path(__file__).resolve().parent.parent / "test"))
-from server import with_server
-from spoiling import check_spoiled_drafts
+from helpers.server import with_server
+from helpers.spoiling import LONG_LIST, LONGEST_LIST, LONGEST_SET, check_spoiled_drafts
 
 
 def run():
@@ -23,7 +23,10 @@ def run():
         for rank in range(1, 101)
     ]
     rest = [row for i, row in enumerate(rows) if i % 20]
-    check_spoiled_drafts(words, rows[::20], rest, depth=4, time_limit=lambda usual: 4 * usual)
+    drafts = [LONG_LIST, LONGEST_LIST, LONGEST_SET]
+    check_spoiled_drafts(
+        words, rows[::20], rest, depth=4, drafts=drafts, time_limit=lambda usual: 4 * usual
+    )
 
 
 if __name__ == "__main__":

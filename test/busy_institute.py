@@ -7,30 +7,27 @@ import os
 import time
 from concurrent.futures import ThreadPoolExecutor
 
-from server import as_csv, expect, with_server
+from helpers.server import expect, with_server
+from helpers.studies import put_words, start_study, upload
 
 ROWS = 400_000
 
 
 def add_study():
-    criteria = {"depth": 2, "length_tolerance": 0, "frequency_tolerance_percent": 10}
-    study_id = expect(201, "POST", "/studies", {"name": "Druk", "criteria": criteria})["id"]
-    return f"/studies/{study_id}"
+    return start_study(depth=2, letters=0, percent=10)
 
 
-def put_words(study, size=2):
-    rows = ((f"w{i}", 1) for i in range(size))
-    expect(200, "PUT", f"{study}/words", as_csv("word,frequency", rows))
+def replace_words(study, size=2):
+    put_words(study, ((f"w{i}", 1) for i in range(size)))
 
 
 def add_counts(study, size=2):
-    rows = (("w0", f"w{i}", 1) for i in range(size))
-    return expect(201, "POST", f"{study}/uploads", as_csv("cue,response,count", rows))["id"]
+    return upload(study, (("w0", f"w{i}", 1) for i in range(size)))["id"]
 
 
 def take_to_the_end(study):
     """Makes every kind of write to a study."""
-    put_words(study)
+    replace_words(study)
     upload_id = add_counts(study)
     list_id = expect(201, "POST", f"{study}/lists", {"direct": 1})["id"]
     expect(200, "POST", f"/lists/{list_id}/freeze")
@@ -49,8 +46,8 @@ def beside_colleague(work, chore):
 
 
 def run():
-    for work in [add_counts, put_words]:
-        for chore in [put_words, take_to_the_end]:
+    for work in [add_counts, replace_words]:
+        for chore in [replace_words, take_to_the_end]:
             beside_colleague(work, chore)
 
 

@@ -2,28 +2,12 @@
 """Drafts and freezes sets in a study the size of published norms, and checks them independently."""
 import collections
 import itertools
-import random
-import time
 
-from server import as_csv, expect, with_server
+from helpers.published_norms import CUES, LETTERS, MIN_COUNT, PERCENT, generate, start_with_norms
+from helpers.server import expect, timed, with_server
+from helpers.studies import put_words
 
-DEPTH, MIN_COUNT, LETTERS, PERCENT = 2, 3, 1, 20
-WORDS, CUES, RESPONSES_PER_CUE = 40_000, 12_000, 300
-
-
-def generate():
-    """Most words are linked from a handful of cues, and the commonest from hundreds."""
-    rng = random.Random(1)
-    words = [f"w{i}" + "e" * rng.randrange(8) for i in range(WORDS)]
-    frequencies = {word: 1 + 1_000_000 // (i + 10) for i, word in enumerate(words)}
-    popularity = list(itertools.accumulate(1 / (i + 60) for i in range(WORDS)))
-    strength = list(itertools.accumulate(1 / rank for rank in range(1, 121)))
-    counts = []
-    for cue in words[:CUES]:
-        associates = rng.choices(words, cum_weights=popularity, k=len(strength))
-        given = rng.choices(associates, cum_weights=strength, k=RESPONSES_PER_CUE)
-        counts += [(cue, response, count) for response, count in collections.Counter(given).items()]
-    return frequencies, counts
+DEPTH = 2
 
 
 def check_set(frozen, frequencies, counts):
@@ -69,27 +53,13 @@ def check_set(frozen, frequencies, counts):
                 assert all(response in links[cue] for cue, response in zip(path, path[1:]))
 
 
-def timed_draft(path, plan):
-    started = time.monotonic()
-    return expect(201, "POST", path, plan), time.monotonic() - started
-
-
 def run():
     frequencies, counts = generate()
-    criteria = {
-        "depth": DEPTH,
-        "min_count": MIN_COUNT,
-        "length_tolerance": LETTERS,
-        "frequency_tolerance_percent": PERCENT,
-    }
-    study_id = expect(201, "POST", "/studies", {"name": "Normen", "criteria": criteria})["id"]
-    study = f"/studies/{study_id}"
-    expect(200, "PUT", f"{study}/words", as_csv("word,frequency", frequencies.items()))
-    expect(201, "POST", f"{study}/uploads", as_csv("cue,response,count", counts))
-    _, usual = timed_draft(f"{study}/lists", {"direct": 60, "unrelated": 60})
+    study = start_with_norms(DEPTH, frequencies, counts)
+    _, usual = timed(201, "POST", f"{study}/lists", {"direct": 60, "unrelated": 60})
 
     def draft_promptly(plan):
-        draft, taken = timed_draft(f"{study}/sets", plan)
+        draft, taken = timed(201, "POST", f"{study}/sets", plan)
         assert taken < 10 + 3 * usual, f"a set took {taken:.0f} s, and a list {usual:.0f} s"
         return draft
 
@@ -99,8 +69,7 @@ def run():
         check_set(expect(200, "POST", f"/sets/{draft['id']}/freeze"), frequencies, counts)
 
     # With so few words, a set can't be full, and every target has to be tried.
-    few_words = list(frequencies.items())[:CUES:5]
-    expect(200, "PUT", f"{study}/words", as_csv("word,frequency", few_words))
+    put_words(study, list(frequencies.items())[:CUES:5])
     short = draft_promptly({"targets": 666, "distances": [1, 2]})
     assert short["items"] and short["shortfalls"] == [{"wanted": 666, "found": len(short["items"])}]
 

@@ -4,7 +4,8 @@ import collections
 import random
 from concurrent.futures import ThreadPoolExecutor
 
-from server import as_csv, expect, with_server
+from helpers.server import expect, with_server
+from helpers.studies import start_study, upload
 
 DEPTH, MIN_COUNT, PERCENT = 3, 5, 10
 WORDS, CUES, RESPONSES_PER_CUE = 1_000_000, 20_000, 100
@@ -83,18 +84,11 @@ def without(targets, trials):
 
 def run_study():
     frequencies, counts = generate()
-    criteria = {
-        "depth": DEPTH,
-        "min_count": MIN_COUNT,
-        "length_tolerance": 0,
-        "frequency_tolerance_percent": PERCENT,
-    }
-    study_id = expect(201, "POST", "/studies", {"name": "Groot", "criteria": criteria})["id"]
-    study = f"/studies/{study_id}"
-    expect(200, "PUT", f"{study}/words", as_csv("word,frequency", frequencies.items()))
-    upload = expect(201, "POST", f"{study}/uploads", as_csv("cue,response,count", counts))
-    expect(409, "POST", f"{study}/uploads", "cue,response,count\nte,veel,1")
-    repeat = expect(409, "POST", f"{study}/uploads", as_csv("cue,response,count", reversed(counts)))
+    words = frequencies.items()
+    study = start_study(depth=DEPTH, min_count=MIN_COUNT, letters=0, percent=PERCENT, words=words)
+    upload_id = upload(study, counts)["id"]
+    upload(study, [("te", "veel", 1)], status=409)
+    repeat = upload(study, reversed(counts), status=409)
     assert repeat["code"] == "already_uploaded", repeat
 
     draft = expect(201, "POST", f"{study}/lists", PLAN)
@@ -103,7 +97,7 @@ def run_study():
     struck = strike_at_once(twin)
     assert expect(200, "GET", f"/lists/{draft['id']}/problems")["problems"] == []
     frozen = expect(200, "POST", f"/lists/{draft['id']}/freeze")
-    expect(204, "DELETE", f"{study}/uploads/{upload['id']}")
+    expect(204, "DELETE", f"{study}/uploads/{upload_id}")
 
     found = collections.Counter(trial.get("distance") for trial in frozen["trials"])
     assert found == {1: 400, 2: 300, 3: 300, None: 1000} and frozen["shortfalls"] == [], found

@@ -3,8 +3,8 @@
 import collections
 import functools
 
-from large_set import LETTERS, MIN_COUNT, PERCENT, generate
-from server import as_csv, expect, with_server
+from helpers.published_norms import LETTERS, MIN_COUNT, PERCENT, generate, start_with_norms
+from helpers.server import expect, with_server
 
 DEPTH = 4
 
@@ -51,16 +51,7 @@ def check_shares(trials, frequencies, cues, relatives):
 
 def run():
     frequencies, counts = generate()
-    criteria = {
-        "depth": DEPTH,
-        "min_count": MIN_COUNT,
-        "length_tolerance": LETTERS,
-        "frequency_tolerance_percent": PERCENT,
-    }
-    study_id = expect(201, "POST", "/studies", {"name": "Dicht", "criteria": criteria})["id"]
-    study = f"/studies/{study_id}"
-    expect(200, "PUT", f"{study}/words", as_csv("word,frequency", frequencies.items()))
-    expect(201, "POST", f"{study}/uploads", as_csv("cue,response,count", counts))
+    study = start_with_norms(DEPTH, frequencies, counts)
     cues, relatives = {cue for cue, _, _ in counts}, relatives_in(counts)
 
     for unrelated in [40, 200]:

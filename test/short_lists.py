@@ -1,37 +1,26 @@
 #!/usr/bin/env python3
 """Checks that a large study reports a shortfall about as soon as it would fill a small plan."""
 import random
-import time
 
-from server import as_csv, expect, with_server
+from helpers.server import timed, with_server
+from helpers.studies import start_study
 
 WORDS, CUES, CHAINS = 400_000, 3_000, 500
 EVERY_DISTANCE = {"direct": 1, "indirect": [{"distance": d, "count": 1} for d in range(2, 21)]}
 
 
-def timed_draft(study, plan):
-    started = time.monotonic()
-    shortfalls = expect(201, "POST", f"{study}/lists", plan)["shortfalls"]
-    return [each.get("distance") for each in shortfalls], time.monotonic() - started
-
-
 def add_study(word_count, links, depth=20):
     """No two words have the same frequency, so none is a match for another."""
-    criteria = {"depth": depth, "length_tolerance": 9, "frequency_tolerance_percent": 0}
-    study_id = expect(201, "POST", "/studies", {"name": "Kort", "criteria": criteria})["id"]
-    study = f"/studies/{study_id}"
     words = ((f"w{i}", i) for i in range(word_count))
     counts = ((f"w{cue}", f"w{response}", 1) for cue, response in links)
-    expect(200, "PUT", f"{study}/words", as_csv("word,frequency", words))
-    expect(201, "POST", f"{study}/uploads", as_csv("cue,response,count", counts))
-    return study
+    return start_study(depth=depth, letters=9, percent=0, words=words, counts=counts)
 
 
 def missing_distances(study, plan):
-    _, usual = timed_draft(study, {"direct": 1})
-    missing, taken = timed_draft(study, plan)
+    _, usual = timed(201, "POST", f"{study}/lists", {"direct": 1})
+    draft, taken = timed(201, "POST", f"{study}/lists", plan)
     assert taken < 10 + 3 * usual, f"a shortfall took {taken:.0f} s, and a full list {usual:.0f} s"
-    return missing
+    return [each.get("distance") for each in draft["shortfalls"]]
 
 
 def run():

@@ -1,19 +1,13 @@
 """Spoils long drafts with more counts, and checks their audits, for the scripts that import it."""
 import collections
-import time
 
-from server import as_csv, expect
+from .server import expect, timed
+from .studies import start_study, upload
 
-DRAFTS = [
-    ("list", {"direct": 200, "unrelated": 200}),
-    ("list", {"direct": 1000, "unrelated": 1000}),
-    ("set", {"targets": 1000, "distances": [1]}),
-]
-
-
-def timed(*request):
-    started = time.monotonic()
-    return expect(*request), time.monotonic() - started
+# Each is a kind of draft, with its plan.
+LONG_LIST = ("list", {"direct": 200, "unrelated": 200})
+LONGEST_LIST = ("list", {"direct": 1000, "unrelated": 1000})
+LONGEST_SET = ("set", {"targets": 1000, "distances": [1]})
 
 
 def distances_from(starts, links, depth):
@@ -52,16 +46,12 @@ def check_problems(draft, problems, links, depth):
     assert all(link in links for path in paths for link in zip(path, path[1:]))
 
 
-def check_spoiled_drafts(words, pilot, rest, depth, time_limit, drafts=DRAFTS):
+def check_spoiled_drafts(words, pilot, rest, depth, drafts, time_limit):
     """`time_limit` is given the time that the audit of one trial takes."""
-    criteria = {"depth": depth, "length_tolerance": 1, "frequency_tolerance_percent": 20}
-    study_id = expect(201, "POST", "/studies", {"name": "Pilot", "criteria": criteria})["id"]
-    study = f"/studies/{study_id}"
-    expect(200, "PUT", f"{study}/words", as_csv("word,frequency", words))
-    expect(201, "POST", f"{study}/uploads", as_csv("cue,response,count", pilot))
+    study = start_study(depth=depth, letters=1, percent=20, words=words, counts=pilot)
     single = expect(201, "POST", f"{study}/lists", {"direct": 1})
     drafted = [(kind, expect(201, "POST", f"{study}/{kind}s", plan)) for kind, plan in drafts]
-    expect(201, "POST", f"{study}/uploads", as_csv("cue,response,count", rest))
+    upload(study, rest)
 
     report, usual = timed(200, "GET", f"/lists/{single['id']}/problems")
     assert report["problems"] == []

@@ -1,4 +1,4 @@
-"""Runs the built server and calls it, for the scripts in this folder."""
+"""Runs the built server and calls it, for the scripts in test/ and slow/."""
 import json
 import os
 import subprocess
@@ -37,6 +37,12 @@ def expect(status, method, path, body=None):
     return json.loads(text) if text else None
 
 
+def timed(*request):
+    """Takes what `expect` does, and returns the reply with the seconds that it took."""
+    started = time.monotonic()
+    return expect(*request), time.monotonic() - started
+
+
 def wait_until_ready():
     for _ in range(300):
         try:
@@ -44,10 +50,6 @@ def wait_until_ready():
         except OSError:
             time.sleep(0.1)
     sys.exit("the server didn't start")
-
-
-def as_csv(header, rows):
-    return "\n".join([header] + [",".join(map(str, row)) for row in rows])
 
 
 def with_server(scene):
