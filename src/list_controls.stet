@@ -15,9 +15,15 @@ pub fn Round.new() -> Round { Round {} }
 
 // The position of the related pair whose turn it is, which has the fewest control words.
 fn Round.next_turn(self, draft: Draft) -> Size? {
-  slots = draft.list.slots
-  at = try slots.find_min_by(slot => (not @includes(slot.pair), slot.pair.controls))
-  if @includes(slots[at].pair) { at } else { none }
+  var next: Size? = none, fewest = Int.max_value()
+  for at, slot in draft.list.slots {
+    if slot.pair.controls < fewest and @includes(slot.pair) {
+      next = at
+      fewest = slot.pair.controls
+    }
+  }
+
+  next
 }
 
 fn Round.includes(self, pair: Pair) -> Bool {
@@ -130,14 +136,17 @@ inline fn find_target(edit draft: Draft, control: Node, owner: Size, room: Room)
 
   related = draft.attempt.related_to(control)
   ideal = draft.attempt.pool.measures_of(draft.pair(owner).target)
-  cue_like(draft, ideal, word => draft.admits(word, room) and not related.has(word))
+
+  // `related` is asked first, since `admits` may have to try every gap.
+  cue_like(draft, ideal, word => not related.has(word) and draft.admits(word, room))
 }
 
 // Returns the first allowed cue that matches, or else the first that's allowed.
 fn cue_like(draft: Draft, ideal: Measures, is_allowed: fn(Node) -> Bool) -> Node? {
+  criteria = draft.attempt.pool.criteria
   var fallback: Node? = none
   for Candidate { word, measures } in draft.cues {
-    if is_match(measures, ideal, draft.attempt.pool.criteria) and is_allowed(word) { return word }
+    if is_match(measures, ideal, criteria) and is_allowed(word) { return word }
     if fallback is none and is_allowed(word) { fallback = word }
   }
 

@@ -47,7 +47,7 @@ pub fn Draft.found_at(self, distance: Distance?) -> Int {
 pub type Room = gaps(List<Size>) | instead_of(Size)
 
 // Whether a new pair could show the word there. It may keep a word of the pair that it replaces.
-pub fn Draft.admits(self, word: Node, room: Room) -> Bool {
+pub inline fn Draft.admits(self, word: Node, room: Room) -> Bool {
   match room {
     :gaps(gaps) => @attempt.is_free(word) and @list.fits_any(word, gaps)
     :instead_of(at) => {

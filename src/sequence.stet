@@ -25,8 +25,9 @@ pub fn Sequence.narrow(self, gaps: [Size], word: Node) -> List<Size> {
   gaps.filter(gap => @fits(word, gap))
 }
 
-pub fn Sequence.gaps_where(self, is_wanted: fn(Size) -> Bool) -> List<Size> {
+pub inline fn Sequence.gaps_where(self, is_wanted: fn(Size) -> Bool) -> List<Size> {
   var gaps = List<Size>()
+  gaps.reserve(@slots.size + 1)
   for gap in 0..=@slots.size {
     if is_wanted(gap) { gaps.push(gap) }
   }

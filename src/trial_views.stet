@@ -32,7 +32,7 @@ pub spec fn have_no_paths(views: [TrialView]) -> Bool {
 }
 
 // A draft has no paths yet.
-pub fn views_of(trials: [Trial], frozen_paths: Paths?) -> List<TrialView> {
+pub fn views_of(trials: [Trial], frozen_paths: read Paths?) -> List<TrialView> {
   require if frozen_paths is some(paths) { paths.by_trial.size == trials.size }
   claim result.size == trials.size and every at, trial in trials { result[at].shows(trial) }
   claim match frozen_paths {

@@ -1,5 +1,5 @@
 #!/usr/bin/env python3
-"""Checks that a large study reports a shortfall about as soon as it would fill a small plan."""
+"""Checks that a hard plan is filled, or gets its shortfall, about as soon as a small plan."""
 import random
 
 from helpers.server import timed, with_server
@@ -19,7 +19,7 @@ def add_study(word_count, links, depth=20):
 def missing_distances(study, plan):
     _, usual = timed(201, "POST", f"{study}/lists", {"direct": 1})
     draft, taken = timed(201, "POST", f"{study}/lists", plan)
-    assert taken < 10 + 3 * usual, f"a shortfall took {taken:.0f} s, and a full list {usual:.0f} s"
+    assert taken < 10 + 3 * usual, f"this plan took {taken:.0f} s, and one pair {usual:.0f} s"
     return [each.get("distance") for each in draft["shortfalls"]]
 
 
@@ -35,6 +35,18 @@ def run():
     hub = add_study(WORDS, chains + [(i, 0) for i in range(2 * CHAINS + 1, WORDS // 10)], depth=2)
     plan = {"direct": 500, "indirect": [{"distance": 2, "count": CHAINS}]}
     assert missing_distances(hub, plan) == [1]
+
+    # Most primes only match g words, which are related to every cue that could be their target. The
+    # search has to see that before it tries those cues in every gap.
+    words = [(f"p{i}", 10 if i < 5 else 100 + i % 50) for i in range(500)]
+    words += [(f"t{i}", 1) for i in range(500)] + [(f"f{i}", 10) for i in range(4_000)]
+    words += [(f"g{i}", 100 + i % 50) for i in range(20_000)]
+    counts = [(f"p{i}", f"t{i}", 1) for i in range(500)]
+    counts += [(word, f"x{word}", 1) for word, _ in words if word[0] == "f"]
+    counts += [(word, "hub", 1) for word, _ in words if word[0] == "g"]
+    counts += [("hub", word, 1) for word, _ in words if word[0] in "ft"]
+    crowded = start_study(depth=2, letters=9, percent=0, words=words, counts=counts)
+    assert missing_distances(crowded, {"direct": 500, "unrelated": 1500}) == []
 
     # As in real norms, every word is a few links from every other, so only one trial fits.
     rng = random.Random(1)
