@@ -16,10 +16,10 @@ pub fn Round.new() -> Round { Round {} }
 // The position of the related pair whose turn it is, which has the fewest control words.
 fn Round.next_turn(self, draft: Draft) -> Size? {
   var next: Size? = none, fewest = Int.max_value()
-  for at, slot in draft.list.slots {
-    if slot.pair.controls < fewest and @includes(slot.pair) {
+  for at, pair in draft.list.pairs {
+    if pair.controls < fewest and @includes(pair) {
       next = at
-      fewest = slot.pair.controls
+      fewest = pair.controls
     }
   }
 
@@ -116,12 +116,12 @@ fn take_place_for(edit round: Round, edit draft: Draft, poor: Size) -> Bool {
 // The places of the primes that have at least this many control words, starting with the richest.
 fn places_to_spare(draft: Draft, controls: Int) -> List<Place> {
   var owners = Map<Text, Size>(), places = List<Place>()
-  for at, slot in draft.list.slots {
-    if slot.pair.controls >= controls { owners[slot.pair.trial.prime] = at }
+  for at, pair in draft.list.pairs {
+    if pair.controls >= controls { owners[pair.trial.prime] = at }
   }
 
-  for at, slot in draft.list.slots {
-    if slot.pair.trial.relation is :unrelated(prime) and owners.get(prime) is some(owner) {
+  for at, pair in draft.list.pairs {
+    if pair.trial.relation is :unrelated(prime) and owners.get(prime) is some(owner) {
       places.push(Place { at, owner })
     }
   }

@@ -1,10 +1,11 @@
 // A single list while the search adds to it. This keeps its trials, its free words and each prime's
 // count of control words in step, and leaves the choice of pairs to others.
+import bitset { BitSet }
 import ./attempts { Attempt }
 import ./criteria { Distance }
 import ./network { Node }
 import ./pool { Candidate }
-import ./sequence { Sequence, Slot }
+import ./sequence { Sequence }
 import ./trials { Relation, Trial }
 
 // A trial that's in the draft.
@@ -20,7 +21,7 @@ pub type Draft {
   pub attempt: Attempt,
   pub readonly candidates: List<Candidate>,  // Shuffled.
   pub readonly cues: List<Candidate>,        // In the same order.
-  pub readonly list: Sequence<Pair> = Sequence {},
+  pub readonly list: Sequence<Pair> = Sequence.new(),
 }
 
 pub fn Draft.new(take attempt: Attempt) -> Draft {
@@ -30,15 +31,15 @@ pub fn Draft.new(take attempt: Attempt) -> Draft {
   Draft { attempt, candidates, cues }
 }
 
-pub fn Draft.size(self) -> Size { @list.slots.size }
+pub fn Draft.size(self) -> Size { @list.pairs.size }
 
-pub fn Draft.pair(self, at: Size) -> read Pair { @list.slots[at].pair }
+pub fn Draft.pair(self, at: Size) -> read Pair { @list.pairs[at] }
 
-pub fn Draft.trials(self) -> List<Trial> { @list.slots.map(slot => slot.pair.trial) }
+pub fn Draft.trials(self) -> List<Trial> { @list.pairs.map(pair => pair.trial) }
 
 // The unrelated pairs have no distance.
 pub fn Draft.found_at(self, distance: Distance?) -> Int {
-  @list.slots.count(slot => slot.pair.trial.distance() == distance)
+  @list.pairs.count(pair => pair.trial.distance() == distance)
 }
 
 // ## Where a word fits
@@ -67,9 +68,9 @@ pub fn Draft.gaps_for(self, word: Node) -> List<Size> {
 
 // The gaps that a draft of this size didn't have yet. An empty draft's one gap is always new.
 pub fn Draft.gaps_opened_since(self, size: Int) -> List<Size> {
-  var gaps: List<Size> = if @list.slots.is_empty() { [0] } else { [] }
-  for at, slot in @list.slots {
-    if slot.pair.number >= size { gaps.extend([at, at + 1]) }
+  var gaps: List<Size> = if @list.pairs.is_empty() { [0] } else { [] }
+  for at, pair in @list.pairs {
+    if pair.number >= size { gaps.extend([at, at + 1]) }
   }
 
   gaps.dedup()
@@ -84,7 +85,7 @@ pub fn Draft.add_related(edit self, prime: Node, target: Node, distance: Distanc
 
 // `owner` is the position of the related pair that the control word is matched to.
 pub fn Draft.add_unrelated(edit self, control: Node, target: Node, owner: Size) {
-  @list.slots[owner].pair.controls += 1
+  @list.pairs[owner].controls += 1
   @insert(control, target, :unrelated(@pair(owner).trial.prime))
 }
 
@@ -101,26 +102,28 @@ pub fn Draft.replace_unrelated(
   Place { at, owner } = place
   @attempt.give_back(@pair(at).prime)
   @attempt.give_back(@pair(at).target)
-  @list.slots[owner].pair.controls -= 1
-  @list.slots[new_owner].pair.controls += 1
-  @list.slots[at] =
-    @take_words(control, target, :unrelated(@pair(new_owner).trial.prime), @pair(at).number)
+  @list.pairs[owner].controls -= 1
+  @list.pairs[new_owner].controls += 1
+  relation = Relation.unrelated(@pair(new_owner).trial.prime)
+  (pair, related) = @take_words(control, target, relation, @pair(at).number)
+  @list.replace(at, pair, related)
 }
 
 fn Draft.insert(edit self, prime: Node, target: Node, take relation: Relation) {
   gaps = @list.narrow(@gaps_for(prime), target)
   gap = @attempt.rng.choice(gaps) else panic("a pair is only chosen if it fits into a gap")
-  slot = @take_words(prime, target, relation, @size())
-  @list.slots.insert(gap, slot)
+  (pair, related) = @take_words(prime, target, relation, @size())
+  @list.insert(gap, pair, related)
 }
 
+// Returns the pair, with the words that its neighbors may not have.
 fn Draft.take_words(
   edit self,
   prime: Node,
   target: Node,
   take relation: Relation,
   number: Int,
-) -> Slot<Pair> {
+) -> (Pair, BitSet) {
   @attempt.take_word(prime)
   @attempt.take_word(target)
 
@@ -129,5 +132,5 @@ fn Draft.take_words(
 
   words = @attempt.pool.norms.lexicon.words
   trial = Trial { prime: words[prime], target: words[target], relation }
-  Slot { pair: Pair { trial, prime, target, number }, related }
+  (Pair { trial, prime, target, number }, related)
 }

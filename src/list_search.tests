@@ -71,10 +71,10 @@ fn check_turns(sample: Sample, wanted: [Few; 4], placement: Placement, seed: u32
     size_before = draft.size()
     add_missing_pairs(edit draft, plan_for(wanted, seed), placement, edit dead_ends)
 
-    for added in draft.list.slots.sorted_by(slot => slot.pair.number)[size_before..] {
-      placed = draft.list.slots.filter(slot => slot.pair.number < added.pair.number)
-      turn = rules.next_turn(placed.map(slot => pair_of(slot.pair.trial)), wanted)
-      distance = pair_of(added.pair.trial).distance
+    for added in draft.list.pairs.sorted_by(pair => pair.number)[size_before..] {
+      placed = draft.list.pairs.filter(pair => pair.number < added.number)
+      turn = rules.next_turn(placed.map(pair => pair_of(pair.trial)), wanted)
+      distance = pair_of(added.trial).distance
       expect distance == turn or (placement is :longest_first and distance > 0)
     }
 

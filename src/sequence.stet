@@ -2,16 +2,31 @@
 import bitset { BitSet }
 import ./network { Node }
 
-// A trial's neighbors may not have a word of `related`. Each search has its own type for a pair.
-pub data Slot<P> { pair: P, related: BitSet }
+// Gap n is just before `pairs[n]`, and one more gap is at the end. Each search has its own type for
+// a pair.
+pub type Sequence<P> {
+  pub pairs: List<P> = [],  // A pair may be edited in place, but only `insert` may add one.
+  // For each pair, the words that its neighbors may not have. They're kept apart from the pairs, so
+  // that a scan of the gaps is quick.
+  related: List<BitSet> = [],
+}
 
-// Gap n is just before `slots[n]`, and one more gap is at the end.
-pub data Sequence<P> { slots: List<Slot<P>> = [] }
+pub fn Sequence.new() -> Sequence<P> { Sequence {} }
 
-// Whether a trial that shows the word may take the place of `slots[start..end]`.
+pub fn Sequence.insert(edit self, gap: Size, take pair: P, take related: BitSet) {
+  @pairs.insert(gap, pair)
+  @related.insert(gap, related)
+}
+
+pub fn Sequence.replace(edit self, at: Size, take pair: P, take related: BitSet) {
+  @pairs[at] = pair
+  @related[at] = related
+}
+
+// Whether a trial that shows the word may take the place of `pairs[start..end]`.
 pub fn Sequence.fits_instead_of(self, word: Node, start: Size, end: Size) -> Bool {
-  (start == 0 or not @slots[start - 1].related.has(word))
-    and (end == @slots.size or not @slots[end].related.has(word))
+  (start == 0 or not @related[start - 1].has(word))
+    and (end == @related.size or not @related[end].has(word))
 }
 
 pub fn Sequence.fits(self, word: Node, gap: Size) -> Bool { @fits_instead_of(word, gap, gap) }
@@ -27,8 +42,8 @@ pub fn Sequence.narrow(self, gaps: [Size], word: Node) -> List<Size> {
 
 pub inline fn Sequence.gaps_where(self, is_wanted: fn(Size) -> Bool) -> List<Size> {
   var gaps = List<Size>()
-  gaps.reserve(@slots.size + 1)
-  for gap in 0..=@slots.size {
+  gaps.reserve(@related.size + 1)
+  for gap in 0..=@related.size {
     if is_wanted(gap) { gaps.push(gap) }
   }
 

@@ -8,7 +8,7 @@ import ./design { Design, Item, condition_of }
 import ./network { Node }
 import ./norms { Norms, is_match }
 import ./pool { Pool }
-import ./sequence { Sequence, Slot }
+import ./sequence { Sequence }
 import ./set_controls { Controls }
 import ./set_plan { SetPlan }
 
@@ -28,7 +28,7 @@ pub fn propose(
     while draft.items.size < plan.targets and draft.add_next_item() {}
 
     Outcome {
-      found: (draft.items, draft.lists.map(list => list.slots.map(slot => slot.pair.item))),
+      found: (draft.items, draft.lists.map(list => list.pairs.map(pair => pair.item))),
       rank: draft.items.size,
       is_full: draft.items.size == plan.targets,
       searches: draft.attempt.searches,
@@ -55,7 +55,7 @@ type Draft {
 fn Draft.new(take plan: SetPlan, controls: Controls, take attempt: Attempt) -> Draft {
   var targets = attempt.pool.cues.list()
   attempt.rng.shuffle(edit targets)
-  lists = List.filled(plan.condition_count(), Sequence<Pair> {})
+  lists = List.filled(plan.condition_count(), Sequence<Pair>.new())
   Draft { plan, controls, attempt, targets: Deque.of(targets), lists }
 }
 
@@ -143,7 +143,7 @@ fn Draft.add_item(edit self, target: Node, near_target: BitSet, primes: [Node], 
 
     var related = @attempt.related_to(prime)
     related.add_all(near_target)
-    @lists[list].slots.insert(gap, Slot { pair: Pair { item: @items.size, condition }, related })
+    @lists[list].insert(gap, Pair { item: @items.size, condition }, related)
     @attempt.take_word(prime)
   }
 
@@ -170,8 +170,8 @@ fn Draft.openings(self) -> List<Opening> {
 fn gaps_for(list: Sequence<Pair>, condition: Size, max_run: Int) -> List<Size> {
   list.gaps_where(gap => {
     var start = gap, end = gap
-    while start > 0 and list.slots[start - 1].pair.condition == condition { start -= 1 }
-    while end < list.slots.size and list.slots[end].pair.condition == condition { end += 1 }
+    while start > 0 and list.pairs[start - 1].condition == condition { start -= 1 }
+    while end < list.pairs.size and list.pairs[end].condition == condition { end += 1 }
     end - start < max_run
   })
 }
