@@ -39,7 +39,6 @@ None.
 - A path may pass through words that aren't in the word list, and through the words of other trials. Only trials that are next to each other are neighbors.
 
 ### Drafts
-- A plan needs a related pair, and no distance in it may be over the study's depth.
 - A list never shows a word that's in no upload.
 - The search makes several attempts while they're cheap. For a list, it keeps one that has all of its related pairs if it can, and then the longest. For a set, it keeps the one with the most items. Another seed may find more.
 - In a single list, an unrelated pair has a target of its own. It resembles the target of the pair that it's matched to, if such a word fits. That's a preference, and not a rule.

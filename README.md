@@ -1,17 +1,26 @@
 # Words Far Enough Apart
 
-An HTTP service on Postgres that builds word lists for priming experiments. Assistants upload word association counts and word frequencies. The service follows the associations to draft lists of direct, indirect and unrelated pairs, with no related words in neighboring trials. The study's lead freezes a list, and receives the path that connects each related pair. It also drafts counterbalanced sets of lists, which show the same targets to each group of participants.
+This is an HTTP service on Postgres that builds word lists for priming experiments, which measure how seeing one word speeds up the recognition of another. Assistants upload counts of which words people associate. The service follows those associations to draft lists of pairs at chosen distances, with no related words in neighboring trials. The study's lead then freezes a list, and receives the path that connects each related pair.
 
-## Running it
+## The terms
 
-Build it with `stet build`. It needs Postgres 14 or later, with a UTF-8 database at `DATABASE_URL`, and listens on `HOST` and `PORT` (127.0.0.1:8080). If `DATABASE_URL` isn't set, `with-database` starts a development database:
+- In each **trial**, a participant sees a pair of words. The first is the **prime**. The second is the **target**, and the participant is timed on it.
+- The counts come from asking people what a word makes them think of. The word that they were shown is a **cue**, and each answer is a **response**. If enough people gave a response, a **link** leads to it from the cue.
+- A pair's **distance** is the fewest links that lead from its prime to its target. A **direct** pair has a distance of 1, as zon–maan (sun–moon) does. An **indirect** pair has a greater one, as leeuw–strepen (lion–stripes) does by way of tijger. Both are **related** pairs.
+- An **unrelated** pair has no path either way within the study's **depth**. Its prime is a **control word**, which matches the prime of a related pair in length and frequency, so that the two can be compared fairly.
+- A **study** has its criteria, its counts, and a word list with the frequency of each word that may be shown. The researcher who starts it is its **lead**.
+- A list is a **draft** until the lead **freezes** it, and then it never changes. An **audit** checks a list against the study's current data. If a draft has fewer pairs than were asked for, it reports a **shortfall**.
 
+## Making a list
+
+The service needs Postgres 14 or later, with a UTF-8 database at `DATABASE_URL`. It listens on `HOST` and `PORT`, which default to 127.0.0.1:8080. If `DATABASE_URL` isn't set, `with-database` starts a development database. Build the service, start it, and wait until it's ready:
+
+    stet build
     export ADMIN_TOKEN=$(openssl rand -hex 16)
     kit/bin/with-database tmp/main &
+    curl -s --retry 60 --retry-delay 1 --retry-connrefused 127.0.0.1:8080/healthz
 
-The first start after an upgrade from a version that knew uploads by their bytes reads all stored counts, at about 8 s for two million rows. From then on, the older version can't add uploads.
-
-Add a researcher, and take a small study from start to finish:
+The examples below expect an empty database. This one adds a researcher, who starts a study, sends its words and counts, drafts a list and freezes it:
 
     api() { route=$1; shift; curl -s "127.0.0.1:8080$route" -H "Authorization: Bearer $TOKEN" "$@"; echo; }
     TOKEN=$ADMIN_TOKEN
@@ -37,6 +46,40 @@ The frozen list has its trials in the order to show them, and says that it's one
   {"prime": "tafel", "target": "wolk", "condition": "unrelated", "matched_to": "leeuw"}
 ]
 ```
+
+## A study and its files
+
+A study has four criteria.
+
+| Criterion | Meaning |
+|-|-|
+| `depth` | Two words are related if at most this many links lead from either to the other |
+| `min_count` | A cue is linked to a response once this many people gave it, over all uploads. The default is 1 |
+| `length_tolerance` | How many letters longer or shorter a control word may be than the prime it's `matched_to` |
+| `frequency_tolerance_percent` | How far its frequency may be from that prime's. Upload counts or uses per million, and not a log scale |
+
+The word list is a CSV file with the columns `word` and `frequency`, and a new one replaces the last. A file of counts has `cue`, `response` and `count`, and a study's uploads add up.
+
+A cue, response or word that's exactly `NA`, in capitals, with or without quotes or surrounding spaces, refuses its file with 400, because statistics software writes that for a missing value. Remove those rows, or write the Dutch word as `na` or `Na`. Other columns may hold `NA`.
+
+A file of counts gets 409 `already_uploaded`, with an upload's id, if that upload of the study has the same rows: the same cues, responses and counts, as the service spells and reads them, each as often, in any order. Line ends, separators, quotes and other columns make no difference. A withdrawn upload may be sent again. Files that only overlap still add up, so withdraw a file before you send a corrected or longer version.
+
+## How a list is drafted
+
+| A list's plan | Meaning |
+|-|-|
+| `direct` | How many direct pairs to find |
+| `indirect` | How many indirect pairs to find, as a `count` for each `distance` from 2 to the study's depth |
+| `unrelated` | How many unrelated pairs to find. The plan has to ask for a related pair too |
+| `seed` | Another seed gives another draw. The default is 0 |
+
+The same data, plan and seed give the same list or set, however the counts are ordered or split into files.
+
+The longest distances are placed first, if that gives every distance its full count. Otherwise the distances take turns: the next pair goes to the one that has the smallest share of its count so far, and the longest on a tie, passing over any for which no pair fits. An unrelated pair is only added while no missing related pair fits, so those get their turn again after each one. A longer or more even list may exist.
+
+Both words of an unrelated pair must be cues, since nobody knows what other words lead to. A word is a cue if one of the study's rows has it as its cue with a count of 1 or more, whatever `min_count` is. If there are too few such words, the list has a shortfall. The audit reports any other word of an unrelated pair as `never_a_cue`, and a draft that has one can't be frozen.
+
+A draft shares its control words among its related primes. One has two more than another only if none of its unrelated pairs could be replaced, in its place, by a pair that's matched to the other. A prime that has no match stays in the list. Uneven shares aren't reported, and don't stop a freeze or a strike.
 
 ## Striking a pair
 
@@ -66,7 +109,7 @@ A strike loads the study's data, so it takes about as long as an audit. If it la
 
 ## Counterbalanced sets
 
-A set has a list for each of its conditions, which are its distances, shortest first, and then unrelated. Each of its items is a target with a prime for every condition. Counting from 0, list j shows item i in condition (i + j) modulo the number of conditions. To go on with the study above:
+A set is several lists that show the same targets, each for another group of participants. It has a list for each of its conditions, which are its distances, shortest first, and then unrelated. Each of its items is a target with a prime for every condition. Counting from 0, list j shows item i in condition (i + j) modulo the number of conditions. To go on with the study above:
 
     printf '%s\n' word,frequency strepen,5 zebra,15 leeuw,15 tafel,16 maan,40 zon,70 dag,72 weg,71 |
       api /studies/1/words -X PUT -H 'Content-Type: text/csv' --data-binary @-
@@ -131,91 +174,66 @@ Each account is an `assistant`, a `researcher` or an `admin`, and sends its bear
 
 Collections take `limit` and `after`, which is the last page's `next`. Writes to studies, lists and sets take an `Idempotency-Key`.
 
-| Criterion | Meaning |
-|-|-|
-| `depth` | Two words are related if at most this many links lead from either to the other |
-| `min_count` | A cue is linked to a response once this many people gave it, over all uploads. The default is 1 |
-| `length_tolerance` | How many letters longer or shorter a control word may be than the prime it's `matched_to` |
-| `frequency_tolerance_percent` | How far its frequency may be from that prime's. Upload counts or uses per million, and not a log scale |
-
-A cue, response or word that's exactly `NA`, in capitals, with or without quotes or surrounding spaces, refuses its file with 400, because statistics software writes that for a missing value. Remove those rows, or write the Dutch word as `na` or `Na`. Other columns may hold `NA`. An `NA` that an earlier version accepted is still stored as "na".
-
-A file of counts gets 409 `already_uploaded`, with an upload's id, if that upload of the study has the same rows: the same cues, responses and counts, as the service spells and reads them, each as often, in any order. Line ends, separators, quotes and other columns make no difference. A withdrawn upload may be sent again. Files that only overlap still add up, so withdraw a file before you send a corrected or longer version.
-
-Both words of an unrelated pair must be cues. A word is a cue if one of the study's rows has it as its cue with a count of 1 or more, whatever `min_count` is. Too few such words is a shortfall. The audit reports any other word of an unrelated pair as `never_a_cue`, and a draft that has one can't be frozen. A related pair's target needn't be a cue, so its links to neighboring trials may be unmeasured.
-
-The longest distances are placed first, if that gives every distance its full count. Otherwise the distances take turns: the next pair goes to the one that has the smallest share of its count so far, and the longest on a tie, passing over any for which no pair fits. An unrelated pair is only added while no missing related pair fits, so those get their turn again after each one. A longer or more even list may exist.
-
-A draft shares its control words among its related primes. One has two more than another only if none of its unrelated pairs could be replaced, in its place, by a pair that's matched to the other. A prime that has no match stays in the list. Uneven shares aren't reported, and don't stop a freeze or a strike.
-
-Association networks are dense. If lists come out very short, nearly every word is probably within `depth` of every other.
-
 ## Limits to know of
 
+- Association networks are dense. If lists come out very short, nearly every word is probably within `depth` of every other.
 - In a dense study, most strikes can be refused, because most pairs stand between related trials. A strike never moves or rematches other trials.
-- A single list's unrelated targets can be over twice as frequent as its related ones, which could hide a priming effect. A set avoids that, since it shows the same targets in each condition.
-- `NA` is the only mark for a missing value that's noticed. Others, such as `#N/A`, are read as words.
 - In a very dense study, a set that can't be filled may get 503 after five minutes, and not its shortfall.
+- A single list's unrelated targets can be over twice as frequent as its related ones, which could hide a priming effect. A set avoids that, since it shows the same targets in each condition.
+- In a single list, a related pair's target needn't be a cue, so its links to neighboring trials may be unmeasured.
+- `NA` is the only mark for a missing value that's noticed. Others, such as `#N/A`, are read as words.
+- An apostrophe counts as a letter, so "kasten" is as long as "auto's".
 - A very short file may be refused if a quoted note of several lines holds another separator, such as a semicolon in a file with commas.
 - Ignored columns count toward a study's 100 MB of counts.
-- An apostrophe counts as a letter, so "kasten" is as long as "auto's".
-- An upgrade respells a study's words, but not its drafts'. An audit then reports the old spellings as problems, so strike those pairs or draft again.
+
+## Upgrading
+
+The first start after an upgrade from a version that knew uploads by their bytes reads all stored counts, at about 8 s for two million rows. From then on, the older version can't add uploads.
+
+An upgrade respells a study's words, but not its drafts'. An audit then reports the old spellings as problems, so strike those pairs or draft again. An `NA` that an earlier version accepted is still stored as "na".
 
 ## What's proved and what's tested
+
+The searches that propose a list or a set aren't proved. Instead, every draft is audited before it's saved, and again before it's frozen, and the audit is proved.
 
 The proofs begin at the rows that are loaded from the database, and end at the reply that a handler returns. They all share three gaps:
 - They're about the requests that succeed. That a valid request is accepted is only tested.
 - They can't see what a SQL statement does. So it isn't proved that the right rows are loaded, changed or locked, that `min_count` is applied, or that a revision is raised and held for the right study.
 - They take on trust how a word is spelled and how its letters are counted.
 
-**Proved of a list:**
-- The audit works on just the links, words, frequencies and cues that were loaded. It overlooks no chain of links within the depth.
-- The audit passes a list exactly when all of these hold:
-  - No word repeats, and each is one that may be shown.
-  - Each related pair has exactly its stated distance, with no shorter way back.
-  - Both words of each unrelated pair are cues, with no path between them within the depth, either way.
-  - Each control word matches a related prime of the list.
-  - No path within the depth joins two neighboring trials.
-- A list's `problems` are empty just when it passes on its study's data, and a path in them follows real links. That they name every problem, with the right kind and words, is only tested.
-- Only the study's lead can freeze a list. A freeze approves just the lists that pass the audit, and gives each related pair a real path of its stated length.
-- Before a freeze writes, it locks the list, and checks that neither the list nor its study's revision has changed since the audit.
-- Before a strike writes, it locks the list, and checks that it's a draft and that its study's revision hasn't changed since the data was loaded. The study isn't locked, so its data may change just after that.
-- On the loaded data, a strike spoils no trial that kept its rules, and makes no neighbors of related trials. If a list has no problems, that check allows a strike exactly when what's left has none.
-- A list is shown with its saved trials, in their order, each with its own condition, distance, matched prime and path.
-- Its shortfalls name each kind of pair that it has too few of, with the right numbers, and no other kind.
+### What's proved
 
-**Proved of a set:**
-- Its `problems` are empty just when each of its lists keeps the rules above for pairs and neighbors. But here a control word has to match every related prime of its own item, and repeated words are checked at run time.
-- Its freeze keeps the same rules as a list's, with the set's audit. No route edits a draft set, so before the write only the study's revision is checked for a change.
-- It's shown with its saved items, and each list in its saved order, with its saved paths. It has a shortfall, with the right numbers, just when it has too few items.
-- The formula for the rotation gives each item each condition in just one list. That the trials follow it, each with the right prime, distance and `matched_to`, is only tested.
+**The audit** works on just the links, words, frequencies and cues that were loaded, and overlooks no chain of links within the depth. It passes a list exactly when all of these hold:
+- No word repeats, and each is one that may be shown.
+- Each related pair has exactly its stated distance, with no shorter way back.
+- Both words of each unrelated pair are cues, with no path between them within the depth, either way.
+- Each control word matches a related prime of the list.
+- No path within the depth joins two neighboring trials.
 
-**Proved of the routes:**
-- No route changes words or counts without starting a revision in the same transaction. Only the functions that src/main.stet lists write to the database.
-- An upload is only added after its study is locked, and a search for an upload with the same digest has found none. The digest is a fingerprint of its rows.
-- No route loads a study's words and counts without waiting for a turn. How the turns are shared is only tested.
+A list's `problems` are empty just when it passes, and a path in them follows real links. That they name every problem, with the right kind and words, is only tested. A set's are empty just when each of its lists keeps the same rules, except that a control word has to match every related prime of its own item, and repeated words are checked at run time.
 
-**Checked at run time:**
-- The searches that propose a list or a set aren't proved, so every draft is audited on its study's data before it's saved.
-- Whenever a set is built or read from the database, it's checked that no word repeats among its items, that each list has each item once, and that no run is over `max_run`. Given those checks, each list is proved to show each target exactly once.
-- Before a draft or a freeze commits, its row is read back and compared with the audited trials and paths. Given that check, its reply is proved to show just what was audited.
-- Before a strike commits, its row is read back too. Given that check, the saved list and the reply are proved to have lost one trial, which shows the word, and to have the same plan and the other trials in their order.
-- The database refuses a second upload with the same digest, and any change to a frozen list or set.
+**A freeze** is only for the study's lead. It approves just the lists and sets that pass their audit, and gives each related pair a real path of its stated length. Before it writes, it locks the draft, and checks that the study's revision hasn't changed since the audit. It checks the same of a list's trials, but not of a set's, which no route edits.
 
-**Only tested:**
-- The search fills a list as far as it can, and never past its plan, and the distances of a short list take turns, against a brute-force model.
-- An unrelated pair is only added while no missing related pair fits, and none could give its place to a prime that has two control words fewer, against that model. test/shared_controls.py checks the shares in a study the size of published norms.
-- A set is short only if no further item fits, against a brute-force model. Its problems name the right words and list, and its plan is refused if it's out of range.
-- Adding counts up into links, and finding the cues and the words that may be shown. The server's drafts, audits, strikes and freezes are compared with a plain model while counts and word lists change, which also shows that a valid freeze is accepted.
-- The same data, plan and seed give the same list and paths, however the counts are ordered or split into files. The same goes for a set's items and lists. One seed's list and set are pinned, so that a change to them is noticed.
-- A word that isn't a cue is reported by name, as `never_a_cue`, also in drafts from an earlier version.
-- A freeze is refused once a new word list unmatches a control word or leaves out one of the list's words.
-- A strike from a list that has problems is refused just if it would add one. A strike keeps its list's `revision`, a refused one changes nothing, and strikes that are sent at once each take out their own pair.
-- Two files have the same digest just when they have the same rows, also for uploads that an earlier version stored.
-- Reading CSV, spelling words and counting their letters, a study's limits, signing in and roles, and races and crashes.
-- test/large_study.py takes two million rows of counts through the built server, and checks the frozen list independently, also after strikes.
-- test/large_set.py drafts and freezes sets in a study the size of published norms, checks them independently, and sees that they take about as long as a list.
-- Many slow drafts, audits, strikes or freezes from one account don't hold up others.
-- A long draft that more counts have spoiled is audited, or refused its freeze, about as soon as a list of one trial, and with every problem in order (test/prompt_audits.py). slow/largest_audits.py checks that on two million rows, outside the gate.
-- A large upload succeeds while other studies change (test/busy_institute.py).
-- A large study reports its shortfall promptly (test/short_lists.py).
+**A strike** locks the list before it writes, and checks that it's a draft and that its study's revision hasn't changed since the data was loaded. The study isn't locked, so its data may change just after that. On the loaded data, a strike spoils no trial that kept its rules, and makes no neighbors of related trials. If a list has no problems, that check allows a strike exactly when what's left has none.
+
+**A reply** shows a list's saved trials in their order, each with its own condition, distance, matched prime and path. Its shortfalls name each kind of pair that it has too few of, with the right numbers, and no other kind. A set is shown with its saved items, and each list in its saved order, with its saved paths. It has a shortfall, with the right numbers, just when it has too few items. The formula for its rotation gives each item each condition in just one list. That the trials follow it, each with the right prime, distance and `matched_to`, is only tested.
+
+**No route** changes words or counts without starting a revision in the same transaction, or loads them without waiting for a turn. Only the functions that src/main.stet lists write to the database. An upload is only added after its study is locked, and a search has found no upload with the same digest, which is a fingerprint of its rows.
+
+### What's checked at run time
+
+Before a draft, a freeze or a strike commits, its row is read back and compared with what should have been saved. Given that check, a draft's or a freeze's reply is proved to show just what was audited. A struck list and its reply are proved to have lost one trial, which shows the word, and to have the same plan and the other trials in their order.
+
+Whenever a set is built or read from the database, it's checked that no word repeats among its items, that each list has each item once, and that no run is over `max_run`. Given those checks, each list is proved to show each target exactly once.
+
+The database itself refuses a second upload with the same digest, and any change to a frozen list or set.
+
+### What's only tested
+
+**The searches** are compared with brute-force models on small studies. Those check that a list or a set is short only if nothing more fits, that a list never exceeds its plan, that its pairs are added in their turn, and that its control words are shared out. Other tests check that the order of the counts makes no difference to a seed's list, set or paths. One seed's list and set are pinned, so that a change to them is noticed.
+
+**The server** is compared with a plain model of its drafts, audits, strikes and freezes, while counts and word lists change. That covers adding counts up into links, finding the cues and the words that may be shown, and accepting a valid freeze. Other tests check that a strike from a list with problems is refused just if it would add one, that a refused strike changes nothing, and that two files have the same digest just when they have the same rows. Reading CSV, spelling words, the limits on plans and studies, signing in and roles, sharing turns between accounts, races, crashes and upgrades are only tested too.
+
+**Large studies** go through the built server in the scripts in test/. Those take two million rows from upload to freeze, and draft lists and sets in a study the size of published norms, and they check the results independently. They also see that sets, shortfalls and the audits of spoiled drafts come promptly, and that a large upload succeeds while other studies change. slow/largest_audits.py times those audits on two million rows.
+
+To run the proofs, use `stet prove --thorough`. To run all of the tests but the one in slow/, use `stet test --thorough --scripts`.
